@@ -6,6 +6,10 @@ pub const middle_of_pitch = 9
 pub const strikers_stumps = -1
 pub const bowlers_stumps = 19
 
+// The circle is 30 yards from each set of stumps. This is the square of that distance in metres,
+// rounded down.
+const circle_squared = 752
+
 // Wide enough for the whole ground, with room to step off it.
 pub type Metres = Int where -200 <= it <= 200
 
@@ -29,6 +33,28 @@ pub fn Spot.is_on_ground(self) -> Bool {
 
 pub fn Spot.is_on_pitch(self) -> Bool {
   -1 <= @off <= 1 and strikers_stumps <= @forward <= bowlers_stumps
+}
+
+// The circle is two half circles, one around each set of stumps, joined by straight lines.
+pub fn Spot.is_inside_circle(self) -> Bool {
+  nearest = Spot { off: 0, forward: @forward.clamp(strikers_stumps, bowlers_stumps) }
+  @squared_distance(nearest) <= circle_squared
+}
+
+// A close catcher is within 15 yards of the striker.
+pub fn Spot.is_close(self) -> Bool { @squared_distance(striker) <= circle_squared / 4 }
+
+// This is 0 straight down the ground, 90 square of the wicket on either side, and 180 behind it.
+pub fn Spot.degrees_from_straight(self) -> Int {
+  degrees = F64(@off.abs()).atan2(F64(@forward)).to_degrees()
+  degrees.round().to_int(0, 180) else panic("an angle is at most half a turn")
+}
+
+test "the circle is 30 yards from the line between the stumps" {
+  expect Spot { off: 27, forward: each(-1, 9, 19) }.is_inside_circle()
+  expect not Spot { off: -28, forward: each(-1, 9, 19) }.is_inside_circle()
+  expect Spot { off: 0, forward: each(-28, 46) }.is_inside_circle()
+  expect not Spot { off: 0, forward: each(-29, 47) }.is_inside_circle()
 }
 
 test "the boundary is nearer behind the striker than in front" {

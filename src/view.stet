@@ -3,6 +3,7 @@ import extra/term_ui as ui
 import extra/tui { Key, Style }
 import ./app { App }
 import ./field { Heading }
+import ./positions
 
 const long_stride = 3
 const short_stride = 1
@@ -25,7 +26,8 @@ pub fn show(edit state: App) {
 
 fn player_table(state: App) {
   for player, spot in state.field.spots {
-    ui.label("{field.mark(player)} {spot.metres_from_bat().to_fixed(0)} m", style: Style {
+    name = positions.of_player(state.field, player)
+    ui.label("{field.mark(player)} {name} {spot.metres_from_bat().to_fixed(0)} m", style: Style {
       reverse: player == state.selected,
     })
   }

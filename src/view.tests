@@ -33,3 +33,8 @@ test "an arrow moves the player three metres, or one with Shift" {
   expect state_after("3hJ").field.spots[2] == Spot { off: 27, forward: 1 }
   expect screen_after("3h").contains("27 m")
 }
+
+test "a position's name follows the player" {
+  expect screen_after("").contains("3 point")
+  expect screen_after("3hhhh").contains("3 deep point")
+}
