@@ -8,7 +8,7 @@ pub const bowlers_stumps = 19
 
 // The circle is 30 yards from each set of stumps. This is the square of that distance in metres,
 // rounded down.
-const circle_squared = 752
+pub const circle_squared = 752
 
 // Wide enough for the whole ground, with room to step off it.
 pub type Metres = Int where -200 <= it <= 200

@@ -2,9 +2,11 @@
 import extra/term_ui as ui
 import extra/tui { Key, Style }
 import ./app { App }
+import ./drawing
 import ./field { Heading }
 import ./positions
 
+const side_width = 36
 const long_stride = 3
 const short_stride = 1
 
@@ -18,7 +20,11 @@ table Arrow | key: Key | letter: Char | capital: Char | heading: Heading {
 
 // This runs again after every key or timer, so the state changes only inside a handler.
 pub fn show(edit state: App) {
-  player_table(state)
+  ui.row(height: :fill, gap: 1, () => {
+    ui.canvas((edit frame) => drawing.draw(edit frame, state))
+    ui.column(width: :fixed(side_width), () => player_table(state))
+  })
+
   handle_selection(edit state)
   handle_arrows(edit state)
   if ui.is_pressed(:char('q')) { ui.quit() }

@@ -38,3 +38,8 @@ test "a position's name follows the player" {
   expect screen_after("").contains("3 point")
   expect screen_after("3hhhh").contains("3 deep point")
 }
+
+test "a screen of any size can be drawn" (columns: u8, rows: u8) {
+  var state = App.new(), session = ui.Session.new((Int(columns), Int(rows)))
+  _ = render(edit session, edit state)
+}

@@ -1,0 +1,35 @@
+import ./ground { Spot }
+
+// This is the size of the drawing on an 80 by 24 screen.
+fn drawn(state: App) -> Text {
+  var frame = Frame.new((43, 21))
+  draw(edit frame, state)
+  frame.text()
+}
+
+// Returns the column and the row of a character.
+fn place_of(text: Str, wanted: Char) -> (Int, Int) {
+  for row, line in text.lines() {
+    if line.char_list().find(wanted) is some(column) { return (column, row) }
+  }
+
+  panic("{wanted} isn't drawn")
+}
+
+test "the wicketkeeper is above the striker, and point is on the left" {
+  text = drawn(App.new())
+  expect place_of(text, 'W') == (21, 6) and place_of(text, '▼') == (21, 8)
+  expect place_of(text, '3') == (13, 8) and place_of(text, '8') == (29, 8)
+}
+
+test "all eleven are drawn, even in a huddle" {
+  (off, forward) = each((2, -4), (50, 9), (-1, -50))
+  var state = App.new()
+  for player in 0..9 {
+    spot = Spot { off: off + player % 3, forward: forward + player / 3 }
+    state.field = state.field.moved(player, spot) else panic("the spot is free")
+  }
+
+  text = drawn(state)
+  expect "123456789WB▼".char_list().all(mark => text.count("{mark}") == 1)
+}
