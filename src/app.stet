@@ -1,9 +1,12 @@
 // The state of the interface, and what the captain can do to it. It uses no ports.
 import ./field { Field, Heading, Player, Stride }
+import ./shots { Shot }
 
-pub data App { field: Field, selected: Player = 0 }
+pub data App { batter: Text, shots: List<Shot>, field: Field, selected: Player = 0 }
 
-pub fn App.new() -> App { App { field: Field.standard() } }
+pub fn App.new(batter: Str, take shots: List<Shot>) -> App {
+  App { batter, shots, field: Field.standard() }
+}
 
 pub fn App.select_next(edit self, step: Int) {
   @selected = (@selected + step).floor_mod(field.player_count)

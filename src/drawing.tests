@@ -17,14 +17,14 @@ fn place_of(text: Str, wanted: Char) -> (Int, Int) {
 }
 
 test "the wicketkeeper is above the striker, and point is on the left" {
-  text = drawn(App.new())
+  text = drawn(App.new("okafor", []))
   expect place_of(text, 'W') == (21, 6) and place_of(text, '▼') == (21, 8)
   expect place_of(text, '3') == (13, 8) and place_of(text, '8') == (29, 8)
 }
 
 test "all eleven are drawn, even in a huddle" {
   (off, forward) = each((2, -4), (50, 9), (-1, -50))
-  var state = App.new()
+  var state = App.new("okafor", [])
   for player in 0..9 {
     spot = Spot { off: off + player % 3, forward: forward + player / 3 }
     state.field = state.field.moved(player, spot) else panic("the spot is free")

@@ -1,16 +1,23 @@
-// fieldsetter
+// fieldsetter SHOTS
 //
-// Sets a cricket field on the terminal.
+// Sets a cricket field on the terminal, over the shots that a batter has played.
 import cli
 import io
 import screen_io { ScreenIo }
 import terminal
 import extra/term_ui as ui
 import ./app { App }
+import ./shots { Shot }
 import ./view
 
-// Sets a cricket field.
-data Options is cli.Cli {}
+// Sets a cricket field over a batter's recorded shots.
+data Options {
+  shots: cli.File,  // a CSV file with the columns direction, distance and height
+}
+
+Options is cli.Cli { shots as "SHOTS" }
+
+type Failure { message: LogLine }
 
 // How long the program has to finish after a signal such as SIGTERM.
 const time_to_stop = 5s
@@ -31,13 +38,21 @@ fn run_on_screen(edit app: App) -> ui.Ending {
   ending
 }
 
-fn main() -> u8 {
-  _ = cli.read<Options>("fieldsetter") catch e { return cli.report(e) }
-  var app = App.new()
-  ending = run_on_screen(edit app) catch e {
-    return io.report(1, "fieldsetter: can't use the terminal: {e}")
-  }
+fn load_shots(file: cli.File) -> List<Shot> {
+  // A spreadsheet may not write UTF-8, but that can only affect columns that aren't read.
+  bytes = io.read(file.path()) catch e { fail Failure { message: "can't read the shots: {e}" } }
+  shots.parse(bytes.utf8_lossy()) catch e { fail Failure { message: "{file}: {e}" } }
+}
 
+fn run(options: Options) -> ui.Ending {
+  batter = (options.shots.text().split('/').last() else "").trim_suffix(".csv")
+  var app = App.new(batter, load_shots(options.shots))
+  run_on_screen(edit app) catch e { fail Failure { message: "can't use the terminal: {e}" } }
+}
+
+fn main() -> u8 {
+  options = cli.read<Options>("fieldsetter") catch e { return cli.report(e) }
+  ending = run(options) catch failure { return io.report(1, "fieldsetter: {failure.message}") }
   match ending {
     :quit => 0
     :interrupted => 130  // as a shell reports Ctrl-C

@@ -1,9 +1,16 @@
 // These tests run the real main on a fake terminal. Time is simulated, so waiting takes no time.
 import sockets { FakeSignals }
-import system { FakeEnv, FakeLog, FakeStdin, FakeStdout }
+import system { FakeDisk, FakeEnv, FakeLog, FakeStdin, FakeStdout }
 import unix { FakeTerminal }
 
-with Env = FakeEnv.new(),
+fn disk_with_shots() -> FakeDisk {
+  var disk = FakeDisk.new()
+  disk.files["okafor.csv"] = copy "direction,distance,height\n40,80,0\n90,40,0\n".bytes
+  disk
+}
+
+with Env = FakeEnv { vars: Map(), arguments: ["okafor.csv"] },
+  Fs, Disk = disk_with_shots(),
   Log = FakeLog.new(),
   Signals = FakeSignals.new(),
   Stdin = FakeStdin { input: [], stays_open: true },
@@ -16,7 +23,7 @@ test "q quits, and the terminal is put back" {
   Stdin.after(1s, "3h")
   Stdin.after(2s, "q")
   expect main() == 0 and Terminal.mode is :normal
-  expect Stdout.out.contains("15 m")
+  expect Stdout.out.contains("okafor, 2 shots")
 }
 
 test "Ctrl-C isn't a success" {
@@ -35,4 +42,16 @@ test "the terminal is put back after SIGTERM" {
 test "it says so if there's no terminal" {
   Terminal.attached = false
   expect main() == 1 and Log.lines.any(line => line.contains("can't use the terminal"))
+}
+
+test "a mistake in the shots is reported, with its line" {
+  run_as_written()
+  Fs.files["okafor.csv"] = copy "direction,distance,height\n400,80,0\n".bytes
+  expect main() == 1
+  expect Log.lines == ["fieldsetter: okafor.csv: line 2: the direction must be 0 to 360 degrees"]
+}
+
+test "it says so if the shots are missing" {
+  Fs.files.clear()
+  expect main() == 1 and Log.lines.any(line => line.contains("can't read the shots"))
 }

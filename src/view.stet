@@ -20,6 +20,7 @@ table Arrow | key: Key | letter: Char | capital: Char | heading: Heading {
 
 // This runs again after every key or timer, so the state changes only inside a handler.
 pub fn show(edit state: App) {
+  heading(state)
   ui.row(height: :fill, gap: 1, () => {
     ui.canvas((edit frame) => drawing.draw(edit frame, state))
     ui.column(width: :fixed(side_width), () => player_table(state))
@@ -28,6 +29,12 @@ pub fn show(edit state: App) {
   handle_selection(edit state)
   handle_arrows(edit state)
   if ui.is_pressed(:char('q')) { ui.quit() }
+}
+
+fn heading(state: App) {
+  ui.label("{state.batter}, {state.shots.size.with_noun("shot", "shots")}", style: Style {
+    bold: true,
+  })
 }
 
 fn player_table(state: App) {

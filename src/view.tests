@@ -12,7 +12,7 @@ fn render(edit session: ui.Session, edit state: App) -> Frame {
 
 // Returns the state and the text of an 80 by 24 screen after these keys are typed.
 fn after_typing(keys: Str) -> (App, Text) {
-  var state = App.new(), session = ui.Session.new((80, 24))
+  var state = App.new("okafor", []), session = ui.Session.new((80, 24))
   session.send_keys(keys, uses_alt: false)
   frame = render(edit session, edit state)
   (state, frame.text())
@@ -40,6 +40,6 @@ test "a position's name follows the player" {
 }
 
 test "a screen of any size can be drawn" (columns: u8, rows: u8) {
-  var state = App.new(), session = ui.Session.new((Int(columns), Int(rows)))
+  var state = App.new("okafor", []), session = ui.Session.new((Int(columns), Int(rows)))
   _ = render(edit session, edit state)
 }

@@ -1,0 +1,32 @@
+const header = "direction,distance,height\n"
+
+test "columns are found by name, and others are ignored" {
+  text =
+    "\u{feff}Over, Height ,Distance,Direction\r\n1.2, 0 ,45.5,90\r\n,,,\r\n\r\n1.3,12,60,360\r\n"
+  expect parse(text) == [
+    Shot { direction: 90.0, distance: 45.5, height: 0.0 },
+    Shot { direction: 360.0, distance: 60.0, height: 12.0 },
+  ]
+}
+
+test "a batter may have no shots yet" { expect parse(header).is_empty() }
+
+test "a missing column is named" {
+  expect parse("direction,distance\n1,2\n") fails :no_column("height")
+  expect parse("") fails :no_column("direction")
+}
+
+test "a bad number is refused, with its line" {
+  bad = each("", "cover", "-1", "nan", "inf", "1e999")
+  expect parse("{header}1,2,3\n{bad},2,3\n") fails :bad_direction(3)
+  expect parse("{header}1,{bad},3\n") fails :bad_distance(2)
+  expect parse("{header}\n1,2,{bad}\n") fails :bad_height(3)
+  expect parse("{header}360.5,2,3\n") fails :bad_direction(2)
+}
+
+test "a short row is refused" { expect parse("{header}1,2\n") fails :not_csv(_) }
+
+test "any shots read back as they were written" (shots: List<Shot>) {
+  rows = shots.map(shot => "{shot.direction},{shot.distance},{shot.height}\n")
+  expect parse(header + rows.join("")) == shots
+}
