@@ -1,11 +1,12 @@
 // The state of the interface, and what the captain can do to it. It uses no ports.
 import ./field { Field, Heading, Player, Stride }
+import ./flight { Flight }
 import ./shots { Shot }
 
-pub data App { batter: Text, shots: List<Shot>, field: Field, selected: Player = 0 }
+pub data App { batter: Text, flights: List<Flight>, field: Field, selected: Player = 0 }
 
-pub fn App.new(batter: Str, take shots: List<Shot>) -> App {
-  App { batter, shots, field: Field.standard() }
+pub fn App.new(batter: Str, shots: [Shot]) -> App {
+  App { batter, flights: shots.map(shot => Flight.of(shot)), field: Field.standard() }
 }
 
 pub fn App.select_next(edit self, step: Int) {

@@ -18,6 +18,7 @@ pub const selected_style = Style {
 
 pub fn draw(edit frame: Frame, state: App) {
   var picture = Picture.new(frame.columns, frame.rows)
+  for flight in state.flights { picture.symbol(flight.end, '×', :white) }
   picture.label(ground.striker, '▼', striker_style)
   for player, spot in state.field.spots {
     style = if player == state.selected { selected_style } else { player_style }

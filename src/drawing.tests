@@ -1,4 +1,5 @@
 import ./ground { Spot }
+import ./shots { Shot }
 
 // This is the size of the drawing on an 80 by 24 screen.
 fn drawn(state: App) -> Text {
@@ -32,4 +33,9 @@ test "all eleven are drawn, even in a huddle" {
 
   text = drawn(state)
   expect "123456789WB▼".char_list().all(mark => text.count("{mark}") == 1)
+}
+
+test "a shot is marked where it ends" {
+  text = drawn(App.new("okafor", [Shot { direction: 270.0, distance: 45.0, height: 0.0 }]))
+  expect place_of(text, '×') == (36, 8)
 }

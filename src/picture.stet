@@ -99,6 +99,12 @@ fn Picture.plot(edit self, off: F64, forward: F64, color: Color) {
   if cell.symbol is none { cell.style.color = color }
 }
 
+pub fn Picture.symbol(edit self, spot: Spot, symbol: Char, color: Color) {
+  (column, row) = @cell_at(spot)
+  edit cell = @cells[@index(column, row) else return]
+  if not cell.is_label { (cell.symbol, cell.style.color) = (symbol, color) }
+}
+
 // A label goes in the nearest cell that has none, so that close fielders don't hide each other.
 pub fn Picture.label(edit self, spot: Spot, symbol: Char, style: Style) {
   (column, row) = @cell_at(spot)

@@ -32,7 +32,7 @@ pub fn show(edit state: App) {
 }
 
 fn heading(state: App) {
-  ui.label("{state.batter}, {state.shots.size.with_noun("shot", "shots")}", style: Style {
+  ui.label("{state.batter}, {state.flights.size.with_noun("shot", "shots")}", style: Style {
     bold: true,
   })
 }
