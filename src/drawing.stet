@@ -1,29 +1,72 @@
 // What's drawn on the picture of the ground.
-import extra/tui { Frame, Style }
+import extra/tui { Color, Frame, Style }
 import ./app { App }
 import ./field
+import ./flight { Runs }
 import ./ground
 import ./picture { Picture }
 
+const stopped_color: Color = :numbered(87)
+const missed_color: Color = :numbered(217)
+const selected_color: Color = :numbered(220)
+
 const player_style = Style { color: :numbered(16), background: :numbered(231), bold: true }
+const gap_style = Style { color: :numbered(231), background: :numbered(160), bold: true }
 const striker_style = Style { color: :numbered(16), background: :numbered(137) }
 
 // This is reversed so that it still stands out on a terminal with no colours.
 pub const selected_style = Style {
-  color: :numbered(220),
+  color: selected_color,
   background: :numbered(16),
   bold: true,
   reverse: true,
 }
 
+// These are small letters because B is the bowler.
+pub fn gap_mark(rank: Size) -> Char { "abc".char_list()[rank] }
+
 pub fn draw(edit frame: Frame, state: App) {
   var picture = Picture.new(frame.columns, frame.rows)
-  for flight in state.flights { picture.symbol(flight.end, '×', :white) }
+  draw_shots(edit picture, state)
   picture.label(ground.striker, '▼', striker_style)
-  for player, spot in state.field.spots {
+  for player, spot in state.board.field.spots {
     style = if player == state.selected { selected_style } else { player_style }
     picture.label(spot, field.mark(player), style)
   }
 
+  for rank, gap in state.board.gaps { picture.label(gap.spot, gap_mark(rank), gap_style) }
   picture.draw(edit frame)
+}
+
+// A line for every shot would hide the ground, so only the gaps' and the selected player's get one.
+fn draw_shots(edit picture: Picture, state: App) {
+  for gap in state.board.gaps {
+    for shot in gap.shots {
+      picture.line_from_bat(state.board.flights[shot].end, missed_color)
+    }
+  }
+
+  for shot, flight in state.board.flights {
+    stop = state.board.report.stops[shot] else continue
+    spot = flight.waypoints[stop.waypoint].spot
+    is_selected = stop.player == state.selected
+    if is_selected { picture.line_from_bat(spot, selected_color) }
+    picture.symbol(
+      spot,
+      if stop.is_catch { '◊' } else { '•' },
+      if is_selected { selected_color } else { stopped_color },
+    )
+  }
+
+  // These come last, because they matter most.
+  for shot, flight in state.board.flights {
+    if state.board.report.stops[shot] is not none { continue }
+    picture.symbol(flight.end, missed_symbol(flight.runs), missed_color)
+  }
+}
+
+table missed_symbol(runs: Runs) -> Char {
+  0     => '·'
+  1..=5 => '×'
+  6     => '*'
 }

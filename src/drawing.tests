@@ -1,7 +1,7 @@
 import ./ground { Spot }
 import ./shots { Shot }
 
-// This is the size of the drawing on an 80 by 24 screen.
+// This is about the size of the drawing on an 80 by 24 screen.
 fn drawn(state: App) -> Text {
   var frame = Frame.new((43, 21))
   draw(edit frame, state)
@@ -28,14 +28,22 @@ test "all eleven are drawn, even in a huddle" {
   var state = App.new("okafor", [])
   for player in 0..9 {
     spot = Spot { off: off + player % 3, forward: forward + player / 3 }
-    state.field = state.field.moved(player, spot) else panic("the spot is free")
+    state.board.set_field(state.board.field.moved(player, spot) else panic("the spot is free"))
   }
 
   text = drawn(state)
   expect "123456789WB▼".char_list().all(mark => text.count("{mark}") == 1)
 }
 
-test "a shot is marked where it ends" {
-  text = drawn(App.new("okafor", [Shot { direction: 270.0, distance: 45.0, height: 0.0 }]))
-  expect place_of(text, '×') == (36, 8)
+test "a shot is marked where it's fielded, or else where it ends" {
+  text = drawn(App.new("okafor", [
+    Shot { direction: 270.0, distance: 45.0, height: 0.0 },
+    Shot { direction: 38.0, distance: 90.0, height: 0.0 },
+    Shot { direction: 48.0, distance: 200.0, height: 0.0 },
+    Shot { direction: 90.0, distance: 90.0, height: 20.0 },
+  ]))
+  expect place_of(text, '•') == (28, 8)
+  expect place_of(text, '×') == (7, 17)
+  expect place_of(text, 'a') == (4, 16)
+  expect place_of(text, '*') == (1, 8)
 }

@@ -18,7 +18,11 @@ pub type Runs = Int where 0 <= it <= 6
 // distance from it is at most `reach_squared`.
 pub data Waypoint { spot: Spot, reach_squared: Size, is_airborne: Bool }
 
+pub type WholeDegrees = Int where 0 <= it < 360
+
 pub data Flight {
+  // From straight down the ground, round by the off side.
+  degrees: WholeDegrees,
   // What the shot scores if nobody reaches it.
   runs: Runs,
   // Where it comes to rest or crosses the rope.
@@ -66,6 +70,7 @@ fn Path.next(self, along: F64) -> F64 {
 }
 
 pub fn Flight.of(shot: Shot) -> Flight {
+  degrees = (shot.direction.to_int(0, 360) else panic("a direction is in range")) % 360
   path = Path.of(shot)
   var waypoints = List<Waypoint>(), along = 0.0
   loop {
@@ -73,7 +78,7 @@ pub fn Flight.of(shot: Shot) -> Flight {
     spot = spot_along(shot.direction, along)
     is_airborne = path.is_airborne(along)
     if not spot.is_on_ground() {
-      return Flight { runs: if is_airborne { 6 } else { 4 }, end: spot, waypoints }
+      return Flight { degrees, runs: if is_airborne { 6 } else { 4 }, end: spot, waypoints }
     }
 
     time = path.time_at(along)
@@ -82,7 +87,7 @@ pub fn Flight.of(shot: Shot) -> Flight {
     }
 
     if along >= path.carry + path.roll {
-      return Flight { runs: runs_taken(along), end: spot, waypoints }
+      return Flight { degrees, runs: runs_taken(along), end: spot, waypoints }
     }
   }
 }

@@ -99,6 +99,14 @@ fn Picture.plot(edit self, off: F64, forward: F64, color: Color) {
   if cell.symbol is none { cell.style.color = color }
 }
 
+pub fn Picture.line_from_bat(edit self, to: Spot, color: Color) {
+  steps = (to.metres_from_bat() * @dots_per_metre()).ceil().to_int_clamped(1, 4 * @rows + 1)
+  for step in 1..=steps {
+    share = F64(step) / F64(steps)
+    @plot(share * F64(to.off), share * F64(to.forward), color)
+  }
+}
+
 pub fn Picture.symbol(edit self, spot: Spot, symbol: Char, color: Color) {
   (column, row) = @cell_at(spot)
   edit cell = @cells[@index(column, row) else return]

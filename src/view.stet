@@ -4,9 +4,8 @@ import extra/tui { Key, Style }
 import ./app { App }
 import ./drawing
 import ./field { Heading }
-import ./positions
+import ./side_panel
 
-const side_width = 36
 const long_stride = 3
 const short_stride = 1
 
@@ -23,7 +22,7 @@ pub fn show(edit state: App) {
   heading(state)
   ui.row(height: :fill, gap: 1, () => {
     ui.canvas((edit frame) => drawing.draw(edit frame, state))
-    ui.column(width: :fixed(side_width), () => player_table(state))
+    ui.column(width: :fixed(side_panel.width), () => side_panel.show(state))
   })
 
   handle_selection(edit state)
@@ -32,18 +31,9 @@ pub fn show(edit state: App) {
 }
 
 fn heading(state: App) {
-  ui.label("{state.batter}, {state.flights.size.with_noun("shot", "shots")}", style: Style {
+  ui.label("{state.batter}, {state.board.flights.size.with_noun("shot", "shots")}", style: Style {
     bold: true,
   })
-}
-
-fn player_table(state: App) {
-  for player, spot in state.field.spots {
-    name = positions.of_player(state.field, player)
-    ui.label("{field.mark(player)} {name} {spot.metres_from_bat().to_fixed(0)} m", style: Style {
-      reverse: player == state.selected,
-    })
-  }
 }
 
 fn handle_selection(edit state: App) {

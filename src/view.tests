@@ -1,10 +1,21 @@
 // A Session runs the view with no terminal.
 import extra/tui { Frame }
 import ./ground { Spot }
+import ./shots { Shot }
 
 const left = "\x1b[D"
 const shift_down = "\x1b[1;2B"
 const shift_tab = "\x1b[Z"
+
+// A cut to point, two drives through extra cover and a six.
+fn new_app() -> App {
+  App.new("okafor", [
+    Shot { direction: 90.0, distance: 80.0, height: 0.0 },
+    Shot { direction: 38.0, distance: 90.0, height: 0.0 },
+    Shot { direction: 39.0, distance: 90.0, height: 0.0 },
+    Shot { direction: 300.0, distance: 90.0, height: 20.0 },
+  ])
+}
 
 fn render(edit session: ui.Session, edit state: App) -> Frame {
   session.render((edit provider) => with ui.View = edit provider { show(edit state) })
@@ -12,7 +23,7 @@ fn render(edit session: ui.Session, edit state: App) -> Frame {
 
 // Returns the state and the text of an 80 by 24 screen after these keys are typed.
 fn after_typing(keys: Str) -> (App, Text) {
-  var state = App.new("okafor", []), session = ui.Session.new((80, 24))
+  var state = new_app(), session = ui.Session.new((80, 24))
   session.send_keys(keys, uses_alt: false)
   frame = render(edit session, edit state)
   (state, frame.text())
@@ -29,9 +40,9 @@ test "a player is picked by their mark, or in turn" {
 }
 
 test "an arrow moves the player three metres, or one with Shift" {
-  expect state_after("3{left}{shift_down}").field.spots[2] == Spot { off: 27, forward: 1 }
-  expect state_after("3hJ").field.spots[2] == Spot { off: 27, forward: 1 }
-  expect screen_after("3h").contains("27 m")
+  expect state_after("3{left}{shift_down}").board.field.spots[2] == Spot { off: 27, forward: 1 }
+  expect state_after("3hJ").board.field.spots[2] == Spot { off: 27, forward: 1 }
+  expect screen_after("3h").contains("3 point                27")
 }
 
 test "a position's name follows the player" {
@@ -40,6 +51,17 @@ test "a position's name follows the player" {
 }
 
 test "a screen of any size can be drawn" (columns: u8, rows: u8) {
-  var state = App.new("okafor", []), session = ui.Session.new((Int(columns), Int(rows)))
+  var state = new_app(), session = ui.Session.new((Int(columns), Int(rows)))
   _ = render(edit session, edit state)
+}
+
+test "the figures follow each move" {
+  expect screen_after("").contains("3 point                24    1  0    4")
+  expect screen_after("").contains("Saves 4 of 18 runs, concedes 14")
+  expect screen_after("3hhhh").contains("Saves 3 of 18 runs, concedes 15")
+}
+
+test "a gap is listed until it's filled" {
+  expect screen_after("").contains("a deep extra cover              2    8")
+  expect not screen_after("4jjj").contains("a deep extra cover")
 }

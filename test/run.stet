@@ -30,9 +30,9 @@ fn main() {
   :started(child) = exec.start("{program} okafor.csv", options) else panic("it didn't start")
   terminal = Exec.stream(child, :input) else panic("it has no terminal")
   var screen = tui.Pane.new(80, 24, 0)
-  wait_for(terminal, edit screen, "15 m")
-  terminal.add("3hh".bytes)
-  wait_for(terminal, edit screen, "30 m")
+  wait_for(terminal, edit screen, "Saves 2 of 6 runs")
+  terminal.add("4jj".bytes)
+  wait_for(terminal, edit screen, "Saves 6 of 6 runs")
   terminal.add("q".bytes)
 
   // Read to the end, since it can't end while the terminal's buffer is full.

@@ -1,0 +1,104 @@
+// Which shots a field reaches, who gets the credit, and how many runs that saves.
+import ./field { Field, Player }
+import ./flight { Flight, Runs, Waypoint }
+import ./ground { Spot }
+
+// A shot that was caught or cut off. `waypoint` is a position in its flight's list.
+pub data Stop { player: Player, waypoint: Size, is_catch: Bool, saved: Runs }
+
+// One player's part in a report. Their stops include their catches.
+pub data Share { stops: Size = 0, catches: Size = 0, saved: Size = 0 }
+
+pub data Report {
+  // One for each shot, which is none if nobody reaches it.
+  stops: List<Stop?>,
+  shares: [Share; 11],
+  conceded: Size,
+}
+
+pub fn Report.saved(self) -> Int { @shares.sum(share => share.saved) }
+
+pub fn reaches(from: Spot, waypoint: Waypoint) -> Bool {
+  from.squared_distance(waypoint.spot) <= waypoint.reach_squared
+}
+
+// A catch or a stop inside the circle gives nothing away. A stop outside it allows a single.
+pub fn runs_saved_at(waypoint: Waypoint, runs: Runs) -> Runs {
+  claim result <= runs
+
+  allows_single = runs > 0 and not waypoint.is_airborne and not waypoint.spot.is_inside_circle()
+  if allows_single { runs - 1 } else { runs }
+}
+
+spec fn is_in_time(from: Spot, waypoint: Waypoint) -> Bool {
+  across = from.off - waypoint.spot.off
+  along = from.forward - waypoint.spot.forward
+  across * across + along * along <= waypoint.reach_squared
+}
+
+spec fn beats_everyone(setting: Field, waypoints: [Waypoint]) -> Bool {
+  every waypoint in waypoints {
+    every player in 0..11 { not is_in_time(setting.spots[player], waypoint) }
+  }
+}
+
+// A shot goes to a player who gets to it in time, at the first place where anyone can. It only goes
+// to nobody if nobody can.
+spec fn is_fair(stop: Stop?, flight: Flight, setting: Field) -> Bool {
+  made = stop else return beats_everyone(setting, flight.waypoints)
+  made.waypoint < flight.waypoints.size
+    and is_in_time(setting.spots[made.player], flight.waypoints[made.waypoint])
+    and beats_everyone(setting, flight.waypoints[..made.waypoint])
+    and made.saved <= flight.runs
+}
+
+// If several can reach the ball at once, the nearest takes it, and then the lowest number.
+fn nearest_in_time(setting: Field, waypoint: Waypoint) -> Player? {
+  nearest = setting.spots.find_min_by(spot => spot.squared_distance(waypoint.spot))
+    else panic("a field has players")
+  if reaches(setting.spots[nearest], waypoint) { nearest } else { none }
+}
+
+pub fn judge(flight: Flight, setting: Field) -> Stop? {
+  claim is_fair(result, flight, setting)
+
+  for index, waypoint in flight.waypoints {
+    player = nearest_in_time(setting, waypoint) else continue
+    saved = runs_saved_at(waypoint, flight.runs)
+    return Stop { player, waypoint: index, is_catch: waypoint.is_airborne, saved }
+  }
+
+  none
+}
+
+pub fn assess(flights: [Flight], setting: Field) -> Report {
+  claim result.stops.size == flights.size
+  claim every shot in 0..flights.size { is_fair(result.stops[shot], flights[shot], setting) }
+
+  // Each player is credited with just their own stops, and no shot is counted twice.
+  claim every player in 0..11 {
+    result.shares[player].stops == result.stops.count(stop => stop?.player == player)
+  }
+
+  claim result.shares.sum(share => share.stops) + result.stops.count(stop => stop is none)
+    == flights.size
+
+  // Every run is either conceded, or saved by one player.
+  claim result.shares.sum(share => share.saved) + result.conceded
+    == flights.sum(flight => flight.runs)
+
+  var stops = List<Stop?>(), shares = [Share {}; 11], conceded: Size = 0
+  for flight in flights {
+    stop = judge(flight, setting)
+    if stop is some(made) { shares[made.player] = shares[made.player].with_stop(made) }
+    conceded += flight.runs - (stop?.saved else 0)
+    stops.push(stop)
+  }
+
+  Report { stops, shares, conceded }
+}
+
+fn Share.with_stop(self, stop: Stop) -> Share {
+  catches = if stop.is_catch { @catches + 1 } else { @catches }
+  Share { stops: @stops + 1, catches, saved: @saved + stop.saved }
+}

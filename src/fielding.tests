@@ -1,0 +1,58 @@
+import ./shots { Shot }
+
+const point = 2
+const cover = 3
+
+fn hit(direction: F64, distance: F64, height: F64) -> Flight {
+  Flight.of(Shot { direction, distance, height })
+}
+
+fn moved(player: Player, off: Int, forward: Int) -> Field {
+  Field.standard().moved(player, Spot { off, forward }) else panic("the spot is free")
+}
+
+test "a four that's hit straight to point saves all four runs" {
+  expect judge(hit(90.0, 80.0, 0.0), Field.standard())
+    is some(Stop { player: 2, is_catch: false, saved: 4, .. })
+}
+
+test "a sweeper turns a four into a single" {
+  expect judge(hit(90.0, 80.0, 0.0), moved(point, 55, 0))?.saved == 3
+}
+
+test "a hard shot beats the ring, and a gentle one on the same line doesn't" {
+  expect judge(hit(38.0, 90.0, 0.0), Field.standard()) is none
+  expect judge(hit(38.0, 35.0, 0.0), Field.standard())?.saved == 2
+}
+
+test "a lofted shot clears the ring, and is caught in the deep" {
+  lofted = hit(90.0, 50.0, 10.0)
+  expect judge(lofted, Field.standard()) is none
+  expect judge(lofted, moved(point, 55, 3))
+    is some(Stop { player: 2, is_catch: true, saved: 3, .. })
+}
+
+test "an edge carries to slip" {
+  expect judge(hit(160.0, 16.0, 1.0), Field.standard())
+    is some(Stop { player: 0, is_catch: true, .. })
+}
+
+test "a shot that two could reach is credited to the first" {
+  report = assess([hit(90.0, 80.0, 0.0)], moved(cover, 55, 0))
+  expect report.shares[point] == Share { stops: 1, saved: 4 } and report.shares[cover] == Share {}
+}
+
+test "a shot between two who are equally near is credited to one" {
+  report = assess(
+    [hit(90.0, 80.0, 0.0)],
+    moved(point, 24, 2).moved(cover, Spot { off: 24, forward: -2 }) else panic("it's free"),
+  )
+  expect report.shares.map(share => share.stops) == [0, 0, 1, 0, 0, 0, 0, 0, 0, 0, 0]
+}
+
+test "a report adds up" {
+  report =
+    assess([hit(90.0, 80.0, 0.0), hit(38.0, 90.0, 0.0), hit(300.0, 90.0, 20.0)], Field.standard())
+  expect report.saved() == 4 and report.conceded == 10
+  expect assess([], Field.standard()).saved() == 0
+}
