@@ -4,13 +4,15 @@ import extra/tui { Style }
 import ./app { App }
 import ./board { Board }
 import ./drawing
-import ./field { Player }
+import ./field { Field, Player }
 import ./fielding { Report }
 import ./gaps { Gap }
 import ./positions
+import ./restrictions { Restrictions, Zone }
 
 pub const width = 38
 
+pub const warning_style = Style { color: :red, bold: true }
 const heading_style = Style { bold: true, underline: true }
 
 pub fn show(state: App) {
@@ -22,6 +24,7 @@ pub fn show(state: App) {
 
   totals(state.board.report)
   gap_table(state.board.gaps)
+  restriction_table(state.restrictions, state.board.field)
 }
 
 // If there isn't room for both, the name is cut short and not the figures.
@@ -58,4 +61,21 @@ fn gap_table(costliest: [Gap]) {
       table_row("{drawing.gap_mark(rank)} {positions.of_spot(gap.spot)}", numbers, Style {})
     }
   })
+}
+
+fn restriction_table(rules: Restrictions, setting: Field) {
+  table_row("  Restrictions", "", heading_style)
+  for pair in Zone.all.chunks(2) {
+    ui.row(height: :fixed(1), () => {
+      for zone in pair {
+        is_broken = rules.is_broken(zone, setting)
+        bound = "{if zone.is_minimum { "≥" } else { "≤" }} {rules.limit(zone)}"
+        ui.label(
+          "{if is_broken { "!" } else { " " }} {zone.label} {zone.fielders(setting)} ({bound})",
+          style: if is_broken { warning_style } else { Style {} },
+          width: :fixed(if zone == pair[0] { 20 } else { 18 }),
+        )
+      }
+    })
+  }
 }

@@ -2,8 +2,10 @@
 import extra/term_ui as ui
 import extra/tui { Key, Style }
 import ./app { App }
+import ./dialogs
 import ./drawing
 import ./field { Heading }
+import ./restrictions { Zone }
 import ./side_panel
 
 const long_stride = 3
@@ -25,15 +27,31 @@ pub fn show(edit state: App) {
     ui.column(width: :fixed(side_panel.width), () => side_panel.show(state))
   })
 
+  status_line(state)
   handle_selection(edit state)
   handle_arrows(edit state)
+  if ui.is_pressed(:char('r')) { state.dialog = :restrictions(0) }
   if ui.is_pressed(:char('q')) { ui.quit() }
+  dialogs.show(edit state)
 }
 
 fn heading(state: App) {
   ui.label("{state.batter}, {state.board.flights.size.with_noun("shot", "shots")}", style: Style {
     bold: true,
   })
+}
+
+// The captain may pass through a field that isn't allowed on the way to one that is, so a broken
+// restriction is only a warning.
+fn status_line(state: App) {
+  rules = state.restrictions
+  broken =
+    Zone.all.first_where(zone => rules.is_broken(zone, state.board.field)) else return ui.label("")
+  rule = dialogs.restriction_text(rules.limit(broken), broken)
+  ui.label(
+    "Not allowed: {rule}, and this field has {broken.fielders(state.board.field)}.",
+    style: side_panel.warning_style,
+  )
 }
 
 fn handle_selection(edit state: App) {

@@ -1,9 +1,12 @@
 // A Session runs the view with no terminal.
 import extra/tui { Frame }
 import ./ground { Spot }
+import ./restrictions { Restrictions }
 import ./shots { Shot }
 
 const left = "\x1b[D"
+const down = "\x1b[B"
+const escape = "\x1b"
 const shift_down = "\x1b[1;2B"
 const shift_tab = "\x1b[Z"
 
@@ -64,4 +67,17 @@ test "the figures follow each move" {
 test "a gap is listed until it's filled" {
   expect screen_after("").contains("a deep extra cover              2    8")
   expect not screen_after("4jjj").contains("a deep extra cover")
+}
+
+test "restrictions are entered with digits or arrows" {
+  state = state_after("r3{down}{left}{left}{down}{down}{left}\r")
+  expect state.restrictions == Restrictions { most_outside_circle: 3, most_on_leg_side: 7 }
+  expect state.dialog is none and state.selected == 0
+}
+
+test "a field that breaks a restriction is flagged" {
+  expect not screen_after("r2{escape}").contains("Not allowed")
+  screen = screen_after("r2{escape}3hh")
+  expect screen.contains("! outside 3 (≤ 2)")
+  expect screen.contains("Not allowed: at most 2 outside the circle, and this field has 3.")
 }
