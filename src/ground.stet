@@ -31,6 +31,18 @@ pub fn Spot.is_on_ground(self) -> Bool {
   @squared_distance(middle) <= boundary_radius * boundary_radius
 }
 
+pub fn all_spots() -> List<Spot> {
+  var spots = List<Spot>()
+  for along in -boundary_radius..=boundary_radius {
+    for off in -boundary_radius..=boundary_radius {
+      spot = Spot { off, forward: middle_of_pitch + along }
+      if spot.is_on_ground() { spots.push(spot) }
+    }
+  }
+
+  spots
+}
+
 pub fn Spot.is_on_pitch(self) -> Bool {
   -1 <= @off <= 1 and strikers_stumps <= @forward <= bowlers_stumps
 }

@@ -1,0 +1,118 @@
+import random
+import ./fielding
+import ./positions
+import ./shots { Shot }
+
+const no_limits = Restrictions {}
+
+fn hit(direction: F64, distance: F64, height: F64) -> Flight {
+  Flight.of(Shot { direction, distance, height })
+}
+
+// Two catches at deep midwicket, and a four through extra cover.
+fn slogs() -> List<Flight> {
+  [hit(300.0, 56.0, 8.0), hit(303.0, 57.0, 8.0), hit(38.0, 90.0, 0.0)]
+}
+
+fn suggested(flights: [Flight], rules: Restrictions, only: Player? = none) -> Suggestion {
+  best_move(flights, Field.standard(), rules, only) else panic("there's a move")
+}
+
+test "the best move fills the costliest gap" {
+  move = suggested(slogs(), no_limits)
+  expect move.gain == 8 and positions.of_spot(move.spot()) == "deep midwicket"
+}
+
+test "with the outfield full, only someone who is already out there can go deep" {
+  rules = Restrictions { most_outside_circle: 2 }
+  expect suggested(slogs(), rules).player is 1 | 8
+  cover = suggested(slogs(), rules, only: 3)
+  expect cover.gain == 4 and cover.spot().is_inside_circle()
+}
+
+test "nothing is suggested if no move saves more" {
+  expect best_move([hit(90.0, 80.0, 0.0)], Field.standard(), no_limits, none) is none
+  expect best_move([], Field.standard(), no_limits, none) is none
+}
+
+test "the bowler and the wicketkeeper aren't moved" {
+  expect best_move(slogs(), Field.standard(), no_limits, each(field.keeper, field.bowler)) is none
+}
+
+test "a field that isn't allowed is put right, even at a cost" {
+  // Third man and fine leg each catch one that would roll on for four.
+  skied = [hit(142.0, 50.0, 15.0), hit(208.0, 50.0, 15.0)]
+  rules = Restrictions { most_outside_circle: 1 }
+  move = suggested(skied, rules)
+  expect move.gain == -4 and rules.allow(move.field)
+}
+
+test "nothing is suggested if one move can't put the field right" {
+  expect best_move(slogs(), Field.standard(), Restrictions { most_outside_circle: 0 }, none) is none
+}
+
+// Tries every spot for one player, and judges each whole field from scratch.
+fn most_saved_by_trying(
+  flights: [Flight],
+  setting: Field,
+  rules: Restrictions,
+  player: Player,
+) -> Int? {
+  var totals = List<Int>()
+  for off in -70..=70 {
+    for forward in -70..=70 {
+      after = setting.moved(player, Spot { off, forward }) else continue
+      if rules.allow(after) { totals.push(fielding.assess(flights, after).saved()) }
+    }
+  }
+
+  totals.max()
+}
+
+fn check_against_trying(flights: [Flight], setting: Field, rules: Restrictions, only: Player?) {
+  players: List<Player> = if only is some(player) { [player] } else { [0, 1, 2, 3, 4, 5, 6, 7, 8] }
+  most = players.filter_map(player => most_saved_by_trying(flights, setting, rules, player)).max()
+  before = fielding.assess(flights, setting).saved()
+  move = best_move(flights, setting, rules, only) else {
+    expect most is not some(saved) or (saved <= before and rules.allow(setting))
+    return
+  }
+
+  expect before + move.gain == most and fielding.assess(flights, move.field).saved() == most
+  expect move.gain > 0 or not rules.allow(setting)
+}
+
+fn random_flights(edit rng: random.Rng, count: Int) -> List<Flight> {
+  List.filled_by(count, _ => {
+    hit(
+      360.0 * rng.float(),
+      90.0 * rng.float(),
+      if rng.below(3) == 0 { 15.0 * rng.float() } else { 0.0 },
+    )
+  })
+}
+
+test "no move by any fielder beats the suggestion" {
+  set_time_limit(120s)
+  var rng = random.new(1)
+  rules = Restrictions { most_outside_circle: each(1, 2, 9), most_on_leg_side: 4 }
+  check_against_trying(random_flights(edit rng, 12), Field.standard(), rules, none)
+}
+
+test "no move by the chosen fielder beats the suggestion, from scattered fields" {
+  set_time_limit(120s)
+  var rng = random.new(each(0..40)), setting = Field.standard()
+  for _ in 0..6 {
+    spot = Spot { off: rng.below(121) - 60, forward: rng.below(121) - 51 }
+    setting = setting.moved(rng.below(9), spot) else continue
+  }
+
+  rules = Restrictions {
+    most_outside_circle: 3 + rng.below(4),
+    most_on_leg_side: 4 + rng.below(3),
+    most_behind_square_leg: 2 + rng.below(2),
+    fewest_close: rng.below(5) / 4,
+  }
+
+  check_against_trying(random_flights(edit rng, 12), setting, rules, rng.below(9))
+}
