@@ -4,7 +4,7 @@ import extra/tui { Style }
 import ./app { App }
 import ./restrictions { Limit, Zone }
 
-const hint_style = Style { dim: true }
+pub const hint_style = Style { dim: true }
 
 pub fn show(edit state: App) {
   match state.dialog else return {
@@ -14,7 +14,7 @@ pub fn show(edit state: App) {
 
 fn restrictions_dialog(edit state: App, row: Size) {
   ui.dialog("restrictions", "Restrictions", () => {
-    rules = state.restrictions
+    rules = state.board.restrictions
     picked = ui.list("zones", Zone.all.size, row, height: :fit, index => {
       ui.label(restriction_text(rules.limit(Zone.all[index]), Zone.all[index]))
     })

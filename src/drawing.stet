@@ -12,6 +12,7 @@ const selected_color: Color = :numbered(220)
 
 const player_style = Style { color: :numbered(16), background: :numbered(231), bold: true }
 const gap_style = Style { color: :numbered(231), background: :numbered(160), bold: true }
+pub const suggestion_style = Style { color: :numbered(16), background: :numbered(87), bold: true }
 const striker_style = Style { color: :numbered(16), background: :numbered(137) }
 
 // This is reversed so that it still stands out on a terminal with no colours.
@@ -34,6 +35,7 @@ pub fn draw(edit frame: Frame, state: App) {
     picture.label(spot, field.mark(player), style)
   }
 
+  if state.board.suggestion is some(move) { picture.label(move.spot(), '+', suggestion_style) }
   for rank, gap in state.board.gaps { picture.label(gap.spot, gap_mark(rank), gap_style) }
   picture.draw(edit frame)
 }

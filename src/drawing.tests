@@ -28,7 +28,8 @@ test "all eleven are drawn, even in a huddle" {
   var state = App.new("okafor", [])
   for player in 0..9 {
     spot = Spot { off: off + player % 3, forward: forward + player / 3 }
-    state.board.set_field(state.board.field.moved(player, spot) else panic("the spot is free"))
+    setting = state.board.field.moved(player, spot) else panic("the spot is free")
+    state.board.set(setting, state.board.restrictions)
   }
 
   text = drawn(state)

@@ -24,7 +24,7 @@ pub fn show(state: App) {
 
   totals(state.board.report)
   gap_table(state.board.gaps)
-  restriction_table(state.restrictions, state.board.field)
+  restriction_table(state.board.restrictions, state.board.field)
 }
 
 // If there isn't room for both, the name is cut short and not the figures.

@@ -5,8 +5,8 @@ import ./app { App }
 import ./dialogs
 import ./drawing
 import ./field { Heading }
-import ./restrictions { Zone }
 import ./side_panel
+import ./status
 
 const long_stride = 3
 const short_stride = 1
@@ -21,15 +21,21 @@ table Arrow | key: Key | letter: Char | capital: Char | heading: Heading {
 
 // This runs again after every key or timer, so the state changes only inside a handler.
 pub fn show(edit state: App) {
+  ui.intercept_keys(_ => {
+    state.notice.clear()
+    false
+  })
+
   heading(state)
   ui.row(height: :fill, gap: 1, () => {
     ui.canvas((edit frame) => drawing.draw(edit frame, state))
     ui.column(width: :fixed(side_panel.width), () => side_panel.show(state))
   })
 
-  status_line(state)
+  status.show(state)
   handle_selection(edit state)
   handle_arrows(edit state)
+  handle_suggestions(edit state)
   if ui.is_pressed(:char('r')) { state.dialog = :restrictions(0) }
   if ui.is_pressed(:char('q')) { ui.quit() }
   dialogs.show(edit state)
@@ -39,19 +45,6 @@ fn heading(state: App) {
   ui.label("{state.batter}, {state.board.flights.size.with_noun("shot", "shots")}", style: Style {
     bold: true,
   })
-}
-
-// The captain may pass through a field that isn't allowed on the way to one that is, so a broken
-// restriction is only a warning.
-fn status_line(state: App) {
-  rules = state.restrictions
-  broken =
-    Zone.all.first_where(zone => rules.is_broken(zone, state.board.field)) else return ui.label("")
-  rule = dialogs.restriction_text(rules.limit(broken), broken)
-  ui.label(
-    "Not allowed: {rule}, and this field has {broken.fielders(state.board.field)}.",
-    style: side_panel.warning_style,
-  )
 }
 
 fn handle_selection(edit state: App) {
@@ -73,4 +66,11 @@ fn handle_arrows(edit state: App) {
       state.step(arrow.heading, short_stride)
     }
   }
+}
+
+fn handle_suggestions(edit state: App) {
+  if ui.is_pressed(:char('s')) { state.suggest(none) }
+  if ui.is_pressed(:char('S')) { state.suggest(state.selected) }
+  if ui.is_pressed(:enter) { state.accept_suggestion() }
+  if ui.is_pressed(:escape) { state.board.drop_suggestion() }
 }

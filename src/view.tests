@@ -71,7 +71,7 @@ test "a gap is listed until it's filled" {
 
 test "restrictions are entered with digits or arrows" {
   state = state_after("r3{down}{left}{left}{down}{down}{left}\r")
-  expect state.restrictions == Restrictions { most_outside_circle: 3, most_on_leg_side: 7 }
+  expect state.board.restrictions == Restrictions { most_outside_circle: 3, most_on_leg_side: 7 }
   expect state.dialog is none and state.selected == 0
 }
 
@@ -80,4 +80,27 @@ test "a field that breaks a restriction is flagged" {
   screen = screen_after("r2{escape}3hh")
   expect screen.contains("! outside 3 (≤ 2)")
   expect screen.contains("Not allowed: at most 2 outside the circle, and this field has 3.")
+}
+
+test "a suggestion is shown first, and made only at Enter" {
+  screen = screen_after("s")
+  expect screen.contains("+ Move 4 to extra cover, 26 m from the bat: saves 8 more runs.")
+  expect screen.contains("Saves 4 of 18") and screen.count("+") == 2
+  expect screen_after("s\r").contains("Saves 12 of 18")
+  expect screen_after("s{escape}\r").contains("Saves 4 of 18")
+}
+
+test "S suggests a move for the selected fielder" {
+  expect screen_after("9S").contains("Move 9 to")
+  expect screen_after("wS").contains("only suggested for fielders 1 to 9")
+}
+
+test "a suggestion is withdrawn if the field or the restrictions change" {
+  expect state_after(each("s9h", "sr0\r")).board.suggestion is none
+}
+
+test "it says why there's no suggestion, until the next key" {
+  expect screen_after("s\rs").contains("No allowed move by one fielder saves more runs.")
+  expect not screen_after("s\rs1").contains("No allowed move")
+  expect screen_after("r0\rs").contains("No move by one fielder brings this field within")
 }

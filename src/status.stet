@@ -1,0 +1,51 @@
+// The two lines at the foot of the screen: what the captain should know now, and the keys.
+import extra/term_ui as ui
+import extra/tui { Style }
+import ./app { App }
+import ./board { Board }
+import ./dialogs
+import ./drawing
+import ./field
+import ./positions
+import ./restrictions { Zone }
+import ./side_panel
+import ./suggestion { Suggestion }
+
+const keys = "1-9 pick  ←↓↑→ move  s suggest  r restrictions  q quit"
+const suggestion_keys = "Enter make the move  Esc leave it"
+
+pub fn show(state: App) {
+  if not state.notice.is_empty() {
+    ui.label(state.notice, style: Style { bold: true })
+  } else if state.board.suggestion is some(move) {
+    ui.label(suggestion_text(move), style: drawing.suggestion_style)
+  } else {
+    ui.label(breach_text(state.board) else "", style: side_panel.warning_style)
+  }
+
+  ui.label(
+    if state.board.suggestion is none { keys } else { suggestion_keys },
+    style: dialogs.hint_style,
+  )
+}
+
+fn suggestion_text(move: Suggestion) -> Text {
+  effect = match move.gain.sign() {
+    1 => "saves {move.gain.with_noun("more run", "more runs")}"
+    0 => "makes the field legal"
+    else => "legal, but costs {(-move.gain).with_noun("run", "runs")}"
+  }
+
+  place = positions.of_player(move.field, move.player)
+  metres = move.spot().metres_from_bat().to_fixed(0)
+  "+ Move {field.mark(move.player)} to {place}, {metres} m from the bat: {effect}."
+}
+
+// The captain may pass through a field that isn't allowed on the way to one that is, so a broken
+// restriction is only a warning.
+fn breach_text(current: Board) -> Text? {
+  rules = current.restrictions
+  zone = try Zone.all.first_where(zone => rules.is_broken(zone, current.field))
+  rule = dialogs.restriction_text(rules.limit(zone), zone)
+  "Not allowed: {rule}, and this field has {zone.fielders(current.field)}."
+}
