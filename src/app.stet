@@ -1,6 +1,7 @@
 // The state of the interface, and what the captain can do to it. It uses no ports.
 import ./board { Board }
 import ./field { Field, Heading, Player, Stride }
+import ./ground { Hand }
 import ./restrictions { Limit, Restrictions, Zone }
 import ./shots { Shot }
 
@@ -15,8 +16,8 @@ pub data App {
   notice: Text = "",
 }
 
-pub fn App.new(batter: Str, shots: [Shot]) -> App {
-  App { batter, board: Board.new(shots, Field.standard(), Restrictions {}) }
+pub fn App.new(batter: Str, take shots: List<Shot>, hand: Hand) -> App {
+  App { batter, board: Board.new(shots, hand, Field.standard(), Restrictions {}) }
 }
 
 pub fn App.select_next(edit self, step: Int) {

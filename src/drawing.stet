@@ -3,7 +3,7 @@ import extra/tui { Color, Frame, Style }
 import ./app { App }
 import ./field
 import ./flight { Runs }
-import ./ground
+import ./ground { Hand }
 import ./picture { Picture }
 
 const stopped_color: Color = :numbered(87)
@@ -27,7 +27,7 @@ pub const selected_style = Style {
 pub fn gap_mark(rank: Size) -> Char { "abc".char_list()[rank] }
 
 pub fn draw(edit frame: Frame, state: App) {
-  var picture = Picture.new(frame.columns, frame.rows)
+  var picture = Picture.new(frame.columns, frame.rows, state.board.batting.hand)
   draw_shots(edit picture, state)
   picture.label(ground.striker, '▼', striker_style)
   for player, spot in state.board.field.spots {
@@ -38,17 +38,24 @@ pub fn draw(edit frame: Frame, state: App) {
   if state.board.suggestion is some(move) { picture.label(move.spot(), '+', suggestion_style) }
   for rank, gap in state.board.gaps { picture.label(gap.spot, gap_mark(rank), gap_style) }
   picture.draw(edit frame)
+  name_sides(edit frame, state.board.batting.hand)
+}
+
+fn name_sides(edit frame: Frame, hand: Hand) {
+  (left, right) = if hand is :right { ("OFF", "LEG") } else { ("LEG", "OFF") }
+  frame.put(0, 0, left, Style { dim: true })
+  frame.put(frame.columns - right.size, 0, right, Style { dim: true })
 }
 
 // A line for every shot would hide the ground, so only the gaps' and the selected player's get one.
 fn draw_shots(edit picture: Picture, state: App) {
   for gap in state.board.gaps {
     for shot in gap.shots {
-      picture.line_from_bat(state.board.flights[shot].end, missed_color)
+      picture.line_from_bat(state.board.batting.flights[shot].end, missed_color)
     }
   }
 
-  for shot, flight in state.board.flights {
+  for shot, flight in state.board.batting.flights {
     stop = state.board.report.stops[shot] else continue
     spot = flight.waypoints[stop.waypoint].spot
     is_selected = stop.player == state.selected
@@ -61,7 +68,7 @@ fn draw_shots(edit picture: Picture, state: App) {
   }
 
   // These come last, because they matter most.
-  for shot, flight in state.board.flights {
+  for shot, flight in state.board.batting.flights {
     if state.board.report.stops[shot] is not none { continue }
     picture.symbol(flight.end, missed_symbol(flight.runs), missed_color)
   }

@@ -18,14 +18,14 @@ fn place_of(text: Str, wanted: Char) -> (Int, Int) {
 }
 
 test "the wicketkeeper is above the striker, and point is on the left" {
-  text = drawn(App.new("okafor", []))
+  text = drawn(App.new("okafor", [], :right))
   expect place_of(text, 'W') == (21, 6) and place_of(text, '▼') == (21, 8)
   expect place_of(text, '3') == (13, 8) and place_of(text, '8') == (29, 8)
 }
 
 test "all eleven are drawn, even in a huddle" {
   (off, forward) = each((2, -4), (50, 9), (-1, -50))
-  var state = App.new("okafor", [])
+  var state = App.new("okafor", [], :right)
   for player in 0..9 {
     spot = Spot { off: off + player % 3, forward: forward + player / 3 }
     setting = state.board.field.moved(player, spot) else panic("the spot is free")
@@ -37,14 +37,33 @@ test "all eleven are drawn, even in a huddle" {
 }
 
 test "a shot is marked where it's fielded, or else where it ends" {
-  text = drawn(App.new("okafor", [
-    Shot { direction: 270.0, distance: 45.0, height: 0.0 },
-    Shot { direction: 38.0, distance: 90.0, height: 0.0 },
-    Shot { direction: 48.0, distance: 200.0, height: 0.0 },
-    Shot { direction: 90.0, distance: 90.0, height: 20.0 },
-  ]))
+  text = drawn(
+    App.new(
+      "okafor",
+      [
+        Shot { direction: 270.0, distance: 45.0, height: 0.0 },
+        Shot { direction: 38.0, distance: 90.0, height: 0.0 },
+        Shot { direction: 48.0, distance: 200.0, height: 0.0 },
+        Shot { direction: 90.0, distance: 90.0, height: 20.0 },
+      ],
+      :right,
+    )
+  )
   expect place_of(text, '•') == (28, 8)
   expect place_of(text, '×') == (7, 17)
   expect place_of(text, 'a') == (4, 16)
   expect place_of(text, '*') == (1, 8)
+}
+
+test "mirroring swaps the fielders' sides, and leaves the shots where they went" {
+  six = Shot { direction: 90.0, distance: 90.0, height: 20.0 }
+  right = drawn(App.new("okafor", [six], :right))
+  left = drawn(App.new("okafor", [six], :left))
+  expect place_of(left, '*') == place_of(right, '*')
+  expect right.starts_with("OFF") and left.starts_with("LEG")
+
+  for mark in "123456789WB".chars {
+    (column, row) = place_of(right, mark)
+    expect place_of(left, mark) == (42 - column, row)
+  }
 }

@@ -16,6 +16,17 @@ pub type Metres = Int where -200 <= it <= 200
 // `off` is towards the striker's off side, and `forward` is towards the bowler.
 pub data Spot { off: Metres, forward: Metres }
 
+// A field is always measured from the striker's own off side, so the same spots serve either hand.
+// Mirroring changes which way round they lie on the ground, under shots that stay where they went.
+pub table Hand | title: Str {
+  right        | "right-handed"
+  left         | "left-handed"
+}
+
+pub fn Hand.other(self) -> Hand {
+  if self is :right { :left } else { :right }
+}
+
 pub const striker = Spot { off: 0, forward: 0 }
 pub const middle = Spot { off: 0, forward: middle_of_pitch }
 

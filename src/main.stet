@@ -12,10 +12,11 @@ import ./view
 
 // Sets a cricket field over a batter's recorded shots.
 data Options {
-  shots: cli.File,  // a CSV file with the columns direction, distance and height
+  shots: cli.File,    // a CSV file with the columns direction, distance and height
+  left_handed: Bool,  // start with the field mirrored
 }
 
-Options is cli.Cli { shots as "SHOTS" }
+Options is cli.Cli { shots as "SHOTS", left_handed as "-l --left-handed" }
 
 type Failure { message: LogLine }
 
@@ -46,7 +47,8 @@ fn load_shots(file: cli.File) -> List<Shot> {
 
 fn run(options: Options) -> ui.Ending {
   batter = (options.shots.text().split('/').last() else "").trim_suffix(".csv")
-  var app = App.new(batter, load_shots(options.shots))
+  var app =
+    App.new(batter, load_shots(options.shots), if options.left_handed { :left } else { :right })
   run_on_screen(edit app) catch e { fail Failure { message: "can't use the terminal: {e}" } }
 }
 

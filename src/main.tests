@@ -23,7 +23,7 @@ test "q quits, and the terminal is put back" {
   Stdin.after(1s, "3h")
   Stdin.after(2s, "q")
   expect main() == 0 and Terminal.mode is :normal
-  expect Stdout.out.contains("okafor, 2 shots")
+  expect Stdout.out.contains("okafor, right-handed, 2 shots")
 }
 
 test "Ctrl-C isn't a success" {
@@ -54,4 +54,11 @@ test "a mistake in the shots is reported, with its line" {
 test "it says so if the shots are missing" {
   Fs.files.clear()
   expect main() == 1 and Log.lines.any(line => line.contains("can't read the shots"))
+}
+
+test "--left-handed starts with the field mirrored" {
+  run_as_written()
+  Env.arguments = ["--left-handed", "okafor.csv"]
+  Stdin.after(1s, "q")
+  expect main() == 0 and Stdout.out.contains("okafor, left-handed")
 }

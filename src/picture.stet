@@ -2,7 +2,7 @@
 // four down in each cell, which makes them about square.
 import math { tau }
 import extra/tui { Color, Frame, Style }
-import ./ground { Spot }
+import ./ground { Hand, Spot }
 
 const outfield_color: Color = :numbered(22)
 const infield_color: Color = :numbered(28)
@@ -18,11 +18,11 @@ const braille_bits: [[u8; 2]; 4] = [[1, 8], [2, 16], [4, 32], [64, 128]]
 // A label hides any symbol in its cell, and a symbol hides the dots.
 type Cell { dots: u8 = 0, symbol: Char? = none, is_label: Bool = false, style: Style = Style {} }
 
-pub type Picture { columns: Size, rows: Size, cells: List<Cell> }
+pub type Picture { columns: Size, rows: Size, hand: Hand, cells: List<Cell> }
 
 // Returns the ground with its markings, as large as fits.
-pub fn Picture.new(columns: Size, rows: Size) -> Picture {
-  var picture = Picture { columns, rows, cells: List.filled(columns * rows, Cell {}) }
+pub fn Picture.new(columns: Size, rows: Size, hand: Hand) -> Picture {
+  var picture = Picture { columns, rows, hand, cells: List.filled(columns * rows, Cell {}) }
   picture.paint_grass()
   picture.mark_out()
   picture
@@ -30,9 +30,10 @@ pub fn Picture.new(columns: Size, rows: Size) -> Picture {
 
 fn Picture.dots_per_metre(self) -> F64 { F64(min(2 * @columns, 4 * @rows)) / (2.0 * half_width) }
 
-// The striker is at the top, so the off side is on the left.
+// The striker is at the top, so a right-hander's off side is on the left.
 fn Picture.dot_at(self, off: F64, forward: F64) -> (Int, Int) {
-  x = F64(@columns) - off * @dots_per_metre()
+  rightwards = if @hand is :right { -off } else { off }
+  x = F64(@columns) + rightwards * @dots_per_metre()
   y = F64(2 * @rows) + (forward - F64(ground.middle_of_pitch)) * @dots_per_metre()
   (x.floor().to_int_clamped(-1, 2 * @columns), y.floor().to_int_clamped(-1, 4 * @rows))
 }

@@ -12,11 +12,11 @@ const long_stride = 3
 const short_stride = 1
 
 // The striker is at the top of the drawing, so a right-hander's off side is on the left.
-table Arrow | key: Key | letter: Char | capital: Char | heading: Heading {
-  left      | :left    | 'h'          | 'H'           | :off_side
-  down      | :down    | 'j'          | 'J'           | :ahead
-  up        | :up      | 'k'          | 'K'           | :back
-  right     | :right   | 'l'          | 'L'           | :leg_side
+table Arrow | key: Key | letter: Char | capital: Char | for_right: Heading | for_left: Heading {
+  left      | :left    | 'h'          | 'H'           | :off_side          | :leg_side
+  down      | :down    | 'j'          | 'J'           | :ahead             | :ahead
+  up        | :up      | 'k'          | 'K'           | :back              | :back
+  right     | :right   | 'l'          | 'L'           | :leg_side          | :off_side
 }
 
 // This runs again after every key or timer, so the state changes only inside a handler.
@@ -26,7 +26,7 @@ pub fn show(edit state: App) {
     false
   })
 
-  heading(state)
+  title_line(state)
   ui.row(height: :fill, gap: 1, () => {
     ui.canvas((edit frame) => drawing.draw(edit frame, state))
     ui.column(width: :fixed(side_panel.width), () => side_panel.show(state))
@@ -36,15 +36,16 @@ pub fn show(edit state: App) {
   handle_selection(edit state)
   handle_arrows(edit state)
   handle_suggestions(edit state)
+  if ui.is_pressed(:char('m')) { state.board.mirror() }
   if ui.is_pressed(:char('r')) { state.dialog = :restrictions(0) }
   if ui.is_pressed(:char('q')) { ui.quit() }
   dialogs.show(edit state)
 }
 
-fn heading(state: App) {
-  ui.label("{state.batter}, {state.board.flights.size.with_noun("shot", "shots")}", style: Style {
-    bold: true,
-  })
+fn title_line(state: App) {
+  batting = state.board.batting
+  count = batting.shots.size.with_noun("shot", "shots")
+  ui.label("{state.batter}, {batting.hand.title}, {count}", style: Style { bold: true })
 }
 
 fn handle_selection(edit state: App) {
@@ -58,12 +59,13 @@ fn handle_selection(edit state: App) {
 
 fn handle_arrows(edit state: App) {
   for arrow in Arrow.all {
+    heading = if state.board.batting.hand is :right { arrow.for_right } else { arrow.for_left }
     if ui.is_pressed(arrow.key) or ui.is_pressed(:char(arrow.letter)) {
-      state.step(arrow.heading, long_stride)
+      state.step(heading, long_stride)
     }
 
     if ui.is_pressed(arrow.key, mods: :shift) or ui.is_pressed(:char(arrow.capital)) {
-      state.step(arrow.heading, short_stride)
+      state.step(heading, short_stride)
     }
   }
 }

@@ -12,12 +12,16 @@ const shift_tab = "\x1b[Z"
 
 // A cut to point, two drives through extra cover and a six.
 fn new_app() -> App {
-  App.new("okafor", [
-    Shot { direction: 90.0, distance: 80.0, height: 0.0 },
-    Shot { direction: 38.0, distance: 90.0, height: 0.0 },
-    Shot { direction: 39.0, distance: 90.0, height: 0.0 },
-    Shot { direction: 300.0, distance: 90.0, height: 20.0 },
-  ])
+  App.new(
+    "okafor",
+    [
+      Shot { direction: 90.0, distance: 80.0, height: 0.0 },
+      Shot { direction: 38.0, distance: 90.0, height: 0.0 },
+      Shot { direction: 39.0, distance: 90.0, height: 0.0 },
+      Shot { direction: 300.0, distance: 90.0, height: 20.0 },
+    ],
+    :right,
+  )
 }
 
 fn render(edit session: ui.Session, edit state: App) -> Frame {
@@ -103,4 +107,11 @@ test "it says why there's no suggestion, until the next key" {
   expect screen_after("s\rs").contains("No allowed move by one fielder saves more runs.")
   expect not screen_after("s\rs1").contains("No allowed move")
   expect screen_after("r0\rs").contains("No move by one fielder brings this field within")
+}
+
+test "m mirrors the field, and the arrows still go the way they point" {
+  expect screen_after("m").contains("left-handed")
+  expect screen_after("m").contains("8 square leg           24    1  0    4")
+  expect state_after("m3{left}").board.field.spots[2] == Spot { off: 21, forward: 0 }
+  expect screen_after("mm") == screen_after("")
 }
