@@ -1,0 +1,79 @@
+// The captain's book: the restrictions for each stage of the match, and each bowler's field for it.
+import ./field { Field }
+import ./restrictions { Restrictions }
+
+pub type Name = Text where not it.is_blank(), "can't be blank"
+
+pub type Book {
+  pub readonly stages: Map<Name, Restrictions>,
+  // Each bowler's fields, by stage.
+  pub readonly bowlers: Map<Name, Map<Name, Field>>,
+}
+  claim @stages.size > 0 and @bowlers.size > 0
+
+// A field comes with the restrictions that it was set under, in case its stage is missing.
+pub data Entry { bowler: Name, stage: Name, field: Field, restrictions: Restrictions }
+
+// Setting something for a bowler or a stage that isn't in the book adds them. So a change can be
+// made to any book, and making it twice does no harm.
+pub type Change =
+  | set_field(Entry)
+  | set_restrictions(stage: Name, Restrictions)
+  | remove_bowler(Name)
+  | remove_stage(Name)
+
+// The stages of a one-day match, for the captain to adjust.
+pub fn Book.starter() -> Book {
+  var stages = Map<Name, Restrictions>(), bowlers = Map<Name, Map<Name, Field>>()
+  stages["Powerplay"] = one_day(2)
+  stages["Middle overs"] = one_day(4)
+  stages["Final overs"] = one_day(5)
+  bowlers["Anyone"] = Map()
+  Book { stages, bowlers }
+}
+
+fn one_day(most_outside_circle: restrictions.Limit) -> Restrictions {
+  Restrictions { most_outside_circle, most_on_leg_side: 5, most_behind_square_leg: 2 }
+}
+
+pub fn Book.saved_field(self, bowler: Str, stage: Str) -> Field? {
+  (try @bowlers.get(bowler)).get(stage)
+}
+
+pub fn Book.field_for(self, bowler: Str, stage: Str) -> Field {
+  @saved_field(bowler, stage) else Field.standard()
+}
+
+spec fn Change.names_field(self, bowler: Str, stage: Str) -> Bool {
+  match self {
+    :set_field(entry) => entry.bowler == bowler and entry.stage == stage
+    :set_restrictions(_, _) => false
+    :remove_bowler(name) => name == bowler
+    :remove_stage(name) => name == stage
+  }
+}
+
+// The last bowler and the last stage aren't removed.
+pub fn Book.apply(edit self, change: Change) {
+  claim if change is :set_field(entry) { @saved_field(entry.bowler, entry.stage) == entry.field }
+  claim if change is :set_restrictions(stage, rules) { @stages.get(stage) == rules }
+
+  // No other field is touched.
+  claim every bowler: Name, stage: Name {
+    change.names_field(bowler, stage)
+      or @saved_field(bowler, stage) == (old self).saved_field(bowler, stage)
+  }
+
+  match change {
+    :set_field(entry) => {
+      if not @stages.has(entry.stage) { @stages[entry.stage] = entry.restrictions }
+      @bowlers.get_or_insert(entry.bowler, Map()).put(entry.stage, entry.field)
+    }
+    :set_restrictions(stage, rules) => @stages[stage] = rules
+    :remove_bowler(bowler) => if @bowlers.size > 1 { @bowlers.retain((name, _) => name != bowler) }
+    :remove_stage(stage) => if @stages.size > 1 {
+      @stages.retain((name, _) => name != stage)
+      for _, edit fields in @bowlers { fields.swap_remove(stage) }
+    }
+  }
+}

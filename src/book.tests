@@ -1,0 +1,53 @@
+import ./ground { Spot }
+
+fn sweeper(metres: Int) -> Field {
+  Field.standard().moved(2, Spot { off: metres, forward: 0 }) else panic("the spot is free")
+}
+
+fn setting(bowler: Name, stage: Name, metres: Int) -> Change {
+  :set_field(Entry { bowler, stage, field: sweeper(metres), restrictions: Restrictions {} })
+}
+
+fn after(changes: [Change]) -> Book {
+  var book = Book.starter()
+  for change in changes { book.apply(change) }
+  book
+}
+
+test "the standard field is allowed at every stage of a new book" {
+  expect Book.starter().stages.all((_, rules) => rules.allow(Field.standard()))
+}
+
+test "each bowler has a field for each stage, which starts as the standard one" {
+  book = after([
+    setting("Patel", "Powerplay", 40),
+    setting("Patel", "Final overs", 50),
+    setting("Anyone", "Powerplay", 55),
+  ])
+  expect book.field_for("Patel", "Powerplay") == sweeper(40)
+  expect book.field_for("Patel", "Final overs") == sweeper(50)
+  expect book.field_for("Anyone", "Powerplay") == sweeper(55)
+  expect book.field_for("Patel", "Middle overs") == Field.standard()
+  expect book.stages == Book.starter().stages
+}
+
+test "removing a stage removes its fields, and keeps the others in order" {
+  book = after([setting("Patel", "Powerplay", 40), :remove_stage("Powerplay")])
+  expect book.stages.keys() == ["Middle overs", "Final overs"]
+  expect book.saved_field("Patel", "Powerplay") is none
+}
+
+test "a field for a stage that has gone brings the stage back" {
+  expect after([:remove_stage("Powerplay"), setting("Patel", "Powerplay", 40)]).stages
+    .has("Powerplay")
+}
+
+test "the last bowler and the last stage stay" {
+  book = after([
+    :remove_bowler("Anyone"),
+    :remove_stage("Powerplay"),
+    :remove_stage("Middle overs"),
+    :remove_stage("Final overs"),
+  ])
+  expect book.bowlers.keys() == ["Anyone"] and book.stages.keys() == ["Final overs"]
+}
