@@ -1,15 +1,15 @@
 // The state of the interface, and what the captain can do to it. It uses no ports.
-import ./board { Board }
-import ./field { Field, Heading, Player, Stride }
+import ./book { Book }
+import ./field { Heading, Player, Stride }
 import ./ground { Hand }
-import ./restrictions { Limit, Restrictions, Zone }
+import ./plan { Plan }
 import ./shots { Shot }
 
 pub type Dialog = | restrictions(row: Size)
 
 pub data App {
   batter: Text,
-  board: Board,
+  plan: Plan,
   selected: Player = 0,
   dialog: Dialog? = none,
   // This is shown until the next key.
@@ -17,26 +17,20 @@ pub data App {
 }
 
 pub fn App.new(batter: Str, take shots: List<Shot>, hand: Hand) -> App {
-  App { batter, board: Board.new(shots, hand, Field.standard(), Restrictions {}) }
+  App { batter, plan: Plan.new(Book.starter(), shots, hand) }
 }
 
 pub fn App.select_next(edit self, step: Int) {
   @selected = (@selected + step).floor_mod(field.player_count)
 }
 
-fn App.set_field(edit self, setting: Field) { @board.set(setting, @board.restrictions) }
-
 pub fn App.step(edit self, heading: Heading, stride: Stride) {
-  @set_field(@board.field.stepped(@selected, heading, stride) else return)
-}
-
-pub fn App.set_limit(edit self, zone: Zone, limit: Limit) {
-  @board.set(@board.field, @board.restrictions.with_limit(zone, limit))
+  @plan.set_field(@plan.board.field.stepped(@selected, heading, stride) else return)
 }
 
 pub fn App.suggest(edit self, only: Player?) {
-  @board.suggest(only)
-  if @board.suggestion is some(move) {
+  @plan.suggest(only)
+  if @plan.board.suggestion is some(move) {
     @selected = move.player
   } else {
     @notice = @why_no_move(only)
@@ -49,7 +43,7 @@ fn App.why_no_move(self, only: Player?) -> Text {
   }
 
   who = if only is some(player) { "fielder {field.mark(player)}" } else { "one fielder" }
-  if @board.restrictions.allow(@board.field) {
+  if @plan.board.restrictions.allow(@plan.board.field) {
     "No allowed move by {who} saves more runs."
   } else {
     "No move by {who} brings this field within the restrictions."
@@ -57,7 +51,7 @@ fn App.why_no_move(self, only: Player?) -> Text {
 }
 
 pub fn App.accept_suggestion(edit self) {
-  move = @board.suggestion else return
+  move = @plan.board.suggestion else return
   @selected = move.player
-  @set_field(move.field)
+  @plan.accept_suggestion()
 }

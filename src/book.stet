@@ -58,6 +58,11 @@ pub fn Book.apply(edit self, change: Change) {
   claim if change is :set_field(entry) { @saved_field(entry.bowler, entry.stage) == entry.field }
   claim if change is :set_restrictions(stage, rules) { @stages.get(stage) == rules }
 
+  // Setting a field never changes the restrictions that were entered.
+  claim if change is :set_field(_) {
+    every stage, rules in old @stages { @stages.get(stage) == rules }
+  }
+
   // No other field is touched.
   claim every bowler: Name, stage: Name {
     change.names_field(bowler, stage)

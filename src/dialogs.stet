@@ -13,8 +13,8 @@ pub fn show(edit state: App) {
 }
 
 fn restrictions_dialog(edit state: App, row: Size) {
-  ui.dialog("restrictions", "Restrictions", () => {
-    rules = state.board.restrictions
+  ui.dialog("restrictions", "Restrictions: {state.plan.stage}", () => {
+    rules = state.plan.board.restrictions
     picked = ui.list("zones", Zone.all.size, row, height: :fit, index => {
       ui.label(restriction_text(rules.limit(Zone.all[index]), Zone.all[index]))
     })
@@ -23,7 +23,7 @@ fn restrictions_dialog(edit state: App, row: Size) {
     ui.label("0-9 or ←→ set the number  Enter done", style: hint_style)
 
     zone = Zone.all[picked]
-    if typed_limit(rules.limit(zone)) is some(limit) { state.set_limit(zone, limit) }
+    if typed_limit(rules.limit(zone)) is some(limit) { state.plan.set_limit(zone, limit) }
     if ui.is_pressed(:enter) or ui.is_pressed(:escape) { state.dialog = none }
   })
 }

@@ -27,18 +27,18 @@ pub const selected_style = Style {
 pub fn gap_mark(rank: Size) -> Char { "abc".char_list()[rank] }
 
 pub fn draw(edit frame: Frame, state: App) {
-  var picture = Picture.new(frame.columns, frame.rows, state.board.batting.hand)
+  var picture = Picture.new(frame.columns, frame.rows, state.plan.board.batting.hand)
   draw_shots(edit picture, state)
   picture.label(ground.striker, '▼', striker_style)
-  for player, spot in state.board.field.spots {
+  for player, spot in state.plan.board.field.spots {
     style = if player == state.selected { selected_style } else { player_style }
     picture.label(spot, field.mark(player), style)
   }
 
-  if state.board.suggestion is some(move) { picture.label(move.spot(), '+', suggestion_style) }
-  for rank, gap in state.board.gaps { picture.label(gap.spot, gap_mark(rank), gap_style) }
+  if state.plan.board.suggestion is some(move) { picture.label(move.spot(), '+', suggestion_style) }
+  for rank, gap in state.plan.board.gaps { picture.label(gap.spot, gap_mark(rank), gap_style) }
   picture.draw(edit frame)
-  name_sides(edit frame, state.board.batting.hand)
+  name_sides(edit frame, state.plan.board.batting.hand)
 }
 
 fn name_sides(edit frame: Frame, hand: Hand) {
@@ -49,14 +49,14 @@ fn name_sides(edit frame: Frame, hand: Hand) {
 
 // A line for every shot would hide the ground, so only the gaps' and the selected player's get one.
 fn draw_shots(edit picture: Picture, state: App) {
-  for gap in state.board.gaps {
+  for gap in state.plan.board.gaps {
     for shot in gap.shots {
-      picture.line_from_bat(state.board.batting.flights[shot].end, missed_color)
+      picture.line_from_bat(state.plan.board.batting.flights[shot].end, missed_color)
     }
   }
 
-  for shot, flight in state.board.batting.flights {
-    stop = state.board.report.stops[shot] else continue
+  for shot, flight in state.plan.board.batting.flights {
+    stop = state.plan.board.report.stops[shot] else continue
     spot = flight.waypoints[stop.waypoint].spot
     is_selected = stop.player == state.selected
     if is_selected { picture.line_from_bat(spot, selected_color) }
@@ -68,8 +68,8 @@ fn draw_shots(edit picture: Picture, state: App) {
   }
 
   // These come last, because they matter most.
-  for shot, flight in state.board.batting.flights {
-    if state.board.report.stops[shot] is not none { continue }
+  for shot, flight in state.plan.board.batting.flights {
+    if state.plan.board.report.stops[shot] is not none { continue }
     picture.symbol(flight.end, missed_symbol(flight.runs), missed_color)
   }
 }

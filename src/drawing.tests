@@ -28,8 +28,8 @@ test "all eleven are drawn, even in a huddle" {
   var state = App.new("okafor", [], :right)
   for player in 0..9 {
     spot = Spot { off: off + player % 3, forward: forward + player / 3 }
-    setting = state.board.field.moved(player, spot) else panic("the spot is free")
-    state.board.set(setting, state.board.restrictions)
+    setting = state.plan.board.field.moved(player, spot) else panic("the spot is free")
+    state.plan.set_field(setting)
   }
 
   text = drawn(state)

@@ -19,12 +19,12 @@ pub fn show(state: App) {
   table_row("  Position", figures("m", "Stop", "Ct", "Runs"), heading_style)
   for player in 0..field.player_count {
     style = if player == state.selected { drawing.selected_style } else { Style {} }
-    player_row(state.board, player, style)
+    player_row(state.plan.board, player, style)
   }
 
-  totals(state.board.report)
-  gap_table(state.board.gaps)
-  restriction_table(state.board.restrictions, state.board.field)
+  totals(state.plan.board.report)
+  gap_table(state.plan.board.gaps)
+  restriction_table(state.plan.board.restrictions, state.plan.board.field)
 }
 
 // If there isn't room for both, the name is cut short and not the figures.

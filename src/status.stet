@@ -17,14 +17,14 @@ const suggestion_keys = "Enter make the move  Esc leave it"
 pub fn show(state: App) {
   if not state.notice.is_empty() {
     ui.label(state.notice, style: Style { bold: true })
-  } else if state.board.suggestion is some(move) {
+  } else if state.plan.board.suggestion is some(move) {
     ui.label(suggestion_text(move), style: drawing.suggestion_style)
   } else {
-    ui.label(breach_text(state.board) else "", style: side_panel.warning_style)
+    ui.label(breach_text(state.plan.board) else "", style: side_panel.warning_style)
   }
 
   ui.label(
-    if state.board.suggestion is none { keys } else { suggestion_keys },
+    if state.plan.board.suggestion is none { keys } else { suggestion_keys },
     style: dialogs.hint_style,
   )
 }

@@ -36,16 +36,27 @@ pub fn show(edit state: App) {
   handle_selection(edit state)
   handle_arrows(edit state)
   handle_suggestions(edit state)
-  if ui.is_pressed(:char('m')) { state.board.mirror() }
+  if ui.is_pressed(:char('m')) { state.plan.mirror() }
   if ui.is_pressed(:char('r')) { state.dialog = :restrictions(0) }
   if ui.is_pressed(:char('q')) { ui.quit() }
   dialogs.show(edit state)
 }
 
 fn title_line(state: App) {
-  batting = state.board.batting
+  batting = state.plan.board.batting
   count = batting.shots.size.with_noun("shot", "shots")
-  ui.label("{state.batter}, {batting.hand.title}, {count}", style: Style { bold: true })
+  ui.row(height: :fixed(1), gap: 1, () => {
+    ui.label(
+      "{state.batter}, {batting.hand.title}, {count}",
+      style: Style { bold: true },
+      width: :fill,
+    )
+    ui.label(
+      "{state.plan.bowler} bowling, {state.plan.stage}",
+      style: Style { bold: true },
+      width: :at_most(50),
+    )
+  })
 }
 
 fn handle_selection(edit state: App) {
@@ -59,7 +70,7 @@ fn handle_selection(edit state: App) {
 
 fn handle_arrows(edit state: App) {
   for arrow in Arrow.all {
-    heading = if state.board.batting.hand is :right { arrow.for_right } else { arrow.for_left }
+    heading = if state.plan.board.batting.hand is :right { arrow.for_right } else { arrow.for_left }
     if ui.is_pressed(arrow.key) or ui.is_pressed(:char(arrow.letter)) {
       state.step(heading, long_stride)
     }
@@ -74,5 +85,5 @@ fn handle_suggestions(edit state: App) {
   if ui.is_pressed(:char('s')) { state.suggest(none) }
   if ui.is_pressed(:char('S')) { state.suggest(state.selected) }
   if ui.is_pressed(:enter) { state.accept_suggestion() }
-  if ui.is_pressed(:escape) { state.board.drop_suggestion() }
+  if ui.is_pressed(:escape) { state.plan.drop_suggestion() }
 }

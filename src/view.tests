@@ -47,8 +47,9 @@ test "a player is picked by their mark, or in turn" {
 }
 
 test "an arrow moves the player three metres, or one with Shift" {
-  expect state_after("3{left}{shift_down}").board.field.spots[2] == Spot { off: 27, forward: 1 }
-  expect state_after("3hJ").board.field.spots[2] == Spot { off: 27, forward: 1 }
+  expect state_after("3{left}{shift_down}").plan.board.field.spots[2]
+    == Spot { off: 27, forward: 1 }
+  expect state_after("3hJ").plan.board.field.spots[2] == Spot { off: 27, forward: 1 }
   expect screen_after("3h").contains("3 point                27")
 }
 
@@ -75,7 +76,8 @@ test "a gap is listed until it's filled" {
 
 test "restrictions are entered with digits or arrows" {
   state = state_after("r3{down}{left}{left}{down}{down}{left}\r")
-  expect state.board.restrictions == Restrictions { most_outside_circle: 3, most_on_leg_side: 7 }
+  expect state.plan.board.restrictions
+    == Restrictions { most_outside_circle: 3, most_on_leg_side: 3, most_behind_square_leg: 2 }
   expect state.dialog is none and state.selected == 0
 }
 
@@ -100,7 +102,7 @@ test "S suggests a move for the selected fielder" {
 }
 
 test "a suggestion is withdrawn if the field or the restrictions change" {
-  expect state_after(each("s9h", "sr0\r")).board.suggestion is none
+  expect state_after(each("s9h", "sr0\r")).plan.board.suggestion is none
 }
 
 test "it says why there's no suggestion, until the next key" {
@@ -112,6 +114,6 @@ test "it says why there's no suggestion, until the next key" {
 test "m mirrors the field, and the arrows still go the way they point" {
   expect screen_after("m").contains("left-handed")
   expect screen_after("m").contains("8 square leg           24    1  0    4")
-  expect state_after("m3{left}").board.field.spots[2] == Spot { off: 21, forward: 0 }
+  expect state_after("m3{left}").plan.board.field.spots[2] == Spot { off: 21, forward: 0 }
   expect screen_after("mm") == screen_after("")
 }

@@ -1,0 +1,121 @@
+// The book, the bowler and the stage that it's open at, and the board for them.
+import unicode
+import ./board { Board }
+import ./book { Book, Change, Entry, Name }
+import ./field { Field, Player }
+import ./ground { Hand }
+import ./restrictions { Limit, Restrictions, Zone, umpire_accepts }
+import ./shots { Shot }
+
+// The book's two lists of names.
+pub table Index | title: Str {
+  bowler        | "Bowlers"
+  stage         | "Stages of the match"
+}
+
+pub type Plan {
+  pub readonly book: Book,
+  pub readonly bowler: Name,
+  pub readonly stage: Name,
+  pub readonly board: Board,
+}
+  // The board always has this bowler's field, and the restrictions that were entered for this
+  // stage.
+  claim @book.stages.get(@stage) == @board.restrictions
+  claim @board.field == @book.field_for(@bowler, @stage)
+
+pub fn Plan.new(take opened: Book, take shots: List<Shot>, hand: Hand) -> Plan {
+  bowler = copy opened.bowlers.key_at(0)
+  stage = copy opened.stages.key_at(0)
+  current = Board.new(shots, hand, opened.field_for(bowler, stage), opened.stages[stage])
+  Plan { book: opened, bowler, stage, board: current }
+}
+
+// Every change to the book or the page comes through here. A name that the book no longer has is
+// replaced by its first.
+fn Plan.turn_to(edit self, bowler: Name, stage: Name, change: Change? = none) {
+  if change is some(made) { @book.apply(made) }
+  @bowler = if @book.bowlers.has(bowler) { bowler } else { @book.bowlers.key_at(0) }
+  @stage = if @book.stages.has(stage) { stage } else { @book.stages.key_at(0) }
+  @board.set(@book.field_for(@bowler, @stage), @book.stages[@stage])
+}
+
+fn Plan.put_field(edit self, bowler: Name, stage: Name, setting: Field) {
+  entry = Entry { bowler, stage, field: setting, restrictions: @board.restrictions }
+  @turn_to(bowler, stage, :set_field(entry))
+}
+
+pub fn Plan.set_field(edit self, setting: Field) {
+  claim @bowler == old @bowler and @stage == old @stage
+  claim @book.saved_field(@bowler, @stage) == setting
+    and @board.restrictions == old @board.restrictions
+
+  @put_field(@bowler, @stage, setting)
+}
+
+pub fn Plan.set_limit(edit self, zone: Zone, limit: Limit) {
+  claim @stage == old @stage and @book.stages[@stage].limit(zone) == limit
+
+  rules = @board.restrictions.with_limit(zone, limit)
+  @turn_to(@bowler, @stage, :set_restrictions(@stage, rules))
+}
+
+pub fn Plan.mirror(edit self) { @board.mirror() }
+pub fn Plan.suggest(edit self, only: Player?) { @board.suggest(only) }
+pub fn Plan.drop_suggestion(edit self) { @board.drop_suggestion() }
+
+pub fn Plan.accept_suggestion(edit self) {
+  // The field that goes in the book is within the restrictions that the book has for this stage.
+  claim if old @board.suggestion is some(move) {
+    @book.saved_field(old @bowler, old @stage) == move.field
+      and umpire_accepts(@book.stages[old @stage], move.field)
+  }
+
+  if @board.suggestion is some(move) { @set_field(move.field) }
+}
+
+pub fn Plan.names(self, index: Index) -> List<Name> {
+  match index {
+    :bowler => @book.bowlers.keys()
+    :stage => @book.stages.keys()
+  }
+}
+
+pub fn Plan.current(self, index: Index) -> Name {
+  match index {
+    :bowler => @bowler
+    :stage => @stage
+  }
+}
+
+pub fn Plan.choose(edit self, index: Index, name: Name) {
+  match index {
+    :bowler => @turn_to(name, @stage)
+    :stage => @turn_to(@bowler, name)
+  }
+}
+
+pub table NameRefusal | message: Str {
+  blank               | "Type a name."
+  taken               | "That name is already in the list."
+}
+
+// A new bowler or stage starts with the field on the board, and a stage with its restrictions too.
+pub fn Plan.add(edit self, index: Index, typed: Str) {
+  name = Name.of(unicode.trim(typed)) else fail NameRefusal.blank
+  if @names(index).any(other => unicode.name_key(other) == unicode.name_key(name)) {
+    fail NameRefusal.taken
+  }
+
+  match index {
+    :bowler => @put_field(name, @stage, @board.field)
+    :stage => @put_field(@bowler, name, @board.field)
+  }
+}
+
+pub fn Plan.remove(edit self, index: Index, name: Name) {
+  match index {
+    :bowler => @turn_to(@bowler, @stage, :remove_bowler(name))
+    :stage => @turn_to(@bowler, @stage, :remove_stage(name))
+  }
+}
