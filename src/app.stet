@@ -1,11 +1,15 @@
 // The state of the interface, and what the captain can do to it. It uses no ports.
-import ./book { Book }
+import ./book { Book, Name }
 import ./field { Heading, Player, Stride }
 import ./ground { Hand }
-import ./plan { Plan }
+import ./plan { Index, Plan }
 import ./shots { Shot }
 
-pub type Dialog = | restrictions(row: Size)
+pub type Dialog =
+  | restrictions(row: Size)
+  | names(Index, row: Size)
+  | new_name(Index, typed: Text)
+  | confirm_removal(Index, Name)
 
 pub data App {
   batter: Text,
@@ -54,4 +58,27 @@ pub fn App.accept_suggestion(edit self) {
   move = @plan.board.suggestion else return
   @selected = move.player
   @plan.accept_suggestion()
+}
+
+pub fn App.list_names(edit self, index: Index) {
+  row = @plan.names(index).find(@plan.current(index))
+    else panic("the book is open at one of its names")
+  @dialog = :names(index, row)
+}
+
+pub fn App.add_name(edit self, index: Index, typed: Str) {
+  @plan.add(index, typed) catch refusal {
+    @notice = refusal.message
+    return
+  }
+
+  @dialog = none
+}
+
+pub fn App.ask_to_remove(edit self, index: Index, name: Name) {
+  if @plan.names(index).size > 1 {
+    @dialog = :confirm_removal(index, name)
+  } else {
+    @notice = "The last {index.name} can't be deleted."
+  }
 }

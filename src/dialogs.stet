@@ -2,6 +2,8 @@
 import extra/term_ui as ui
 import extra/tui { Style }
 import ./app { App }
+import ./book { Name }
+import ./plan { Index }
 import ./restrictions { Limit, Zone }
 
 pub const hint_style = Style { dim: true }
@@ -9,6 +11,9 @@ pub const hint_style = Style { dim: true }
 pub fn show(edit state: App) {
   match state.dialog else return {
     :restrictions(row) => restrictions_dialog(edit state, row)
+    :names(index, row) => names_dialog(edit state, index, row)
+    :new_name(index, typed) => new_name_dialog(edit state, index, typed)
+    :confirm_removal(index, name) => removal_dialog(edit state, index, name)
   }
 }
 
@@ -41,4 +46,48 @@ fn typed_limit(current: Limit) -> Limit? {
   }
 
   typed
+}
+
+fn names_dialog(edit state: App, index: Index, row: Size) {
+  ui.dialog("names", index.title, () => {
+    names = state.plan.names(index)
+    picked = ui.list("names", names.size, row, height: :at_most(12), at => ui.label(names[at]))
+    state.dialog = :names(index, picked)
+    ui.label("Enter choose  n new  d delete  Esc back", style: hint_style)
+
+    if ui.is_pressed(:enter) {
+      state.plan.choose(index, names[picked])
+      state.dialog = none
+    }
+
+    if ui.is_pressed(:char('n')) { state.dialog = :new_name(index, "") }
+    if ui.is_pressed(:char('d')) { state.ask_to_remove(index, names[picked]) }
+    if ui.is_pressed(:escape) { state.dialog = none }
+  })
+}
+
+fn new_name_dialog(edit state: App, index: Index, take typed: Text) {
+  ui.dialog("new name", "New {index.name}", () => {
+    var name = typed
+    is_entered = ui.text_input("name", edit name, placeholder: "Name")
+    state.dialog = :new_name(index, name)
+    ui.label("Enter add, with a copy of this field  Esc back", style: hint_style)
+
+    if is_entered { state.add_name(index, name) }
+    if ui.is_pressed(:escape) { state.list_names(index) }
+  })
+}
+
+fn removal_dialog(edit state: App, index: Index, name: Name) {
+  ui.dialog("removal", "Delete this {index.name}?", () => {
+    ui.text("Every field for {name} will be deleted too.")
+    ui.label("y delete  n keep", style: hint_style)
+
+    if ui.is_pressed(:char('y')) {
+      state.plan.remove(index, name)
+      state.list_names(index)
+    }
+
+    if ui.is_pressed(:char('n')) or ui.is_pressed(:escape) { state.list_names(index) }
+  })
 }

@@ -37,6 +37,8 @@ pub fn show(edit state: App) {
   handle_arrows(edit state)
   handle_suggestions(edit state)
   if ui.is_pressed(:char('m')) { state.plan.mirror() }
+  if ui.is_pressed(:char('b')) { state.list_names(:bowler) }
+  if ui.is_pressed(:char('t')) { state.list_names(:stage) }
   if ui.is_pressed(:char('r')) { state.dialog = :restrictions(0) }
   if ui.is_pressed(:char('q')) { ui.quit() }
   dialogs.show(edit state)

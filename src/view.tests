@@ -5,6 +5,7 @@ import ./restrictions { Restrictions }
 import ./shots { Shot }
 
 const left = "\x1b[D"
+const up = "\x1b[A"
 const down = "\x1b[B"
 const escape = "\x1b"
 const shift_down = "\x1b[1;2B"
@@ -116,4 +117,29 @@ test "m mirrors the field, and the arrows still go the way they point" {
   expect screen_after("m").contains("8 square leg           24    1  0    4")
   expect state_after("m3{left}").plan.board.field.spots[2] == Spot { off: 21, forward: 0 }
   expect screen_after("mm") == screen_after("")
+}
+
+test "a bowler is added by name, and chosen from the list" {
+  expect screen_after("bnqasim\r").contains("qasim bowling, Powerplay")
+  expect screen_after("bnPatel\r3h").contains("3 point                27")
+  expect screen_after("bnPatel\r3hb{up}\r").contains("3 point                24")
+  expect screen_after("bnPatel\r3hb{up}\rb{down}\r").contains("3 point                27")
+}
+
+test "a name that's refused stays to be corrected" {
+  expect screen_after("bnanyone\r").contains("That name is already in the list.")
+  expect state_after("bnanyone\r else\r").plan.bowler == "anyone else"
+}
+
+test "each stage has its own restrictions, which the suggestions follow" {
+  expect screen_after("3hh").contains("Not allowed")
+  expect not screen_after("t{down}\r3hh").contains("Not allowed")
+  expect screen_after("t{down}\r").contains("outside 2 (≤ 4)")
+  expect state_after("t{down}\rst{up}\r").plan.board.suggestion is none
+}
+
+test "deleting asks first, and spares the last" {
+  expect state_after("tdn").plan.names(:stage).size == 3
+  expect state_after("tdy").plan.names(:stage) == ["Middle overs", "Final overs"]
+  expect screen_after("bd").contains("The last bowler can't be deleted.")
 }
