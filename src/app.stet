@@ -18,10 +18,12 @@ pub data App {
   dialog: Dialog? = none,
   // This is shown until the next key.
   notice: Text = "",
+  // This is shown until a save succeeds.
+  save_failure: Text? = none,
 }
 
-pub fn App.new(batter: Str, take shots: List<Shot>, hand: Hand) -> App {
-  App { batter, plan: Plan.new(Book.starter(), shots, hand) }
+pub fn App.new(batter: Str, take opened: Book, take shots: List<Shot>, hand: Hand) -> App {
+  App { batter, plan: Plan.new(opened, shots, hand) }
 }
 
 pub fn App.select_next(edit self, step: Int) {

@@ -1,4 +1,5 @@
 // The captain's book: the restrictions for each stage of the match, and each bowler's field for it.
+import json { Json }
 import ./field { Field }
 import ./restrictions { Restrictions }
 
@@ -10,6 +11,8 @@ pub type Book {
   pub readonly bowlers: Map<Name, Map<Name, Field>>,
 }
   claim @stages.size > 0 and @bowlers.size > 0
+
+pub Book is Json { is_saved = true }
 
 // A field comes with the restrictions that it was set under, in case its stage is missing.
 pub data Entry { bowler: Name, stage: Name, field: Field, restrictions: Restrictions }

@@ -1,3 +1,4 @@
+import ./book { Book }
 import ./ground { Spot }
 import ./shots { Shot }
 
@@ -18,14 +19,14 @@ fn place_of(text: Str, wanted: Char) -> (Int, Int) {
 }
 
 test "the wicketkeeper is above the striker, and point is on the left" {
-  text = drawn(App.new("okafor", [], :right))
+  text = drawn(App.new("okafor", Book.starter(), [], :right))
   expect place_of(text, 'W') == (21, 6) and place_of(text, '▼') == (21, 8)
   expect place_of(text, '3') == (13, 8) and place_of(text, '8') == (29, 8)
 }
 
 test "all eleven are drawn, even in a huddle" {
   (off, forward) = each((2, -4), (50, 9), (-1, -50))
-  var state = App.new("okafor", [], :right)
+  var state = App.new("okafor", Book.starter(), [], :right)
   for player in 0..9 {
     spot = Spot { off: off + player % 3, forward: forward + player / 3 }
     setting = state.plan.board.field.moved(player, spot) else panic("the spot is free")
@@ -40,6 +41,7 @@ test "a shot is marked where it's fielded, or else where it ends" {
   text = drawn(
     App.new(
       "okafor",
+      Book.starter(),
       [
         Shot { direction: 270.0, distance: 45.0, height: 0.0 },
         Shot { direction: 38.0, distance: 90.0, height: 0.0 },
@@ -57,8 +59,8 @@ test "a shot is marked where it's fielded, or else where it ends" {
 
 test "mirroring swaps the fielders' sides, and leaves the shots where they went" {
   six = Shot { direction: 90.0, distance: 90.0, height: 20.0 }
-  right = drawn(App.new("okafor", [six], :right))
-  left = drawn(App.new("okafor", [six], :left))
+  right = drawn(App.new("okafor", Book.starter(), [six], :right))
+  left = drawn(App.new("okafor", Book.starter(), [six], :left))
   expect place_of(left, '*') == place_of(right, '*')
   expect right.starts_with("OFF") and left.starts_with("LEG")
 

@@ -1,4 +1,5 @@
 // Where the eleven players stand.
+import json { Json }
 import ./ground { Spot }
 
 // The nine fielders come first, and then the wicketkeeper and the bowler.
@@ -34,6 +35,8 @@ pub type Field { pub readonly spots: [Spot; 11] }
   claim every a in 0..11 {
     every b in 0..a { @spots[a] != @spots[b] }
   }
+
+pub Field is Json
 
 // An everyday field, with a slip and two out on the boundary.
 pub fn Field.standard() -> Field {

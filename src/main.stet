@@ -1,4 +1,4 @@
-// fieldsetter SHOTS
+// fieldsetter [--fields FILE] [--left-handed] SHOTS
 //
 // Sets a cricket field on the terminal, over the shots that a batter has played.
 import cli
@@ -7,16 +7,20 @@ import screen_io { ScreenIo }
 import terminal
 import extra/term_ui as ui
 import ./app { App }
+import ./book_file
 import ./shots { Shot }
 import ./view
 
 // Sets a cricket field over a batter's recorded shots.
 data Options {
   shots: cli.File,    // a CSV file with the columns direction, distance and height
+  fields: cli.File?,  // where fields are saved, instead of fields.json
   left_handed: Bool,  // start with the field mirrored
 }
 
-Options is cli.Cli { shots as "SHOTS", left_handed as "-l --left-handed" }
+Options is cli.Cli {
+  shots as "SHOTS", fields as "-f --fields FILE", left_handed as "-l --left-handed"
+}
 
 type Failure { message: LogLine }
 
@@ -26,11 +30,36 @@ const time_to_stop = 5s
 // Every command is a single key, so Esc and a quick letter are two keys.
 const screen_options = ui.Options { uses_mouse: false, uses_alt: false }
 
+const save_interval = 250ms
+
+fn save_changes(path: Path, edit app: App) {
+  if app.plan.unsaved.is_empty() { return }
+  book_file.save(path, app.plan.book, app.plan.unsaved)
+  app.plan.mark_saved()
+  app.save_failure = none
+}
+
+// After a failure the captain can carry on, and the save is tried again.
+fn autosave(path: Path, edit app: App) {
+  if not app.plan.unsaved.is_empty() and ui.every("save", save_interval) {
+    save_changes(path, edit app) catch e { app.save_failure = "{e}" }
+  }
+}
+
+// The last chance to keep the captain's work, once the screen has closed.
+fn save_or_print(path: Path, edit app: App) {
+  save_changes(path, edit app) catch e {
+    Console.print(book_file.contents(app.plan.book))
+    fail Failure { message: "can't save the fields, so they're printed above: {e}" }
+  }
+}
+
 // Takes over the terminal, runs the view until it ends, and then puts the terminal back.
-fn run_on_screen(edit app: App) -> ui.Ending {
+fn run_on_screen(fields: Path, edit app: App) -> ui.Ending {
   (ending, received) = terminal.full_screen(time_to_stop, screen => with ScreenIo = screen.io() {
     ui.run(edit app, screen_options, (edit draft, edit provider) => with ui.View = edit provider {
       view.show(edit draft)
+      autosave(fields, edit draft)
     })
   })
 
@@ -46,10 +75,21 @@ fn load_shots(file: cli.File) -> List<Shot> {
 }
 
 fn run(options: Options) -> ui.Ending {
+  played = load_shots(options.shots)
+  fields: Path = if options.fields is some(file) { file.path() } else { "fields.json" }
+  opened = book_file.load(fields) catch e {
+    fail Failure { message: "can't read the saved fields in {fields.display()}: {e}" }
+  }
+
   batter = (options.shots.text().split('/').last() else "").trim_suffix(".csv")
-  var app =
-    App.new(batter, load_shots(options.shots), if options.left_handed { :left } else { :right })
-  run_on_screen(edit app) catch e { fail Failure { message: "can't use the terminal: {e}" } }
+  var app = App.new(batter, opened, played, if options.left_handed { :left } else { :right })
+  ending = run_on_screen(fields, edit app) catch e {
+    save_or_print(fields, edit app)
+    fail Failure { message: "can't use the terminal: {e}" }
+  }
+
+  save_or_print(fields, edit app)
+  ending
 }
 
 fn main() -> u8 {

@@ -2,6 +2,7 @@
 import sockets { FakeSignals }
 import system { FakeDisk, FakeEnv, FakeLog, FakeStdin, FakeStdout }
 import unix { FakeTerminal }
+import ./ground { Spot }
 
 fn disk_with_shots() -> FakeDisk {
   var disk = FakeDisk.new()
@@ -61,4 +62,50 @@ test "--left-handed starts with the field mirrored" {
   Env.arguments = ["--left-handed", "okafor.csv"]
   Stdin.after(1s, "q")
   expect main() == 0 and Stdout.out.contains("okafor, left-handed")
+}
+
+fn saved_point(bowler: Str, stage: Str) -> Spot {
+  book_file.load("fields.json").field_for(bowler, stage).spots[2]
+}
+
+test "fields and restrictions come back in the next run" {
+  run_as_written()
+  Stdin.after(1s, "r1\rbnPatel\r3hq")
+  expect main() == 0
+
+  Stdin.after(1s, "b\x1b[B\r3hq")
+  expect main() == 0
+  expect saved_point("Patel", "Powerplay") == Spot { off: 30, forward: 0 }
+  expect saved_point("Anyone", "Powerplay") == Spot { off: 24, forward: 0 }
+  expect book_file.load("fields.json").stages["Powerplay"].most_outside_circle == 1
+}
+
+test "the last move is saved after Ctrl-C or SIGTERM" {
+  run_as_written()
+  Stdin.after(1s, "3h")
+  if each(true, false) { Stdin.after(1010ms, "\x03") } else { Signals.after(1010ms, :term) }
+  _ = main()
+  expect saved_point("Anyone", "Powerplay").off == 27
+}
+
+test "nothing is written if nothing changes" {
+  run_as_written()
+  Stdin.after(1s, "3smq")
+  expect main() == 0 and not Fs.files.has("fields.json")
+}
+
+test "fields that can't be saved are flagged, and printed at the end" {
+  run_as_written()
+  Fs.free_bytes = 0
+  Stdin.after(1s, "3h")
+  Stdin.after(2s, "q")
+  expect main() == 1
+  expect Stdout.out.contains("Not saved") and Stdout.out.contains(`"off": 27`)
+}
+
+test "a file that isn't a book of fields is left alone" {
+  run_as_written()
+  Fs.files["fields.json"] = copy "shopping list".bytes
+  expect main() == 1 and Fs.files["fields.json"] == "shopping list"
+  expect Log.lines.any(line => line.contains("can't read the saved fields"))
 }

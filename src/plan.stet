@@ -18,6 +18,8 @@ pub type Plan {
   pub readonly bowler: Name,
   pub readonly stage: Name,
   pub readonly board: Board,
+  // The changes to the book that aren't in its file yet.
+  pub readonly unsaved: List<Change> = [],
 }
   // The board always has this bowler's field, and the restrictions that were entered for this
   // stage.
@@ -34,7 +36,11 @@ pub fn Plan.new(take opened: Book, take shots: List<Shot>, hand: Hand) -> Plan {
 // Every change to the book or the page comes through here. A name that the book no longer has is
 // replaced by its first.
 fn Plan.turn_to(edit self, bowler: Name, stage: Name, change: Change? = none) {
-  if change is some(made) { @book.apply(made) }
+  if change is some(made) {
+    @book.apply(made)
+    @unsaved.push(made)
+  }
+
   @bowler = if @book.bowlers.has(bowler) { bowler } else { @book.bowlers.key_at(0) }
   @stage = if @book.stages.has(stage) { stage } else { @book.stages.key_at(0) }
   @board.set(@book.field_for(@bowler, @stage), @book.stages[@stage])
@@ -60,6 +66,7 @@ pub fn Plan.set_limit(edit self, zone: Zone, limit: Limit) {
   @turn_to(@bowler, @stage, :set_restrictions(@stage, rules))
 }
 
+pub fn Plan.mark_saved(edit self) { @unsaved.clear() }
 pub fn Plan.mirror(edit self) { @board.mirror() }
 pub fn Plan.suggest(edit self, only: Player?) { @board.suggest(only) }
 pub fn Plan.drop_suggestion(edit self) { @board.drop_suggestion() }

@@ -23,10 +23,12 @@ pub fn show(state: App) {
     ui.label(breach_text(state.plan.board) else "", style: side_panel.warning_style)
   }
 
-  ui.label(
-    if state.plan.board.suggestion is none { keys } else { suggestion_keys },
-    style: dialogs.hint_style,
-  )
+  if state.save_failure is some(reason) {
+    ui.label("Not saved: {reason}", style: side_panel.warning_style)
+  } else {
+    hints = if state.plan.board.suggestion is none { keys } else { suggestion_keys }
+    ui.label(hints, style: dialogs.hint_style)
+  }
 }
 
 fn suggestion_text(move: Suggestion) -> Text {

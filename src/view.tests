@@ -1,5 +1,6 @@
 // A Session runs the view with no terminal.
 import extra/tui { Frame }
+import ./book { Book }
 import ./ground { Spot }
 import ./restrictions { Restrictions }
 import ./shots { Shot }
@@ -15,6 +16,7 @@ const shift_tab = "\x1b[Z"
 fn new_app() -> App {
   App.new(
     "okafor",
+    Book.starter(),
     [
       Shot { direction: 90.0, distance: 80.0, height: 0.0 },
       Shot { direction: 38.0, distance: 90.0, height: 0.0 },

@@ -1,0 +1,26 @@
+// The file that the book is kept in.
+import io
+import json
+import ./book { Book, Change }
+
+// The screen is frozen while a save waits for another copy of the program to finish its own.
+const longest_wait = 2s
+
+// A file that can't be understood is a failure and not a new book, or the next save would erase it.
+pub fn load(path: Path) -> Book {
+  contents = io.read(path) catch io.Error { reason: :missing, .. } { return Book.starter() }
+  json.decode_saved<Book>(contents)
+}
+
+pub fn contents(current: Book) -> Text { json.pretty(json.encode(current)) + "\n" }
+
+// The captain may have the program open for two batters at once. So the changes are made to what
+// the file holds now, and `current`, which already has them, is written only if there's no file.
+pub fn save(path: Path, current: Book, changes: [Change]) {
+  io.update(path, wait: longest_wait, held => {
+    saved = held else return contents(current).into_bytes()
+    var merged = json.decode_saved<Book>(saved)
+    for change in changes { merged.apply(change) }
+    contents(merged).into_bytes()
+  })
+}

@@ -1,0 +1,107 @@
+import sim
+import system { FakeDisk }
+import tasks
+import ./book { Entry, Name }
+import ./field { Field, Player }
+import ./ground { Spot }
+import ./restrictions { Restrictions }
+
+with Fs, Disk, FileInfo, FileControl = FakeDisk.new()
+
+fn sweeper(metres: Int) -> Field {
+  Field.standard().moved(2, Spot { off: metres, forward: 0 }) else panic("the spot is free")
+}
+
+// Saves one field, from a copy of the program that started before there was a file.
+fn save_sweeper(bowler: Name, metres: Int) {
+  change = Change.set_field(Entry {
+    bowler,
+    stage: "Powerplay",
+    field: sweeper(metres),
+    restrictions: Restrictions {},
+  })
+
+  var current = Book.starter()
+  current.apply(change)
+  save("fields.json", current, [change])
+}
+
+// A generated field is never a valid one, so fields are made by moving a fielder.
+type Edit =
+  | move(bowler: Name, stage: Name, Player, Spot)
+  | restrict(stage: Name, Restrictions)
+  | remove_bowler(Name)
+  | remove_stage(Name)
+
+fn Edit.change(self, current: Book) -> Change? {
+  match self {
+    :move(bowler, stage, player, spot) => {
+      after = try current.field_for(bowler, stage).moved(player % 9, spot)
+      :set_field(Entry { bowler, stage, field: after, restrictions: Restrictions {} })
+    }
+    :restrict(stage, rules) => :set_restrictions(stage, rules)
+    :remove_bowler(name) => :remove_bowler(name)
+    :remove_stage(name) => :remove_stage(name)
+  }
+}
+
+test "any book reads back as it was, in the same order" (edits: List<Edit>) {
+  var current = Book.starter(), changes = List<Change>()
+  if each(true, false) { save("fields.json", current, []) }
+  for step in edits {
+    change = step.change(current) else continue
+    current.apply(change)
+    changes.push(change)
+  }
+
+  save("fields.json", current, changes)
+  loaded = load("fields.json")
+  expect loaded == current
+  expect loaded.stages.keys() == current.stages.keys()
+  expect loaded.bowlers.keys() == current.bowlers.keys()
+}
+
+test "copies of the program that save at once keep each other's fields" {
+  bowlers: List<Name> = ["Patel", "Reid", "Zhou"]
+  _ = tasks.map(bowlers, bowler => save_sweeper(bowler, 40))
+  expect bowlers.all(bowler => load("fields.json").field_for(bowler, "Powerplay") == sweeper(40))
+}
+
+test "a crash or a failing disk leaves the old field or the new one, and harms no other" {
+  save_sweeper("Patel", 40)
+  save_sweeper("Reid", 45)
+  simulate(() => sim.with_crashes(() => {
+    save_sweeper("Patel", 50) catch _ {}
+  }))
+
+  Disk.restart(Sim.below(9))
+
+  saved = load("fields.json")
+  expect [sweeper(40), sweeper(50)].has(saved.field_for("Patel", "Powerplay"))
+  expect saved.field_for("Reid", "Powerplay") == sweeper(45)
+}
+
+test "a file that was edited into an impossible field is refused" {
+  save_sweeper("Patel", 40)
+  good = json.encode(load("fields.json"))
+  sweeper_json = `{"off":40,"forward":0},`
+  io.save(
+    "fields.json",
+    good.replace(
+      sweeper_json,
+      each(
+        "",                                                // ten players
+        `{"off":40,"forward":0},{"off":41,"forward":0},`,  // twelve
+        `{"off":70,"forward":0},`,                         // over the rope
+        `{"off":23,"forward":15},`,                        // on top of cover
+      ),
+    ),
+  )
+  expect load("fields.json") fails json.Error { .. }
+  expect save_sweeper("Reid", 45) fails json.Error { .. }
+}
+
+test "a book with no stages is refused" {
+  io.save("fields.json", `{"stages":{},"bowlers":{"Patel":{}}}`)
+  expect load("fields.json") fails json.Error { .. }
+}
