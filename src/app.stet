@@ -34,6 +34,20 @@ pub fn App.step(edit self, heading: Heading, stride: Stride) {
   @plan.set_field(@plan.board.field.stepped(@selected, heading, stride) else return)
 }
 
+pub fn App.undo(edit self) {
+  if not @plan.undo() { @notice = "There's nothing to undo in this field." }
+}
+
+pub fn App.copy_previous_stage(edit self) {
+  stage = @plan.previous_stage() else {
+    @notice = "This is the first stage, so there's no field to copy."
+    return
+  }
+
+  @plan.set_field(@plan.book.field_for(@plan.bowler, stage))
+  @notice = "Copied the field from {stage}. Press u to undo."
+}
+
 pub fn App.suggest(edit self, only: Player?) {
   @plan.suggest(only)
   if @plan.board.suggestion is some(move) {

@@ -13,6 +13,8 @@ pub table Index | title: Str {
   stage         | "Stages of the match"
 }
 
+type Replaced { bowler: Name, stage: Name, field: Field }
+
 pub type Plan {
   pub readonly book: Book,
   pub readonly bowler: Name,
@@ -20,6 +22,8 @@ pub type Plan {
   pub readonly board: Board,
   // The changes to the book that aren't in its file yet.
   pub readonly unsaved: List<Change> = [],
+  // The fields that have been replaced since the program started, oldest first.
+  history: List<Replaced> = [],
 }
   // The board always has this bowler's field, and the restrictions that were entered for this
   // stage.
@@ -56,7 +60,22 @@ pub fn Plan.set_field(edit self, setting: Field) {
   claim @book.saved_field(@bowler, @stage) == setting
     and @board.restrictions == old @board.restrictions
 
+  @history.push(Replaced { bowler: @bowler, stage: @stage, field: @board.field })
   @put_field(@bowler, @stage, setting)
+}
+
+// Takes back the last change to the field on the board. Returns false if there's none.
+pub fn Plan.undo(edit self) -> Bool {
+  last = @history.find_last_where(past => past.bowler == @bowler and past.stage == @stage)
+    else return false
+  past = @history.remove(last)
+  @put_field(@bowler, @stage, past.field)
+  true
+}
+
+pub fn Plan.previous_stage(self) -> Name? {
+  position = try @book.stages.position(@stage)
+  if position > 0 { @book.stages.key_at(position - 1) } else { none }
 }
 
 pub fn Plan.set_limit(edit self, zone: Zone, limit: Limit) {
@@ -121,6 +140,7 @@ pub fn Plan.add(edit self, index: Index, typed: Str) {
 }
 
 pub fn Plan.remove(edit self, index: Index, name: Name) {
+  @history.retain(past => name != if index is :bowler { past.bowler } else { past.stage })
   match index {
     :bowler => @turn_to(@bowler, @stage, :remove_bowler(name))
     :stage => @turn_to(@bowler, @stage, :remove_stage(name))

@@ -41,3 +41,25 @@ test "removing the open stage turns to the first" {
   plan.remove(:stage, "Powerplay")
   expect plan.stage == "Middle overs" and plan.board.restrictions.most_outside_circle == 4
 }
+
+test "undo takes back changes to the field on the board, and to no other" {
+  var plan = new_plan()
+  plan.set_field(sweeper(40))
+  plan.set_field(sweeper(45))
+  plan.choose(:stage, "Final overs")
+  plan.set_field(sweeper(50))
+  plan.choose(:stage, "Powerplay")
+
+  expect plan.undo() and plan.board.field == sweeper(40)
+  expect plan.undo() and plan.board.field == Field.standard()
+  expect not plan.undo() and plan.book.field_for("Anyone", "Final overs") == sweeper(50)
+}
+
+test "a deleted bowler's moves can't be undone under a new one of that name" {
+  var plan = new_plan()
+  plan.add(:bowler, "Patel")
+  plan.set_field(sweeper(40))
+  plan.remove(:bowler, "Patel")
+  plan.add(:bowler, "Patel")
+  expect not plan.undo()
+}

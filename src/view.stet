@@ -36,6 +36,8 @@ pub fn show(edit state: App) {
   handle_selection(edit state)
   handle_arrows(edit state)
   handle_suggestions(edit state)
+  if ui.is_pressed(:char('u')) { state.undo() }
+  if ui.is_pressed(:char('c')) { state.copy_previous_stage() }
   if ui.is_pressed(:char('m')) { state.plan.mirror() }
   if ui.is_pressed(:char('b')) { state.list_names(:bowler) }
   if ui.is_pressed(:char('t')) { state.list_names(:stage) }

@@ -145,3 +145,14 @@ test "deleting asks first, and spares the last" {
   expect state_after("tdy").plan.names(:stage) == ["Middle overs", "Final overs"]
   expect screen_after("bd").contains("The last bowler can't be deleted.")
 }
+
+test "u undoes a step or a suggested move" {
+  expect state_after(each("3hu", "s\ru")).plan.board.field == field.Field.standard()
+  expect screen_after("u").contains("nothing to undo")
+}
+
+test "c copies this bowler's field from the stage before" {
+  expect screen_after("3ht{down}\r").contains("3 point                24")
+  expect screen_after("3ht{down}\rc").contains("3 point                27")
+  expect screen_after("c").contains("This is the first stage")
+}
