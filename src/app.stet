@@ -10,6 +10,8 @@ pub type Dialog =
   | names(Index, row: Size)
   | new_name(Index, typed: Text)
   | confirm_removal(Index, Name)
+  | shot_list(row: Size)
+  | help
 
 pub data App {
   batter: Text,

@@ -3,8 +3,10 @@ import extra/term_ui as ui
 import extra/tui { Style }
 import ./app { App }
 import ./book { Name }
+import ./help
 import ./plan { Index }
 import ./restrictions { Limit, Zone }
+import ./shot_list
 
 pub const hint_style = Style { dim: true }
 
@@ -14,6 +16,8 @@ pub fn show(edit state: App) {
     :names(index, row) => names_dialog(edit state, index, row)
     :new_name(index, typed) => new_name_dialog(edit state, index, typed)
     :confirm_removal(index, name) => removal_dialog(edit state, index, name)
+    :shot_list(row) => shot_dialog(edit state, row)
+    :help => help_dialog(edit state)
   }
 }
 
@@ -90,4 +94,26 @@ fn removal_dialog(edit state: App, index: Index, name: Name) {
 
     if ui.is_pressed(:char('n')) or ui.is_pressed(:escape) { state.list_names(index) }
   })
+}
+
+fn shot_dialog(edit state: App, row: Size) {
+  ui.dialog("shots", "Shots", width: :fixed(76), height: :percent(85), () => {
+    state.dialog = :shot_list(shot_list.show(state.plan.board, row))
+    close_on('v', edit state)
+  })
+}
+
+fn help_dialog(edit state: App) {
+  ui.dialog("help", "Keys and marks", width: :fixed(76), () => {
+    help.show()
+    close_on('?', edit state)
+  })
+}
+
+// A dialog that's only for reading also closes at the key that opened it.
+fn close_on(key: Char, edit state: App) {
+  ui.label("Esc back", style: hint_style)
+  if ui.is_pressed(:escape) or ui.is_pressed(:char(key)) or ui.is_pressed(:char('q')) {
+    state.dialog = none
+  }
 }

@@ -64,7 +64,7 @@ fn gap_table(costliest: [Gap]) {
 }
 
 fn restriction_table(rules: Restrictions, setting: Field) {
-  table_row("  Restrictions", "", heading_style)
+  table_row("  Restrictions", "r to change", heading_style)
   for pair in Zone.all.chunks(2) {
     ui.row(height: :fixed(1), () => {
       for zone in pair {

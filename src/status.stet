@@ -11,7 +11,7 @@ import ./restrictions { Zone }
 import ./side_panel
 import ./suggestion { Suggestion }
 
-const keys = "1-9 pick  ←↓↑→ move  s suggest  m mirror  b bowler  t stage  r rules  q quit"
+const keys = "1-9 pick  ←↓↑→ move  s suggest  m mirror  b bowler  t stage  ? more keys  q quit"
 const suggestion_keys = "Enter make the move  Esc leave it"
 
 pub fn show(state: App) {

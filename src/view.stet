@@ -42,6 +42,8 @@ pub fn show(edit state: App) {
   if ui.is_pressed(:char('b')) { state.list_names(:bowler) }
   if ui.is_pressed(:char('t')) { state.list_names(:stage) }
   if ui.is_pressed(:char('r')) { state.dialog = :restrictions(0) }
+  if ui.is_pressed(:char('v')) { state.dialog = :shot_list(0) }
+  if ui.is_pressed(:char('?')) { state.dialog = :help }
   if ui.is_pressed(:char('q')) { ui.quit() }
   dialogs.show(edit state)
 }

@@ -156,3 +156,16 @@ test "c copies this bowler's field from the stage before" {
   expect screen_after("3ht{down}\rc").contains("3 point                27")
   expect screen_after("c").contains("This is the first stage")
 }
+
+test "v lists what becomes of each shot" {
+  screen = screen_after("v")
+  expect screen.contains("1  90°   80  0.0     4     4 stopped by 3, point")
+  expect screen.contains("2  38°   90  0.0     4     0 gets away to deep extra cover")
+  expect screen.contains("6     0 six over deep midwicket")
+  expect state_after(each("vv", "v{escape}")).dialog is none
+}
+
+test "? lists the keys, all of which fit on the screen" {
+  expect screen_after("?").contains("pick a fielder") and screen_after("?").contains("runs saved")
+  expect state_after("??").dialog is none
+}
