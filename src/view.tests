@@ -1,6 +1,7 @@
 // A Session runs the view with no terminal.
 import extra/tui { Frame }
 import ./book { Book }
+import ./fielding
 import ./ground { Spot }
 import ./restrictions { Restrictions }
 import ./shots { Shot }
@@ -61,8 +62,10 @@ test "a position's name follows the player" {
   expect screen_after("3hhhh").contains("3 deep point")
 }
 
-test "a screen of any size can be drawn" (columns: u8, rows: u8) {
-  var state = new_app(), session = ui.Session.new((Int(columns), Int(rows)))
+test "every screen can be drawn at any size" (columns: u8, rows: u8, has_shots: Bool) {
+  var state = if has_shots { new_app() } else { App.new("okafor", Book.starter(), [], :left) }
+  var session = ui.Session.new((Int(columns), Int(rows)))
+  session.send_keys(each("", "s", "r", "b", "bn", "td", "v{down}", "?"))
   _ = render(edit session, edit state)
 }
 
@@ -168,4 +171,28 @@ test "v lists what becomes of each shot" {
 test "? lists the keys, all of which fit on the screen" {
   expect screen_after("?").contains("pick a fielder") and screen_after("?").contains("runs saved")
   expect state_after("??").dialog is none
+}
+
+test "whatever is pressed, the rules hold and the figures are fresh" (choices: List<u8>) {
+  var state = new_app(), session = ui.Session.new((80, 24))
+  _ = render(edit session, edit state)
+  for choice in choices.first_items(40) {
+    events = session.active_events()
+    session.send_event(events[choice % events.size])
+    _ = render(edit session, edit state)
+
+    current = state.plan.board
+    expect Set.of(current.field.spots).size == 11
+    expect current.report.value == fielding.assess(current.batting.flights, current.field)
+    if current.suggestion is some(move) {
+      expect state.plan.book.stages[state.plan.stage].allow(move.field)
+      expect fielding.assess(current.batting.flights, move.field).saved()
+        == current.report.saved() + move.gain
+    }
+  }
+
+  // What would be saved is what the captain sees.
+  var saved = Book.starter()
+  for change in state.plan.unsaved { saved.apply(change) }
+  expect saved == state.plan.book
 }

@@ -1,6 +1,5 @@
-// Types into the built program, PROGRAM, on a terminal of its own, and checks what it draws.
-//
-// Keep this to starting, a key or two and quitting. Test whole screens with a ui.Session.
+// Types into the built program, PROGRAM, on a terminal of its own, and checks what it draws and
+// saves.
 import exec
 import io
 import net
@@ -11,12 +10,13 @@ import extra/tui
 // Plays the program's output on `screen`, which is a terminal emulator, until that shows `text`.
 fn wait_for(terminal: net.Conn, edit screen: tui.Pane, text: Str) {
   while not screen.frame(0).text().contains(text) {
-    output = tasks.limit_waits(10s, () => terminal.next()) catch _ { none }
+    output = tasks.limit_waits(60s, () => terminal.next()) catch _ { none }
     _ = screen.push(output else panic("it didn't show {text}, but {screen.frame(0).text()}"))
   }
 }
 
-fn main() {
+// For each step, types its keys and waits for its text. Then quits.
+fn play(steps: [(Str, Str)]) {
   program = settings.program("PROGRAM") else panic("PROGRAM isn't set")
   options = exec.Start {
     input: :terminal,
@@ -26,17 +26,45 @@ fn main() {
     input_permit: exec.any_input(),
   }
 
-  io.save("okafor.csv", "direction,distance,height\n40,80,0\n90,40,0\n")
-  :started(child) = exec.start("{program} okafor.csv", options) else panic("it didn't start")
+  :started(child) = exec.start("{program} shots.csv", options) else panic("it didn't start")
   terminal = Exec.stream(child, :input) else panic("it has no terminal")
   var screen = tui.Pane.new(80, 24, 0)
-  wait_for(terminal, edit screen, "Saves 2 of 6 runs")
-  terminal.add("4jj".bytes)
-  wait_for(terminal, edit screen, "Saves 6 of 6 runs")
+  for (keys, text) in steps {
+    terminal.add(keys.bytes)
+    wait_for(terminal, edit screen, text)
+  }
+
   terminal.add("q".bytes)
 
   // Read to the end, since it can't end while the terminal's buffer is full.
-  while tasks.limit_waits(10s, () => terminal.next()) is not none {}
+  while tasks.limit_waits(60s, () => terminal.next()) is not none {}
   if not exec.wait_for_end(child) is :exited(0) { panic("it didn't end cleanly") }
-  if not io.read_text("fields.json").contains(`"forward": 21`) { panic("the move wasn't saved") }
+}
+
+// This is far more than any batter plays in a career.
+fn many_shots() -> Text {
+  var text = "direction,distance,height\n"
+  for shot in 0..50_000 {
+    text.add("{shot * 7 % 360},{shot * 13 % 91},{if shot % 4 == 0 { shot % 19 } else { 0 }}\n")
+  }
+
+  text
+}
+
+fn main() {
+  io.save("shots.csv", "direction,distance,height\n40,80,0\n90,40,0\n")
+  play([("", "Saves 2 of 6 runs"), ("4jj", "Saves 6 of 6 runs")])
+
+  // The next run starts with the field that the last one left.
+  play([("", "Saves 6 of 6 runs")])
+
+  io.save("shots.csv", many_shots())
+  play([
+    ("", "50,000 shots"),
+    ("s", "+ Move"),
+    ("\rm", "left-handed"),
+    ("v", "Outcome"),
+    ("vb", "Bowlers"),
+    ("\rm", "right-handed"),
+  ])
 }
