@@ -19,3 +19,29 @@
 4. A suggestion moves one fielder and saves what it says, and no other allowed move saves more.
 5. A mirrored field is the same field to a left-hander, and mirroring twice changes nothing.
 6. A field that I saved comes back as I left it. Saving one never harms another.
+
+## Other rules
+- Players stand on whole metres. No fielder stands on the pitch. The bowler can't be moved, and the
+  wicketkeeper only up and back, from 2 m to 25 m behind the striker.
+- A ball that passes a player in under half a second beats them, even if it's hit straight at them.
+- If several players can get to a shot at the same place, the nearest is credited, and then the
+  lowest number.
+- A gap is a wedge of 20 degrees, and costs the runs of the shots in it that nobody reaches. A shot
+  that's out of reach all the way, as most sixes are, is in no gap. The three costliest are shown.
+- Restrictions count the nine fielders only. One who is dead straight is on neither side, and one who
+  is exactly square isn't behind. The circle is 30 yards, and a close catcher is within 15.
+- The captain may break a restriction by hand. The field is flagged, and is still saved.
+- Of equally good moves, the shortest is suggested.
+- Mirroring turns the field over, and leaves the shots where they went. A bowler has the same field
+  for either hand, and the hand isn't saved.
+- A new file has a bowler called Anyone, and three stages with one-day restrictions. A bowler starts
+  each stage with the standard field, except that a new bowler or stage starts with the one on the
+  screen. The program opens at the first bowler and the first stage.
+- Names that differ only in case are the same name. The last bowler or stage can't be deleted.
+- Undo goes back to the start of the run, and covers fields but not restrictions or deletions.
+- One bad line refuses the whole file of shots. A file of fields that can't be read is never
+  overwritten. Both end the program with exit code 1.
+- If a save fails, the screen says so and it's tried again. If it still fails at the end, the fields
+  are printed, and the exit code is 1.
+- A running copy doesn't show what another saves. If two change the same field, or the same stage's
+  restrictions, the later one wins.
