@@ -60,7 +60,8 @@ the circle saves all but a single.
   are only tested.
 - A suggestion moves just one of the nine fielders, and leaves the field within all the restrictions
   that were entered for the stage. That's still so when you accept it.
-- Setting one field in the list of bowlers changes no other field, and no stage's restrictions.
+- Setting a bowler's field for one stage changes no other field, and no stage's restrictions.
+  Writing them to the file is only tested.
 
 ## What's only tested
 

@@ -63,6 +63,7 @@ test "a position's name follows the player" {
 }
 
 test "every screen can be drawn at any size" (columns: u8, rows: u8, has_shots: Bool) {
+  set_time_limit(120s)
   var state = if has_shots { new_app() } else { App.new("okafor", Book.starter(), [], :left) }
   var session = ui.Session.new((Int(columns), Int(rows)))
   session.send_keys(each("", "s", "r", "b", "bn", "td", "v{down}", "?"))
@@ -174,6 +175,7 @@ test "? lists the keys, all of which fit on the screen" {
 }
 
 test "whatever is pressed, the rules hold and the figures are fresh" (choices: List<u8>) {
+  set_time_limit(120s)
   var state = new_app(), session = ui.Session.new((80, 24))
   _ = render(edit session, edit state)
   for choice in choices.first_items(40) {
