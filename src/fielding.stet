@@ -30,10 +30,23 @@ pub fn runs_saved_at(waypoint: Waypoint, runs: Runs) -> Runs {
   if allows_single { runs - 1 } else { runs }
 }
 
-spec fn is_in_time(from: Spot, waypoint: Waypoint) -> Bool {
+spec fn squared_run(from: Spot, waypoint: Waypoint) -> Int {
   across = from.off - waypoint.spot.off
   along = from.forward - waypoint.spot.forward
-  across * across + along * along <= waypoint.reach_squared
+  across * across + along * along
+}
+
+spec fn is_in_time(from: Spot, waypoint: Waypoint) -> Bool {
+  squared_run(from, waypoint) <= waypoint.reach_squared
+}
+
+// Nobody is nearer, and nobody with a lower number is as near.
+spec fn is_nearest(player: Player, setting: Field, waypoint: Waypoint) -> Bool {
+  own = squared_run(setting.spots[player], waypoint)
+  every other in 0..11 {
+    theirs = squared_run(setting.spots[other], waypoint)
+    if other < player { own < theirs } else { own <= theirs }
+  }
 }
 
 spec fn beats_everyone(setting: Field, waypoints: [Waypoint]) -> Bool {
@@ -42,12 +55,13 @@ spec fn beats_everyone(setting: Field, waypoints: [Waypoint]) -> Bool {
   }
 }
 
-// A shot goes to a player who gets to it in time, at the first place where anyone can. It only goes
-// to nobody if nobody can.
+// A shot goes to the nearest player, at the first place where anyone can get to it in time. It only
+// goes to nobody if nobody can.
 spec fn is_fair(stop: Stop?, flight: Flight, setting: Field) -> Bool {
   made = stop else return beats_everyone(setting, flight.waypoints)
   made.waypoint < flight.waypoints.size
     and is_in_time(setting.spots[made.player], flight.waypoints[made.waypoint])
+    and is_nearest(made.player, setting, flight.waypoints[made.waypoint])
     and beats_everyone(setting, flight.waypoints[..made.waypoint])
     and made.saved <= flight.runs
 }

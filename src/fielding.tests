@@ -42,7 +42,17 @@ test "a shot that two could reach is credited to the first" {
   expect report.shares[point] == Share { stops: 1, saved: 4 } and report.shares[cover] == Share {}
 }
 
-test "a shot between two who are equally near is credited to one" {
+test "of two who get to a catch in time, the nearer is credited, whatever their numbers" {
+  // This can only be taken as it lands, 50 m out, and by then anyone within 25 m is in time.
+  skied = hit(90.0, 50.0, 40.0)
+  (nearer, farther) = each((point, cover), (cover, point))
+  setting =
+    moved(nearer, 50, 10).moved(farther, Spot { off: 50, forward: -11 }) else panic("it's free")
+  expect reaches(setting.spots[farther], skied.waypoints[0])
+  expect judge(skied, setting)?.player == nearer
+}
+
+test "a shot between two who are equally near is credited to the lower number" {
   report = assess(
     [hit(90.0, 80.0, 0.0)],
     moved(point, 24, 2).moved(cover, Spot { off: 24, forward: -2 }) else panic("it's free"),
