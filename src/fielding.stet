@@ -25,9 +25,14 @@ pub fn reaches(from: Spot, waypoint: Waypoint) -> Bool {
 // A catch or a stop inside the circle gives nothing away. A stop outside it allows a single.
 pub fn runs_saved_at(waypoint: Waypoint, runs: Runs) -> Runs {
   claim result <= runs
+  claim result == runs - runs_still_taken(waypoint, runs)
 
   allows_single = runs > 0 and not waypoint.is_airborne and not waypoint.spot.is_inside_circle()
   if allows_single { runs - 1 } else { runs }
+}
+
+spec fn runs_still_taken(waypoint: Waypoint, runs: Runs) -> Int {
+  if waypoint.is_airborne or ground.is_within_30_yards(waypoint.spot) { 0 } else { min(runs, 1) }
 }
 
 spec fn squared_run(from: Spot, waypoint: Waypoint) -> Int {
@@ -56,13 +61,15 @@ spec fn beats_everyone(setting: Field, waypoints: [Waypoint]) -> Bool {
 }
 
 // A shot goes to the nearest player, at the first place where anyone can get to it in time. It only
-// goes to nobody if nobody can.
+// goes to nobody if nobody can. It's a catch if the ball hasn't bounced there.
 spec fn is_fair(stop: Stop?, flight: Flight, setting: Field) -> Bool {
   made = stop else return beats_everyone(setting, flight.waypoints)
-  made.waypoint < flight.waypoints.size
-    and is_in_time(setting.spots[made.player], flight.waypoints[made.waypoint])
-    and is_nearest(made.player, setting, flight.waypoints[made.waypoint])
+  waypoint = flight.waypoints.get(made.waypoint) else return false
+  is_in_time(setting.spots[made.player], waypoint)
+    and is_nearest(made.player, setting, waypoint)
     and beats_everyone(setting, flight.waypoints[..made.waypoint])
+    and made.is_catch == waypoint.is_airborne
+    and made.saved == flight.runs - runs_still_taken(waypoint, flight.runs)
     and made.saved <= flight.runs
 }
 

@@ -20,6 +20,31 @@ test "a sweeper turns a four into a single" {
   expect judge(hit(90.0, 80.0, 0.0), moved(point, 55, 0))?.saved == 3
 }
 
+test "a stop gives away a single only along the ground, outside the circle, if there was a run" {
+  (off, is_airborne, runs, saved) = each(
+    (27, false, 4, 4),
+    (28, false, 4, 3),
+    (28, true, 4, 4),
+    (28, false, 1, 0),
+    (28, false, 0, 0),
+  )
+  waypoint = Waypoint { spot: Spot { off, forward: 0 }, reach_squared: 0, is_airborne }
+  expect runs_saved_at(waypoint, runs) == saved
+}
+
+test "a lofted shot that's fielded after it lands isn't a catch" {
+  // It lands at 40 m, and rolls on to 50 m.
+  lofted = hit(90.0, 40.0, 4.9)
+  expect judge(lofted, moved(point, 48, 0)) is some(Stop { is_catch: true, saved: 2, .. })
+  expect judge(lofted, moved(point, 52, 0)) is some(Stop { is_catch: false, saved: 1, .. })
+}
+
+test "a player who is exactly a reach away is in time" {
+  waypoint = Waypoint { spot: Spot { off: 20, forward: 0 }, reach_squared: 25, is_airborne: false }
+  expect reaches(Spot { off: 23, forward: 4 }, waypoint)
+  expect not reaches(Spot { off: 25, forward: 1 }, waypoint)
+}
+
 test "a hard shot beats the ring, and a gentle one on the same line doesn't" {
   expect judge(hit(38.0, 90.0, 0.0), Field.standard()) is none
   expect judge(hit(38.0, 35.0, 0.0), Field.standard())?.saved == 2

@@ -60,12 +60,25 @@ pub fn Spot.is_on_pitch(self) -> Bool {
 
 // The circle is two half circles, one around each set of stumps, joined by straight lines.
 pub fn Spot.is_inside_circle(self) -> Bool {
+  claim result == is_within_30_yards(self)
+
   nearest = Spot { off: 0, forward: @forward.clamp(strikers_stumps, bowlers_stumps) }
   @squared_distance(nearest) <= circle_squared
 }
 
 // A close catcher is within 15 yards of the striker.
 pub fn Spot.is_close(self) -> Bool { @squared_distance(striker) <= circle_squared / 4 }
+
+// These are how an umpire would measure, with a tape in yards. They share nothing with the code.
+pub spec fn is_within_30_yards(spot: Spot) -> Bool {
+  past_the_stumps = max(0, max(-1 - spot.forward, spot.forward - 19))
+  is_within_yards(30, spot.off, past_the_stumps)
+}
+
+// A yard is 0.9144 m.
+pub spec fn is_within_yards(yards: Int, across: Int, along: Int) -> Bool {
+  (across * across + along * along) * 10_000 * 10_000 <= yards * 9144 * yards * 9144
+}
 
 // This is 0 straight down the ground, 90 square of the wicket on either side, and 180 behind it.
 pub fn Spot.degrees_from_straight(self) -> Int {

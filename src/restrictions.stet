@@ -1,7 +1,7 @@
 // Limits on how many fielders may stand in each part of the ground. The bowler and the wicketkeeper
 // don't count towards any of them.
 import ./field { Field }
-import ./ground { Spot }
+import ./ground { Spot, is_within_30_yards, is_within_yards }
 
 pub type Limit = Int where 0 <= it <= 9
 
@@ -69,16 +69,8 @@ pub fn Restrictions.allow(self, setting: Field) -> Bool {
 // This is how an umpire would count, with a tape measure in yards. It shares nothing with the code.
 pub spec fn umpire_accepts(rules: Restrictions, setting: Field) -> Bool {
   nine = setting.spots[..9]
-  nine.count(spot => not is_within_yards(30, spot.off, past_the_stumps(spot.forward)))
-      <= rules.most_outside_circle
+  nine.count(spot => not is_within_30_yards(spot)) <= rules.most_outside_circle
     and nine.count(spot => spot.off < 0) <= rules.most_on_leg_side
     and nine.count(spot => spot.off < 0 and spot.forward < 0) <= rules.most_behind_square_leg
     and nine.count(spot => is_within_yards(15, spot.off, spot.forward)) >= rules.fewest_close
-}
-
-spec fn past_the_stumps(forward: Int) -> Int { max(0, max(-1 - forward, forward - 19)) }
-
-// A yard is 0.9144 m.
-spec fn is_within_yards(yards: Int, across: Int, along: Int) -> Bool {
-  (across * across + along * along) * 10_000 * 10_000 <= yards * 9144 * yards * 9144
 }
