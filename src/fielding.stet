@@ -92,15 +92,21 @@ pub fn judge(flight: Flight, setting: Field) -> Stop? {
   none
 }
 
+spec fn is_share_of(player: Player, share: Share, stops: [Stop?]) -> Bool {
+  share.stops == stops.count(stop => stop?.player == player)
+    and share.catches == stops.count(stop => stop?.player == player and stop?.is_catch == true)
+    and share.saved
+      == stops.sum(stop => if stop?.player == player { stop?.saved else 0 } else { 0 })
+}
+
 pub fn assess(flights: [Flight], setting: Field) -> Report {
   claim result.stops.size == flights.size
   claim every shot in 0..flights.size { is_fair(result.stops[shot], flights[shot], setting) }
 
-  // Each player is credited with just their own stops, and no shot is counted twice.
-  claim every player in 0..11 {
-    result.shares[player].stops == result.stops.count(stop => stop?.player == player)
-  }
+  // Each player is credited with just their own stops, catches and runs.
+  claim every player in 0..11 { is_share_of(player, result.shares[player], result.stops) }
 
+  // No shot is counted twice.
   claim result.shares.sum(share => share.stops) + result.stops.count(stop => stop is none)
     == flights.size
 

@@ -85,6 +85,16 @@ test "a shot between two who are equally near is credited to the lower number" {
   expect report.shares.map(share => share.stops) == [0, 0, 1, 0, 0, 0, 0, 0, 0, 0, 0]
 }
 
+test "each player's figures add up their own stops, catches and runs" {
+  edge = hit(160.0, 16.0, 1.0)
+  cut = hit(90.0, 80.0, 0.0)
+  report = assess([edge, cut, edge, hit(164.0, 40.0, 0.0), cut, edge], Field.standard())
+  var expected = [Share {}; 11]
+  expected[0] = Share { stops: 4, catches: 3, saved: 5 }
+  expected[point] = Share { stops: 2, catches: 0, saved: 8 }
+  expect report.shares == expected
+}
+
 test "a report adds up" {
   report =
     assess([hit(90.0, 80.0, 0.0), hit(38.0, 90.0, 0.0), hit(300.0, 90.0, 20.0)], Field.standard())

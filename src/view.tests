@@ -43,6 +43,12 @@ fn after_typing(keys: Str) -> (App, Text) {
 fn state_after(keys: Str) -> App { after_typing(keys).0 }
 fn screen_after(keys: Str) -> Text { after_typing(keys).1 }
 
+fn screen_for(take shots: List<Shot>, keys: Str) -> Text {
+  var state = App.new("okafor", Book.starter(), shots, :right), session = ui.Session.new((80, 24))
+  session.send_keys(keys, uses_alt: false)
+  render(edit session, edit state).text()
+}
+
 test "a player is picked by their mark, or in turn" {
   expect state_after("7").selected == 6
   expect state_after("w").selected == field.keeper
@@ -74,6 +80,14 @@ test "the figures follow each move" {
   expect screen_after("").contains("3 point                24    1  0    4")
   expect screen_after("").contains("Saves 4 of 18 runs, concedes 14")
   expect screen_after("3hhhh").contains("Saves 3 of 18 runs, concedes 15")
+}
+
+test "a player's catches are shown among their stops" {
+  edge = Shot { direction: 160.0, distance: 16.0, height: 1.0 }
+  shots: List<Shot> = [edge, Shot { direction: 164.0, distance: 40.0, height: 0.0 }, edge]
+  expect screen_for(shots, "").contains("1 first slip           15    3  2    4")
+  expect screen_for(shots, "v").contains("1 160°   16  1.0     1     1 caught by 1, first slip")
+  expect screen_for(shots, "v").contains("2 164°   40  0.0     2     2 stopped by 1, first slip")
 }
 
 test "a gap is listed until it's filled" {
