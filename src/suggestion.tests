@@ -51,34 +51,50 @@ test "nothing is suggested if one move can't put the field right" {
   expect best_move(slogs(), Field.standard(), Restrictions { most_outside_circle: 0 }, none) is none
 }
 
-// Tries every spot for one player, and judges each whole field from scratch.
-fn most_saved_by_trying(
+test "of equally good moves, the shortest is suggested" {
+  // Anyone could stop this along its line. It passes 8 m behind point, who can cover 3 m of that.
+  move = suggested([hit(110.0, 90.0, 0.0)], no_limits)
+  expect move.gain == 4 and move.player == 2 and move.spot() == Spot { off: 24, forward: -5 }
+}
+
+test "a field with nothing at stake is put right by the shortest move" {
+  move = suggested([], Restrictions { fewest_close: 1 })
+  expect move.gain == 0 and move.player == 0 and move.spot() == Spot { off: 4, forward: -13 }
+}
+
+// Tries every spot for one player, and judges each whole field from scratch. Returns the most runs
+// that are saved, and minus the square of the shortest move that saves them.
+fn best_by_trying(
   flights: [Flight],
   setting: Field,
   rules: Restrictions,
   player: Player,
-) -> Int? {
-  var totals = List<Int>()
+) -> (Int, Int)? {
+  from = setting.spots[player]
+  var results = List<(Int, Int)>()
   for off in -70..=70 {
     for forward in -70..=70 {
       after = setting.moved(player, Spot { off, forward }) else continue
-      if rules.allow(after) { totals.push(fielding.assess(flights, after).saved()) }
+      if not rules.allow(after) { continue }
+      length = (off - from.off).pow(2) + (forward - from.forward).pow(2)
+      results.push((fielding.assess(flights, after).saved(), -length))
     }
   }
 
-  totals.max()
+  results.max()
 }
 
 fn check_against_trying(flights: [Flight], setting: Field, rules: Restrictions, only: Player?) {
   players: List<Player> = if only is some(player) { [player] } else { [0, 1, 2, 3, 4, 5, 6, 7, 8] }
-  most = players.filter_map(player => most_saved_by_trying(flights, setting, rules, player)).max()
+  best = players.filter_map(player => best_by_trying(flights, setting, rules, player)).max()
   before = fielding.assess(flights, setting).saved()
   move = best_move(flights, setting, rules, only) else {
-    expect most is not some(saved) or (saved <= before and rules.allow(setting))
+    expect best is not some((saved, _)) or (saved <= before and rules.allow(setting))
     return
   }
 
-  expect before + move.gain == most and fielding.assess(flights, move.field).saved() == most
+  expect best == (before + move.gain, -move.spot().squared_distance(setting.spots[move.player]))
+  expect fielding.assess(flights, move.field).saved() == before + move.gain
   expect move.gain > 0 or not rules.allow(setting)
 }
 
@@ -115,4 +131,29 @@ test "no move by the chosen fielder beats the suggestion, from scattered fields"
   }
 
   check_against_trying(random_flights(edit rng, 12), setting, rules, rng.below(9))
+}
+
+test "no move beats the suggestion over a season's shots" {
+  set_time_limit(120s)
+  var rng = random.new(2)
+  rules = Restrictions { most_outside_circle: 2, most_on_leg_side: 4 }
+  check_against_trying(random_flights(edit rng, 300), Field.standard(), rules, 1)
+}
+
+test "over a career's shots, a move gains what judging the whole field again would show" {
+  set_time_limit(120s)
+  var rng = random.new(3)
+  flights = random_flights(edit rng, 2000)
+  setting = Field.standard()
+  gains = Gains.of(flights, setting)
+  before = fielding.assess(flights, setting).saved()
+
+  // The ends of the rope are at the edges of the tables.
+  ends = [(60, 9), (-60, 9), (0, 69), (0, -51)].map(((off, forward)) => Spot { off, forward })
+  var spots = ground.all_spots()
+  rng.shuffle(edit spots)
+  for index, spot in ends + spots.first_items(86) {
+    after = setting.moved(index % 9, spot) else continue
+    expect gains.for_move(index % 9, spot) == fielding.assess(flights, after).saved() - before
+  }
 }
