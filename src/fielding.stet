@@ -129,3 +129,12 @@ fn Share.with_stop(self, stop: Stop) -> Share {
   catches = if stop.is_catch { @catches + 1 } else { @catches }
   Share { stops: @stops + 1, catches, saved: @saved + stop.saved }
 }
+
+// Getting to a ball later never saves more.
+pub proof fn later_saves_no_more(flight: Flight, earlier: Int, later: Int) {
+  require 0 <= earlier <= later < flight.waypoints.size
+  claim runs_still_taken(flight.waypoints[earlier], flight.runs)
+    <= runs_still_taken(flight.waypoints[later], flight.runs)
+
+  if earlier < later { later_saves_no_more(flight, earlier, later - 1) }
+}

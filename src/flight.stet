@@ -20,15 +20,26 @@ pub data Waypoint { spot: Spot, reach_squared: Size, is_airborne: Bool }
 
 pub type WholeDegrees = Int where 0 <= it < 360
 
-pub data Flight {
+pub type Flight {
   // From straight down the ground, round by the off side.
-  degrees: WholeDegrees,
+  pub readonly degrees: WholeDegrees,
   // What the shot scores if nobody reaches it.
-  runs: Runs,
+  pub readonly runs: Runs,
   // Where it comes to rest or crosses the rope.
-  end: Spot,
+  pub readonly end: Spot,
   // About a metre apart, in the order that the ball passes them.
-  waypoints: List<Waypoint>,
+  pub readonly waypoints: List<Waypoint>,
+} where every index in 1..waypoints.size { waypoints[index].can_follow(waypoints[index - 1]) }
+  // Nobody fields a ball beyond the rope, and only a ball that crosses it is a four or a six.
+  claim every waypoint in @waypoints { waypoint.spot.is_on_ground() }
+  claim (@runs >= 4) == not @end.is_on_ground()
+
+// A ball that has bounced is never a catch again, and one that has left the circle stays out of it.
+// The search for the best move relies on that. It's checked as each flight is made, because the
+// prover can't follow a sine and its rounding.
+pub fn Waypoint.can_follow(self, earlier: Waypoint) -> Bool {
+  (earlier.is_airborne or not @is_airborne)
+    and (earlier.spot.is_inside_circle() or not @spot.is_inside_circle())
 }
 
 // The ball flies in a parabola for `carry` metres, and then slows evenly over `roll` more.

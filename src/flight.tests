@@ -72,6 +72,15 @@ test "the largest and smallest numbers give a flight" {
   expect flight.waypoints.size <= 71
 }
 
+test "in no direction does rounding bring a ball back into the circle" {
+  for tenths in 0..=3600 {
+    // Where it lands, this one takes a step of less than a metre.
+    flight = hit(F64(tenths) / 10.0, 25.0 + F64(tenths % 97) / 4.0, 1.5)
+    expect flight.waypoints.map(waypoint => not waypoint.spot.is_inside_circle()).is_sorted()
+    expect flight.waypoints.map(waypoint => not waypoint.is_airborne).is_sorted()
+  }
+}
+
 test "any shot stays on the ground until it's a boundary" (shot: Shot) {
   flight = Flight.of(shot)
   expect flight.waypoints.all(waypoint => waypoint.spot.is_on_ground())
