@@ -41,7 +41,7 @@ spec fn squared_run(from: Spot, waypoint: Waypoint) -> Int {
   across * across + along * along
 }
 
-spec fn is_in_time(from: Spot, waypoint: Waypoint) -> Bool {
+pub spec fn is_in_time(from: Spot, waypoint: Waypoint) -> Bool {
   squared_run(from, waypoint) <= waypoint.reach_squared
 }
 
@@ -73,6 +73,23 @@ spec fn is_fair(stop: Stop?, flight: Flight, setting: Field) -> Bool {
     and made.saved <= flight.runs
 }
 
+// What a stop at one of a flight's waypoints saves.
+pub spec fn saved_at(index: Int, flight: Flight) -> Int {
+  waypoint = flight.waypoints.get(index) else return 0
+  flight.runs - runs_still_taken(waypoint, flight.runs)
+}
+
+// What players on these spots save of one shot.
+pub spec fn saved_on(flight: Flight, spots: [Spot]) -> Int {
+  first = flight.waypoints.find_where(waypoint => any spot in spots { is_in_time(spot, waypoint) })
+  if first is some(index) { saved_at(index, flight) } else { 0 }
+}
+
+// The total that the screen shows, and that a suggestion has to make as large as it can.
+pub spec fn runs_saved(flights: [Flight], spots: [Spot]) -> Int {
+  flights.sum(flight => saved_on(flight, spots))
+}
+
 // If several can reach the ball at once, the nearest takes it, and then the lowest number.
 fn nearest_in_time(setting: Field, waypoint: Waypoint) -> Player? {
   nearest = setting.spots.find_min_by(spot => spot.squared_distance(waypoint.spot))
@@ -82,6 +99,7 @@ fn nearest_in_time(setting: Field, waypoint: Waypoint) -> Player? {
 
 pub fn judge(flight: Flight, setting: Field) -> Stop? {
   claim is_fair(result, flight, setting)
+  claim (result?.saved else 0) == saved_on(flight, setting.spots)
 
   for index, waypoint in flight.waypoints {
     player = nearest_in_time(setting, waypoint) else continue
@@ -114,6 +132,8 @@ pub fn assess(flights: [Flight], setting: Field) -> Report {
   claim result.shares.sum(share => share.saved) + result.conceded
     == flights.sum(flight => flight.runs)
 
+  claim result.saved() == runs_saved(flights, setting.spots)
+
   var stops = List<Stop?>(), shares = [Share {}; 11], conceded: Size = 0
   for flight in flights {
     stop = judge(flight, setting)
@@ -133,8 +153,25 @@ fn Share.with_stop(self, stop: Stop) -> Share {
 // Getting to a ball later never saves more.
 pub proof fn later_saves_no_more(flight: Flight, earlier: Int, later: Int) {
   require 0 <= earlier <= later < flight.waypoints.size
-  claim runs_still_taken(flight.waypoints[earlier], flight.runs)
-    <= runs_still_taken(flight.waypoints[later], flight.runs)
+  claim saved_at(later, flight) <= saved_at(earlier, flight)
 
   if earlier < later { later_saves_no_more(flight, earlier, later - 1) }
+}
+
+// So a shot saves whatever its best-placed player would save alone.
+pub proof fn first_stop_is_best(flight: Flight, spots: [Spot]) {
+  claim saved_on(flight, spots) >= 0
+  claim every index in 0..flight.waypoints.size {
+    every spot in spots {
+      if is_in_time(spot, flight.waypoints[index]) {
+        saved_at(index, flight) <= saved_on(flight, spots)
+      }
+    }
+  }
+
+  prove every later in 0..flight.waypoints.size {
+    every earlier in 0..=later { saved_at(later, flight) <= saved_at(earlier, flight) }
+  } by {
+    later_saves_no_more(flight, earlier, later)
+  }
 }
