@@ -87,6 +87,8 @@ pub spec fn saved_on(flight: Flight, spots: [Spot]) -> Int {
 
 // The total that the screen shows, and that a suggestion has to make as large as it can.
 pub spec fn runs_saved(flights: [Flight], spots: [Spot]) -> Int {
+  claim 0 <= result <= 6 * flights.size
+
   flights.sum(flight => saved_on(flight, spots))
 }
 
@@ -169,6 +171,7 @@ pub proof fn first_stop_is_best(flight: Flight, spots: [Spot]) {
     }
   }
 
+  // `saved_on` takes the first stop, which no later one beats.
   prove every later in 0..flight.waypoints.size {
     every earlier in 0..=later { saved_at(later, flight) <= saved_at(earlier, flight) }
   } by {

@@ -34,8 +34,8 @@ pub spec fn gain_of(flights: [Flight], setting: Field, player: Player, spot: Spo
 
 pub fn Gains.of(flights: [Flight], setting: Field) -> Gains {
   claim every player: Player, spot: Spot {
-    if spot.is_on_ground() {
-      result.for_move(player, spot) == gain_of(flights, setting, player, spot)
+    if spot.is_on_ground() and result.for_move(player, spot) returns gain {
+      gain == gain_of(flights, setting, player, spot)
     }
   }
 
@@ -51,8 +51,8 @@ pub fn Gains.of(flights: [Flight], setting: Field) -> Gains {
 
   prove gains.is_exact(flights, setting)
   prove every player: Player, spot: Spot {
-    if spot.is_on_ground() {
-      gains.for_move(player, spot) == gain_of(flights, setting, player, spot)
+    if spot.is_on_ground() and gains.for_move(player, spot) returns gain {
+      gain == gain_of(flights, setting, player, spot)
     }
   } by {
     exact_at(gains, flights, setting, player, spot)

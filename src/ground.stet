@@ -43,9 +43,20 @@ pub fn Spot.is_on_ground(self) -> Bool {
 }
 
 pub fn all_spots() -> List<Spot> {
+  claim every spot in result { spot.is_on_ground() }
+  claim every spot: Spot {
+    if spot.is_on_ground() { result.has(spot) }
+  }
+
   var spots = List<Spot>()
-  for along in -boundary_radius..=boundary_radius {
-    for off in -boundary_radius..=boundary_radius {
+  for along in -boundary_radius..boundary_radius + 1 {
+    for off in -boundary_radius..boundary_radius + 1 {
+      invariant every spot: Spot {
+        if spot.is_on_ground() and (spot.forward, spot.off) < (middle_of_pitch + along, off) {
+          spots.has(spot)
+        }
+      }
+
       spot = Spot { off, forward: middle_of_pitch + along }
       if spot.is_on_ground() { spots.push(spot) }
     }

@@ -82,8 +82,6 @@ proof fn late_player_saves_no_more(flight: Flight, index: Int) {
 
   prove every later in index..flight.waypoints.size {
     saved_at(later, flight) <= saved_at(index, flight)
-  } by {
-    fielding.later_saves_no_more(flight, index, later)
   }
 }
 
