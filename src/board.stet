@@ -9,10 +9,19 @@ import ./shots { Shot }
 import ./suggestion { Suggestion }
 
 // The shots as the scorer noted them, and the flight of each from the striker's point of view.
-pub data Batting { shots: List<Shot>, hand: Hand, flights: List<Flight> }
+pub type Batting {
+  pub readonly shots: List<Shot>,
+  pub readonly hand: Hand,
+  pub readonly flights: List<Flight>,
+}
+  claim @flights == flights_of(@shots, @hand)
+
+fn flights_of(shots: [Shot], hand: Hand) -> List<Flight> {
+  shots.map(shot => Flight.of(shot.played_by(hand)))
+}
 
 fn Batting.of(take shots: List<Shot>, hand: Hand) -> Batting {
-  flights = shots.map(shot => Flight.of(shot.played_by(hand)))
+  flights = flights_of(shots, hand)
   Batting { shots, hand, flights }
 }
 
@@ -25,8 +34,16 @@ pub type Board {
   pub readonly gaps: Frozen<List<Gap>>,
   pub readonly suggestion: Suggestion? = none,
 }
-  // A suggestion never outlives the field or the restrictions that it was made for.
+  // The figures are never out of date.
+  claim @report.value == fielding.assess(@batting.flights, @field)
+  claim @report.shares.sum(share => share.saved)
+    == fielding.runs_saved(@batting.flights, @field.spots)
+  claim @gaps.value == gaps.costliest(@batting.flights, @report.stops)
+  // A suggestion never outlives the field, the restrictions or the hand that it was made for.
   claim if @suggestion is some(move) { suggestion.is_sound(move, @field, @restrictions) }
+  claim if @suggestion is some(move) {
+    suggestion.is_honest(move, @batting.flights, @field, @restrictions)
+  }
 
 pub fn Board.new(take shots: List<Shot>, hand: Hand, setting: Field, rules: Restrictions) -> Board {
   Board.assessed(Frozen.of(Batting.of(shots, hand)), setting, rules)
@@ -45,14 +62,32 @@ fn Board.assessed(take batting: Frozen<Batting>, setting: Field, rules: Restrict
 }
 
 pub fn Board.set(edit self, setting: Field, rules: Restrictions) {
+  claim identical(@batting, old @batting)
+
   self = Board.assessed(@batting, setting, rules)
 }
 
 pub fn Board.mirror(edit self) {
   // Everyone keeps their position, so the field is as legal as it was.
   claim @field == old @field and @restrictions == old @restrictions
+  claim @batting.hand != old @batting.hand and identical(@batting.shots, old @batting.shots)
 
   self = Board.new(copy @batting.shots, @batting.hand.other(), @field, @restrictions)
+}
+
+// Nothing calls this. Its claim is the rule.
+pub fn mirroring_twice_changes_nothing(before: Board) -> ProofOnly<Bool> {
+  claim result
+
+  var after = copy before
+  after.mirror()
+  after.mirror()
+  proof_only(
+    identical(after.batting, before.batting)
+      and after.field == before.field
+      and after.report == before.report
+      and after.gaps == before.gaps
+  )
 }
 
 pub fn Board.suggest(edit self, only: Player?) {

@@ -6,6 +6,7 @@ import ./field { Field, Player }
 import ./ground { Hand }
 import ./restrictions { Limit, Restrictions, Zone, umpire_accepts }
 import ./shots { Shot }
+import ./suggestion
 
 // The book's two lists of names.
 pub table Index | title: Str {
@@ -87,14 +88,32 @@ pub fn Plan.set_limit(edit self, zone: Zone, limit: Limit) {
 
 pub fn Plan.mark_saved(edit self) { @unsaved.clear() }
 pub fn Plan.mirror(edit self) { @board.mirror() }
-pub fn Plan.suggest(edit self, only: Player?) { @board.suggest(only) }
 pub fn Plan.drop_suggestion(edit self) { @board.drop_suggestion() }
+
+pub fn Plan.suggest(edit self, only: Player?) {
+  // It's the best move for this bowler's field, within the book's restrictions for this stage.
+  claim suggestion.is_best(
+    @board.suggestion,
+    old @board.batting.flights,
+    (old @book).field_for(old @bowler, old @stage),
+    old @book.stages[@stage],
+    only,
+  )
+
+  @board.suggest(only)
+}
 
 pub fn Plan.accept_suggestion(edit self) {
   // The field that goes in the book is within the restrictions that the book has for this stage.
   claim if old @board.suggestion is some(move) {
     @book.saved_field(old @bowler, old @stage) == move.field
       and umpire_accepts(@book.stages[old @stage], move.field)
+  }
+
+  // The total goes up by what was promised.
+  claim if old @board.suggestion is some(move) {
+    @board.report.shares.sum(share => share.saved)
+      == old @board.report.shares.sum(share => share.saved) + move.gain
   }
 
   if @board.suggestion is some(move) { @set_field(move.field) }

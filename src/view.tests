@@ -122,8 +122,8 @@ test "S suggests a move for the selected fielder" {
   expect screen_after("wS").contains("only suggested for fielders 1 to 9")
 }
 
-test "a suggestion is withdrawn if the field or the restrictions change" {
-  expect state_after(each("s9h", "sr0\r")).plan.board.suggestion is none
+test "a suggestion is withdrawn if the field, the restrictions or the hand change" {
+  expect state_after(each("s9h", "sr0\r", "sm")).plan.board.suggestion is none
 }
 
 test "it says why there's no suggestion, until the next key" {
