@@ -1,3 +1,4 @@
+import random
 import ./field { Field }
 import ./positions
 import ./shots { Shot }
@@ -40,4 +41,33 @@ test "gaps share no shot, and cost what their shots do" (hits: List<(u16, u8)>) 
   expect Set.of(shots).size == shots.size and shots.all(shot => stops[shot] is none)
   expect gaps.all(gap => gap.runs == gap.shots.sum(shot => flights[shot].runs))
   expect gaps.map(gap => -gap.runs).is_sorted()
+}
+
+// `left` has the shots that aren't in a gap yet.
+fn left_in_wedge(first: Int, flights: [Flight], left: [Size]) -> List<Size> {
+  left.filter(shot => (flights[shot].degrees - first).floor_mod(360) < 20)
+}
+
+test "each gap is a whole wedge, and no wedge of the shots that are left costs more" {
+  var rng = random.new(each(0..30))
+  flights = List.filled_by(each(3, 10, 200), _ => {
+    height = if rng.below(3) == 0 { 20.0 * rng.float() } else { 0.0 }
+    Flight.of(Shot { direction: 360.0 * rng.float(), distance: 100.0 * rng.float(), height })
+  })
+
+  stops = fielding.assess(flights, Field.standard()).stops
+  var left = List.filled_by<Size>(flights.size, shot => shot).filter(shot => {
+    stops[shot] is none and flights[shot].runs > 0 and flights[shot].waypoints.size > 0
+  })
+
+  gaps = costliest(flights, stops)
+  for gap in gaps {
+    wedges = List.filled_by(360, first => left_in_wedge(first, flights, left))
+    expect wedges.has(gap.shots.sorted()) and gap.runs == gap.shots.sum(shot => flights[shot].runs)
+    expect gap.runs == wedges.map(shots => shots.sum(shot => flights[shot].runs)).max()
+    expect gap.runs > 0 and gap.spot == flights[gap.shots[gap.shots.size / 2]].end
+    left.retain(shot => not gap.shots.has(shot))
+  }
+
+  expect gaps.size == 3 or (gaps.size < 3 and left.is_empty())
 }
