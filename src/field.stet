@@ -18,6 +18,14 @@ const deepest_keeper = -25
 pub fn mark(player: Player) -> Char { "123456789WB".char_list()[player] }
 
 pub fn may_stand(player: Player, spot: Spot) -> Bool {
+  // Field's claim calls this, so it's spelled out here with none of the ground's constants.
+  claim result == match player {
+    10 => spot.off == 0 and spot.forward == 16
+    9 => spot.off == 0 and -25 <= spot.forward <= -2
+    else => spot.off * spot.off + (spot.forward - 9) * (spot.forward - 9) <= 60 * 60
+      and (spot.off.abs() > 1 or spot.forward < -1 or spot.forward > 19)
+  }
+
   if player == bowler { return spot == bowlers_spot }
   if player == keeper {
     return spot.off == 0 and deepest_keeper <= spot.forward < ground.strikers_stumps

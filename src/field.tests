@@ -13,6 +13,17 @@ test "a fielder can't move off the ground, on to the pitch or on to a team-mate"
   expect field.moved(0, field.spots[1]) is none
 }
 
+test "a fielder may stand right beside the pitch, but not on its corners" {
+  expect not may_stand(0, Spot { off: each(-1, 1), forward: each(-1, 19) })
+  expect may_stand(0, Spot { off: each(-2, 2), forward: 9 })
+  expect may_stand(0, Spot { off: 0, forward: each(-2, 20) })
+}
+
+test "the wicketkeeper stands from 2 m to 25 m behind the striker" {
+  expect may_stand(keeper, Spot { off: 0, forward: each(-2, -25) })
+  expect not may_stand(keeper, Spot { off: 0, forward: each(-1, -26) })
+}
+
 test "a stride carries on past the pitch or a team-mate" {
   expect first_after(with_first_at(2, 5), :leg_side) == Spot { off: -2, forward: 5 }
   expect first_after(with_first_at(21, 0), :off_side) == Spot { off: 25, forward: 0 }
