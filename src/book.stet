@@ -56,14 +56,21 @@ spec fn Change.names_field(self, bowler: Str, stage: Str) -> Bool {
   }
 }
 
+spec fn Change.names_restrictions(self, stage: Str) -> Bool {
+  match self {
+    :set_restrictions(name, _) | :remove_stage(name) => name == stage
+    :set_field(_) | :remove_bowler(_) => false
+  }
+}
+
 // The last bowler and the last stage aren't removed.
 pub fn Book.apply(edit self, change: Change) {
   claim if change is :set_field(entry) { @saved_field(entry.bowler, entry.stage) == entry.field }
   claim if change is :set_restrictions(stage, rules) { @stages.get(stage) == rules }
 
-  // Setting a field never changes the restrictions that were entered.
-  claim if change is :set_field(_) {
-    every stage, rules in old @stages { @stages.get(stage) == rules }
+  // No other stage's restrictions are touched, and setting a field touches none at all.
+  claim every stage, rules in old @stages {
+    change.names_restrictions(stage) or @stages.get(stage) == rules
   }
 
   // No other field is touched.

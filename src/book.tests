@@ -18,6 +18,12 @@ test "the standard field is allowed at every stage of a new book" {
   expect Book.starter().stages.all((_, rules) => rules.allow(Field.standard()))
 }
 
+test "a new book has the three stages of a one-day match" {
+  stages = Book.starter().stages
+  expect stages.map((_, rules) => rules.most_outside_circle) == [2, 4, 5]
+  expect stages.all((_, rules) => rules.most_on_leg_side == 5 and rules.most_behind_square_leg == 2)
+}
+
 test "each bowler has a field for each stage, which starts as the standard one" {
   book = after([
     setting("Patel", "Powerplay", 40),

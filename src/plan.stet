@@ -61,6 +61,12 @@ pub fn Plan.set_field(edit self, setting: Field) {
   claim @book.saved_field(@bowler, @stage) == setting
     and @board.restrictions == old @board.restrictions
 
+  // No other field in the book changes.
+  claim every bowler: Name, stage: Name {
+    (bowler == @bowler and stage == @stage)
+      or @book.saved_field(bowler, stage) == (old @book).saved_field(bowler, stage)
+  }
+
   @history.push(Replaced { bowler: @bowler, stage: @stage, field: @board.field })
   @put_field(@bowler, @stage, setting)
 }

@@ -1,3 +1,4 @@
+import random
 import ./ground { Spot }
 
 fn new_plan() -> Plan { Plan.new(Book.starter(), [], :right) }
@@ -62,4 +63,133 @@ test "a deleted bowler's moves can't be undone under a new one of that name" {
   plan.remove(:bowler, "Patel")
   plan.add(:bowler, "Patel")
   expect not plan.undo()
+}
+
+// A plain model of what NOTES.md says of bowlers, stages and undo. It keeps a log of every field
+// that was set, so a bowler's field for a stage is the last one there.
+data Logged { bowler: Name, stage: Name, field: Field, can_undo: Bool }
+
+data Model {
+  bowlers: List<Name> = ["Anyone"],
+  stages: List<Name> = ["Powerplay", "Middle overs", "Final overs"],
+  rules: Map<Name, Restrictions> = Book.starter().stages,
+  log: List<Logged> = [],
+  bowler: Name = "Anyone",
+  stage: Name = "Powerplay",
+}
+
+fn Model.last_logged(self, bowler: Str, stage: Str) -> Int? {
+  @log.find_last_where(entry => entry.bowler == bowler and entry.stage == stage)
+}
+
+fn Model.field_for(self, bowler: Str, stage: Str) -> Field {
+  @log[@last_logged(bowler, stage) else return Field.standard()].field
+}
+
+fn Model.put(edit self, setting: Field, can_undo: Bool) {
+  @log.push(Logged { bowler: @bowler, stage: @stage, field: setting, can_undo })
+}
+
+fn Model.undo(edit self) -> Bool {
+  last = @last_logged(@bowler, @stage) else return false
+  if not @log[last].can_undo { return false }
+  @log.remove(last)
+  true
+}
+
+fn Model.names(self, index: Index) -> List<Name> {
+  if index is :bowler { @bowlers } else { @stages }
+}
+
+fn Model.choose(edit self, index: Index, name: Name) {
+  if index is :bowler { @bowler = name } else { @stage = name }
+}
+
+fn Model.add(edit self, index: Index, name: Name) {
+  on_screen = @field_for(@bowler, @stage)
+  if index is :bowler {
+    @bowlers.push(name)
+  } else {
+    @stages.push(name)
+    @rules[name] = @rules[@stage]
+  }
+
+  @choose(index, name)
+  @put(on_screen, can_undo: false)
+}
+
+fn Model.remove(edit self, index: Index, name: Name) {
+  if index is :bowler {
+    @bowlers.retain(other => other != name)
+    if @bowler == name { @bowler = @bowlers[0] }
+  } else {
+    @stages.retain(other => other != name)
+    if @stage == name { @stage = @stages[0] }
+  }
+
+  @log.retain(entry => @bowlers.has(entry.bowler) and @stages.has(entry.stage))
+}
+
+// Bowlers and stages share these, so that mixing up the two lists would show.
+const new_names: List<Name> = ["Ash", "Bell", "Cox"]
+
+fn take_random_step(edit rng: random.Rng, edit plan: Plan, edit model: Model) {
+  index = Index.all[rng.below(2)]
+  names = model.names(index)
+  listed = names[rng.below(names.size)]
+  match rng.below(10) {
+    0..=2 => {
+      setting = sweeper(30 + rng.below(25))
+      plan.set_field(setting)
+      model.put(setting, can_undo: true)
+    }
+    3 | 4 => expect plan.undo() == model.undo()
+    5 | 6 => {
+      plan.choose(index, listed)
+      model.choose(index, listed)
+    }
+    7 => {
+      name = new_names[rng.below(3)]
+      if names.has(name) { return }
+      plan.add(index, name)
+      model.add(index, name)
+    }
+    8 => if names.size > 1 and rng.below(2) == 0 {
+      plan.remove(index, listed)
+      model.remove(index, listed)
+    }
+    else => {
+      (zone, limit) = (Zone.all[rng.below(4)], rng.below(10))
+      plan.set_limit(zone, limit)
+      model.rules[model.stage] = model.rules[model.stage].with_limit(zone, limit)
+    }
+  }
+}
+
+fn check_against_model(current: Book, model: Model) {
+  expect current.bowlers.keys() == model.bowlers and current.stages.keys() == model.stages
+  for stage in model.stages {
+    expect current.stages[stage] == model.rules[stage]
+    for bowler in model.bowlers {
+      expect current.field_for(bowler, stage) == model.field_for(bowler, stage)
+    }
+  }
+}
+
+test "the book, and the changes that are left to save, agree with a plain log" {
+  var rng = random.new(each(0..20)), plan = new_plan(), model = Model {}, saved = Book.starter()
+  for _ in 0..300 {
+    take_random_step(edit rng, edit plan, edit model)
+    expect plan.bowler == model.bowler and plan.stage == model.stage
+    expect plan.previous_stage() == model.stages.get((model.stages.find(model.stage) else 0) - 1)
+    check_against_model(plan.book, model)
+
+    if rng.below(4) > 0 { continue }
+    for change in plan.unsaved { saved.apply(change) }
+    plan.mark_saved()
+    check_against_model(saved, model)
+  }
+
+  reopened = Plan.new(plan.book, [], :right)
+  expect reopened.bowler == model.bowlers[0] and reopened.stage == model.stages[0]
 }
