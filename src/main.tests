@@ -1,7 +1,10 @@
 // These tests run the real main on a fake terminal. Time is simulated, so waiting takes no time.
 import sockets { FakeSignals }
 import system { FakeDisk, FakeEnv, FakeLog, FakeStdin, FakeStdout }
+import tasks
 import unix { FakeTerminal }
+import ./book { Entry }
+import ./field { Field }
 import ./ground { Spot }
 
 fn disk_with_shots() -> FakeDisk {
@@ -108,4 +111,67 @@ test "a file that isn't a book of fields is left alone" {
   Fs.files["fields.json"] = copy "shopping list".bytes
   expect main() == 1 and Fs.files["fields.json"] == "shopping list"
   expect Log.lines.any(line => line.contains("can't read the saved fields"))
+}
+
+test "a file of fields that can't be opened isn't taken for a new book" {
+  run_as_written()
+  io.make_folders("fields.json")
+  Stdin.after(1s, "q")
+  expect main() == 1 and Log.lines.any(line => line.contains("can't read the saved fields"))
+}
+
+test "--fields names the file that's read and saved" {
+  run_as_written()
+  Env.arguments = ["--fields", "club.json", "okafor.csv"]
+  for _ in 0..2 {
+    Stdin.after(1s, "3hq")
+    expect main() == 0
+  }
+
+  expect book_file.load("club.json").field_for("Anyone", "Powerplay").spots[2].off == 30
+  expect not Fs.files.has("fields.json")
+}
+
+test "a save that failed is made without another key, once there's room" {
+  run_as_written()
+  Fs.free_bytes = 0
+  Stdin.after(1s, "3h")
+  Stdin.after(4s, "q")
+  _ = tasks.all(
+    () => expect main() == 0,
+    () => {
+      _ = tasks.sleep(2s)
+      expect not Fs.files.has("fields.json")
+      Fs.free_bytes = 1_000_000
+      _ = tasks.sleep(1s)
+      expect saved_point("Anyone", "Powerplay").off == 27
+    },
+  )
+}
+
+test "the warning goes once a save succeeds" {
+  var app = App.new("okafor", book.Book.starter(), [], :right)
+  app.step(:off_side, 1)
+  app.save_failure = "the disk is full"
+  save_changes("fields.json", edit app)
+  expect app.save_failure is none
+}
+
+test "a field that was saved isn't saved again over another copy's later change" {
+  run_as_written()
+  Stdin.after(1s, "3h")
+  Stdin.after(3s, "r1\rq")
+  _ = tasks.all(
+    () => expect main() == 0,
+    () => {
+      _ = tasks.sleep(2s)
+      other = book_file.load("fields.json")
+      restrictions = other.stages["Powerplay"]
+      entry = Entry { bowler: "Anyone", stage: "Powerplay", field: Field.standard(), restrictions }
+      book_file.save("fields.json", other, [:set_field(entry)])
+    },
+  )
+
+  expect saved_point("Anyone", "Powerplay").off == 24
+  expect book_file.load("fields.json").stages["Powerplay"].most_outside_circle == 1
 }
