@@ -37,7 +37,8 @@
 - A new file has a bowler called Anyone, and three stages with one-day restrictions. A bowler starts
   each stage with the standard field, except that a new bowler or stage starts with the one on the
   screen. The program opens at the first bowler and the first stage.
-- Names that differ only in case are the same name. The last bowler or stage can't be deleted.
+- Names that differ only in case are the same name. If two running copies each add it, the file keeps
+  the spelling that was saved first. The last bowler or stage can't be deleted.
 - Undo goes back to the start of the run, and covers fields but not restrictions or deletions.
 - One bad line refuses the whole file of shots. A file of fields that can't be read is never
   overwritten. Both end the program with exit code 1.

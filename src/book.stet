@@ -1,5 +1,6 @@
 // The captain's book: the restrictions for each stage of the match, and each bowler's field for it.
 import json { Json }
+import unicode
 import ./field { Field }
 import ./restrictions { Restrictions }
 
@@ -92,3 +93,31 @@ pub fn Book.apply(edit self, change: Change) {
     }
   }
 }
+
+// Names that differ only in case are the same name. A file may still have both, if it was edited by
+// hand, so an exact match comes first.
+pub fn listed_as(name: Name, names: [Name]) -> Name? {
+  if names.has(name) { return name }
+  key = unicode.name_key(name)
+  copy try names.first_where(other => unicode.name_key(other) == key)
+}
+
+// Returns the change with its names as this book spells them, since another copy of the program may
+// have added the same bowler or stage in another case.
+pub fn Book.respelled(self, change: Change) -> Change {
+  match change {
+    :set_field(entry) => {
+      :set_field(Entry {
+        ..entry,
+        bowler: @bowler_name(entry.bowler),
+        stage: @stage_name(entry.stage),
+      })
+    }
+    :set_restrictions(stage, rules) => :set_restrictions(@stage_name(stage), rules)
+    :remove_bowler(bowler) => :remove_bowler(@bowler_name(bowler))
+    :remove_stage(stage) => :remove_stage(@stage_name(stage))
+  }
+}
+
+fn Book.bowler_name(self, name: Name) -> Name { listed_as(name, @bowlers.keys()) else name }
+fn Book.stage_name(self, name: Name) -> Name { listed_as(name, @stages.keys()) else name }

@@ -20,7 +20,7 @@ pub fn save(path: Path, current: Book, changes: [Change]) {
   io.update(path, wait: longest_wait, held => {
     saved = held else return contents(current).into_bytes()
     var merged = json.decode_saved<Book>(saved)
-    for change in changes { merged.apply(change) }
+    for change in changes { merged.apply(merged.respelled(change)) }
     contents(merged).into_bytes()
   })
 }

@@ -49,7 +49,8 @@ test "any book reads back as it was, in the same order" (edits: List<Edit>) {
   var current = Book.starter(), changes = List<Change>()
   if each(true, false) { save("fields.json", current, []) }
   for step in edits {
-    change = step.change(current) else continue
+    // The program refuses a new name that differs from a listed one only in case.
+    change = current.respelled(step.change(current) else continue)
     current.apply(change)
     changes.push(change)
   }
@@ -65,6 +66,43 @@ test "copies of the program that save at once keep each other's fields" {
   bowlers: List<Name> = ["Patel", "Reid", "Zhou"]
   _ = tasks.map(bowlers, bowler => save_sweeper(bowler, 40))
   expect bowlers.all(bowler => load("fields.json").field_for(bowler, "Powerplay") == sweeper(40))
+}
+
+test "copies that add one bowler, in different cases, save one bowler" {
+  bowlers: List<Name> = ["Patel", "patel", "PATEL"]
+  _ = tasks.map(bowlers, bowler => save_sweeper(bowler, 40))
+  expect load("fields.json").bowlers.size == 2
+}
+
+fn with_field(bowler: Name, stage: Name) -> Change {
+  :set_field(Entry { bowler, stage, field: sweeper(40), restrictions: Restrictions {} })
+}
+
+test "every kind of change finds a name that another copy saved in another case" {
+  save_sweeper("Patel", 45)
+  tight = Restrictions { most_outside_circle: 1 }
+  changes: List<Change> = [
+    with_field("PATEL", "powerplay"),
+    :set_restrictions("middle OVERS", tight),
+    :remove_stage("final overs"),
+    :remove_bowler("anyone"),
+  ]
+
+  save("fields.json", Book.starter(), changes)
+  saved = load("fields.json")
+  expect saved.bowlers.keys() == ["Patel"] and saved.stages.keys() == ["Powerplay", "Middle overs"]
+  expect saved.field_for("Patel", "Powerplay") == sweeper(40)
+  expect saved.stages["Middle overs"] == tight
+}
+
+test "if a file has a name in two cases already, saving one doesn't harm the other" {
+  var both = Book.starter()
+  both.apply(with_field("Patel", "Powerplay"))
+  both.apply(with_field("patel", "Powerplay"))
+  save("fields.json", both, [])
+  save_sweeper("patel", 50)
+  expect load("fields.json").field_for("Patel", "Powerplay") == sweeper(40)
+  expect load("fields.json").field_for("patel", "Powerplay") == sweeper(50)
 }
 
 test "a crash or a failing disk leaves the old field or the new one, and harms no other" {

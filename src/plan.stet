@@ -154,9 +154,7 @@ pub table NameRefusal | message: Str {
 // A new bowler or stage starts with the field on the board, and a stage with its restrictions too.
 pub fn Plan.add(edit self, index: Index, typed: Str) {
   name = Name.of(unicode.trim(typed)) else fail NameRefusal.blank
-  if @names(index).any(other => unicode.name_key(other) == unicode.name_key(name)) {
-    fail NameRefusal.taken
-  }
+  if book.listed_as(name, @names(index)) is not none { fail NameRefusal.taken }
 
   match index {
     :bowler => @put_field(name, @stage, @board.field)
