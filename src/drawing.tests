@@ -57,6 +57,12 @@ test "a shot is marked where it's fielded, or else where it ends" {
   expect place_of(text, '*') == (1, 8)
 }
 
+test "a catch has a mark of its own" {
+  skied = Shot { direction: 90.0, distance: 45.0, height: 40.0 }
+  text = drawn(App.new("okafor", Book.starter(), [skied], :right))
+  expect text.count("◊") == 1 and text.count("•") == 0
+}
+
 test "mirroring swaps the fielders' sides, and leaves the shots where they went" {
   six = Shot { direction: 90.0, distance: 90.0, height: 20.0 }
   right = drawn(App.new("okafor", Book.starter(), [six], :right))

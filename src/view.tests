@@ -7,6 +7,7 @@ import ./restrictions { Restrictions }
 import ./shots { Shot }
 
 const left = "\x1b[D"
+const right = "\x1b[C"
 const up = "\x1b[A"
 const down = "\x1b[B"
 const escape = "\x1b"
@@ -63,6 +64,20 @@ test "an arrow moves the player three metres, or one with Shift" {
   expect screen_after("3h").contains("3 point                27")
 }
 
+test "each arrow moves a player the way it points, for either hand" {
+  // Each row has a key, and where it takes point for a right-hander and for a left-hander.
+  (key, for_right, for_left) = each(
+    (left, (27, 0), (21, 0)),
+    (right, (21, 0), (27, 0)),
+    (up, (24, -3), (24, -3)),
+    (down, (24, 3), (24, 3)),
+  )
+
+  for (keys, (off, forward)) in [("3{key}", for_right), ("m3{key}", for_left)] {
+    expect state_after(keys).plan.board.field.spots[2] == Spot { off, forward }
+  }
+}
+
 test "a position's name follows the player" {
   expect screen_after("").contains("3 point")
   expect screen_after("3hhhh").contains("3 deep point")
@@ -102,6 +117,13 @@ test "restrictions are entered with digits or arrows" {
   expect state.dialog is none and state.selected == 0
 }
 
+test "the limit on close catchers is a minimum" {
+  keys = "r{down}{down}{down}{right}\r"
+  expect screen_after(keys).contains("! close 0 (≥ 1)")
+  expect screen_after(keys).contains("Not allowed: at least 1 within 15 yards of the bat")
+  expect screen_after("{keys}1J").contains("  close 1 (≥ 1)")
+}
+
 test "a field that breaks a restriction is flagged" {
   expect not screen_after("r2{escape}").contains("Not allowed")
   screen = screen_after("r2{escape}3hh")
@@ -115,6 +137,17 @@ test "a suggestion is shown first, and made only at Enter" {
   expect screen.contains("Saves 4 of 18") and screen.count("+") == 2
   expect screen_after("s\r").contains("Saves 12 of 18")
   expect screen_after("s{escape}\r").contains("Saves 4 of 18")
+}
+
+test "a suggestion selects its fielder" { expect state_after("s").selected == 3 }
+
+test "a move that puts a field right says what it costs" {
+  expect screen_for([], "r1\rs").contains("makes the field legal.")
+
+  // Third man and fine leg each catch one that would roll on for four.
+  skied = [142.0, 208.0].map(direction => Shot { direction, distance: 50.0, height: 15.0 })
+  expect screen_for(skied, "r1\rs").contains("legal, but costs 4 runs.")
+  expect screen_for(skied, "r1\rs\r").contains("Saves 4 of 8 runs")
 }
 
 test "S suggests a move for the selected fielder" {
@@ -172,6 +205,7 @@ test "u undoes a step or a suggested move" {
 test "c copies this bowler's field from the stage before" {
   expect screen_after("3ht{down}\r").contains("3 point                24")
   expect screen_after("3ht{down}\rc").contains("3 point                27")
+  expect screen_after("bnPatel\r3ht{down}\r3hht{down}\rc").contains("3 deep point           30")
   expect screen_after("c").contains("This is the first stage")
 }
 
@@ -180,6 +214,7 @@ test "v lists what becomes of each shot" {
   expect screen.contains("1  90°   80  0.0     4     4 stopped by 3, point")
   expect screen.contains("2  38°   90  0.0     4     0 gets away to deep extra cover")
   expect screen.contains("6     0 six over deep midwicket")
+  expect screen_for([Shot { direction: 90.0, distance: 0.1, height: 0.0 }], "v").contains("no run")
   expect state_after(each("vv", "v{escape}")).dialog is none
 }
 
