@@ -52,22 +52,47 @@ the circle saves all but a single.
 
 ## What's proved
 
-- A field has eleven players, all on the ground, and no two on one spot. A saved field is checked
-  for the same when it's read.
-- Each shot is credited to at most one player, who is in time at the first place where anyone is,
-  and it gets away only if nobody is. The runs saved and the runs conceded add up to what the shots
-  are worth. The ball's flight, how far a player can run meanwhile, and how many runs a stop saves
-  are only tested.
+The proofs are about calls that return, so they don't rule out a crash. They start from each shot's
+flight: the places where it could be fielded, how far a player can run by then, and what it's worth.
+They end at the figures and the book in memory, short of the screen and the file.
+
+- A field has eleven players, all on the ground, and no two on one spot. No fielder is on the pitch,
+  and the bowler and the wicketkeeper are in their own places.
+- Each shot is credited to at most one player: the nearest, and then the lowest number, at the first
+  place where anyone is in time. It gets away only if nobody is.
+- It's a catch just if the ball hasn't bounced there. A catch or a stop inside the circle saves all
+  the shot's runs, and any other stop saves all but a single.
+- A player's stops, catches and runs are those of the shots credited to them. The runs saved and the
+  runs conceded add up to what the shots are worth.
+- The figures and the gaps are always those for the present field and hand.
 - A suggestion moves just one of the nine fielders, and leaves the field within all the restrictions
-  that were entered for the stage. That's still so when you accept it.
+  that were entered for the stage. That's still so when you accept it, and the total then changes by
+  just what it promised.
+- No allowed move saves more than the suggestion, and none that saves as much is shorter. With `S`,
+  that's among the moves of the chosen fielder.
+- A move is suggested just when an allowed one saves more runs, or puts right a field that breaks
+  its restrictions.
+- Mirroring changes the hand, and keeps the shots, the positions and the restrictions. Mirroring
+  twice brings back the same figures and gaps.
 - Setting a bowler's field for one stage changes no other field, and no stage's restrictions.
-  Writing them to the file is only tested.
+  Setting one stage's restrictions changes no field, and no other stage's. Writing them to the file
+  is only tested.
+
+## What's checked as it runs
+
+- A ball that has bounced is never a catch again, and one that has left the circle doesn't come back
+  in. The proof that a suggestion is the best relies on this. It's checked for every shot, and the
+  program panics if it's false. No test has found such a shot.
+- A saved field is checked against the first rule above when it's read.
 
 ## What's only tested
 
-- A suggestion is found whenever there is one, saves what it says, and is the best. This is compared
-  with trying every spot.
+- The ball's flight, how far and how high a player can reach, and what a shot is worth. These are
+  tried at their edges, and compared with a plain model of the ball.
+- The names of positions. Every spot on the ground is compared with a chart.
+- Which gaps are the costliest. They're compared with trying every wedge.
 - A mirrored field does as well against a left-hander who plays the same strokes.
+- Adding, choosing and deleting bowlers and stages, and undo. They're compared with a plain log.
 - Saved fields come back as they were, after a crash, and when several copies of the program save at
   once.
-- The names of positions, the gaps, reading the shots, the screen and the keys.
+- Reading the shots, the screen and the keys.
