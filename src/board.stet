@@ -62,7 +62,7 @@ fn Board.assessed(take batting: Frozen<Batting>, setting: Field, rules: Restrict
 }
 
 pub fn Board.set(edit self, setting: Field, rules: Restrictions) {
-  claim identical(@batting, old @batting)
+  claim @field == setting and @restrictions == rules and identical(@batting, old @batting)
 
   self = Board.assessed(@batting, setting, rules)
 }

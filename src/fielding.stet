@@ -171,10 +171,10 @@ pub proof fn first_stop_is_best(flight: Flight, spots: [Spot]) {
     }
   }
 
-  // `saved_on` takes the first stop, which no later one beats.
   prove every later in 0..flight.waypoints.size {
     every earlier in 0..=later { saved_at(later, flight) <= saved_at(earlier, flight) }
   } by {
+    // `saved_on` takes the first stop, which no later one beats.
     later_saves_no_more(flight, earlier, later)
   }
 }

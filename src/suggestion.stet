@@ -88,6 +88,7 @@ pub fn best_move(
   var to_beat = (if rules.allow(setting) { 0 } else { Int.min_value() }, 0)
   spec search = Search { flights, setting, rules, only }
   for player in 0..field.fielder_count {
+    // No move by the players so far beats the best that has been found.
     invariant search.is_bar(to_beat, best) and search.rules_out_first(player, spots, to_beat)
 
     if only is some(chosen) and chosen != player { continue }
