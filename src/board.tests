@@ -23,3 +23,23 @@ test "mirroring twice changes nothing" (shots: List<Shot>, hand: Hand, rules: Re
   after.mirror()
   expect after == before
 }
+
+fn board_for(take shots: List<Shot>) -> Board {
+  Board.new(shots, :right, Field.standard(), Restrictions {})
+}
+
+test "a shot that ends on the rope is worth the same after mirroring" {
+  var current =
+    board_for([Shot { direction: each(120.0, 240.0), distance: 55.0, height: each(0.0, 15.0) }])
+  before = current.batting.flights[0].runs
+  current.mirror()
+  expect current.batting.flights[0].runs == before
+}
+
+test "shots that share a gap still do after mirroring" {
+  var current =
+    board_for([100.0, 119.4].map(direction => Shot { direction, distance: 400.0, height: 0.0 }))
+  expect current.gaps.value.map(gap => gap.runs) == [8]
+  current.mirror()
+  expect current.gaps.value.map(gap => gap.runs) == [8]
+}
