@@ -72,6 +72,12 @@ pub fn Board.mirror(edit self) {
   claim @field == old @field and @restrictions == old @restrictions
   claim @batting.hand != old @batting.hand and identical(@batting.shots, old @batting.shots)
 
+  // Each shot still goes where it went, and is worth what it was.
+  claim @batting.flights.size == old @batting.flights.size
+  claim every shot in 0..@batting.flights.size {
+    flight.is_same_path(@batting.flights[shot], (old @batting.flights)[shot])
+  }
+
   self = Board.new(copy @batting.shots, @batting.hand.other(), @field, @restrictions)
 }
 

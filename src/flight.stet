@@ -42,6 +42,23 @@ pub fn Waypoint.can_follow(self, earlier: Waypoint) -> Bool {
     and (earlier.spot.is_inside_circle() or not @spot.is_inside_circle())
 }
 
+// The two are one path over the ground, as strikers of opposite hands would measure it.
+pub spec fn is_same_path(one: Flight, other: Flight) -> Bool {
+  one.runs == other.runs
+    and (one.degrees + other.degrees) % 360 == 0
+    and is_same_place(one.end, other.end)
+    and one.waypoints.size == other.waypoints.size
+    and every index in 0..one.waypoints.size {
+      is_same_place(one.waypoints[index].spot, other.waypoints[index].spot)
+        and one.waypoints[index].reach_squared == other.waypoints[index].reach_squared
+        and one.waypoints[index].is_airborne == other.waypoints[index].is_airborne
+    }
+}
+
+spec fn is_same_place(one: Spot, other: Spot) -> Bool {
+  one.off == -other.off and one.forward == other.forward
+}
+
 // The ball flies in a parabola for `carry` metres, and then slows evenly over `roll` more.
 type Path { carry: F64, peak: F64, air_time: F64, roll: F64 }
 

@@ -62,6 +62,14 @@ test "a shot's whole degrees are rounded down, and 360 is 0" {
   expect [0.0, 0.9, 359.9, 360.0].map(angle => hit(angle, 9.0, 0.0).degrees) == [0, 0, 359, 0]
 }
 
+test "a shot is judged alike on either side of the wicket" {
+  (distance, height) = each((90.0, 0.0), (55.0, 15.0), (33.0, 1.5))
+  for quarters in 0..=720 {
+    direction = F64(quarters) / 4.0
+    claim is_same_path(hit(direction, distance, height), hit(360.0 - direction, distance, height))
+  }
+}
+
 test "a ball that goes straight up can be caught" {
   expect hit(0.0, 0.0, 20.0).at(0, 0)?.is_airborne == true
 }
