@@ -23,11 +23,14 @@
 ## Other rules
 - Players stand on whole metres. No fielder stands on the pitch. The bowler can't be moved, and the
   wicketkeeper only up and back, from 2 m to 25 m behind the striker.
+- The ball's place is rounded to whole metres too, so one that ends within a metre of the rope may be
+  judged on either side of it.
 - A ball that passes a player in under half a second beats them, even if it's hit straight at them.
 - If several players can get to a shot at the same place, the nearest is credited, and then the
   lowest number.
-- A gap is a wedge of 20 degrees, and costs the runs of the shots in it that nobody reaches. A shot
-  that's out of reach all the way, as most sixes are, is in no gap. The three costliest are shown.
+- A gap is a wedge of 20 degrees, taking each shot to the nearest degree, and costs the runs of the
+  shots in it that nobody reaches. A shot that's out of reach all the way, as most sixes are, is in no
+  gap. The three costliest are shown.
 - Restrictions count the nine fielders only. One who is dead straight is on neither side, and one who
   is exactly square isn't behind. The circle is 30 yards, and a close catcher is within 15.
 - The captain may break a restriction by hand. The field is flagged, and is still saved.

@@ -72,8 +72,8 @@ They end at the figures and the book in memory, short of the screen and the file
   that's among the moves of the chosen fielder.
 - A move is suggested just when an allowed one saves more runs, or puts right a field that breaks
   its restrictions.
-- Mirroring changes the hand, and keeps the shots, the positions and the restrictions. Mirroring
-  twice brings back the same figures and gaps.
+- Mirroring changes the hand, and keeps the positions and the restrictions. Each shot takes the same
+  path over the ground, and is worth the same. Mirroring twice brings back the same figures and gaps.
 - Setting a bowler's field for one stage changes no other field, and no stage's restrictions.
   Setting one stage's restrictions changes no field, and no other stage's. Writing them to the file
   is only tested.

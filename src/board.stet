@@ -17,7 +17,8 @@ pub type Batting {
   claim @flights == flights_of(@shots, @hand)
 
 fn flights_of(shots: [Shot], hand: Hand) -> List<Flight> {
-  shots.map(shot => Flight.of(shot.played_by(hand)))
+  flights = shots.map(shot => Flight.of(shot))
+  if hand is :right { flights } else { flights.map(flight => flight.mirrored()) }
 }
 
 fn Batting.of(take shots: List<Shot>, hand: Hand) -> Batting {

@@ -97,8 +97,27 @@ fn Path.next(self, along: F64) -> F64 {
   min(along + 1.0, if along < @carry { @carry } else { @carry + @roll })
 }
 
+// This is for a right-hander, whose off side is clockwise. A shot to the leg side is worked out as
+// its reflection, so that both sides are rounded alike.
 pub fn Flight.of(shot: Shot) -> Flight {
-  degrees = (shot.direction.to_int(0, 360) else panic("a direction is in range")) % 360
+  if shot.direction <= 180.0 { return to_off_side(shot) }
+  to_off_side(Shot { ..shot, direction: 360.0 - shot.direction }).mirrored()
+}
+
+// Returns the flight as a striker of the other hand would measure it.
+pub fn Flight.mirrored(self) -> Flight {
+  claim is_same_path(result, self)
+
+  Flight {
+    degrees: (360 - @degrees) % 360,
+    runs: @runs,
+    end: @end.mirrored(),
+    waypoints: @waypoints.map(waypoint => Waypoint { ..waypoint, spot: waypoint.spot.mirrored() }),
+  }
+}
+
+fn to_off_side(shot: Shot) -> Flight {
+  degrees = shot.direction.round().to_int(0, 180) else panic("the off side is half a turn")
   path = Path.of(shot)
   var waypoints = List<Waypoint>(), along = 0.0
   loop {

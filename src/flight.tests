@@ -58,8 +58,9 @@ test "a shot is lofted from a height of 1 m" {
   expect hit(0.0, 20.0, 0.999) == hit(0.0, 20.0, 0.0)
 }
 
-test "a shot's whole degrees are rounded down, and 360 is 0" {
-  expect [0.0, 0.9, 359.9, 360.0].map(angle => hit(angle, 9.0, 0.0).degrees) == [0, 0, 359, 0]
+test "a shot's whole degrees are the nearest, and 360 is 0" {
+  angles = [0.0, 0.4, 0.5, 0.9, 359.1, 359.5, 359.9, 360.0]
+  expect angles.map(angle => hit(angle, 9.0, 0.0).degrees) == [0, 0, 1, 1, 359, 359, 0, 0]
 }
 
 test "a shot is judged alike on either side of the wicket" {

@@ -36,6 +36,8 @@ pub fn Spot.squared_distance(self, other: Spot) -> Int {
   across * across + along * along
 }
 
+pub fn Spot.mirrored(self) -> Spot { Spot { off: -@off, forward: @forward } }
+
 pub fn Spot.metres_from_bat(self) -> F64 { F64(@squared_distance(striker)).sqrt() }
 
 pub fn Spot.is_on_ground(self) -> Bool {

@@ -1,6 +1,5 @@
 // The scorer's record of a batter's shots.
 import csv
-import ./ground { Hand }
 
 pub type Degrees = F64 where 0.0 <= it <= 360.0
 pub type Length = F64 where 0.0 <= it <= F64.max_value()
@@ -12,15 +11,6 @@ pub data Shot {
   distance: Length,
   // At the top of its flight.
   height: Length,
-}
-
-// Returns the shot with its direction measured round by the striker's off side, which is clockwise
-// for a right-hander.
-pub fn Shot.played_by(self, hand: Hand) -> Shot {
-  match hand {
-    :right => self
-    :left => Shot { ..self, direction: 360.0 - @direction }
-  }
 }
 
 pub type Mistake =
