@@ -6,6 +6,7 @@ import unix { FakeTerminal }
 import ./book { Entry }
 import ./field { Field }
 import ./ground { Spot }
+import ./restrictions { Restrictions }
 
 fn disk_with_shots() -> FakeDisk {
   var disk = FakeDisk.new()
@@ -174,4 +175,34 @@ test "a field that was saved isn't saved again over another copy's later change"
 
   expect saved_point("Anyone", "Powerplay").off == 24
   expect book_file.load("fields.json").stages["Powerplay"].most_outside_circle == 1
+}
+
+// Runs main, while another copy saves these restrictions for the Powerplay after a second.
+fn run_while_another_copy_enters(rules: Restrictions) {
+  _ = tasks.all(
+    () => expect main() == 0,
+    () => {
+      _ = tasks.sleep(1s)
+      change = book.Change.set_restrictions("Powerplay", rules)
+      var other = book.Book.starter()
+      other.apply(change)
+      book_file.save("fields.json", other, [change])
+    },
+  )
+}
+
+test "a suggestion keeps to a restriction that was entered in another copy" {
+  run_as_written()
+  Stdin.after(2s, "s\rq")
+  run_while_another_copy_enters(Restrictions { fewest_close: 1 })
+  saved = book_file.load("fields.json")
+  expect saved.stages["Powerplay"].allow(saved.field_for("Anyone", "Powerplay"))
+}
+
+test "entering one limit keeps those that were entered in another copy" {
+  run_as_written()
+  Stdin.after(2s, "r1\rq")
+  run_while_another_copy_enters(Restrictions { fewest_close: 1 })
+  expect book_file.load("fields.json").stages["Powerplay"]
+    == Restrictions { most_outside_circle: 1, fewest_close: 1 }
 }
