@@ -1,4 +1,5 @@
 // These tests run the real main on a fake terminal. Time is simulated, so waiting takes no time.
+import random
 import sockets { FakeSignals }
 import system { FakeDisk, FakeEnv, FakeLog, FakeStdin, FakeStdout }
 import tasks
@@ -205,4 +206,60 @@ test "entering one limit keeps those that were entered in another copy" {
   run_while_another_copy_enters(Restrictions { fewest_close: 1 })
   expect book_file.load("fields.json").stages["Powerplay"]
     == Restrictions { most_outside_circle: 1, fewest_close: 1 }
+}
+
+// A running copy of the program, with no terminal.
+type Window { app: App, session: ui.Session }
+
+fn Window.open() -> Window {
+  app = App.new("okafor", book_file.load("fields.json"), [], :right)
+  Window { app, session: ui.Session.new((80, 24)) }
+}
+
+fn Window.press(edit self, keys: Str) {
+  @session.send_keys(keys, uses_alt: false)
+  _ = @session.render((edit provider) => with ui.View = edit provider {
+    view.show(edit @app)
+    autosave("fields.json", edit @app)
+  })
+}
+
+fn wait_half_a_second(edit windows: [Window]) {
+  for _ in 0..2 {
+    for edit window in windows {
+      window.session.advance(250ms)
+      window.press("")
+    }
+  }
+}
+
+// Every kind of change, and some that leave a dialog open while the other window is used.
+const commands: List<Text> = [
+  "3h", "4j", "u", "c", "r1\r", "r3", "r\x1b[B4\r", "bnPatel\r", "bnpatel\r", "bnReid\r",
+  "tnSuper\r", "tnSUPER\r", "b\x1b[F\r", "t\x1b[F\r", "t\x1b[H\r", "bdy", "tdy", "b\x1b[F", "td",
+]
+
+fn Window.run_any_command(edit self, edit rng: random.Rng) {
+  @app.dialog = none
+  @press("")
+  @press(commands[rng.below(commands.size)])
+}
+
+test "whatever is done in two windows, both soon have the book that's in the file" {
+  set_time_limit(120s)
+  var rng = random.new(each(0..8)), windows = [Window.open(), Window.open()]
+  for _ in 0..40 {
+    used = rng.below(2)
+    windows[used].run_any_command(edit rng)
+    seen = copy windows[used].app.plan.book
+    is_at_once = rng.below(4) == 0
+    if is_at_once { windows[1 - used].run_any_command(edit rng) }
+    wait_half_a_second(edit windows)
+
+    saved = book_file.load("fields.json")
+    expect windows.all(window => window.app.plan.book == saved)
+
+    // When they take turns, nothing is saved or lost that the captain didn't see.
+    expect is_at_once or saved == seen
+  }
 }
