@@ -42,10 +42,12 @@
   screen. The program opens at the first bowler and the first stage.
 - Names that differ only in case are the same name. If two running copies each add it, the file keeps
   the spelling that was saved first. The last bowler or stage can't be deleted.
-- Undo goes back to the start of the run, and covers fields but not restrictions or deletions.
+- Undo goes back to the start of the run, or to when another copy last changed the field. It covers
+  fields but not restrictions or deletions.
 - One bad line refuses the whole file of shots. A file of fields that can't be read is never
   overwritten. Both end the program with exit code 1.
 - If a save fails, the screen says so and it's tried again. If it still fails at the end, the fields
   are printed, and the exit code is 1.
-- A running copy doesn't show what another saves. If two change the same field, or the same stage's
-  restrictions, the later one wins.
+- A running copy shows another's changes within half a second, and then withdraws any suggestion. It
+  doesn't while its own saves are failing, or the file is missing or can't be read. If two change the
+  same field, or the same stage's restrictions, before seeing each other's, the later save wins.

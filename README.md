@@ -9,7 +9,8 @@ best move for one fielder within the restrictions for the stage of the match.
 
 It wants a terminal of at least 80 by 24. Each bowler has a field for each stage, and every change
 is saved as you go in `fields.json`, or in the file that `--fields FILE` names. `--left-handed`
-starts with the field mirrored.
+starts with the field mirrored. For two batters, run it in two windows, which share the fields and
+the restrictions.
 
 | Key | What it does |
 |-|-|
@@ -95,4 +96,6 @@ They end at the figures and the book in memory, short of the screen and the file
 - Adding, choosing and deleting bowlers and stages, and undo. They're compared with a plain log.
 - Saved fields come back as they were, after a crash, and when several copies of the program save at
   once.
+- A running copy takes up the fields and the restrictions that another saves. Until it has, the
+  proofs above are about the restrictions on its own screen.
 - Reading the shots, the screen and the keys.

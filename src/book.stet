@@ -119,5 +119,5 @@ pub fn Book.respelled(self, change: Change) -> Change {
   }
 }
 
-fn Book.bowler_name(self, name: Name) -> Name { listed_as(name, @bowlers.keys()) else name }
-fn Book.stage_name(self, name: Name) -> Name { listed_as(name, @stages.keys()) else name }
+pub fn Book.bowler_name(self, name: Name) -> Name { listed_as(name, @bowlers.keys()) else name }
+pub fn Book.stage_name(self, name: Name) -> Name { listed_as(name, @stages.keys()) else name }

@@ -6,11 +6,14 @@ import ./book { Book, Change }
 // The screen is frozen while a save waits for another copy of the program to finish its own.
 const longest_wait = 2s
 
-// A file that can't be understood is a failure and not a new book, or the next save would erase it.
-pub fn load(path: Path) -> Book {
-  contents = io.read(path) catch io.Error { reason: :missing, .. } { return Book.starter() }
+// Returns none if there's no file.
+pub fn saved_book(path: Path) -> Book? {
+  contents = io.read(path) catch io.Error { reason: :missing, .. } { return none }
   json.decode_saved<Book>(contents)
 }
+
+// A file that can't be understood is a failure and not a new book, or the next save would erase it.
+pub fn load(path: Path) -> Book { saved_book(path) else Book.starter() }
 
 pub fn contents(current: Book) -> Text { json.pretty(json.encode(current)) + "\n" }
 

@@ -30,7 +30,7 @@ const time_to_stop = 5s
 // Every command is a single key, so Esc and a quick letter are two keys.
 const screen_options = ui.Options { uses_mouse: false, uses_alt: false }
 
-const save_interval = 250ms
+const sync_interval = 250ms
 
 fn save_changes(path: Path, edit app: App) {
   if app.plan.unsaved.is_empty() { return }
@@ -39,11 +39,16 @@ fn save_changes(path: Path, edit app: App) {
   app.save_failure = none
 }
 
-// After a failure the captain can carry on, and the save is tried again.
-fn autosave(path: Path, edit app: App) {
-  if not app.plan.unsaved.is_empty() and ui.every("save", save_interval) {
-    save_changes(path, edit app) catch e { app.save_failure = "{e}" }
-  }
+// Saves this copy's changes, and takes up those of any other that's running.
+fn sync_with_file(path: Path, edit app: App) {
+  if not ui.every("sync", sync_interval) { return }
+
+  // After a failure the captain can carry on, and the save is tried again.
+  save_changes(path, edit app) catch e { app.save_failure = "{e}" }
+
+  // If the file has gone or can't be read, the book on the screen is the best that there is.
+  latest = book_file.saved_book(path) catch _ { none }
+  app.plan.catch_up(latest else return)
 }
 
 // The last chance to keep the captain's work, once the screen has closed.
@@ -59,7 +64,7 @@ fn run_on_screen(fields: Path, edit app: App) -> ui.Ending {
   (ending, received) = terminal.full_screen(time_to_stop, screen => with ScreenIo = screen.io() {
     ui.run(edit app, screen_options, (edit draft, edit provider) => with ui.View = edit provider {
       view.show(edit draft)
-      autosave(fields, edit draft)
+      sync_with_file(fields, edit draft)
     })
   })
 

@@ -220,7 +220,7 @@ fn Window.press(edit self, keys: Str) {
   @session.send_keys(keys, uses_alt: false)
   _ = @session.render((edit provider) => with ui.View = edit provider {
     view.show(edit @app)
-    autosave("fields.json", edit @app)
+    sync_with_file("fields.json", edit @app)
   })
 }
 
@@ -262,4 +262,60 @@ test "whatever is done in two windows, both soon have the book that's in the fil
     // When they take turns, nothing is saved or lost that the captain didn't see.
     expect is_at_once or saved == seen
   }
+}
+
+fn two_windows() -> [Window; 2] {
+  var windows = [Window.open(), Window.open()]
+  wait_half_a_second(edit windows)
+  windows
+}
+
+test "undo doesn't wipe out a move from another window, and still covers other fields" {
+  var windows = two_windows()
+  windows[0].press("3ht\x1b[B\r3h")
+  wait_half_a_second(edit windows)
+  windows[1].press("3h")
+  wait_half_a_second(edit windows)
+  windows[0].press("ut\x1b[A\ru")
+  wait_half_a_second(edit windows)
+  expect saved_point("Anyone", "Powerplay").off == 30
+  expect saved_point("Anyone", "Middle overs").off == 24
+}
+
+test "a window stays at its bowler and stage, even if another spelled them first" {
+  var windows = two_windows()
+  windows[0].press("bnPatel\rtnSuper\r")
+  windows[1].press("bnpatel\rtnsuper\r")
+  wait_half_a_second(edit windows)
+  expect windows.all(window => window.app.plan.bowler == "Patel")
+  expect windows.all(window => window.app.plan.stage == "Super")
+}
+
+test "a suggestion stays until another window changes the book" {
+  var windows = two_windows()
+  windows[0].press("r1\rs")
+  wait_half_a_second(edit windows)
+  expect windows[0].app.plan.board.suggestion is not none
+
+  windows[1].press("r0\r")
+  wait_half_a_second(edit windows)
+  expect windows[0].app.plan.board.suggestion is none
+}
+
+test "a window keeps its book if the file goes, is damaged or can't be written" {
+  var windows = two_windows()
+  windows[0].press("3h")
+  wait_half_a_second(edit windows)
+  match each(0..3) {
+    0 => io.remove("fields.json")
+    1 => io.save("fields.json", "shopping list")
+    else => Fs.free_bytes = 0
+  }
+
+  for _ in 0..2 {
+    wait_half_a_second(edit windows)
+    windows[0].press("h")
+  }
+
+  expect windows[0].app.plan.board.field.spots[2].off == 33
 }

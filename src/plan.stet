@@ -38,14 +38,20 @@ pub fn Plan.new(take opened: Book, take shots: List<Shot>, hand: Hand) -> Plan {
   Plan { book: opened, bowler, stage, board: current }
 }
 
-// Every change to the book or the page comes through here. A name that the book no longer has is
-// replaced by its first.
+// Every change that the captain makes to the book or the page comes through here.
 fn Plan.turn_to(edit self, bowler: Name, stage: Name, change: Change? = none) {
+  var changed = @book
   if change is some(made) {
-    @book.apply(made)
+    changed.apply(made)
     @unsaved.push(made)
   }
 
+  @open(changed, bowler, stage)
+}
+
+// A name that the book doesn't have is replaced by its first.
+fn Plan.open(edit self, take opened: Book, bowler: Name, stage: Name) {
+  @book = opened
   @bowler = if @book.bowlers.has(bowler) { bowler } else { @book.bowlers.key_at(0) }
   @stage = if @book.stages.has(stage) { stage } else { @book.stages.key_at(0) }
   @board.set(@book.field_for(@bowler, @stage), @book.stages[@stage])
@@ -90,6 +96,23 @@ pub fn Plan.set_limit(edit self, zone: Zone, limit: Limit) {
 
   rules = @board.restrictions.with_limit(zone, limit)
   @turn_to(@bowler, @stage, :set_restrictions(@stage, rules))
+}
+
+// Takes the book that's in the file now, which another copy of the program may have changed.
+pub fn Plan.catch_up(edit self, take latest: Book) {
+  // A change that's still to be saved is never dropped.
+  claim @book == if old @unsaved.is_empty() { old latest } else { old @book }
+  claim @unsaved == old @unsaved
+
+  if not @unsaved.is_empty() or latest == @book { return }
+
+  // Undo would wipe out what the other copy did to a field.
+  @history.retain(past => {
+    latest.saved_field(past.bowler, past.stage) == @book.saved_field(past.bowler, past.stage)
+  })
+
+  (bowler, stage) = (latest.bowler_name(@bowler), latest.stage_name(@stage))
+  @open(latest, bowler, stage)
 }
 
 pub fn Plan.mark_saved(edit self) { @unsaved.clear() }
