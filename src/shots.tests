@@ -30,3 +30,8 @@ test "any shots read back as they were written" (shots: List<Shot>) {
   rows = shots.map(shot => "{shot.direction},{shot.distance},{shot.height}\n")
   expect parse(header + rows.join("")) == shots
 }
+
+test "columns that aren't read may share a name" {
+  expect parse("direction,distance,height,Note,note\n1,2,3,edge,dropped\n")
+    == [Shot { direction: 1.0, distance: 2.0, height: 3.0 }]
+}
