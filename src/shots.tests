@@ -35,3 +35,27 @@ test "columns that aren't read may share a name" {
   expect parse("direction,distance,height,Note,note\n1,2,3,edge,dropped\n")
     == [Shot { direction: 1.0, distance: 2.0, height: 3.0 }]
 }
+
+data OtherColumn { place: u8, name: Text, cell: Text, is_doubled: Bool }
+
+test "no other columns change the shots, whatever they're called, hold or stand beside" (
+  shot: Shot,
+  others: List<OtherColumn>,
+) {
+  needed: List<Text> = ["direction", "distance", "height"]
+  var names = copy needed
+  var cells: List<Text> = ["{shot.direction}", "{shot.distance}", "{shot.height}"]
+  for other in others {
+    if needed.has(other.name.trim().lower_ascii()) { continue }
+    for _ in 0..if other.is_doubled { 2 } else { 1 } {
+      place = Int(other.place) % (names.size + 1)
+      names.insert(place, other.name)
+      cells.insert(place, other.cell)
+    }
+  }
+
+  var writer = csv.Writer.for_programs(',')
+  writer.write_row(names)
+  writer.write_row(cells)
+  expect parse(writer.take_text()) == [shot]
+}
