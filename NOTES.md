@@ -44,8 +44,8 @@
   the spelling that was saved first. The last bowler or stage can't be deleted.
 - Undo goes back to the start of the run, or to when another copy last changed the field. It covers
   fields but not restrictions or deletions.
-- One bad line refuses the whole file of shots. A file of fields that can't be read is never
-  overwritten. Both end the program with exit code 1.
+- One bad line refuses the whole file of shots, though blank ones are skipped. A file of fields that
+  can't be read is never overwritten. Both end the program with exit code 1.
 - If a save fails, the screen says so and it's tried again. If it still fails at the end, the fields
   are printed, and the exit code is 1.
 - A running copy shows another's changes within half a second, and then withdraws any suggestion. It

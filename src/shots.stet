@@ -16,6 +16,7 @@ pub data Shot {
 pub type Mistake =
   | not_csv(csv.ParseError)
   | no_column(name: Text)
+  | repeated_column(name: Text)
   | bad_direction(line: Size)
   | bad_distance(line: Size)
   | bad_height(line: Size)
@@ -25,6 +26,7 @@ pub Mistake is Shown {
     match self {
       :not_csv(problem) => "{problem}"
       :no_column(name) => "the first line has no column called {name}"
+      :repeated_column(name) => "the first line has more than one column called {name}"
       :bad_direction(line) => "line {line}: the direction must be 0 to 360 degrees"
       :bad_distance(line) => "line {line}: the distance must be a number of metres, 0 or more"
       :bad_height(line) => "line {line}: the height must be a number of metres, 0 or more"
@@ -37,33 +39,41 @@ pub fn parse(text: Str) -> List<Shot> {
   read_rows(text) catch csv.ParseError(problem) { fail Mistake.not_csv(problem) }
 }
 
+// This doesn't use `csv.named_reader`, which refuses a repeated name even if that column isn't
+// read.
 fn read_rows(text: Str) -> List<Shot> {
-  var reader = csv.named_reader(text, ',')
-  reader.rename_columns(name => name.trim().lower_ascii())
-  for name in ["direction", "distance", "height"] {
-    if not reader.names.has(name) { fail Mistake.no_column(name) }
+  var reader = csv.reader(text, ',')
+  names: List<Text> = if reader.next() {
+    reader.row.map(name => name.trim().lower_ascii())
+  } else {
+    []
   }
+
+  direction = column_called("direction", names)
+  distance = column_called("distance", names)
+  height = column_called("height", names)
 
   var shots = List<Shot>()
   while reader.next() {
+    (row, line) = (reader.row, reader.line)
+
     // A spreadsheet writes an empty row as commas.
-    if reader.row.all(cell => cell.is_blank()) { continue }
+    if row.all(cell => cell.is_blank()) { continue }
+    if row.size != names.size { fail csv.ParseError { line, kind: :wrong_cell_count } }
     shots.push(Shot {
-      direction: degrees_in(reader, "direction") else fail Mistake.bad_direction(reader.line),
-      distance: length_in(reader, "distance") else fail Mistake.bad_distance(reader.line),
-      height: length_in(reader, "height") else fail Mistake.bad_height(reader.line),
+      direction: degrees_in(row[direction]) else fail Mistake.bad_direction(line),
+      distance: length_in(row[distance]) else fail Mistake.bad_distance(line),
+      height: length_in(row[height]) else fail Mistake.bad_height(line),
     })
   }
 
   shots
 }
 
-fn number_in(reader: csv.Reader, column: Str) -> F64? { (try reader.get(column)).trim().to_float() }
-
-fn degrees_in(reader: csv.Reader, column: Str) -> Degrees? {
-  Degrees.of(try number_in(reader, column))
+fn column_called(name: Str, names: [Text]) -> Size {
+  if names.count(other => other == name) > 1 { fail Mistake.repeated_column(name) }
+  names.find_where(other => other == name) else fail Mistake.no_column(name)
 }
 
-fn length_in(reader: csv.Reader, column: Str) -> Length? {
-  Length.of(try number_in(reader, column))
-}
+fn degrees_in(cell: Str) -> Degrees? { Degrees.of(try cell.trim().to_float()) }
+fn length_in(cell: Str) -> Length? { Length.of(try cell.trim().to_float()) }

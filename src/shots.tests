@@ -26,6 +26,21 @@ test "a bad number is refused, with its line" {
 
 test "a short row is refused" { expect parse("{header}1,2\n") fails :not_csv(_) }
 
+test "a long row is refused, since it may have a decimal comma" {
+  expect parse("{header}1,2,3\n40,45,5,0\n") fails :not_csv(csv.ParseError {
+    line: 3,
+    kind: :wrong_cell_count,
+  })
+}
+
+test "a blank row is skipped, however many cells it has" {
+  expect parse("{header}{each("  ", ",", ", ,,,")}\n1,2,3\n").size == 1
+}
+
+test "a column that's read can't be there twice" {
+  expect parse("direction,distance,height, Height\n1,2,3,4\n") fails :repeated_column("height")
+}
+
 test "any shots read back as they were written" (shots: List<Shot>) {
   rows = shots.map(shot => "{shot.direction},{shot.distance},{shot.height}\n")
   expect parse(header + rows.join("")) == shots
