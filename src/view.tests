@@ -247,3 +247,21 @@ test "whatever is pressed, the rules hold and the figures are fresh" (choices: L
   for change in state.plan.unsaved { saved.apply(change) }
   expect saved == state.plan.book
 }
+
+test "a long bowler's name doesn't hide the stage" {
+  screen = screen_after("bnMohammad Shami Ahmed (round the wicket)\rt{down}\r")
+  expect screen.lines()[0].ends_with("Middle overs")
+}
+
+test "a long batter's name doesn't hide the hand" {
+  batter = "Chukwuemeka Okafor, Northfield CC, league season 2026"
+  var state = App.new(batter, Book.starter(), [], :left), session = ui.Session.new((80, 24))
+  expect render(edit session, edit state).text().contains("left-handed")
+}
+
+test "a career's totals are shown in full" {
+  six = Shot { direction: 300.0, distance: 90.0, height: 20.0 }
+  cut = Shot { direction: 90.0, distance: 80.0, height: 0.0 }
+  screen = screen_for(List.filled(1234, six) + List.filled(1000, cut), "")
+  expect screen.contains("Saves 4000 of 11404 runs") and screen.contains(" 7404")
+}
