@@ -1,4 +1,6 @@
 // A Session runs the view with no terminal.
+import random
+import unicode
 import extra/tui { Frame }
 import ./book { Book }
 import ./fielding
@@ -264,4 +266,49 @@ test "a career's totals are shown in full" {
   cut = Shot { direction: 90.0, distance: 80.0, height: 0.0 }
   screen = screen_for(List.filled(1234, six) + List.filled(1000, cut), "")
   expect screen.contains("Saves 4000 of 11404 runs") and screen.contains(" 7404")
+}
+
+type NameLength = Int where 1 <= it <= 60
+
+test "the title has the hand, the count and all three names, which are cut only if it's full" (
+  lengths: [NameLength; 3],
+  is_wide: Bool,
+  hand: ground.Hand,
+) {
+  letters = if is_wide { ["甲", "乙", "丙"] } else { ["X", "Y", "Z"] }
+  names = List.filled_by(3, index => letters[index].repeat(lengths[index]))
+  var state = App.new(names[0], Book.starter(), [], hand), session = ui.Session.new((80, 24))
+  state.add_name(:bowler, names[1])
+  state.add_name(:stage, names[2])
+  screen = render(edit session, edit state).text()
+  title = screen.lines()[0]
+
+  expect title.contains(", {hand.title}, 0 shots ") and title.contains(" bowling, ")
+  whole = "{names[0]}, {hand.title}, 0 shots {names[1]} bowling, {names[2]}"
+  for index, letter in letters {
+    fewest = if unicode.display_width(whole) <= 80 {
+      lengths[index]
+    } else {
+      min(lengths[index], 6)
+    }
+
+    expect title.count(letter) >= fewest
+  }
+}
+
+test "every figure is shown in full, however many shots there are" {
+  var rng = random.new(1), session = ui.Session.new((80, 24))
+  shots = List.filled_by(each(10, 100, 1000, 10_000, 30_000), _ => {
+    Shot { direction: 360.0 * rng.float(), distance: 100.0 * rng.float(), height: 0.0 }
+  })
+
+  var state = App.new("okafor", Book.starter(), shots, :right)
+  screen = render(edit session, edit state).text()
+  words = screen.words().list()
+  report = state.plan.board.report
+  var figures: List<Int> = [report.saved(), report.saved() + report.conceded, report.conceded]
+  for share in report.shares { figures += [share.stops, share.catches, share.saved] }
+  for gap in state.plan.board.gaps { figures += [gap.shots.size, gap.runs] }
+  expect figures.all(figure => words.has("{figure}"))
+  expect screen.contains("close 0 (≥ 0)")
 }
