@@ -49,7 +49,9 @@ fn figures(metres: Str, stops: Str, catches: Str, saved: Str) -> Text {
 fn totals(report: Report) {
   saved = report.saved()
   line = "Saves {saved} of {saved + report.conceded} runs, concedes {report.conceded}"
-  ui.label(line, style: Style { bold: true })
+
+  // This takes a second row from about 10,000 runs.
+  ui.text(line, style: Style { bold: true })
 }
 
 fn gap_table(costliest: [Gap]) {

@@ -1,4 +1,6 @@
 // What the screen shows, and what each key does.
+import arrays
+import unicode
 import extra/term_ui as ui
 import extra/tui { Key, Style }
 import ./app { App }
@@ -48,21 +50,28 @@ pub fn show(edit state: App) {
   dialogs.show(edit state)
 }
 
+// If there isn't room for it all, the longest names are cut short and nothing else is.
 fn title_line(state: App) {
   batting = state.plan.board.batting
-  count = batting.shots.size.with_noun("shot", "shots")
-  ui.row(height: :fixed(1), gap: 1, () => {
-    ui.label(
-      "{state.batter}, {batting.hand.title}, {count}",
-      style: Style { bold: true },
-      width: :fill,
-    )
-    ui.label(
-      "{state.plan.bowler} bowling, {state.plan.stage}",
-      style: Style { bold: true },
-      width: :at_most(50),
-    )
-  })
+  details = ", {batting.hand.title}, {batting.shots.size.with_noun("shot", "shots")} "
+  bowling = " bowling, "
+  names: [Text; 3] = [state.batter, state.plan.bowler, state.plan.stage]
+  ui.with_size(height: :fixed(1), (columns, _) => ui.row(() => {
+    width = name_width(names, columns - details.size - bowling.size)
+    [batter, bowler, stage] = arrays.map(names, name => unicode.truncate(name, width))
+    ui.label(batter + details, style: Style { bold: true }, width: :fill)
+    ui.label(bowler + bowling + stage, style: Style { bold: true })
+  }))
+}
+
+// Returns the most columns that any one name can have, if together they're to fit in `room`.
+fn name_width(names: [Text], room: Int) -> Size {
+  widths = names.map(name => unicode.display_width(name))
+  for most in reverse 1..=room {
+    if widths.sum(width => min(width, most)) <= room { return most }
+  }
+
+  0
 }
 
 fn handle_selection(edit state: App) {
