@@ -70,14 +70,14 @@ They end at the figures and the book in memory, short of the screen and the file
   that were entered for the stage. That's still so when you accept it, and the total then changes by
   just what it promised.
 - No allowed move saves more than the suggestion, and none that saves as much is shorter. With `S`,
-  that's among the moves of the chosen fielder.
+  it moves the chosen fielder, and is the best of their moves.
 - A move is suggested just when an allowed one saves more runs, or puts right a field that breaks
   its restrictions.
 - Mirroring changes the hand, and keeps the positions and the restrictions. Each shot takes the same
   path over the ground, and is worth the same. Mirroring twice brings back the same figures and gaps.
 - Setting a bowler's field for one stage changes no other field, and no stage's restrictions.
-  Setting one stage's restrictions changes no field, and no other stage's. Writing them to the file
-  is only tested.
+  Entering a limit changes no field, and no other limit of any stage. Writing them to the file is
+  only tested.
 
 ## What's checked as it runs
 

@@ -32,6 +32,8 @@ pub type Plan {
   claim @board.field == @book.field_for(@bowler, @stage)
 
 pub fn Plan.new(take opened: Book, take shots: List<Shot>, hand: Hand) -> Plan {
+  claim identical(result.board.batting.shots, old shots) and result.board.batting.hand == hand
+
   bowler = copy opened.bowlers.key_at(0)
   stage = copy opened.stages.key_at(0)
   current = Board.new(shots, hand, opened.field_for(bowler, stage), opened.stages[stage])
@@ -67,7 +69,8 @@ pub fn Plan.set_field(edit self, setting: Field) {
   claim @book.saved_field(@bowler, @stage) == setting
     and @board.restrictions == old @board.restrictions
 
-  // No other field in the book changes.
+  // No stage's restrictions change, and nor does any other field.
+  claim every stage, rules in old @book.stages { @book.stages.get(stage) == rules }
   claim every bowler: Name, stage: Name {
     (bowler == @bowler and stage == @stage)
       or @book.saved_field(bowler, stage) == (old @book).saved_field(bowler, stage)
@@ -92,7 +95,17 @@ pub fn Plan.previous_stage(self) -> Name? {
 }
 
 pub fn Plan.set_limit(edit self, zone: Zone, limit: Limit) {
-  claim @stage == old @stage and @book.stages[@stage].limit(zone) == limit
+  claim @stage == old @stage
+  claim @book.stages[@stage] == (old @book.stages[@stage]).with_limit(zone, limit)
+
+  // No other stage's restrictions change, and nor does any field.
+  claim every stage, rules in old @book.stages {
+    stage == @stage or @book.stages.get(stage) == rules
+  }
+
+  claim every bowler: Name, stage: Name {
+    @book.saved_field(bowler, stage) == (old @book).saved_field(bowler, stage)
+  }
 
   rules = @board.restrictions.with_limit(zone, limit)
   @turn_to(@bowler, @stage, :set_restrictions(@stage, rules))
@@ -116,8 +129,13 @@ pub fn Plan.catch_up(edit self, take latest: Book) {
 }
 
 pub fn Plan.mark_saved(edit self) { @unsaved.clear() }
-pub fn Plan.mirror(edit self) { @board.mirror() }
 pub fn Plan.drop_suggestion(edit self) { @board.drop_suggestion() }
+
+pub fn Plan.mirror(edit self) {
+  claim @board.batting.hand != old @board.batting.hand and identical(@book, old @book)
+
+  @board.mirror()
+}
 
 pub fn Plan.suggest(edit self, only: Player?) {
   // It's the best move for this bowler's field, within the book's restrictions for this stage.
@@ -128,6 +146,8 @@ pub fn Plan.suggest(edit self, only: Player?) {
     old @book.stages[@stage],
     only,
   )
+
+  claim if @board.suggestion is some(move) and only is some(player) { move.player == player }
 
   @board.suggest(only)
 }
