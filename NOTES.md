@@ -10,6 +10,8 @@
   each. "Best" counts runs only, so a catch is worth just the runs that it saves.
 - **What's suggested for a field that already breaks its restrictions?** Only a move that leaves it
   within all of them, even if that costs runs. If one move can't do that, nothing is.
+- **How deep can a slip stand?** Past 18 m from the bat it's called fly slip, even beside a
+  wicketkeeper who stands as deep. It could be measured from the wicketkeeper instead.
 
 ## Rules that must always hold
 1. There are always eleven players, counting the bowler and the wicketkeeper. All are on the ground,
