@@ -1,5 +1,4 @@
 // What the screen shows, and what each key does.
-import arrays
 import unicode
 import extra/term_ui as ui
 import extra/tui { Key, Style }
@@ -58,7 +57,9 @@ fn title_line(state: App) {
   names: [Text; 3] = [state.batter, state.plan.bowler, state.plan.stage]
   ui.with_size(height: :fixed(1), (columns, _) => ui.row(() => {
     width = name_width(names, columns - details.size - bowling.size)
-    [batter, bowler, stage] = arrays.map(names, name => unicode.truncate(name, width))
+    batter = unicode.truncate(state.batter, width)
+    bowler = unicode.truncate(state.plan.bowler, width)
+    stage = unicode.truncate(state.plan.stage, width)
     ui.label(batter + details, style: Style { bold: true }, width: :fill)
     ui.label(bowler + bowling + stage, style: Style { bold: true })
   }))
