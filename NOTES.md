@@ -27,7 +27,8 @@
   wicketkeeper only up and back, from 2 m to 25 m behind the striker.
 - The ball's place is rounded to whole metres too, so one that ends within a metre of the rope may be
   judged on either side of it.
-- A ball that passes a player in under half a second beats them, even if it's hit straight at them.
+- Nobody fields a ball in its first half second. One that's past a player and out of their reach by
+  then beats them, even if it was hit straight at them.
 - If several players can get to a shot at the same place, the nearest is credited, and then the
   lowest number.
 - A gap is a wedge of 20 degrees, taking each shot to the nearest degree, and costs the runs of the
