@@ -1,28 +1,23 @@
 # Notes
 
 ## Open questions
-- **How does the scorer write a shot down?** The spec gives no format or units. The program reads a
-  CSV file, with degrees for the direction and metres for the distance and the height.
-- **How many runs was a shot worth?** The scorer doesn't note them, so they're worked out from how
-  far the ball went.
-- **How large is the ground?** It's taken to be round, with the rope 60 m from the middle.
-- **Is "the best move for one fielder" for any fielder, or for a chosen one?** There's a key for
-  each. "Best" counts runs only, so a catch is worth just the runs that it saves.
-- **What's suggested for a field that already breaks its restrictions?** Only a move that leaves it
-  within all of them, even if that costs runs. If one move can't do that, nothing is.
-- **How deep can a slip stand?** Past 18 m from the bat it's called fly slip, even beside a
-  wicketkeeper who stands as deep. It could be measured from the wicketkeeper instead.
+- **Are two batters of one name, in different sheets, the same batter?** They're taken to be, since
+  a sheet doesn't name its side. So a Singh from another club gets this Singh's own fields.
 
 ## Rules that must always hold
 1. There are always eleven players, counting the bowler and the wicketkeeper. All are on the ground,
    and no two stand on one spot.
 2. Each shot is credited to at most one fielder, who can reach it. No run is counted twice or lost.
 3. A suggested move never breaks the restrictions that I entered for this stage of the match.
-4. A suggestion moves one fielder and saves what it says, and no other allowed move saves more.
+4. A suggestion moves one fielder and saves what it says. No other allowed move saves more of just
+   the shots being judged.
 5. A mirrored field is the same field to a left-hander, and mirroring twice changes nothing.
 6. A field that I saved comes back as I left it. Saving one never harms another.
+7. Changing one batter's field never changes another batter's, or the usual one.
+8. Under one field, the runs saved and conceded for "All batters" are the sums of each batter's.
 
 ## Other rules
+- The ground is round, with the rope 60 m from the middle.
 - Players stand on whole metres. No fielder stands on the pitch. The bowler can't be moved, and the
   wicketkeeper only up and back, from 2 m to 25 m behind the striker.
 - The ball's place is rounded to whole metres too, so one that ends within a metre of the rope may be
@@ -37,18 +32,33 @@
 - Restrictions count the nine fielders only. One who is dead straight is on neither side, and one who
   is exactly square isn't behind. The circle is 30 yards, and a close catcher is within 15.
 - The captain may break a restriction by hand. The field is flagged, and is still saved.
-- Of equally good moves, the shortest is suggested.
-- Mirroring turns the field over, and leaves the shots where they went. A bowler has the same field
-  for either hand, and the hand isn't saved.
+- The best move counts runs only, so a catch is worth just the runs that it saves. Of equally good
+  moves, the shortest is suggested.
+- A field that breaks its restrictions is only offered a move that leaves it within all of them, even
+  if that costs runs. If one move can't do that, nothing is suggested.
+- A slip who is past 18 m from the bat is called fly slip, however deep the wicketkeeper stands.
+- Mirroring turns the field over, and leaves the shots where they went. A batter has the same field
+  for either hand. The new hand counts under "All batters" too, and isn't saved.
+- "All batters" judges every shot against the usual field, even for a batter who has their own.
+- A batter follows the usual field until it's changed with them chosen, by a step, a suggested move
+  or `c`. It's then their own for that bowler and stage, even if it's the same as the usual one.
+- Own fields are saved under the batter's name in lower case, and are kept for batters who aren't in
+  today's sheet. Fields that were saved before there were own fields are usual ones.
+- `o` matches the chosen bowler's name with the sheet's, so Anyone has no shots unless the sheet names
+  them, and a shot with a blank bowler is off nobody. The sheet's bowlers aren't added to the list.
 - A new file has a bowler called Anyone, and three stages with one-day restrictions. A bowler starts
-  each stage with the standard field, except that a new bowler or stage starts with the one on the
-  screen. The program opens at the first bowler and the first stage.
+  each stage with the standard field, except that a new bowler or stage takes the one on the screen
+  as its usual field. The program opens at the first bowler and the first stage.
 - Names that differ only in case are the same name. If two running copies each add it, the file keeps
-  the spelling that was saved first. The last bowler or stage can't be deleted.
+  the spelling that was saved first. Deleting a bowler or a stage deletes every batter's field for
+  it. The last bowler or stage can't be deleted.
 - Undo goes back to the start of the run, or to when another copy last changed the field. It covers
-  fields but not restrictions or deletions.
-- One bad line refuses the whole file of shots, though blank ones are skipped. A file of fields that
-  can't be read is never overwritten. Both end the program with exit code 1.
+  the field for the chosen batter (or "All batters"), bowler and stage, including `x`. It doesn't cover
+  restrictions, or deleting a bowler or a stage.
+- One bad line refuses the whole sheet, though blank ones are skipped. So does a second column with
+  the name of one that's read. A sheet with no `batter` column can't give two different hands either.
+- A file of fields that can't be read is never overwritten. That, or a refused sheet, ends the program
+  with exit code 1.
 - If a save fails, the screen says so and it's tried again. If it still fails at the end, the fields
   are printed, and the exit code is 1.
 - A running copy shows another's changes within half a second, and then withdraws any suggestion. It
