@@ -76,7 +76,8 @@ fn run_on_screen(fields: Path, edit app: App) -> ui.Ending {
 fn load_shots(file: cli.File) -> List<Shot> {
   // A spreadsheet may not write UTF-8, but that can only affect columns that aren't read.
   bytes = io.read(file.path()) catch e { fail Failure { message: "can't read the shots: {e}" } }
-  shots.parse(bytes.utf8_lossy()) catch e { fail Failure { message: "{file}: {e}" } }
+  sheet = shots.parse(bytes.utf8_lossy()) catch e { fail Failure { message: "{file}: {e}" } }
+  sheet.rows.map(row => row.shot)
 }
 
 fn run(options: Options) -> ui.Ending {

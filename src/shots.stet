@@ -1,5 +1,7 @@
-// The scorer's record of a batter's shots.
+// The scorer's sheet: every shot, who played it and who bowled.
 import csv
+import unicode
+import ./ground { Hand }
 
 pub type Degrees = F64 where 0.0 <= it <= 360.0
 pub type Length = F64 where 0.0 <= it <= F64.max_value()
@@ -13,6 +15,26 @@ pub data Shot {
   height: Length,
 }
 
+// A name with no case, and no spaces around it. This is how batters and bowlers are told apart.
+pub type NameKey = Text
+
+// The name is as it was first spelled.
+pub data Batter { name: Text, hand: Hand }
+
+// Shots are numbered from 1, through the whole sheet. The bowler is none if it was left blank.
+pub data Row { number: Size, shot: Shot, batter: NameKey, bowler: NameKey? }
+
+pub data Sheet {
+  // In the order that they first appear.
+  batters: Map<NameKey, Batter>,
+  rows: List<Row>,
+  names_batters: Bool,
+  names_bowlers: Bool,
+} where every row in rows { batters.has(row.batter) }
+
+// A sheet that doesn't name its batters has just this one, even if there are no shots.
+pub const unnamed: NameKey = ""
+
 pub type Mistake =
   | not_csv(csv.ParseError)
   | no_column(name: Text)
@@ -20,6 +42,9 @@ pub type Mistake =
   | bad_direction(line: Size)
   | bad_distance(line: Size)
   | bad_height(line: Size)
+  | blank_batter(line: Size)
+  | bad_hand(line: Size)
+  | second_hand(line: Size)
 
 pub Mistake is Shown {
   fn text(self) -> LogLine {
@@ -30,18 +55,22 @@ pub Mistake is Shown {
       :bad_direction(line) => "line {line}: the direction must be 0 to 360 degrees"
       :bad_distance(line) => "line {line}: the distance must be a number of metres, 0 or more"
       :bad_height(line) => "line {line}: the height must be a number of metres, 0 or more"
+      :blank_batter(line) => "line {line}: the batter can't be blank"
+      :bad_hand(line) => "line {line}: the hand must be right, left, r, l or blank"
+      :second_hand(line) => "line {line}: an earlier line gives this batter the other hand"
     }
   }
 }
 
 // One bad row refuses the whole file, since a shot that was left out would mislead the captain.
-pub fn parse(text: Str) -> List<Shot> {
-  read_rows(text) catch csv.ParseError(problem) { fail Mistake.not_csv(problem) }
+// `default_hand` is for any batter whose hand is never given.
+pub fn parse(text: Str, default_hand: Hand = :right) -> Sheet {
+  read_rows(text, default_hand) catch csv.ParseError(problem) { fail Mistake.not_csv(problem) }
 }
 
 // This doesn't use `csv.named_reader`, which refuses a repeated name even if that column isn't
 // read.
-fn read_rows(text: Str) -> List<Shot> {
+fn read_rows(text: Str, default_hand: Hand) -> Sheet {
   var reader = csv.reader(text, ',')
   names: List<Text> = if reader.next() {
     reader.row.map(name => name.trim().lower_ascii())
@@ -49,31 +78,95 @@ fn read_rows(text: Str) -> List<Shot> {
     []
   }
 
-  direction = column_called("direction", names)
-  distance = column_called("distance", names)
-  height = column_called("height", names)
-
-  var shots = List<Shot>()
+  columns = Columns.among(names)
+  var rows = List<Row>(), batters = Map<NameKey, NotedBatter>()
+  if columns.batter is none { batters[unnamed] = NotedBatter { name: "" } }
   while reader.next() {
-    (row, line) = (reader.row, reader.line)
+    (cells, line) = (reader.row, reader.line)
 
     // A spreadsheet writes an empty row as commas.
-    if row.all(cell => cell.is_blank()) { continue }
-    if row.size != names.size { fail csv.ParseError { line, kind: :wrong_cell_count } }
-    shots.push(Shot {
-      direction: degrees_in(row[direction]) else fail Mistake.bad_direction(line),
-      distance: length_in(row[distance]) else fail Mistake.bad_distance(line),
-      height: length_in(row[height]) else fail Mistake.bad_height(line),
+    if cells.all(cell => cell.is_blank()) { continue }
+    if cells.size != names.size { fail csv.ParseError { line, kind: :wrong_cell_count } }
+
+    name = text_in(cells, columns.batter)
+    if columns.batter is not none and name.is_empty() { fail Mistake.blank_batter(line) }
+    batter = unicode.name_key(name)
+    batters.get_or_insert(batter, NotedBatter { name })
+      .note_hand(text_in(cells, columns.hand), line)
+
+    bowler = text_in(cells, columns.bowler)
+    rows.push(Row {
+      number: rows.size + 1,
+      shot: columns.shot_in(cells, line),
+      batter,
+      bowler: if bowler.is_empty() { none } else { unicode.name_key(bowler) },
     })
   }
 
-  shots
+  Sheet {
+    batters: Map.of_pairs(batters.map((key, noted) => {
+      (copy key, Batter { name: noted.name, hand: noted.hand else default_hand })
+    })),
+    rows,
+    names_batters: columns.batter is not none,
+    names_bowlers: columns.bowler is not none,
+  }
 }
 
-fn column_called(name: Str, names: [Text]) -> Size {
-  if names.count(other => other == name) > 1 { fail Mistake.repeated_column(name) }
-  names.find_where(other => other == name) else fail Mistake.no_column(name)
+// What the lines so far have said of a batter.
+type NotedBatter { name: Text, hand: Hand? = none }
+
+fn NotedBatter.note_hand(edit self, cell: Str, line: Size) {
+  given: Hand = match cell.lower_ascii() {
+    "" => return
+    "right" | "r" => :right
+    "left" | "l" => :left
+    else => fail Mistake.bad_hand(line)
+  }
+
+  if @hand is some(earlier) and earlier != given { fail Mistake.second_hand(line) }
+  @hand = given
 }
+
+type Columns {
+  direction: Size,
+  distance: Size,
+  height: Size,
+  batter: Size?,
+  hand: Size?,
+  bowler: Size?,
+}
+
+fn Columns.among(names: [Text]) -> Columns {
+  Columns {
+    direction: required_column("direction", names),
+    distance: required_column("distance", names),
+    height: required_column("height", names),
+    batter: column_called("batter", names),
+    hand: column_called("hand", names),
+    bowler: column_called("bowler", names),
+  }
+}
+
+fn column_called(name: Str, names: [Text]) -> Size? {
+  if names.count(other => other == name) > 1 { fail Mistake.repeated_column(name) }
+  names.find_where(other => other == name)
+}
+
+fn required_column(name: Str, names: [Text]) -> Size {
+  column_called(name, names) else fail Mistake.no_column(name)
+}
+
+fn Columns.shot_in(self, cells: [Text], line: Size) -> Shot {
+  Shot {
+    direction: degrees_in(cells[@direction]) else fail Mistake.bad_direction(line),
+    distance: length_in(cells[@distance]) else fail Mistake.bad_distance(line),
+    height: length_in(cells[@height]) else fail Mistake.bad_height(line),
+  }
+}
+
+// A column that the sheet doesn't have is blank.
+fn text_in(cells: [Text], column: Size?) -> Str { unicode.trim(cells[column else return ""]) }
 
 fn degrees_in(cell: Str) -> Degrees? { Degrees.of(try cell.trim().to_float()) }
 fn length_in(cell: Str) -> Length? { Length.of(try cell.trim().to_float()) }

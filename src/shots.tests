@@ -1,15 +1,17 @@
 const header = "direction,distance,height\n"
 
+fn shots_in(text: Str) -> List<Shot> { parse(text).rows.map(row => row.shot) }
+
 test "columns are found by name, and others are ignored" {
   text =
     "\u{feff}Over, Height ,Distance,Direction\r\n1.2, 0 ,45.5,90\r\n,,,\r\n\r\n1.3,12,60,360\r\n"
-  expect parse(text) == [
+  expect shots_in(text) == [
     Shot { direction: 90.0, distance: 45.5, height: 0.0 },
     Shot { direction: 360.0, distance: 60.0, height: 12.0 },
   ]
 }
 
-test "a batter may have no shots yet" { expect parse(header).is_empty() }
+test "a batter may have no shots yet" { expect shots_in(header).is_empty() }
 
 test "a missing column is named" {
   expect parse("direction,distance\n1,2\n") fails :no_column("height")
@@ -34,7 +36,7 @@ test "a long row is refused, since it may have a decimal comma" {
 }
 
 test "a blank row is skipped, however many cells it has" {
-  expect parse("{header}{each("  ", ",", ", ,,,")}\n1,2,3\n").size == 1
+  expect shots_in("{header}{each("  ", ",", ", ,,,")}\n1,2,3\n").size == 1
 }
 
 test "a column that's read can't be there twice" {
@@ -43,11 +45,11 @@ test "a column that's read can't be there twice" {
 
 test "any shots read back as they were written" (shots: List<Shot>) {
   rows = shots.map(shot => "{shot.direction},{shot.distance},{shot.height}\n")
-  expect parse(header + rows.join("")) == shots
+  expect shots_in(header + rows.join("")) == shots
 }
 
 test "columns that aren't read may share a name" {
-  expect parse("direction,distance,height,Note,note\n1,2,3,edge,dropped\n")
+  expect shots_in("direction,distance,height,Note,note\n1,2,3,edge,dropped\n")
     == [Shot { direction: 1.0, distance: 2.0, height: 3.0 }]
 }
 
@@ -58,10 +60,11 @@ test "no other columns change the shots, whatever they're called, hold or stand 
   others: List<OtherColumn>,
 ) {
   needed: List<Text> = ["direction", "distance", "height"]
+  optional: List<Text> = ["batter", "hand", "bowler"]
   var names = copy needed
   var cells: List<Text> = ["{shot.direction}", "{shot.distance}", "{shot.height}"]
   for other in others {
-    if needed.has(other.name.trim().lower_ascii()) { continue }
+    if (needed + optional).has(other.name.trim().lower_ascii()) { continue }
     for _ in 0..if other.is_doubled { 2 } else { 1 } {
       place = Int(other.place) % (names.size + 1)
       names.insert(place, other.name)
@@ -72,5 +75,52 @@ test "no other columns change the shots, whatever they're called, hold or stand 
   var writer = csv.Writer.for_programs(',')
   writer.write_row(names)
   writer.write_row(cells)
-  expect parse(writer.take_text()) == [shot]
+  expect shots_in(writer.take_text()) == [shot]
+}
+
+// Reads a sheet from the batter, the hand and the bowler of each line.
+fn side(lines: [Str], default_hand: Hand = :right) -> Sheet {
+  rows = lines.map(line => "{line},1,2,3\n")
+  parse(" Batter,HAND,bowler ,{header}{rows.join("")}", default_hand)
+}
+
+test "names are trimmed, ignore case, and are shown as first spelled" {
+  sheet = side([" Singh\u{a0},,Patel", "Émile,, PATEL ", "SINGH,,", "éMILE,,Jones"])
+  expect sheet.names_batters and sheet.names_bowlers
+  expect sheet.batters.map((_, batter) => batter.name) == ["Singh", "Émile"]
+  expect sheet.rows.map(row => row.batter) == ["singh", "émile", "singh", "émile"]
+  expect sheet.rows.map(row => row.bowler) == ["patel", "patel", none, "jones"]
+}
+
+test "shots are numbered through the whole sheet, leaving out blank lines" {
+  sheet = parse("batter,{header}Singh,1,2,3\n,,,\nReid,1,2,3\nSingh,1,2,3\n")
+  expect sheet.rows.map(row => row.number) == [1, 2, 3] and not sheet.names_bowlers
+}
+
+test "a hand may be given on any of a batter's lines, and outranks the default" {
+  (cell, hand) = each(("right", Hand.right), (" R ", :right), ("LeFt", :left), ("l", :left))
+  default_hand = each(Hand.all)
+  sheet =
+    side(["Singh,,", "Reid,,", "singh,{cell},", "Singh,,", "Singh,{hand.name},"], default_hand)
+  expect sheet.batters.map((_, batter) => batter.hand) == [hand, default_hand]
+}
+
+test "a blank batter, an unknown hand or a second hand is refused, with its line" {
+  expect side(["Singh,l,", "{each("", " ", "\u{a0}")},right,"]) fails :blank_batter(3)
+  expect side(["Singh,{each("both", "righ", "rh")},"]) fails :bad_hand(2)
+  expect side(["Singh,l,", "Reid,r,", "Singh,,", "SINGH,right,"]) fails :second_hand(5)
+}
+
+test "a sheet with no batter column is one batter, who has one hand" {
+  expect parse(header, :left).batters.values() == [Batter { name: "", hand: :left }]
+
+  sheet = parse("hand,{header},1,2,3\nleft,1,2,3\n")
+  expect not sheet.names_batters and sheet.batters.keys() == [unnamed]
+  expect sheet.batters[unnamed].hand is :left
+  expect parse("hand,{header}l,1,2,3\nr,1,2,3\n") fails :second_hand(3)
+}
+
+test "the batter, the hand and the bowler can't be there twice either" {
+  name = each("batter", "hand", "bowler")
+  expect parse("{name},{name.upper_ascii()},{header}") fails :repeated_column(name)
 }
