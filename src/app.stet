@@ -1,9 +1,10 @@
 // The state of the interface, and what the captain can do to it. It uses no ports.
 import ./book { Book, Name }
 import ./field { Heading, Player, Stride }
-import ./ground { Hand }
 import ./plan { Index, Plan }
-import ./shots { Shot }
+import ./shots { Sheet }
+
+pub const all_batters = "All batters"
 
 pub type Dialog =
   | restrictions(row: Size)
@@ -14,7 +15,8 @@ pub type Dialog =
   | help
 
 pub data App {
-  batter: Text,
+  // This stands for the batter, if the sheet doesn't name one.
+  file_name: Text,
   plan: Plan,
   selected: Player = 0,
   dialog: Dialog? = none,
@@ -24,8 +26,14 @@ pub data App {
   save_failure: Text? = none,
 }
 
-pub fn App.new(batter: Str, take opened: Book, take shots: List<Shot>, hand: Hand) -> App {
-  App { batter, plan: Plan.new(opened, shots, hand) }
+pub fn App.new(file_name: Str, take opened: Book, take sheet: Sheet) -> App {
+  App { file_name, plan: Plan.new(opened, sheet) }
+}
+
+pub fn App.batter_name(self) -> Text {
+  batting = @plan.board.batting
+  if not batting.sheet.names_batters { return @file_name }
+  batting.sheet.batters[batting.scope.batter else return all_batters].name
 }
 
 pub fn App.select_next(edit self, step: Int) {
@@ -34,6 +42,14 @@ pub fn App.select_next(edit self, step: Int) {
 
 pub fn App.step(edit self, heading: Heading, stride: Stride) {
   @plan.set_field(@plan.board.field.stepped(@selected, heading, stride) else return)
+}
+
+pub fn App.mirror(edit self) {
+  if @plan.board.batting.scope.batter is none {
+    @notice = "Choose a batter first, with a."
+  } else {
+    @plan.mirror()
+  }
 }
 
 pub fn App.undo(edit self) {

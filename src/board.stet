@@ -1,30 +1,12 @@
-// A field laid over a batter's shots, with all that follows from the two.
+// A field laid over the shots that are being judged, with all that follows from the two.
+import ./batting { Batting, Scope }
 import ./field { Field, Player }
 import ./fielding { Report }
-import ./flight { Flight }
+import ./flight
 import ./gaps { Gap }
-import ./ground { Hand }
 import ./restrictions { Restrictions }
-import ./shots { Shot }
+import ./shots { Sheet }
 import ./suggestion { Suggestion }
-
-// The shots as the scorer noted them, and the flight of each from the striker's point of view.
-pub type Batting {
-  pub readonly shots: List<Shot>,
-  pub readonly hand: Hand,
-  pub readonly flights: List<Flight>,
-}
-  claim @flights == flights_of(@shots, @hand)
-
-fn flights_of(shots: [Shot], hand: Hand) -> List<Flight> {
-  flights = shots.map(shot => Flight.of(shot))
-  if hand is :right { flights } else { flights.map(flight => flight.mirrored()) }
-}
-
-fn Batting.of(take shots: List<Shot>, hand: Hand) -> Batting {
-  flights = flights_of(shots, hand)
-  Batting { shots, hand, flights }
-}
 
 // The interface copies its state for each key, so the large parts are shared.
 pub type Board {
@@ -46,8 +28,8 @@ pub type Board {
     suggestion.is_honest(move, @batting.flights, @field, @restrictions)
   }
 
-pub fn Board.new(take shots: List<Shot>, hand: Hand, setting: Field, rules: Restrictions) -> Board {
-  Board.assessed(Frozen.of(Batting.of(shots, hand)), setting, rules)
+pub fn Board.new(take sheet: Sheet, scope: Scope, setting: Field, rules: Restrictions) -> Board {
+  Board.assessed(Frozen.of(Batting.of(sheet, scope)), setting, rules)
 }
 
 fn Board.assessed(take batting: Frozen<Batting>, setting: Field, rules: Restrictions) -> Board {
@@ -68,18 +50,26 @@ pub fn Board.set(edit self, setting: Field, rules: Restrictions) {
   self = Board.assessed(@batting, setting, rules)
 }
 
+// Changes the chosen batter's hand. It does nothing for "All batters".
 pub fn Board.mirror(edit self) {
   // Everyone keeps their position, so the field is as legal as it was.
   claim @field == old @field and @restrictions == old @restrictions
-  claim @batting.hand != old @batting.hand and identical(@batting.shots, old @batting.shots)
+  claim @batting.scope == old @batting.scope and identical(@batting.rows, old @batting.rows)
+  claim (@batting.hand() != old @batting.hand()) == (@batting.scope.batter is not none)
+
+  // Nobody else's hand changes.
+  claim every key, batter in old @batting.sheet.batters {
+    @batting.scope.batter == key or @batting.sheet.batters.get(key) == batter
+  }
 
   // Each shot still goes where it went, and is worth what it was.
   claim @batting.flights.size == old @batting.flights.size
-  claim every shot in 0..@batting.flights.size {
+  claim @batting.scope.batter is none or every shot in 0..@batting.flights.size {
     flight.is_same_path(@batting.flights[shot], (old @batting.flights)[shot])
   }
 
-  self = Board.new(copy @batting.shots, @batting.hand.other(), @field, @restrictions)
+  sheet = @batting.sheet.with_other_hand(@batting.scope.batter else return)
+  self = Board.new(sheet, @batting.scope, @field, @restrictions)
 }
 
 // Nothing calls this. Its claim is the rule.

@@ -1,3 +1,12 @@
+import ./ground { Hand }
+import ./sheets { one_batter }
+import ./shots { Shot }
+
+fn board_for(played: [Shot], hand: Hand = :right, rules: Restrictions = Restrictions {}) -> Board {
+  sheet = one_batter(played, hand)
+  Board.new(sheet, Scope.at_start(sheet), Field.standard(), rules)
+}
+
 type WholeDegrees = Int where 0 <= it <= 360
 
 // The second shot is the first one as it would look in a mirror.
@@ -10,22 +19,18 @@ test "a mirrored field does as well against a left-hander who plays the same str
   hits: List<(WholeDegrees, u8, u8)>,
 ) {
   pairs = hits.map(((degrees, metres, height)) => shot_and_reflection(degrees, metres, height))
-  right = Board.new(pairs.map(pair => pair.0), :right, Field.standard(), Restrictions {})
-  var left = Board.new(pairs.map(pair => pair.1), :right, Field.standard(), Restrictions {})
+  right = board_for(pairs.map(pair => pair.0))
+  var left = board_for(pairs.map(pair => pair.1))
   left.mirror()
   expect left.report == right.report and left.gaps == right.gaps
 }
 
-test "mirroring twice changes nothing" (shots: List<Shot>, hand: Hand, rules: Restrictions) {
-  before = Board.new(shots, hand, Field.standard(), rules)
+test "mirroring twice changes nothing" (played: List<Shot>, hand: Hand, rules: Restrictions) {
+  before = board_for(played, hand, rules)
   var after = copy before
   after.mirror()
   after.mirror()
   expect after == before
-}
-
-fn board_for(take shots: List<Shot>) -> Board {
-  Board.new(shots, :right, Field.standard(), Restrictions {})
 }
 
 test "a shot that ends on the rope is worth the same after mirroring" {

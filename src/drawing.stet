@@ -27,7 +27,7 @@ pub const selected_style = Style {
 pub fn gap_mark(rank: Size) -> Char { "abc".char_list()[rank] }
 
 pub fn draw(edit frame: Frame, state: App) {
-  var picture = Picture.new(frame.columns, frame.rows, state.plan.board.batting.hand)
+  var picture = Picture.new(frame.columns, frame.rows, state.plan.board.batting.hand())
   draw_shots(edit picture, state)
   picture.label(ground.striker, '▼', striker_style)
   for player, spot in state.plan.board.field.spots {
@@ -38,7 +38,7 @@ pub fn draw(edit frame: Frame, state: App) {
   if state.plan.board.suggestion is some(move) { picture.label(move.spot(), '+', suggestion_style) }
   for rank, gap in state.plan.board.gaps { picture.label(gap.spot, gap_mark(rank), gap_style) }
   picture.draw(edit frame)
-  name_sides(edit frame, state.plan.board.batting.hand)
+  name_sides(edit frame, state.plan.board.batting.hand())
 }
 
 fn name_sides(edit frame: Frame, hand: Hand) {

@@ -1,6 +1,6 @@
 // fieldsetter [--fields FILE] [--left-handed] SHOTS
 //
-// Sets a cricket field on the terminal, over the shots that a batter has played.
+// Sets a cricket field on the terminal, over the shots that a batter or a side has played.
 import cli
 import io
 import screen_io { ScreenIo }
@@ -8,14 +8,15 @@ import terminal
 import extra/term_ui as ui
 import ./app { App }
 import ./book_file
-import ./shots { Shot }
+import ./ground { Hand }
+import ./shots { Sheet }
 import ./view
 
-// Sets a cricket field over a batter's recorded shots.
+// Sets a cricket field over the recorded shots of a batter or a side.
 data Options {
-  shots: cli.File,    // a CSV file with the columns direction, distance and height
+  shots: cli.File,  // a CSV file of direction, distance and height, and maybe batter, hand, bowler
   fields: cli.File?,  // where fields are saved, instead of fields.json
-  left_handed: Bool,  // start with the field mirrored
+  left_handed: Bool,  // take a batter whose hand isn't given to be left-handed
 }
 
 Options is cli.Cli {
@@ -73,22 +74,21 @@ fn run_on_screen(fields: Path, edit app: App) -> ui.Ending {
   ending
 }
 
-fn load_shots(file: cli.File) -> List<Shot> {
+fn load_sheet(file: cli.File, default_hand: Hand) -> Sheet {
   // A spreadsheet may not write UTF-8, but that can only affect columns that aren't read.
   bytes = io.read(file.path()) catch e { fail Failure { message: "can't read the shots: {e}" } }
-  sheet = shots.parse(bytes.utf8_lossy()) catch e { fail Failure { message: "{file}: {e}" } }
-  sheet.rows.map(row => row.shot)
+  shots.parse(bytes.utf8_lossy(), default_hand) catch e { fail Failure { message: "{file}: {e}" } }
 }
 
 fn run(options: Options) -> ui.Ending {
-  played = load_shots(options.shots)
+  sheet = load_sheet(options.shots, if options.left_handed { :left } else { :right })
   fields: Path = if options.fields is some(file) { file.path() } else { "fields.json" }
   opened = book_file.load(fields) catch e {
     fail Failure { message: "can't read the saved fields in {fields.display()}: {e}" }
   }
 
-  batter = (options.shots.text().split('/').last() else "").trim_suffix(".csv")
-  var app = App.new(batter, opened, played, if options.left_handed { :left } else { :right })
+  file_name = (options.shots.text().split('/').last() else "").trim_suffix(".csv")
+  var app = App.new(file_name, opened, sheet)
   ending = run_on_screen(fields, edit app) catch e {
     save_or_print(fields, edit app)
     fail Failure { message: "can't use the terminal: {e}" }

@@ -8,6 +8,7 @@ import ./book { Entry }
 import ./field { Field }
 import ./ground { Spot }
 import ./restrictions { Restrictions }
+import ./sheets { one_batter }
 
 fn disk_with_shots() -> FakeDisk {
   var disk = FakeDisk.new()
@@ -55,6 +56,18 @@ test "a mistake in the shots is reported, with its line" {
   Fs.files["okafor.csv"] = copy "direction,distance,height\n400,80,0\n".bytes
   expect main() == 1
   expect Log.lines == ["fieldsetter: okafor.csv: line 2: the direction must be 0 to 360 degrees"]
+}
+
+test "a mistake in a side's batters or hands is reported, with its line" {
+  run_as_written()
+  (line, reason) = each(
+    ("SINGH,right,,10,10,0", "an earlier line gives this batter the other hand"),
+    ("Reid,both,,10,10,0", "the hand must be right, left, r, l or blank"),
+    (",right,,10,10,0", "the batter can't be blank"),
+  )
+
+  io.save("okafor.csv", "{sheets.side_csv}{line}\n")
+  expect main() == 1 and Log.lines == ["fieldsetter: okafor.csv: line 9: {reason}"]
 }
 
 test "it says so if the shots are missing" {
@@ -152,7 +165,7 @@ test "a save that failed is made without another key, once there's room" {
 }
 
 test "the warning goes once a save succeeds" {
-  var app = App.new("okafor", book.Book.starter(), [], :right)
+  var app = App.new("okafor", book.Book.starter(), one_batter([]))
   app.step(:off_side, 1)
   app.save_failure = "the disk is full"
   save_changes("fields.json", edit app)
@@ -212,7 +225,7 @@ test "entering one limit keeps those that were entered in another copy" {
 type Window { app: App, session: ui.Session }
 
 fn Window.open() -> Window {
-  app = App.new("okafor", book_file.load("fields.json"), [], :right)
+  app = App.new("okafor", book_file.load("fields.json"), one_batter([]))
   Window { app, session: ui.Session.new((80, 24)) }
 }
 

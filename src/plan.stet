@@ -1,11 +1,11 @@
 // The book, the bowler and the stage that it's open at, and the board for them.
 import unicode
+import ./batting { Scope }
 import ./board { Board }
 import ./book { Book, Change, Entry, Name }
 import ./field { Field, Player }
-import ./ground { Hand }
 import ./restrictions { Limit, Restrictions, Zone, umpire_accepts }
-import ./shots { Shot }
+import ./shots { Sheet }
 import ./suggestion
 
 // The book's two lists of names.
@@ -31,12 +31,14 @@ pub type Plan {
   claim @book.stages.get(@stage) == @board.restrictions
   claim @board.field == @book.field_for(@bowler, @stage)
 
-pub fn Plan.new(take opened: Book, take shots: List<Shot>, hand: Hand) -> Plan {
-  claim identical(result.board.batting.shots, old shots) and result.board.batting.hand == hand
+pub fn Plan.new(take opened: Book, take sheet: Sheet) -> Plan {
+  claim identical(result.board.batting.sheet, old sheet)
+  claim identical(result.board.batting.rows, old sheet.rows)
 
   bowler = copy opened.bowlers.key_at(0)
   stage = copy opened.stages.key_at(0)
-  current = Board.new(shots, hand, opened.field_for(bowler, stage), opened.stages[stage])
+  scope = Scope.at_start(sheet)
+  current = Board.new(sheet, scope, opened.field_for(bowler, stage), opened.stages[stage])
   Plan { book: opened, bowler, stage, board: current }
 }
 
@@ -132,7 +134,9 @@ pub fn Plan.mark_saved(edit self) { @unsaved.clear() }
 pub fn Plan.drop_suggestion(edit self) { @board.drop_suggestion() }
 
 pub fn Plan.mirror(edit self) {
-  claim @board.batting.hand != old @board.batting.hand and identical(@book, old @book)
+  claim (@board.batting.hand() != old @board.batting.hand())
+    == (@board.batting.scope.batter is not none)
+  claim identical(@book, old @book)
 
   @board.mirror()
 }

@@ -1,7 +1,8 @@
 import random
 import ./ground { Spot }
+import ./sheets { one_batter }
 
-fn new_plan() -> Plan { Plan.new(Book.starter(), [], :right) }
+fn new_plan() -> Plan { Plan.new(Book.starter(), one_batter([])) }
 
 fn sweeper(metres: Int) -> Field {
   Field.standard().moved(2, Spot { off: metres, forward: 0 }) else panic("the spot is free")
@@ -190,6 +191,6 @@ test "the book, and the changes that are left to save, agree with a plain log" {
     check_against_model(saved, model)
   }
 
-  reopened = Plan.new(plan.book, [], :right)
+  reopened = Plan.new(plan.book, one_batter([]))
   expect reopened.bowler == model.bowlers[0] and reopened.stage == model.stages[0]
 }

@@ -1,8 +1,9 @@
-// The list of every shot, and of what the field on the board does about it.
+// The list of every shot that's being judged, and of what the field on the board does about it.
 import extra/term_ui as ui
 import ./board { Board }
 import ./field
 import ./positions
+import ./shots { Row }
 
 const columns = [
   ui.TableColumn { title: "Shot", width: :fixed(6), align: :right },
@@ -16,15 +17,15 @@ const columns = [
 
 // Returns the row that's now selected.
 pub fn show(current: Board, row: Size) -> Size {
-  ui.table_list("shots", columns, current.batting.shots.size, row, (shot, column) => {
+  ui.table_list("shots", columns, current.batting.rows.size, row, (shot, column) => {
     ui.label(cell_text(current, shot, column), align: columns[column].align)
   })
 }
 
 fn cell_text(current: Board, index: Size, column: Size) -> Text {
-  shot = current.batting.shots[index]
+  Row { number, shot, .. } = current.batting.rows[index]
   match column {
-    0 => "{index + 1}"
+    0 => "{number}"
     1 => "{shot.direction.to_fixed(0)}°"
     2 => shot.distance.to_fixed(0)
     3 => shot.height.to_fixed(1)

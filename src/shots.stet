@@ -30,10 +30,19 @@ pub data Sheet {
   rows: List<Row>,
   names_batters: Bool,
   names_bowlers: Bool,
-} where every row in rows { batters.has(row.batter) }
+}
+  where every row in rows {
+    batters.has(row.batter) and (names_batters or row.batter == unnamed)
+  }
 
 // A sheet that doesn't name its batters has just this one, even if there are no shots.
 pub const unnamed: NameKey = ""
+
+pub fn Sheet.with_other_hand(self, batter: NameKey) -> Sheet {
+  var batters = @batters
+  batters[batter].hand = batters[batter].hand.other()
+  Sheet { ..self, batters }
+}
 
 pub type Mistake =
   | not_csv(csv.ParseError)

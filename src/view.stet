@@ -39,7 +39,7 @@ pub fn show(edit state: App) {
   handle_suggestions(edit state)
   if ui.is_pressed(:char('u')) { state.undo() }
   if ui.is_pressed(:char('c')) { state.copy_previous_stage() }
-  if ui.is_pressed(:char('m')) { state.plan.mirror() }
+  if ui.is_pressed(:char('m')) { state.mirror() }
   if ui.is_pressed(:char('b')) { state.list_names(:bowler) }
   if ui.is_pressed(:char('t')) { state.list_names(:stage) }
   if ui.is_pressed(:char('r')) { state.dialog = :restrictions(0) }
@@ -52,12 +52,13 @@ pub fn show(edit state: App) {
 // If there isn't room for it all, the longest names are cut short and nothing else is.
 fn title_line(state: App) {
   batting = state.plan.board.batting
-  details = ", {batting.hand.title}, {batting.shots.size.with_noun("shot", "shots")} "
+  hand = if batting.scope.batter is none { "" } else { ", {batting.hand().title}" }
+  details = "{hand}, {batting.rows.size.with_noun("shot", "shots")} "
   bowling = " bowling, "
-  names: [Text; 3] = [state.batter, state.plan.bowler, state.plan.stage]
+  names: [Text; 3] = [state.batter_name(), state.plan.bowler, state.plan.stage]
   ui.with_size(height: :fixed(1), (columns, _) => ui.row(() => {
     width = name_width(names, columns - details.size - bowling.size)
-    batter = unicode.truncate(state.batter, width)
+    batter = unicode.truncate(state.batter_name(), width)
     bowler = unicode.truncate(state.plan.bowler, width)
     stage = unicode.truncate(state.plan.stage, width)
     ui.label(batter + details, style: Style { bold: true }, width: :fill)
@@ -86,7 +87,12 @@ fn handle_selection(edit state: App) {
 
 fn handle_arrows(edit state: App) {
   for arrow in Arrow.all {
-    heading = if state.plan.board.batting.hand is :right { arrow.for_right } else { arrow.for_left }
+    heading = if state.plan.board.batting.hand() is :right {
+      arrow.for_right
+    } else {
+      arrow.for_left
+    }
+
     if ui.is_pressed(arrow.key) or ui.is_pressed(:char(arrow.letter)) {
       state.step(heading, long_stride)
     }

@@ -6,7 +6,8 @@ import ./book { Book }
 import ./fielding
 import ./ground { Spot }
 import ./restrictions { Restrictions }
-import ./shots { Shot }
+import ./sheets { one_batter, side }
+import ./shots { Sheet, Shot }
 
 const left = "\x1b[D"
 const right = "\x1b[C"
@@ -21,13 +22,12 @@ fn new_app() -> App {
   App.new(
     "okafor",
     Book.starter(),
-    [
+    one_batter([
       Shot { direction: 90.0, distance: 80.0, height: 0.0 },
       Shot { direction: 38.0, distance: 90.0, height: 0.0 },
       Shot { direction: 39.0, distance: 90.0, height: 0.0 },
       Shot { direction: 300.0, distance: 90.0, height: 20.0 },
-    ],
-    :right,
+    ]),
   )
 }
 
@@ -36,8 +36,8 @@ fn render(edit session: ui.Session, edit state: App) -> Frame {
 }
 
 // Returns the state and the text of an 80 by 24 screen after these keys are typed.
-fn after_typing(keys: Str) -> (App, Text) {
-  var state = new_app(), session = ui.Session.new((80, 24))
+fn after_typing(keys: Str, take state: App = new_app()) -> (App, Text) {
+  var session = ui.Session.new((80, 24))
   session.send_keys(keys, uses_alt: false)
   frame = render(edit session, edit state)
   (state, frame.text())
@@ -46,11 +46,12 @@ fn after_typing(keys: Str) -> (App, Text) {
 fn state_after(keys: Str) -> App { after_typing(keys).0 }
 fn screen_after(keys: Str) -> Text { after_typing(keys).1 }
 
-fn screen_for(take shots: List<Shot>, keys: Str) -> Text {
-  var state = App.new("okafor", Book.starter(), shots, :right), session = ui.Session.new((80, 24))
-  session.send_keys(keys, uses_alt: false)
-  render(edit session, edit state).text()
+fn sheet_screen(take sheet: Sheet, keys: Str) -> Text {
+  after_typing(keys, App.new("okafor", Book.starter(), sheet)).1
 }
+
+fn screen_for(shots: [Shot], keys: Str) -> Text { sheet_screen(one_batter(shots), keys) }
+fn side_screen(keys: Str) -> Text { sheet_screen(side(), keys) }
 
 test "a player is picked by their mark, or in turn" {
   expect state_after("7").selected == 6
@@ -87,7 +88,12 @@ test "a position's name follows the player" {
 
 test "every screen can be drawn at any size" (columns: u8, rows: u8, has_shots: Bool) {
   set_time_limit(120s)
-  var state = if has_shots { new_app() } else { App.new("okafor", Book.starter(), [], :left) }
+  var state = if has_shots {
+    new_app()
+  } else {
+    App.new("okafor", Book.starter(), one_batter([], :left))
+  }
+
   var session = ui.Session.new((Int(columns), Int(rows)))
   session.send_keys(each("", "s", "r", "b", "bn", "td", "v{down}", "?"))
   _ = render(edit session, edit state)
@@ -257,7 +263,8 @@ test "a long bowler's name doesn't hide the stage" {
 
 test "a long batter's name doesn't hide the hand" {
   batter = "Chukwuemeka Okafor, Northfield CC, league season 2026"
-  var state = App.new(batter, Book.starter(), [], :left), session = ui.Session.new((80, 24))
+  var state = App.new(batter, Book.starter(), one_batter([], :left))
+  var session = ui.Session.new((80, 24))
   expect render(edit session, edit state).text().contains("left-handed")
 }
 
@@ -277,7 +284,8 @@ test "the title has the hand, the count and all three names, which are cut only 
 ) {
   letters = if is_wide { ["甲", "乙", "丙"] } else { ["X", "Y", "Z"] }
   names = List.filled_by(3, index => letters[index].repeat(lengths[index]))
-  var state = App.new(names[0], Book.starter(), [], hand), session = ui.Session.new((80, 24))
+  var state = App.new(names[0], Book.starter(), one_batter([], hand))
+  var session = ui.Session.new((80, 24))
   state.add_name(:bowler, names[1])
   state.add_name(:stage, names[2])
   screen = render(edit session, edit state).text()
@@ -302,7 +310,7 @@ test "every figure is shown in full, however many shots there are" {
     Shot { direction: 360.0 * rng.float(), distance: 100.0 * rng.float(), height: 0.0 }
   })
 
-  var state = App.new("okafor", Book.starter(), shots, :right)
+  var state = App.new("okafor", Book.starter(), one_batter(shots))
   screen = render(edit session, edit state).text()
   words = screen.words().list()
   report = state.plan.board.report
@@ -311,4 +319,29 @@ test "every figure is shown in full, however many shots there are" {
   for gap in state.plan.board.gaps { figures += [gap.shots.size, gap.runs] }
   expect figures.all(figure => words.has("{figure}"))
   expect screen.contains("close 0 (≥ 0)")
+}
+
+test "a side opens at All batters, with the field mirrored for each left-hander" {
+  screen = side_screen("")
+  expect screen.starts_with("All batters, 7 shots ") and screen.lines()[1].starts_with("OFF")
+  expect screen.contains("Saves 12 of 25 runs, concedes 13")
+  expect screen.contains("4 cover                27    2  0    8")
+  expect side_screen("v").contains("2 312°   80  0.0     4     4 stopped by 4, cover")
+}
+
+test "All batters is drawn as for a right-hander" {
+  header = "batter,hand,direction,distance,height"
+  expect sheet_screen(shots.parse("{header}\nSingh,left,322,90,0\nSingh,,270,80,0\n"), "")
+    == sheet_screen(shots.parse("{header}\nReid,right,38,90,0\nReid,,90,80,0\n"), "")
+}
+
+test "under All batters, m only asks for a batter" {
+  expect side_screen("m").contains("Choose a batter first")
+  expect side_screen("m1") == side_screen("")
+}
+
+test "a sheet with no batter column still takes its hand" {
+  screen = sheet_screen(shots.parse("hand,direction,distance,height\nleft,312,80,0\n"), "")
+  expect screen.starts_with("okafor, left-handed, 1 shot ") and screen.contains("Saves 4 of 4 runs")
+  expect screen.contains("4 cover                27    1  0    4")
 }

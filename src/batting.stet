@@ -1,0 +1,43 @@
+// The shots that are being judged, out of all those in the sheet.
+import ./flight { Flight }
+import ./ground { Hand }
+import ./shots { NameKey, Row, Sheet }
+
+// `batter` is none for "All batters".
+pub data Scope { batter: NameKey? = none }
+
+// A sheet of a side opens at "All batters", and any other at its one batter.
+pub fn Scope.at_start(sheet: Sheet) -> Scope {
+  Scope { batter: if sheet.names_batters { none } else { shots.unnamed } }
+}
+
+pub fn Scope.rows_in(self, sheet: Sheet) -> List<Row> {
+  sheet.rows.filter(row => @batter is none or @batter == row.batter)
+}
+
+// The shots as the scorer noted them, and the flight of each from its striker's point of view. So
+// one field serves for them all, and is mirrored for each left-hander.
+pub type Batting {
+  pub readonly sheet: Sheet,
+  pub readonly scope: Scope,
+  pub readonly rows: List<Row>,
+  pub readonly flights: List<Flight>,
+} where scope.batter is not some(batter) or sheet.batters.has(batter)
+  claim @rows == @scope.rows_in(@sheet)
+  claim @flights == flights_of(@rows, @sheet)
+
+pub fn flight_of(row: Row, sheet: Sheet) -> Flight {
+  flight = Flight.of(row.shot)
+  if sheet.batters[row.batter].hand is :right { flight } else { flight.mirrored() }
+}
+
+fn flights_of(rows: [Row], sheet: Sheet) -> List<Flight> { rows.map(row => flight_of(row, sheet)) }
+
+pub fn Batting.of(take sheet: Sheet, take scope: Scope) -> Batting {
+  rows = scope.rows_in(sheet)
+  flights = flights_of(rows, sheet)
+  Batting { sheet, scope, rows, flights }
+}
+
+// The hand that the ground is drawn for.
+pub fn Batting.hand(self) -> Hand { @sheet.batters[@scope.batter else return :right].hand }

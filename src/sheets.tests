@@ -1,0 +1,29 @@
+// Sheets for the other modules' tests.
+import ./ground { Hand }
+import ./shots { Batter, NameKey, Row, Sheet, Shot }
+
+pub fn one_batter(played: [Shot], hand: Hand = :right) -> Sheet {
+  var batters = Map<NameKey, Batter>()
+  batters[shots.unnamed] = Batter { name: "", hand }
+  rows = List.filled_by(played.size, index => {
+    Row { number: index + 1, shot: played[index], batter: shots.unnamed, bowler: none }
+  })
+
+  Sheet { batters, rows, names_batters: false, names_bowlers: false }
+}
+
+pub const side_csv = """
+  batter,hand,bowler,direction,distance,height
+  Okafor,right,Patel,48,80,0
+  Singh,left,Patel,312,80,0
+  okafor,,Jones,90,40,0
+  Singh,L,jones,50,75,12
+  Okafor,R,patel,305,52,9
+  Singh,,,250,70,0
+  Reid,,Jones,20,45,0
+
+  """
+
+pub fn side() -> Sheet {
+  shots.parse(side_csv) catch e { panic("{e}") }
+}
