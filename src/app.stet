@@ -3,11 +3,15 @@ import ./book { Book, Name }
 import ./field { Heading, Player, Stride }
 import ./plan { Index, Plan }
 import ./shots { Sheet }
+import ./standings { Standing }
 
 pub const all_batters = "All batters"
+const no_batter_column = "This sheet has no batter column, so it's all one batter."
 
 pub type Dialog =
   | restrictions(row: Size)
+  // The figures take a while to work out, so they're kept while the list is open.
+  | batters(Frozen<List<Standing>>, row: Size)
   | names(Index, row: Size)
   | new_name(Index, typed: Text)
   | confirm_removal(Index, Name)
@@ -45,7 +49,7 @@ pub fn App.step(edit self, heading: Heading, stride: Stride) {
 }
 
 pub fn App.mirror(edit self) {
-  if @plan.board.batting.scope.batter is none {
+  if @plan.scope().batter is none {
     @notice = "Choose a batter first, with a."
   } else {
     @plan.mirror()
@@ -92,6 +96,25 @@ pub fn App.accept_suggestion(edit self) {
   move = @plan.board.suggestion else return
   @selected = move.player
   @plan.accept_suggestion()
+}
+
+pub fn App.list_batters(edit self) {
+  if not @plan.board.batting.sheet.names_batters {
+    @notice = no_batter_column
+    return
+  }
+
+  listed = standings.of(@plan)
+  row = listed.find_where(standing => standing.batter == @plan.scope().batter)
+    else panic("the chosen batter is in the sheet")
+  @dialog = :batters(Frozen.of(listed), row)
+}
+
+// Takes the book that's in the file now.
+pub fn App.catch_up(edit self, take latest: Book) {
+  if @plan.catch_up(latest) and @dialog is :batters(_, row) {
+    @dialog = :batters(Frozen.of(standings.of(@plan)), row)
+  }
 }
 
 pub fn App.list_names(edit self, index: Index) {

@@ -44,10 +44,16 @@ fn Board.assessed(take batting: Frozen<Batting>, setting: Field, rules: Restrict
   }
 }
 
-pub fn Board.set(edit self, setting: Field, rules: Restrictions) {
-  claim @field == setting and @restrictions == rules and identical(@batting, old @batting)
+pub fn Board.set(edit self, scope: Scope, setting: Field, rules: Restrictions) {
+  claim @batting.scope == scope and @field == setting and @restrictions == rules
+  claim identical(@batting.sheet, old @batting.sheet)
+  claim if scope == old @batting.scope { identical(@batting, old @batting) }
 
-  self = Board.assessed(@batting, setting, rules)
+  if scope == @batting.scope {
+    self = Board.assessed(@batting, setting, rules)
+  } else {
+    self = Board.new(copy @batting.sheet, scope, setting, rules)
+  }
 }
 
 // Changes the chosen batter's hand. It does nothing for "All batters".

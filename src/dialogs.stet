@@ -2,17 +2,20 @@
 import extra/term_ui as ui
 import extra/tui { Style }
 import ./app { App }
+import ./batter_list
 import ./book { Name }
 import ./help
 import ./plan { Index }
 import ./restrictions { Limit, Zone }
 import ./shot_list
+import ./standings { Standing }
 
 pub const hint_style = Style { dim: true }
 
 pub fn show(edit state: App) {
   match state.dialog else return {
     :restrictions(row) => restrictions_dialog(edit state, row)
+    :batters(listed, row) => batters_dialog(edit state, listed, row)
     :names(index, row) => names_dialog(edit state, index, row)
     :new_name(index, typed) => new_name_dialog(edit state, index, typed)
     :confirm_removal(index, name) => removal_dialog(edit state, index, name)
@@ -50,6 +53,21 @@ fn typed_limit(current: Limit) -> Limit? {
   }
 
   typed
+}
+
+fn batters_dialog(edit state: App, listed: Frozen<List<Standing>>, row: Size) {
+  ui.dialog("batters", "Batters", width: :fixed(64), () => {
+    picked = batter_list.show(listed.value, state.plan.board.batting.sheet, row)
+    state.dialog = :batters(listed, picked)
+    ui.label("Enter choose  Esc back", style: hint_style)
+
+    if ui.is_pressed(:enter) {
+      state.plan.choose_batter(listed[picked].batter)
+      state.dialog = none
+    }
+
+    if ui.is_pressed(:escape) { state.dialog = none }
+  })
 }
 
 fn names_dialog(edit state: App, index: Index, row: Size) {

@@ -7,7 +7,7 @@ const lines: List<(Text, Text)> = [
   ("s S", "suggest the best move for any fielder, or for this one"),
   ("Enter Esc", "make the suggested move, or leave it"),
   ("u", "undo the last change to this field"),
-  ("m", "mirror the field for a left-hander, or back"),
+  ("a m", "choose a batter, or mirror the field for their other hand"),
   ("b t", "choose, add or delete a bowler, or a stage of the match"),
   ("r", "enter the restrictions for this stage"),
   ("c", "copy this bowler's field from the stage before"),

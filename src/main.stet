@@ -49,7 +49,7 @@ fn sync_with_file(path: Path, edit app: App) {
 
   // If the file has gone or can't be read, the book on the screen is the best that there is.
   latest = book_file.saved_book(path) catch _ { none }
-  app.plan.catch_up(latest else return)
+  app.catch_up(latest else return)
 }
 
 // The last chance to keep the captain's work, once the screen has closed.

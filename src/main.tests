@@ -8,7 +8,7 @@ import ./book { Entry }
 import ./field { Field }
 import ./ground { Spot }
 import ./restrictions { Restrictions }
-import ./sheets { one_batter }
+import ./sheets { choose_singh, one_batter, side }
 
 fn disk_with_shots() -> FakeDisk {
   var disk = FakeDisk.new()
@@ -224,8 +224,8 @@ test "entering one limit keeps those that were entered in another copy" {
 // A running copy of the program, with no terminal.
 type Window { app: App, session: ui.Session }
 
-fn Window.open() -> Window {
-  app = App.new("okafor", book_file.load("fields.json"), one_batter([]))
+fn Window.open(take sheet: Sheet = one_batter([])) -> Window {
+  app = App.new("okafor", book_file.load("fields.json"), sheet)
   Window { app, session: ui.Session.new((80, 24)) }
 }
 
@@ -277,8 +277,8 @@ test "whatever is done in two windows, both soon have the book that's in the fil
   }
 }
 
-fn two_windows() -> [Window; 2] {
-  var windows = [Window.open(), Window.open()]
+fn two_windows(sheet: Sheet = one_batter([])) -> [Window; 2] {
+  var windows = [Window.open(sheet), Window.open(sheet)]
   wait_half_a_second(edit windows)
   windows
 }
@@ -331,4 +331,12 @@ test "a window keeps its book if the file goes, is damaged or can't be written" 
   }
 
   expect windows[0].app.plan.board.field.spots[2].off == 33
+}
+
+test "an open list of batters follows another window's move" {
+  var windows = two_windows(side())
+  windows[0].press("a\x1b[B")
+  windows[1].press("s\r")
+  wait_half_a_second(edit windows)
+  expect windows[0].app.dialog is :batters(listed, 1) and listed[0].conceded == 9
 }

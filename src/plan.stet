@@ -5,7 +5,7 @@ import ./board { Board }
 import ./book { Book, Change, Entry, Name }
 import ./field { Field, Player }
 import ./restrictions { Limit, Restrictions, Zone, umpire_accepts }
-import ./shots { Sheet }
+import ./shots { NameKey, Sheet }
 import ./suggestion
 
 // The book's two lists of names.
@@ -42,6 +42,8 @@ pub fn Plan.new(take opened: Book, take sheet: Sheet) -> Plan {
   Plan { book: opened, bowler, stage, board: current }
 }
 
+pub fn Plan.scope(self) -> Scope { @board.batting.scope }
+
 // Every change that the captain makes to the book or the page comes through here.
 fn Plan.turn_to(edit self, bowler: Name, stage: Name, change: Change? = none) {
   var changed = @book
@@ -58,7 +60,7 @@ fn Plan.open(edit self, take opened: Book, bowler: Name, stage: Name) {
   @book = opened
   @bowler = if @book.bowlers.has(bowler) { bowler } else { @book.bowlers.key_at(0) }
   @stage = if @book.stages.has(stage) { stage } else { @book.stages.key_at(0) }
-  @board.set(@book.field_for(@bowler, @stage), @book.stages[@stage])
+  @board.set(@scope(), @book.field_for(@bowler, @stage), @book.stages[@stage])
 }
 
 fn Plan.put_field(edit self, bowler: Name, stage: Name, setting: Field) {
@@ -114,12 +116,13 @@ pub fn Plan.set_limit(edit self, zone: Zone, limit: Limit) {
 }
 
 // Takes the book that's in the file now, which another copy of the program may have changed.
-pub fn Plan.catch_up(edit self, take latest: Book) {
+// Returns false if it keeps the one that it had.
+pub fn Plan.catch_up(edit self, take latest: Book) -> Bool {
   // A change that's still to be saved is never dropped.
   claim @book == if old @unsaved.is_empty() { old latest } else { old @book }
   claim @unsaved == old @unsaved
 
-  if not @unsaved.is_empty() or latest == @book { return }
+  if not @unsaved.is_empty() or latest == @book { return false }
 
   // Undo would wipe out what the other copy did to a field.
   @history.retain(past => {
@@ -128,6 +131,7 @@ pub fn Plan.catch_up(edit self, take latest: Book) {
 
   (bowler, stage) = (latest.bowler_name(@bowler), latest.stage_name(@stage))
   @open(latest, bowler, stage)
+  true
 }
 
 pub fn Plan.mark_saved(edit self) { @unsaved.clear() }
@@ -191,6 +195,13 @@ pub fn Plan.choose(edit self, index: Index, name: Name) {
     :bowler => @turn_to(name, @stage)
     :stage => @turn_to(@bowler, name)
   }
+}
+
+// `batter` is none for "All batters".
+pub fn Plan.choose_batter(edit self, batter: NameKey?) {
+  claim @scope().batter == batter and identical(@book, old @book)
+
+  @board.set(Scope { ..@scope(), batter }, @board.field, @board.restrictions)
 }
 
 pub table NameRefusal | message: Str {

@@ -11,7 +11,6 @@ import ./restrictions { Zone }
 import ./side_panel
 import ./suggestion { Suggestion }
 
-const keys = "1-9 pick  ←↓↑→ move  s suggest  m mirror  b bowler  t stage  ? more keys  q quit"
 const suggestion_keys = "Enter make the move  Esc leave it"
 
 pub fn show(state: App) {
@@ -26,9 +25,20 @@ pub fn show(state: App) {
   if state.save_failure is some(reason) {
     ui.label("Not saved: {reason}", style: side_panel.warning_style)
   } else {
-    hints = if state.plan.board.suggestion is none { keys } else { suggestion_keys }
+    hints = if state.plan.board.suggestion is none {
+      keys(state.plan.board)
+    } else {
+      suggestion_keys
+    }
+
     ui.label(hints, style: dialogs.hint_style)
   }
+}
+
+// There's only room for one of a and m.
+fn keys(current: Board) -> Text {
+  batter_key = if current.batting.sheet.names_batters { "a batter" } else { "m mirror" }
+  "1-9 pick  ←↓↑→ move  s suggest  {batter_key}  b bowler  t stage  ? more keys  q quit"
 }
 
 fn suggestion_text(move: Suggestion) -> Text {

@@ -40,6 +40,7 @@ pub fn show(edit state: App) {
   if ui.is_pressed(:char('u')) { state.undo() }
   if ui.is_pressed(:char('c')) { state.copy_previous_stage() }
   if ui.is_pressed(:char('m')) { state.mirror() }
+  if ui.is_pressed(:char('a')) { state.list_batters() }
   if ui.is_pressed(:char('b')) { state.list_names(:bowler) }
   if ui.is_pressed(:char('t')) { state.list_names(:stage) }
   if ui.is_pressed(:char('r')) { state.dialog = :restrictions(0) }

@@ -6,7 +6,7 @@ import ./book { Book }
 import ./fielding
 import ./ground { Spot }
 import ./restrictions { Restrictions }
-import ./sheets { one_batter, side }
+import ./sheets { choose_all, choose_okafor, choose_reid, choose_singh, one_batter, side }
 import ./shots { Sheet, Shot }
 
 const left = "\x1b[D"
@@ -344,4 +344,69 @@ test "a sheet with no batter column still takes its hand" {
   screen = sheet_screen(shots.parse("hand,direction,distance,height\nleft,312,80,0\n"), "")
   expect screen.starts_with("okafor, left-handed, 1 shot ") and screen.contains("Saves 4 of 4 runs")
   expect screen.contains("4 cover                27    1  0    4")
+}
+
+// Returns the rows of the dialog that's open, with one space between their words.
+fn dialog_rows(screen: Str) -> List<Text> {
+  screen.lines().filter_map(line => {
+    inside = try line.split_text("│").get(1)
+    inside.words().list().join(" ")
+  })
+}
+
+test "a lists All batters, and then each batter in the sheet's order" {
+  expect dialog_rows(side_screen("a")) == [
+    "Batter Hand Shots Concedes",
+    "All batters 7 13",
+    "Okafor right 3 3",
+    "Singh left 3 10",
+    "Reid right 1 0",
+    "Enter choose Esc back",
+  ]
+
+  rows = dialog_rows(sheet_screen(shots.parse(sheets.side_csv, :left), "a"))
+  expect rows[2..5].map(row => row.words().list()[1]) == ["right", "left", "left"]
+}
+
+test "the list opens at the chosen batter, and Esc leaves them chosen" {
+  expect side_screen("{choose_singh}a\r").starts_with("Singh, ")
+  expect side_screen("{choose_singh}a{down}{escape}").starts_with("Singh, ")
+  expect side_screen("{choose_singh}{choose_all}") == side_screen("")
+}
+
+test "only the chosen batter's shots are judged, and they keep their numbers" {
+  screen = side_screen(choose_singh)
+  expect screen.starts_with("Singh, left-handed, 3 shots ") and screen.lines()[1].starts_with("LEG")
+  expect screen.contains("Saves 4 of 14 runs")
+
+  listed = dialog_rows(side_screen("{choose_singh}v"))
+  expect listed[1] == "2 312° 80 0.0 4 4 stopped by 4, cover"
+  expect listed[2].starts_with("4 50° ") and listed[3].starts_with("6 250° ") and listed[4] == ""
+  expect side_screen("{choose_singh}s").contains("Move 3 to backward point")
+  expect side_screen("{choose_singh}s").contains("saves 4 more runs")
+  expect side_screen("{choose_reid}s").contains("No allowed move")
+  expect not side_screen("s{choose_reid}").contains("+ Move")
+}
+
+test "m changes just the chosen batter's hand, wherever they're judged" {
+  expect side_screen("{choose_singh}m{each("", choose_all)}v")
+    .contains("2 312°   80  0.0     4     4 stopped by 7, midwicket")
+  expect side_screen("{choose_singh}m{choose_okafor}{choose_singh}")
+    .starts_with("Singh, right-handed")
+  expect side_screen("{choose_okafor}m{choose_singh}") == side_screen(choose_singh)
+}
+
+test "a says so if the sheet has no batter column" {
+  expect screen_after("a").contains("This sheet has no batter column")
+  expect state_after("a").dialog is none
+}
+
+test "a batter may be called All batters" {
+  sheet = shots.parse("batter,direction,distance,height\nAll batters,1,2,3\nReid,1,2,3\n")
+  expect sheet_screen(sheet, "a{down}\r").starts_with("All batters, right-handed, 1 shot ")
+}
+
+test "a side with no shots has only All batters" {
+  sheet = shots.parse("batter,direction,distance,height\n")
+  expect sheet_screen(sheet, "a{down}\r").starts_with("All batters, 0 shots ")
 }
