@@ -1,15 +1,21 @@
-// The captain's book: the restrictions for each stage of the match, and each bowler's field for it.
+// The captain's book: the restrictions for each stage of the match, and each bowler's fields for
+// it.
 import json { Json }
 import unicode
 import ./field { Field }
 import ./restrictions { Restrictions }
+import ./shots { NameKey }
 
 pub type Name = Text where not it.is_blank(), "can't be blank"
 
+pub data Matchup { batter: NameKey, bowler: Name, stage: Name }
+
 pub type Book {
   pub readonly stages: Map<Name, Restrictions>,
-  // Each bowler's fields, by stage.
+  // Each bowler's usual fields, by stage.
   pub readonly bowlers: Map<Name, Map<Name, Field>>,
+  // A batter who has no field here gets the usual one.
+  pub readonly own_fields: Map<Matchup, Field> = Map(),
 }
   claim @stages.size > 0 and @bowlers.size > 0
 
@@ -18,10 +24,16 @@ pub Book is Json { is_saved = true }
 // A field comes with the restrictions that it was set under, in case its stage is missing.
 pub data Entry { bowler: Name, stage: Name, field: Field, restrictions: Restrictions }
 
+pub fn Entry.against(self, batter: NameKey) -> Matchup {
+  Matchup { batter, bowler: @bowler, stage: @stage }
+}
+
 // Setting something for a bowler or a stage that isn't in the book adds them. So a change can be
 // made to any book, and making it twice does no harm.
 pub type Change =
   | set_field(Entry)
+  | set_own_field(batter: NameKey, Entry)
+  | drop_own_field(Matchup)
   | set_restrictions(stage: Name, Restrictions)
   | remove_bowler(Name)
   | remove_stage(Name)
@@ -48,26 +60,58 @@ pub fn Book.field_for(self, bowler: Str, stage: Str) -> Field {
   @saved_field(bowler, stage) else Field.standard()
 }
 
+// With no batter, there's only the usual field.
+pub fn Book.own_field(self, batter: NameKey?, bowler: Name, stage: Name) -> Field? {
+  @own_fields.get(Matchup { batter: try batter, bowler, stage })
+}
+
+pub fn Book.field_against(self, batter: NameKey?, bowler: Name, stage: Name) -> Field {
+  @own_field(batter, bowler, stage) else @field_for(bowler, stage)
+}
+
 spec fn Change.names_field(self, bowler: Str, stage: Str) -> Bool {
   match self {
     :set_field(entry) => entry.bowler == bowler and entry.stage == stage
-    :set_restrictions(_, _) => false
+    :set_own_field(_, _) | :drop_own_field(_) | :set_restrictions(_, _) => false
     :remove_bowler(name) => name == bowler
     :remove_stage(name) => name == stage
+  }
+}
+
+spec fn Change.names_own_field(self, matchup: Matchup) -> Bool {
+  match self {
+    :set_own_field(batter, entry) => {
+      matchup.batter == batter and matchup.bowler == entry.bowler and matchup.stage == entry.stage
+    }
+    :drop_own_field(dropped) => dropped == matchup
+    :set_field(_) | :set_restrictions(_, _) => false
+    :remove_bowler(name) => name == matchup.bowler
+    :remove_stage(name) => name == matchup.stage
   }
 }
 
 spec fn Change.names_restrictions(self, stage: Str) -> Bool {
   match self {
     :set_restrictions(name, _) | :remove_stage(name) => name == stage
-    :set_field(_) | :remove_bowler(_) => false
+    :set_field(_) | :set_own_field(_, _) | :drop_own_field(_) | :remove_bowler(_) => false
   }
 }
 
 // The last bowler and the last stage aren't removed.
 pub fn Book.apply(edit self, change: Change) {
   claim if change is :set_field(entry) { @saved_field(entry.bowler, entry.stage) == entry.field }
+  claim if change is :set_own_field(batter, entry) {
+    @own_field(batter, entry.bowler, entry.stage) == entry.field
+  }
+
+  claim if change is :drop_own_field(matchup) { not @own_fields.has(matchup) }
   claim if change is :set_restrictions(stage, rules) { @stages.get(stage) == rules }
+
+  // A bowler or a stage that goes leaves no batter's field behind.
+  claim every matchup, _ in @own_fields {
+    (@bowlers.has(matchup.bowler) or not (old @bowlers).has(matchup.bowler))
+      and (@stages.has(matchup.stage) or not (old @stages).has(matchup.stage))
+  }
 
   // No other stage's restrictions are touched, and setting a field touches none at all.
   claim every stage, rules in old @stages {
@@ -80,16 +124,30 @@ pub fn Book.apply(edit self, change: Change) {
       or @saved_field(bowler, stage) == (old self).saved_field(bowler, stage)
   }
 
+  claim every matchup: Matchup {
+    change.names_own_field(matchup) or @own_fields.get(matchup) == (old @own_fields).get(matchup)
+  }
+
   match change {
     :set_field(entry) => {
       if not @stages.has(entry.stage) { @stages[entry.stage] = entry.restrictions }
       @bowlers.get_or_insert(entry.bowler, Map()).put(entry.stage, entry.field)
     }
+    :set_own_field(batter, entry) => {
+      if not @stages.has(entry.stage) { @stages[entry.stage] = entry.restrictions }
+      if not @bowlers.has(entry.bowler) { @bowlers[entry.bowler] = Map() }
+      @own_fields[entry.against(batter)] = entry.field
+    }
+    :drop_own_field(matchup) => @own_fields.swap_remove(matchup)
     :set_restrictions(stage, rules) => @stages[stage] = rules
-    :remove_bowler(bowler) => if @bowlers.size > 1 { @bowlers.retain((name, _) => name != bowler) }
+    :remove_bowler(bowler) => if @bowlers.size > 1 {
+      @bowlers.retain((name, _) => name != bowler)
+      @own_fields.retain((matchup, _) => matchup.bowler != bowler)
+    }
     :remove_stage(stage) => if @stages.size > 1 {
       @stages.retain((name, _) => name != stage)
       for _, edit fields in @bowlers { fields.swap_remove(stage) }
+      @own_fields.retain((matchup, _) => matchup.stage != stage)
     }
   }
 }
@@ -106,17 +164,23 @@ pub fn listed_as(name: Name, names: [Name]) -> Name? {
 // have added the same bowler or stage in another case.
 pub fn Book.respelled(self, change: Change) -> Change {
   match change {
-    :set_field(entry) => {
-      :set_field(Entry {
-        ..entry,
-        bowler: @bowler_name(entry.bowler),
-        stage: @stage_name(entry.stage),
+    :set_field(entry) => :set_field(@respelled_entry(entry))
+    :set_own_field(batter, entry) => :set_own_field(batter, @respelled_entry(entry))
+    :drop_own_field(matchup) => {
+      :drop_own_field(Matchup {
+        ..matchup,
+        bowler: @bowler_name(matchup.bowler),
+        stage: @stage_name(matchup.stage),
       })
     }
     :set_restrictions(stage, rules) => :set_restrictions(@stage_name(stage), rules)
     :remove_bowler(bowler) => :remove_bowler(@bowler_name(bowler))
     :remove_stage(stage) => :remove_stage(@stage_name(stage))
   }
+}
+
+fn Book.respelled_entry(self, entry: Entry) -> Entry {
+  Entry { ..entry, bowler: @bowler_name(entry.bowler), stage: @stage_name(entry.stage) }
 }
 
 pub fn Book.bowler_name(self, name: Name) -> Name { listed_as(name, @bowlers.keys()) else name }

@@ -57,3 +57,46 @@ test "the last bowler and the last stage stay" {
   ])
   expect book.bowlers.keys() == ["Anyone"] and book.stages.keys() == ["Final overs"]
 }
+
+fn own(batter: NameKey, bowler: Name, stage: Name, metres: Int) -> Change {
+  entry = Entry { bowler, stage, field: sweeper(metres), restrictions: Restrictions {} }
+  :set_own_field(batter, entry)
+}
+
+test "a batter gets the usual field, except where they have their own" {
+  var book = after([own("singh", "Anyone", "Powerplay", 40), setting("Anyone", "Powerplay", 50)])
+  expect book.field_against("singh", "Anyone", "Powerplay") == sweeper(40)
+  expect book.field_against("singh", "Anyone", "Final overs") == Field.standard()
+  expect book.field_against("reid", "Anyone", "Powerplay") == sweeper(50)
+  expect book.field_against(none, "Anyone", "Powerplay") == sweeper(50)
+
+  book.apply(:drop_own_field(Matchup { batter: "singh", bowler: "Anyone", stage: "Powerplay" }))
+  expect book.field_against("singh", "Anyone", "Powerplay") == sweeper(50)
+}
+
+test "removing a bowler or a stage removes every batter's field for it, and no other" {
+  book = after([
+    own("singh", "Patel", "Final overs", 40),
+    own("reid", "Patel", "Final overs", 41),
+    own("singh", "Anyone", "Powerplay", 42),
+    each(:remove_bowler("Patel"), :remove_stage("Final overs")),
+  ])
+  expect book.own_fields.values() == [sweeper(42)]
+}
+
+test "the last bowler and the last stage keep their batters' fields" {
+  book = after([
+    own("singh", "Anyone", "Final overs", 40),
+    :remove_bowler("Anyone"),
+    :remove_stage("Powerplay"),
+    :remove_stage("Middle overs"),
+    :remove_stage("Final overs"),
+  ])
+  expect book.own_fields.size == 1
+}
+
+test "an own field for a bowler and a stage that have gone brings them back" {
+  book = after([own("singh", "Patel", "Super over", 40)])
+  expect book.bowlers.has("Patel") and book.stages.has("Super over")
+  expect book.saved_field("Patel", "Super over") is none
+}

@@ -1,7 +1,7 @@
 import sim
 import system { FakeDisk }
 import tasks
-import ./book { Entry, Name }
+import ./book { Entry, Matchup, Name }
 import ./field { Field, Player }
 import ./ground { Spot }
 import ./restrictions { Restrictions }
@@ -29,6 +29,8 @@ fn save_sweeper(bowler: Name, metres: Int) {
 // A generated field is never a valid one, so fields are made by moving a fielder.
 type Edit =
   | move(bowler: Name, stage: Name, Player, Spot)
+  | move_own(Matchup, Player, Spot)
+  | drop_own(nth: u8)
   | restrict(stage: Name, Restrictions)
   | remove_bowler(Name)
   | remove_stage(Name)
@@ -39,6 +41,11 @@ fn Edit.change(self, current: Book) -> Change? {
       after = try current.field_for(bowler, stage).moved(player % 9, spot)
       :set_field(Entry { bowler, stage, field: after, restrictions: Restrictions {} })
     }
+    :move_own(Matchup { batter, bowler, stage }, player, spot) => {
+      after = try current.field_against(batter, bowler, stage).moved(player % 9, spot)
+      :set_own_field(batter, Entry { bowler, stage, field: after, restrictions: Restrictions {} })
+    }
+    :drop_own(nth) => :drop_own_field(try current.own_fields.keys().get(nth % 4))
     :restrict(stage, rules) => :set_restrictions(stage, rules)
     :remove_bowler(name) => :remove_bowler(name)
     :remove_stage(name) => :remove_stage(name)
@@ -93,6 +100,38 @@ test "every kind of change finds a name that another copy saved in another case"
   expect saved.bowlers.keys() == ["Patel"] and saved.stages.keys() == ["Powerplay", "Middle overs"]
   expect saved.field_for("Patel", "Powerplay") == sweeper(40)
   expect saved.stages["Middle overs"] == tight
+}
+
+fn save_own_sweeper(batter: Text, bowler: Name, stage: Name) {
+  entry = Entry { bowler, stage, field: sweeper(50), restrictions: Restrictions {} }
+  save("fields.json", Book.starter(), [:set_own_field(batter, entry)])
+}
+
+test "copies that save at once keep each batter's own field, however they spell the bowler" {
+  save_sweeper("Patel", 45)
+  batters: List<Text> = ["singh", "reid", "okafor"]
+  _ = tasks.map(batters, batter => save_own_sweeper(batter, "PATEL", "powerplay"))
+  dropped = Matchup { batter: "reid", bowler: "patel", stage: "POWERPLAY" }
+  save("fields.json", Book.starter(), [:drop_own_field(dropped)])
+
+  saved = load("fields.json")
+  expect batters.map(batter => saved.field_against(batter, "Patel", "Powerplay"))
+    == [sweeper(50), sweeper(45), sweeper(50)]
+}
+
+test "fields that were saved before there were own fields open as usual ones" {
+  io.save(
+    "fields.json",
+    """
+      \{"stages": \{"Powerplay": \{"most_outside_circle": 2, "most_on_leg_side": 5,
+          "most_behind_square_leg": 2, "fewest_close": 0}},
+        "bowlers": \{"Anyone": \{}, "Patel": \{"Powerplay": {json.encode(sweeper(40))}}}}
+      """,
+  )
+
+  saved = load("fields.json")
+  expect saved.field_against("singh", "Patel", "Powerplay") == sweeper(40)
+  expect saved.own_fields.is_empty()
 }
 
 test "if a file has a name in two cases already, saving one doesn't harm the other" {
