@@ -6,6 +6,7 @@ import ./shots { Sheet }
 import ./standings { Standing }
 
 pub const all_batters = "All batters"
+const no_batter_chosen = "Choose a batter first, with a."
 const no_batter_column = "This sheet has no batter column, so it's all one batter."
 
 pub type Dialog =
@@ -49,10 +50,18 @@ pub fn App.step(edit self, heading: Heading, stride: Stride) {
 }
 
 pub fn App.mirror(edit self) {
-  if @plan.scope().batter is none {
-    @notice = "Choose a batter first, with a."
+  if @plan.scope().batter is none { @notice = no_batter_chosen } else { @plan.mirror() }
+}
+
+pub fn App.drop_own_field(edit self) {
+  @notice = if not @plan.board.batting.sheet.names_batters {
+    no_batter_column
+  } else if @plan.scope().batter is none {
+    no_batter_chosen
+  } else if @plan.drop_own_field() {
+    "Back to the usual field. Press u to undo."
   } else {
-    @plan.mirror()
+    "This batter has no field of their own for this bowler and stage."
   }
 }
 
@@ -66,7 +75,7 @@ pub fn App.copy_previous_stage(edit self) {
     return
   }
 
-  @plan.set_field(@plan.book.field_for(@plan.bowler, stage))
+  @plan.set_field(@plan.book.field_against(@plan.owner(), @plan.bowler, stage))
   @notice = "Copied the field from {stage}. Press u to undo."
 }
 

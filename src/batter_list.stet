@@ -9,6 +9,7 @@ const columns = [
   ui.TableColumn { title: "Hand", width: :fixed(5) },
   ui.TableColumn { title: "Shots", width: :fixed(6), align: :right },
   ui.TableColumn { title: "Concedes", width: :fixed(8), align: :right },
+  ui.TableColumn { title: "Field", width: :fixed(5) },
 ]
 
 // Returns the row that's now selected.
@@ -23,6 +24,7 @@ fn cell_text(standing: Standing, sheet: Sheet, column: Size) -> Text {
     0 => sheet.batters[standing.batter else return app.all_batters].name
     1 => sheet.batters[standing.batter else return ""].hand.name
     2 => "{standing.shots}"
-    else => "{standing.conceded}"
+    3 => "{standing.conceded}"
+    else => if standing.is_own { "own" } else { "usual" }
   }
 }

@@ -11,6 +11,11 @@ pub fn Scope.at_start(sheet: Sheet) -> Scope {
   Scope { batter: if sheet.names_batters { none } else { shots.unnamed } }
 }
 
+// The batter whose own field a change goes to, or none if it goes to the usual one.
+pub fn Scope.owner(self, sheet: Sheet) -> NameKey? {
+  if sheet.names_batters { @batter } else { none }
+}
+
 pub fn Scope.rows_in(self, sheet: Sheet) -> List<Row> {
   sheet.rows.filter(row => @batter is none or @batter == row.batter)
 }

@@ -69,6 +69,29 @@ pub fn Book.field_against(self, batter: NameKey?, bowler: Name, stage: Name) -> 
   @own_field(batter, bowler, stage) else @field_for(bowler, stage)
 }
 
+// Since `before`, no stage's restrictions have changed, and nor has any field but this batter's own
+// for this bowler and stage. With no batter, it's the usual field that may have.
+pub spec fn Book.keeps_all_but(
+  self,
+  before: Book,
+  batter: NameKey?,
+  bowler: Name,
+  stage: Name,
+) -> Bool {
+  keeps_restrictions = every name, rules in before.stages { @stages.get(name) == rules }
+  keeps_usual = every other_bowler: Name, other_stage: Name {
+    (batter is none and other_bowler == bowler and other_stage == stage)
+      or @saved_field(other_bowler, other_stage) == before.saved_field(other_bowler, other_stage)
+  }
+
+  keeps_own = every other: Matchup {
+    (batter == other.batter and other.bowler == bowler and other.stage == stage)
+      or @own_fields.get(other) == before.own_fields.get(other)
+  }
+
+  keeps_restrictions and keeps_usual and keeps_own
+}
+
 spec fn Change.names_field(self, bowler: Str, stage: Str) -> Bool {
   match self {
     :set_field(entry) => entry.bowler == bowler and entry.stage == stage

@@ -117,12 +117,13 @@ fn removal_dialog(edit state: App, index: Index, name: Name) {
 fn shot_dialog(edit state: App, row: Size) {
   ui.dialog("shots", "Shots", width: :fixed(76), height: :percent(85), () => {
     state.dialog = :shot_list(shot_list.show(state.plan.board, row))
+    ui.label("Esc back", style: hint_style)
     close_on('v', edit state)
   })
 }
 
 fn help_dialog(edit state: App) {
-  ui.dialog("help", "Keys and marks", width: :fixed(76), () => {
+  ui.dialog("help", "Keys and marks (Esc back)", width: :fixed(76), () => {
     help.show()
     close_on('?', edit state)
   })
@@ -130,7 +131,6 @@ fn help_dialog(edit state: App) {
 
 // A dialog that's only for reading also closes at the key that opened it.
 fn close_on(key: Char, edit state: App) {
-  ui.label("Esc back", style: hint_style)
   if ui.is_pressed(:escape) or ui.is_pressed(:char(key)) or ui.is_pressed(:char('q')) {
     state.dialog = none
   }

@@ -1,22 +1,23 @@
 // What the keys do, and what the marks on the drawing mean.
 import extra/term_ui as ui
 
+// Any more than 18 would hide the heading that says whose field it is, on a screen of 24 rows.
 const lines: List<(Text, Text)> = [
   ("1-9 w Tab", "pick a fielder, the wicketkeeper or the next player"),
   ("←↓↑→ hjkl", "move them 3 m, or 1 m with Shift"),
   ("s S", "suggest the best move for any fielder, or for this one"),
   ("Enter Esc", "make the suggested move, or leave it"),
-  ("u", "undo the last change to this field"),
-  ("a m", "choose a batter, or mirror the field for their other hand"),
+  ("u", "undo the last change for this batter, bowler and stage"),
+  ("a", "choose a batter, or All batters to change the usual field"),
+  ("x", "drop the own field that a change for one batter makes"),
+  ("m", "mirror the field for a left-hander, or back"),
   ("b t", "choose, add or delete a bowler, or a stage of the match"),
   ("r", "enter the restrictions for this stage"),
-  ("c", "copy this bowler's field from the stage before"),
+  ("c", "copy this batter's field from the stage before"),
   ("v", "view every shot, and who stops it"),
   ("q", "quit (every change is saved as you go)"),
-  ("", ""),
   ("▼ W B", "the striker, the wicketkeeper and the bowler"),
-  ("• ◊", "a shot that's stopped, or caught"),
-  ("× * ·", "a shot that gets away, a six, and one with no run in it"),
+  ("• ◊ × * ·", "a shot: stopped, caught, got away, a six, or no run in it"),
   ("a b c +", "the costliest gaps, and the suggested spot"),
   ("Stop Ct Runs", "a player's stops, the catches among them, and runs saved"),
 ]

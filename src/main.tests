@@ -8,7 +8,8 @@ import ./book { Entry }
 import ./field { Field }
 import ./ground { Spot }
 import ./restrictions { Restrictions }
-import ./sheets { choose_singh, one_batter, side }
+import ./sheets { choose_all, choose_okafor, choose_reid, choose_singh, one_batter, side }
+import ./plan
 
 fn disk_with_shots() -> FakeDisk {
   var disk = FakeDisk.new()
@@ -248,8 +249,30 @@ fn wait_half_a_second(edit windows: [Window]) {
 
 // Every kind of change, and some that leave a dialog open while the other window is used.
 const commands: List<Text> = [
-  "3h", "4j", "u", "c", "r1\r", "r3", "r\x1b[B4\r", "bnPatel\r", "bnpatel\r", "bnReid\r",
-  "tnSuper\r", "tnSUPER\r", "b\x1b[F\r", "t\x1b[F\r", "t\x1b[H\r", "bdy", "tdy", "b\x1b[F", "td",
+  "3h",
+  "4j",
+  "u",
+  "c",
+  "r1\r",
+  "r3",
+  "r\x1b[B4\r",
+  "bnPatel\r",
+  "bnpatel\r",
+  "bnReid\r",
+  "tnSuper\r",
+  "tnSUPER\r",
+  "b\x1b[F\r",
+  "t\x1b[F\r",
+  "t\x1b[H\r",
+  "bdy",
+  "tdy",
+  "b\x1b[F",
+  "td",
+  choose_all,
+  choose_okafor,
+  choose_singh,
+  "x",
+  "a",
 ]
 
 fn Window.run_any_command(edit self, edit rng: random.Rng) {
@@ -260,8 +283,9 @@ fn Window.run_any_command(edit self, edit rng: random.Rng) {
 
 test "whatever is done in two windows, both soon have the book that's in the file" {
   set_time_limit(120s)
-  var rng = random.new(each(0..8)), windows = [Window.open(), Window.open()]
-  for _ in 0..40 {
+  sheet = if each(true, false) { one_batter([]) } else { side() }
+  var rng = random.new(each(0..8)), windows = [Window.open(sheet), Window.open(side())]
+  for _ in 0..50 {
     used = rng.below(2)
     windows[used].run_any_command(edit rng)
     seen = copy windows[used].app.plan.book
@@ -339,4 +363,68 @@ test "an open list of batters follows another window's move" {
   windows[1].press("s\r")
   wait_half_a_second(edit windows)
   expect windows[0].app.dialog is :batters(listed, 1) and listed[0].conceded == 9
+}
+
+// Runs main on this sheet, and types these keys and then q.
+fn run_on_sheet(sheet: Str, keys: Str) {
+  io.save("okafor.csv", sheet)
+  Stdin.after(1s, "{keys}q")
+  expect main() == 0
+}
+
+// Returns the plan that a new run has after these keys.
+fn reopened(take sheet: Sheet, keys: Str) -> plan.Plan {
+  var window = Window.open(sheet)
+  window.press(keys)
+  window.app.plan
+}
+
+test "an own field is kept through a run without its batter, and a changed hand isn't" {
+  run_as_written()
+  run_on_sheet(sheets.side_csv, "{choose_singh}s\rm")
+  left = book_file.load("fields.json").own_field("singh", "Anyone", "Powerplay")
+  run_on_sheet("batter,direction,distance,height\nReid,20,45,0\n", "{each("", choose_reid)}9j")
+
+  again = reopened(shots.parse(sheets.side_csv.replace("Singh", " SINGH")), choose_singh)
+  expect again.has_own_field() and again.board.field == left and again.board.report.conceded == 6
+  expect again.board.batting.hand() is :left
+}
+
+test "a move on a sheet with no batter column goes to the usual field" {
+  run_as_written()
+  run_on_sheet("hand,direction,distance,height\nleft,312,80,0\n", "3l")
+  again = reopened(side(), each("", choose_singh))
+  expect again.board.field.spots[2].off == 27 and again.book.own_fields.is_empty()
+}
+
+test "two windows that plan for different batters at once keep both fields" {
+  var windows = two_windows(side())
+  windows[0].press("{choose_okafor}3h")
+  windows[1].press("{choose_singh}3ll")
+  wait_half_a_second(edit windows)
+  for window in windows {
+    expect window.app.plan.book.own_fields.map((_, setting) => setting.spots[2].off) == [27, 30]
+  }
+
+  expect saved_point("Anyone", "Powerplay").off == 24
+}
+
+test "undo stops at another window's change to this batter's field, and at no other" {
+  var windows = two_windows(side())
+  windows[0].press("{choose_singh}9j")
+  wait_half_a_second(edit windows)
+  (batter, can_undo) = each((choose_singh, false), (choose_okafor, true), (choose_all, true))
+  windows[1].press("{batter}9j")
+  wait_half_a_second(edit windows)
+  expect windows[0].app.plan.undo() == can_undo
+}
+
+test "undo doesn't bring back a dropped field whose stage another window deleted" {
+  var windows = two_windows(side())
+  windows[0].press("{choose_singh}9jx")
+  wait_half_a_second(edit windows)
+  windows[1].press("tdy")
+  wait_half_a_second(edit windows)
+  windows[0].press("tnPowerplay\ru")
+  expect not windows[0].app.plan.has_own_field()
 }

@@ -2,7 +2,7 @@
 import unicode
 import ./batting { Scope }
 import ./board { Board }
-import ./book { Book, Change, Entry, Name }
+import ./book { Book, Change, Entry, Matchup, Name }
 import ./field { Field, Player }
 import ./restrictions { Limit, Restrictions, Zone, umpire_accepts }
 import ./shots { NameKey, Sheet }
@@ -14,7 +14,19 @@ pub table Index | title: Str {
   stage         | "Stages of the match"
 }
 
-type Replaced { bowler: Name, stage: Name, field: Field }
+// What was on the board before a change. `owner` is none if the change was to the usual field.
+type Replaced { owner: NameKey?, bowler: Name, stage: Name, field: Field, was_own: Bool }
+
+// Returns true if the field that this is about is still there in `latest`, just as it is in
+// `known`.
+fn Replaced.is_untouched(self, known: Book, latest: Book) -> Bool {
+  if not latest.bowlers.has(@bowler) or not latest.stages.has(@stage) { return false }
+  if @owner is none {
+    latest.saved_field(@bowler, @stage) == known.saved_field(@bowler, @stage)
+  } else {
+    latest.own_field(@owner, @bowler, @stage) == known.own_field(@owner, @bowler, @stage)
+  }
+}
 
 pub type Plan {
   pub readonly book: Book,
@@ -26,10 +38,11 @@ pub type Plan {
   // The fields that have been replaced since the program started, oldest first.
   history: List<Replaced> = [],
 }
-  // The board always has this bowler's field, and the restrictions that were entered for this
-  // stage.
+  // The board always has the field that this batter gets from this bowler, and the restrictions
+  // that were entered for this stage.
   claim @book.stages.get(@stage) == @board.restrictions
-  claim @board.field == @book.field_for(@bowler, @stage)
+  claim @board.field
+    == @book.field_against(@board.batting.scope.owner(@board.batting.sheet), @bowler, @stage)
 
 pub fn Plan.new(take opened: Book, take sheet: Sheet) -> Plan {
   claim identical(result.board.batting.sheet, old sheet)
@@ -43,6 +56,8 @@ pub fn Plan.new(take opened: Book, take sheet: Sheet) -> Plan {
 }
 
 pub fn Plan.scope(self) -> Scope { @board.batting.scope }
+pub fn Plan.owner(self) -> NameKey? { @scope().owner(@board.batting.sheet) }
+pub fn Plan.has_own_field(self) -> Bool { @book.own_field(@owner(), @bowler, @stage) is not none }
 
 // Every change that the captain makes to the book or the page comes through here.
 fn Plan.turn_to(edit self, bowler: Name, stage: Name, change: Change? = none) {
@@ -57,39 +72,97 @@ fn Plan.turn_to(edit self, bowler: Name, stage: Name, change: Change? = none) {
 
 // A name that the book doesn't have is replaced by its first.
 fn Plan.open(edit self, take opened: Book, bowler: Name, stage: Name) {
+  (scope, owner) = (@scope(), @owner())
   @book = opened
   @bowler = if @book.bowlers.has(bowler) { bowler } else { @book.bowlers.key_at(0) }
   @stage = if @book.stages.has(stage) { stage } else { @book.stages.key_at(0) }
-  @board.set(@scope(), @book.field_for(@bowler, @stage), @book.stages[@stage])
+  @board.set(scope, @book.field_against(owner, @bowler, @stage), @book.stages[@stage])
 }
 
-fn Plan.put_field(edit self, bowler: Name, stage: Name, setting: Field) {
+fn Plan.put_field(edit self, owner: NameKey?, bowler: Name, stage: Name, setting: Field) {
   entry = Entry { bowler, stage, field: setting, restrictions: @board.restrictions }
-  @turn_to(bowler, stage, :set_field(entry))
-}
-
-pub fn Plan.set_field(edit self, setting: Field) {
-  claim @bowler == old @bowler and @stage == old @stage
-  claim @book.saved_field(@bowler, @stage) == setting
-    and @board.restrictions == old @board.restrictions
-
-  // No stage's restrictions change, and nor does any other field.
-  claim every stage, rules in old @book.stages { @book.stages.get(stage) == rules }
-  claim every bowler: Name, stage: Name {
-    (bowler == @bowler and stage == @stage)
-      or @book.saved_field(bowler, stage) == (old @book).saved_field(bowler, stage)
+  change: Change = if owner is some(batter) {
+    :set_own_field(batter, entry)
+  } else {
+    :set_field(entry)
   }
 
-  @history.push(Replaced { bowler: @bowler, stage: @stage, field: @board.field })
-  @put_field(@bowler, @stage, setting)
+  @turn_to(bowler, stage, change)
 }
 
-// Takes back the last change to the field on the board. Returns false if there's none.
+fn Plan.follow_usual_field(edit self, batter: NameKey) {
+  @turn_to(@bowler, @stage, :drop_own_field(Matchup { batter, bowler: @bowler, stage: @stage }))
+}
+
+fn Plan.remember_field(edit self) {
+  @history.push(Replaced {
+    owner: @owner(),
+    bowler: @bowler,
+    stage: @stage,
+    field: @board.field,
+    was_own: @has_own_field(),
+  })
+}
+
+// Since `before`, it's still open at the same place, and just the field for that place has changed.
+spec fn Plan.changed_only_here(self, before: Plan) -> Bool {
+  @bowler == before.bowler
+    and @stage == before.stage
+    and identical(@board.batting, before.board.batting)
+    and @book.keeps_all_but(before.book, before.owner(), before.bowler, before.stage)
+}
+
+// With a batter chosen from a side, this sets their own field. Otherwise it sets the usual one.
+pub fn Plan.set_field(edit self, setting: Field) {
+  claim @changed_only_here(old self)
+  claim @board.field == setting and @board.restrictions == old @board.restrictions
+  claim if @owner() is none {
+    @book.saved_field(@bowler, @stage) == setting
+  } else {
+    @book.own_field(@owner(), @bowler, @stage) == setting
+  }
+
+  // Whatever is done for one batter, everyone else walks out to the field that they'd have had.
+  claim @owner() is none or every other: NameKey?, bowler: Name, stage: Name {
+    other == @owner()
+      or @book.field_against(other, bowler, stage)
+        == (old @book).field_against(other, bowler, stage)
+  }
+
+  @remember_field()
+  @put_field(@owner(), @bowler, @stage, setting)
+}
+
+// Returns false if the chosen batter has no field of their own here.
+pub fn Plan.drop_own_field(edit self) -> Bool {
+  claim @changed_only_here(old self)
+  claim result == (old self).has_own_field() and not @has_own_field()
+  claim @board.field == (old @book).field_for(@bowler, @stage)
+
+  batter = @owner() else return false
+  if not @has_own_field() { return false }
+  @remember_field()
+  @follow_usual_field(batter)
+  true
+}
+
+// Takes back the last change that was made for this batter, bowler and stage. Returns false if
+// there's none.
 pub fn Plan.undo(edit self) -> Bool {
-  last = @history.find_last_where(past => past.bowler == @bowler and past.stage == @stage)
-    else return false
+  claim @changed_only_here(old self)
+
+  owner = @owner()
+  last = @history.find_last_where(past => {
+    past.owner == owner and past.bowler == @bowler and past.stage == @stage
+  }) else return false
+
   past = @history.remove(last)
-  @put_field(@bowler, @stage, past.field)
+  if owner is some(batter) and not past.was_own {
+    @follow_usual_field(batter)
+  } else {
+    @put_field(owner, @bowler, @stage, past.field)
+  }
+
   true
 }
 
@@ -111,6 +184,8 @@ pub fn Plan.set_limit(edit self, zone: Zone, limit: Limit) {
     @book.saved_field(bowler, stage) == (old @book).saved_field(bowler, stage)
   }
 
+  claim @book.own_fields == old @book.own_fields
+
   rules = @board.restrictions.with_limit(zone, limit)
   @turn_to(@bowler, @stage, :set_restrictions(@stage, rules))
 }
@@ -125,9 +200,7 @@ pub fn Plan.catch_up(edit self, take latest: Book) -> Bool {
   if not @unsaved.is_empty() or latest == @book { return false }
 
   // Undo would wipe out what the other copy did to a field.
-  @history.retain(past => {
-    latest.saved_field(past.bowler, past.stage) == @book.saved_field(past.bowler, past.stage)
-  })
+  @history.retain(past => past.is_untouched(@book, latest))
 
   (bowler, stage) = (latest.bowler_name(@bowler), latest.stage_name(@stage))
   @open(latest, bowler, stage)
@@ -146,11 +219,12 @@ pub fn Plan.mirror(edit self) {
 }
 
 pub fn Plan.suggest(edit self, only: Player?) {
-  // It's the best move for this bowler's field, within the book's restrictions for this stage.
+  // It's the best move for the field that this batter gets, within the book's restrictions for this
+  // stage.
   claim suggestion.is_best(
     @board.suggestion,
     old @board.batting.flights,
-    (old @book).field_for(old @bowler, old @stage),
+    (old @book).field_against((old self).owner(), old @bowler, old @stage),
     old @book.stages[@stage],
     only,
   )
@@ -163,9 +237,11 @@ pub fn Plan.suggest(edit self, only: Player?) {
 pub fn Plan.accept_suggestion(edit self) {
   // The field that goes in the book is within the restrictions that the book has for this stage.
   claim if old @board.suggestion is some(move) {
-    @book.saved_field(old @bowler, old @stage) == move.field
+    @book.field_against((old self).owner(), old @bowler, old @stage) == move.field
       and umpire_accepts(@book.stages[old @stage], move.field)
   }
+
+  claim @changed_only_here(old self)
 
   // The total goes up by what was promised.
   claim if old @board.suggestion is some(move) {
@@ -201,7 +277,9 @@ pub fn Plan.choose(edit self, index: Index, name: Name) {
 pub fn Plan.choose_batter(edit self, batter: NameKey?) {
   claim @scope().batter == batter and identical(@book, old @book)
 
-  @board.set(Scope { ..@scope(), batter }, @board.field, @board.restrictions)
+  scope = Scope { ..@scope(), batter }
+  setting = @book.field_against(scope.owner(@board.batting.sheet), @bowler, @stage)
+  @board.set(scope, setting, @board.restrictions)
 }
 
 pub table NameRefusal | message: Str {
@@ -209,14 +287,15 @@ pub table NameRefusal | message: Str {
   taken               | "That name is already in the list."
 }
 
-// A new bowler or stage starts with the field on the board, and a stage with its restrictions too.
+// A new bowler or stage takes the field on the board as its usual one, and a stage takes the
+// restrictions too.
 pub fn Plan.add(edit self, index: Index, typed: Str) {
   name = Name.of(unicode.trim(typed)) else fail NameRefusal.blank
   if book.listed_as(name, @names(index)) is not none { fail NameRefusal.taken }
 
   match index {
-    :bowler => @put_field(name, @stage, @board.field)
-    :stage => @put_field(@bowler, name, @board.field)
+    :bowler => @put_field(none, name, @stage, @board.field)
+    :stage => @put_field(none, @bowler, name, @board.field)
   }
 }
 

@@ -1,6 +1,6 @@
 import random
 import ./ground { Spot }
-import ./sheets { one_batter }
+import ./sheets { one_batter, side }
 
 fn new_plan() -> Plan { Plan.new(Book.starter(), one_batter([])) }
 
@@ -66,33 +66,57 @@ test "a deleted bowler's moves can't be undone under a new one of that name" {
   expect not plan.undo()
 }
 
-// A plain model of what NOTES.md says of bowlers, stages and undo. It keeps a log of every field
-// that was set, so a bowler's field for a stage is the last one there.
-data Logged { bowler: Name, stage: Name, field: Field, can_undo: Bool }
+// A plain model of what NOTES.md says of batters, bowlers, stages and undo. It keeps a log of every
+// field that was set or dropped, so a field is the last one there. A batter of none is "All
+// batters".
+data Logged { batter: NameKey?, bowler: Name, stage: Name, field: Field?, can_undo: Bool }
 
 data Model {
   bowlers: List<Name> = ["Anyone"],
   stages: List<Name> = ["Powerplay", "Middle overs", "Final overs"],
   rules: Map<Name, Restrictions> = Book.starter().stages,
   log: List<Logged> = [],
+  batter: NameKey? = none,
   bowler: Name = "Anyone",
   stage: Name = "Powerplay",
 }
 
-fn Model.last_logged(self, bowler: Str, stage: Str) -> Int? {
-  @log.find_last_where(entry => entry.bowler == bowler and entry.stage == stage)
+fn Model.last_logged(self, batter: NameKey?, bowler: Str, stage: Str) -> Int? {
+  @log.find_last_where(entry => {
+    entry.batter == batter and entry.bowler == bowler and entry.stage == stage
+  })
 }
 
-fn Model.field_for(self, bowler: Str, stage: Str) -> Field {
-  @log[@last_logged(bowler, stage) else return Field.standard()].field
+fn Model.logged_field(self, batter: NameKey?, bowler: Str, stage: Str) -> Field? {
+  @log[try @last_logged(batter, bowler, stage)].field
 }
 
-fn Model.put(edit self, setting: Field, can_undo: Bool) {
-  @log.push(Logged { bowler: @bowler, stage: @stage, field: setting, can_undo })
+fn Model.field_for(self, batter: NameKey?, bowler: Str, stage: Str) -> Field {
+  @logged_field(batter, bowler, stage) else @logged_field(none, bowler, stage) else Field.standard()
+}
+
+fn Model.has_own_field(self) -> Bool {
+  @batter is not none and @logged_field(@batter, @bowler, @stage) is not none
+}
+
+fn Model.put(edit self, setting: Field?) {
+  @log.push(Logged {
+    batter: @batter,
+    bowler: @bowler,
+    stage: @stage,
+    field: setting,
+    can_undo: true,
+  })
+}
+
+fn Model.drop_own_field(edit self) -> Bool {
+  if not @has_own_field() { return false }
+  @put(none)
+  true
 }
 
 fn Model.undo(edit self) -> Bool {
-  last = @last_logged(@bowler, @stage) else return false
+  last = @last_logged(@batter, @bowler, @stage) else return false
   if not @log[last].can_undo { return false }
   @log.remove(last)
   true
@@ -107,7 +131,7 @@ fn Model.choose(edit self, index: Index, name: Name) {
 }
 
 fn Model.add(edit self, index: Index, name: Name) {
-  on_screen = @field_for(@bowler, @stage)
+  on_screen = @field_for(@batter, @bowler, @stage)
   if index is :bowler {
     @bowlers.push(name)
   } else {
@@ -116,7 +140,13 @@ fn Model.add(edit self, index: Index, name: Name) {
   }
 
   @choose(index, name)
-  @put(on_screen, can_undo: false)
+  @log.push(Logged {
+    batter: none,
+    bowler: @bowler,
+    stage: @stage,
+    field: on_screen,
+    can_undo: false,
+  })
 }
 
 fn Model.remove(edit self, index: Index, name: Name) {
@@ -134,15 +164,17 @@ fn Model.remove(edit self, index: Index, name: Name) {
 // Bowlers and stages share these, so that mixing up the two lists would show.
 const new_names: List<Name> = ["Ash", "Bell", "Cox"]
 
+fn batters() -> List<NameKey?> { [none, "okafor", "singh", "reid"] }
+
 fn take_random_step(edit rng: random.Rng, edit plan: Plan, edit model: Model) {
   index = Index.all[rng.below(2)]
   names = model.names(index)
   listed = names[rng.below(names.size)]
-  match rng.below(10) {
+  match rng.below(13) {
     0..=2 => {
       setting = sweeper(30 + rng.below(25))
       plan.set_field(setting)
-      model.put(setting, can_undo: true)
+      model.put(setting)
     }
     3 | 4 => expect plan.undo() == model.undo()
     5 | 6 => {
@@ -159,6 +191,11 @@ fn take_random_step(edit rng: random.Rng, edit plan: Plan, edit model: Model) {
       plan.remove(index, listed)
       model.remove(index, listed)
     }
+    9 | 10 => if plan.board.batting.sheet.names_batters {
+      model.batter = batters()[rng.below(4)]
+      plan.choose_batter(model.batter)
+    }
+    11 => expect plan.drop_own_field() == model.drop_own_field()
     else => {
       (zone, limit) = (Zone.all[rng.below(4)], rng.below(10))
       plan.set_limit(zone, limit)
@@ -172,16 +209,23 @@ fn check_against_model(current: Book, model: Model) {
   for stage in model.stages {
     expect current.stages[stage] == model.rules[stage]
     for bowler in model.bowlers {
-      expect current.field_for(bowler, stage) == model.field_for(bowler, stage)
+      for batter in batters() {
+        expect current.field_against(batter, bowler, stage)
+          == model.field_for(batter, bowler, stage)
+      }
     }
   }
 }
 
 test "the book, and the changes that are left to save, agree with a plain log" {
-  var rng = random.new(each(0..20)), plan = new_plan(), model = Model {}, saved = Book.starter()
-  for _ in 0..300 {
+  set_time_limit(120s)
+  var rng = random.new(each(0..20)), model = Model {}, saved = Book.starter()
+  var plan = if each(true, false) { new_plan() } else { Plan.new(Book.starter(), side()) }
+  for _ in 0..400 {
     take_random_step(edit rng, edit plan, edit model)
     expect plan.bowler == model.bowler and plan.stage == model.stage
+    expect plan.board.field == model.field_for(model.batter, model.bowler, model.stage)
+    expect plan.has_own_field() == model.has_own_field()
     expect plan.previous_stage() == model.stages.get((model.stages.find(model.stage) else 0) - 1)
     check_against_model(plan.book, model)
 

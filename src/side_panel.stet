@@ -16,7 +16,8 @@ pub const warning_style = Style { color: :red, bold: true }
 const heading_style = Style { bold: true, underline: true }
 
 pub fn show(state: App) {
-  table_row("  Position", figures("m", "Stop", "Ct", "Runs"), heading_style)
+  whose = if state.plan.has_own_field() { "Their own field" } else { "The usual field" }
+  table_row("  {whose}", figures("m", "Stop", "Ct", "Runs"), heading_style)
   for player in 0..field.player_count {
     style = if player == state.selected { drawing.selected_style } else { Style {} }
     player_row(state.plan.board, player, style)

@@ -8,7 +8,13 @@ import ./plan { Plan }
 import ./shots { NameKey }
 
 // `batter` is none for "All batters".
-pub data Standing { batter: NameKey?, field: Field, shots: Size = 0, conceded: Size = 0 }
+pub data Standing {
+  batter: NameKey?,
+  field: Field,
+  is_own: Bool,
+  shots: Size = 0,
+  conceded: Size = 0,
+}
 
 // "All batters" comes first, and then each batter in the sheet's order.
 pub fn of(current: Plan) -> List<Standing> {
@@ -25,7 +31,9 @@ pub fn of(current: Plan) -> List<Standing> {
 }
 
 fn Standing.start(take batter: NameKey?, current: Plan) -> Standing {
-  Standing { batter, field: current.book.field_for(current.bowler, current.stage) }
+  setting = current.book.field_against(batter, current.bowler, current.stage)
+  is_own = current.book.own_field(batter, current.bowler, current.stage) is not none
+  Standing { batter, field: setting, is_own }
 }
 
 fn Standing.add(edit self, played: Flight) {

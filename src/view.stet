@@ -38,6 +38,7 @@ pub fn show(edit state: App) {
   handle_arrows(edit state)
   handle_suggestions(edit state)
   if ui.is_pressed(:char('u')) { state.undo() }
+  if ui.is_pressed(:char('x')) { state.drop_own_field() }
   if ui.is_pressed(:char('c')) { state.copy_previous_stage() }
   if ui.is_pressed(:char('m')) { state.mirror() }
   if ui.is_pressed(:char('a')) { state.list_batters() }

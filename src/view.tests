@@ -335,9 +335,10 @@ test "All batters is drawn as for a right-hander" {
     == sheet_screen(shots.parse("{header}\nReid,right,38,90,0\nReid,,90,80,0\n"), "")
 }
 
-test "under All batters, m only asks for a batter" {
-  expect side_screen("m").contains("Choose a batter first")
-  expect side_screen("m1") == side_screen("")
+test "under All batters, m and x only ask for a batter" {
+  key = each("m", "x")
+  expect side_screen("3h{key}").contains("Choose a batter first")
+  expect side_screen("3h{key}3") == side_screen("3h")
 }
 
 test "a sheet with no batter column still takes its hand" {
@@ -356,11 +357,11 @@ fn dialog_rows(screen: Str) -> List<Text> {
 
 test "a lists All batters, and then each batter in the sheet's order" {
   expect dialog_rows(side_screen("a")) == [
-    "Batter Hand Shots Concedes",
-    "All batters 7 13",
-    "Okafor right 3 3",
-    "Singh left 3 10",
-    "Reid right 1 0",
+    "Batter Hand Shots Concedes Field",
+    "All batters 7 13 usual",
+    "Okafor right 3 3 usual",
+    "Singh left 3 10 usual",
+    "Reid right 1 0 usual",
     "Enter choose Esc back",
   ]
 
@@ -396,9 +397,11 @@ test "m changes just the chosen batter's hand, wherever they're judged" {
   expect side_screen("{choose_okafor}m{choose_singh}") == side_screen(choose_singh)
 }
 
-test "a says so if the sheet has no batter column" {
-  expect screen_after("a").contains("This sheet has no batter column")
-  expect state_after("a").dialog is none
+test "a and x only say so if the sheet has no batter column" {
+  key = each("a", "x")
+  expect screen_after("3h{key}").contains("This sheet has no batter column")
+  expect screen_after("3h{key}3") == screen_after("3h")
+  expect screen_after("3h").contains("The usual field")
 }
 
 test "a batter may be called All batters" {
@@ -409,4 +412,72 @@ test "a batter may be called All batters" {
 test "a side with no shots has only All batters" {
   sheet = shots.parse("batter,direction,distance,height\n")
   expect sheet_screen(sheet, "a{down}\r").starts_with("All batters, 0 shots ")
+}
+
+const singhs_move = "{choose_singh}s\r"
+const usual = "The usual field"
+const own = "Their own field"
+const nine_at_first = "9 fine leg             49"
+const nine_moved = "9 fine leg             46"
+
+fn shows(keys: Str, texts: [Str]) -> Bool {
+  screen = side_screen(keys)
+  texts.all(text => screen.contains(text))
+}
+
+test "a change with a batter chosen makes their own field, and nobody else's" {
+  expect shows(choose_singh, [usual, "3 point"])
+  expect shows(singhs_move, [own, "3 backward point", "concedes 6"])
+  expect shows("{singhs_move}{choose_okafor}", [usual, "3 point"])
+  expect shows("{singhs_move}{choose_all}", [usual, "3 point", "concedes 13"])
+  expect dialog_rows(side_screen("{singhs_move}a"))[1..4]
+    == ["All batters 7 13 usual", "Okafor right 3 3 usual", "Singh left 3 6 own"]
+}
+
+test "batters follow the usual field unless they have their own, which x drops and u brings back" {
+  moved = "{singhs_move}{choose_all}9j"
+  expect shows("{moved}{choose_okafor}", [usual, nine_moved])
+  expect shows("{moved}{choose_reid}", [usual, nine_moved])
+
+  singh = "{moved}{choose_singh}"
+  expect shows(singh, [own, nine_at_first])
+  expect shows("{singh}x", [usual, nine_moved, "3 point"])
+  expect shows("{singh}xu", [own, nine_at_first, "3 backward point"])
+  expect shows("{singh}xuu", [usual, nine_moved, "3 point"])
+  expect shows("{singh}xuuu", [usual, nine_moved, "nothing to undo"])
+}
+
+test "x says so if there's no own field, and leaves nothing to undo" {
+  expect shows("{choose_singh}x", [usual, "no field of their own"])
+  expect shows("{choose_singh}xu", ["nothing to undo"])
+}
+
+test "own fields belong to one stage, are copied by c, and go when it's deleted" {
+  middle = "{singhs_move}t{down}\r"
+  expect shows(middle, [usual, "concedes 10"])
+  expect shows("{middle}c", [own, "concedes 6"])
+  expect shows("{middle}c{choose_okafor}", [usual, "Middle overs", "3 point"])
+
+  again = "{middle}ctdy{escape}{choose_okafor}tnMiddle overs\r{choose_singh}"
+  expect shows("{again}u", [usual, "Middle overs", "3 point", "nothing to undo"])
+  expect shows("{again}t\x1b[H\r", [own, "Powerplay", "3 backward point"])
+}
+
+test "c copies the usual field for a batter who had no other" {
+  expect shows("9j{choose_singh}t{down}\rc", [own, nine_moved])
+}
+
+test "a new bowler or stage takes an own field on the screen as its usual one" {
+  added = "{singhs_move}{each("b", "t")}nNew\r"
+  expect shows(added, [usual, "3 backward point"])
+  expect shows("{added}{choose_reid}", [usual, "3 backward point"])
+}
+
+test "restrictions are the same for every batter" {
+  expect shows("{singhs_move}r1\r{each(choose_all, choose_reid)}", ["! outside 2 (≤ 1)"])
+}
+
+test "whose field it is still shows under every dialog" {
+  keys = each("a", "b", "bn", "td", "r", "v", "?")
+  expect shows(keys, [usual]) and shows("{singhs_move}{keys}", [own])
 }
