@@ -53,6 +53,14 @@ pub fn App.mirror(edit self) {
   if @plan.scope().batter is none { @notice = no_batter_chosen } else { @plan.mirror() }
 }
 
+pub fn App.switch_bowler_only(edit self) {
+  if @plan.board.batting.sheet.names_bowlers {
+    @plan.switch_bowler_only()
+  } else {
+    @notice = "This sheet has no bowler column, so every shot is judged."
+  }
+}
+
 pub fn App.drop_own_field(edit self) {
   @notice = if not @plan.board.batting.sheet.names_batters {
     no_batter_column

@@ -1,10 +1,15 @@
 // The shots that are being judged, out of all those in the sheet.
+import unicode
 import ./flight { Flight }
 import ./ground { Hand }
 import ./shots { NameKey, Row, Sheet }
 
-// `batter` is none for "All batters".
-pub data Scope { batter: NameKey? = none }
+pub data Scope {
+  // This is none for "All batters".
+  batter: NameKey? = none,
+  // If there's a name here, only the shots off that bowler are judged.
+  bowler: Text? = none,
+}
 
 // A sheet of a side opens at "All batters", and any other at its one batter.
 pub fn Scope.at_start(sheet: Sheet) -> Scope {
@@ -17,8 +22,11 @@ pub fn Scope.owner(self, sheet: Sheet) -> NameKey? {
 }
 
 pub fn Scope.rows_in(self, sheet: Sheet) -> List<Row> {
-  sheet.rows.filter(row => @batter is none or @batter == row.batter)
+  bowler = @bowler.map(name => unicode.name_key(name))
+  sheet.rows.filter(row => @covers_batter(row) and (bowler is none or bowler == row.bowler))
 }
+
+fn Scope.covers_batter(self, row: Row) -> Bool { @batter is none or @batter == row.batter }
 
 // The shots as the scorer noted them, and the flight of each from its striker's point of view. So
 // one field serves for them all, and is mirrored for each left-hander.
@@ -46,3 +54,8 @@ pub fn Batting.of(take sheet: Sheet, take scope: Scope) -> Batting {
 
 // The hand that the ground is drawn for.
 pub fn Batting.hand(self) -> Hand { @sheet.batters[@scope.batter else return :right].hand }
+
+// How many shots would be judged, if they could be off any bowler.
+pub fn Batting.shots_off_anyone(self) -> Size {
+  @sheet.rows.count(row => @scope.covers_batter(row))
+}

@@ -10,6 +10,7 @@ const lines: List<(Text, Text)> = [
   ("u", "undo the last change for this batter, bowler and stage"),
   ("a", "choose a batter, or All batters to change the usual field"),
   ("x", "drop the own field that a change for one batter makes"),
+  ("o", "judge only the shots off this bowler, or all of them"),
   ("m", "mirror the field for a left-hander, or back"),
   ("b t", "choose, add or delete a bowler, or a stage of the match"),
   ("r", "enter the restrictions for this stage"),

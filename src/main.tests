@@ -272,6 +272,7 @@ const commands: List<Text> = [
   choose_okafor,
   choose_singh,
   "x",
+  "o",
   "a",
 ]
 
@@ -427,4 +428,16 @@ test "undo doesn't bring back a dropped field whose stage another window deleted
   wait_half_a_second(edit windows)
   windows[0].press("tnPowerplay\ru")
   expect not windows[0].app.plan.has_own_field()
+}
+
+test "o follows the bowler that a window turns to when another deletes its own" {
+  var windows = two_windows(side())
+  windows[0].press("bnPatel\ro")
+  wait_half_a_second(edit windows)
+  expect windows[0].app.plan.board.batting.rows.size == 3
+
+  windows[1].press("b\x1b[Fdy")
+  wait_half_a_second(edit windows)
+  expect windows[0].app.plan.bowler == "Anyone"
+    and windows[0].app.plan.board.batting.rows.is_empty()
 }

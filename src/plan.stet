@@ -43,6 +43,8 @@ pub type Plan {
   claim @book.stages.get(@stage) == @board.restrictions
   claim @board.field
     == @book.field_against(@board.batting.scope.owner(@board.batting.sheet), @bowler, @stage)
+  // If just one bowler's shots are being judged, they're this bowler's.
+  claim @board.batting.scope.bowler is none or @board.batting.scope.bowler == @bowler
 
 pub fn Plan.new(take opened: Book, take sheet: Sheet) -> Plan {
   claim identical(result.board.batting.sheet, old sheet)
@@ -72,10 +74,12 @@ fn Plan.turn_to(edit self, bowler: Name, stage: Name, change: Change? = none) {
 
 // A name that the book doesn't have is replaced by its first.
 fn Plan.open(edit self, take opened: Book, bowler: Name, stage: Name) {
-  (scope, owner) = (@scope(), @owner())
+  var scope = @scope()
+  owner = @owner()
   @book = opened
   @bowler = if @book.bowlers.has(bowler) { bowler } else { @book.bowlers.key_at(0) }
   @stage = if @book.stages.has(stage) { stage } else { @book.stages.key_at(0) }
+  if scope.bowler is not none { scope.bowler = @bowler }
   @board.set(scope, @book.field_against(owner, @bowler, @stage), @book.stages[@stage])
 }
 
@@ -275,11 +279,20 @@ pub fn Plan.choose(edit self, index: Index, name: Name) {
 
 // `batter` is none for "All batters".
 pub fn Plan.choose_batter(edit self, batter: NameKey?) {
-  claim @scope().batter == batter and identical(@book, old @book)
+  claim @scope() == Scope { ..(old self).scope(), batter } and identical(@book, old @book)
 
   scope = Scope { ..@scope(), batter }
   setting = @book.field_against(scope.owner(@board.batting.sheet), @bowler, @stage)
   @board.set(scope, setting, @board.restrictions)
+}
+
+// Switches between all the shots, and only those off this bowler.
+pub fn Plan.switch_bowler_only(edit self) {
+  claim (@scope().bowler is none) != ((old self).scope().bowler is none)
+  claim @scope().batter == (old self).scope().batter and identical(@book, old @book)
+
+  scope = Scope { ..@scope(), bowler: if @scope().bowler is none { @bowler } else { none } }
+  @board.set(scope, @board.field, @board.restrictions)
 }
 
 pub table NameRefusal | message: Str {

@@ -3,6 +3,7 @@ import unicode
 import extra/term_ui as ui
 import extra/tui { Key, Style }
 import ./app { App }
+import ./batting { Batting }
 import ./dialogs
 import ./drawing
 import ./field { Heading }
@@ -42,6 +43,7 @@ pub fn show(edit state: App) {
   if ui.is_pressed(:char('c')) { state.copy_previous_stage() }
   if ui.is_pressed(:char('m')) { state.mirror() }
   if ui.is_pressed(:char('a')) { state.list_batters() }
+  if ui.is_pressed(:char('o')) { state.switch_bowler_only() }
   if ui.is_pressed(:char('b')) { state.list_names(:bowler) }
   if ui.is_pressed(:char('t')) { state.list_names(:stage) }
   if ui.is_pressed(:char('r')) { state.dialog = :restrictions(0) }
@@ -55,7 +57,7 @@ pub fn show(edit state: App) {
 fn title_line(state: App) {
   batting = state.plan.board.batting
   hand = if batting.scope.batter is none { "" } else { ", {batting.hand().title}" }
-  details = "{hand}, {batting.rows.size.with_noun("shot", "shots")} "
+  details = "{hand}, {shot_count(batting)} "
   bowling = " bowling, "
   names: [Text; 3] = [state.batter_name(), state.plan.bowler, state.plan.stage]
   ui.with_size(height: :fixed(1), (columns, _) => ui.row(() => {
@@ -66,6 +68,11 @@ fn title_line(state: App) {
     ui.label(batter + details, style: Style { bold: true }, width: :fill)
     ui.label(bowler + bowling + stage, style: Style { bold: true })
   }))
+}
+
+fn shot_count(judged: Batting) -> Text {
+  if judged.scope.bowler is none { return judged.rows.size.with_noun("shot", "shots") }
+  "{judged.rows.size.with_commas()} of {judged.shots_off_anyone().with_noun("shot", "shots")}"
 }
 
 // Returns the most columns that any one name can have, if together they're to fit in `room`.

@@ -86,6 +86,14 @@ test "a position's name follows the player" {
   expect screen_after("3hhhh").contains("3 deep point")
 }
 
+test "a side's screens can be drawn at any size" (columns: u8, rows: u8) {
+  set_time_limit(120s)
+  var state = App.new("side", Book.starter(), side())
+  var session = ui.Session.new((Int(columns), Int(rows)))
+  session.send_keys(each("a{down}", "a{down}\ro"))
+  _ = render(edit session, edit state)
+}
+
 test "every screen can be drawn at any size" (columns: u8, rows: u8, has_shots: Bool) {
   set_time_limit(120s)
   var state = if has_shots {
@@ -233,7 +241,8 @@ test "? lists the keys, all of which fit on the screen" {
 
 test "whatever is pressed, the rules hold and the figures are fresh" (choices: List<u8>) {
   set_time_limit(120s)
-  var state = new_app(), session = ui.Session.new((80, 24))
+  var state = if each(true, false) { new_app() } else { App.new("side", Book.starter(), side()) }
+  var session = ui.Session.new((80, 24))
   _ = render(edit session, edit state)
   for choice in choices.first_items(40) {
     events = session.active_events()
@@ -480,4 +489,53 @@ test "restrictions are the same for every batter" {
 test "whose field it is still shows under every dialog" {
   keys = each("a", "b", "bn", "td", "r", "v", "?")
   expect shows(keys, [usual]) and shows("{singhs_move}{keys}", [own])
+}
+
+const off_patel = "bnJones\rbnPatel\ro"
+
+test "o judges only the shots off the chosen bowler, and stays as set" {
+  expect shows(off_patel, ["All batters, 3 of 7 shots ", "Saves 8 of 11 runs"])
+  expect shows("{off_patel}{choose_okafor}", [", 2 of 3 shots ", "Saves 4 of 7 runs"])
+  expect shows("{off_patel}{choose_reid}", [", 0 of 1 shot ", "Saves 0 of 0 runs"])
+
+  singh = "{off_patel}{choose_singh}"
+  expect shows("{singh}s", [", 1 of 3 shots ", "Saves 4 of 4 runs", "No allowed move"])
+  expect shows("{singh}t{down}\r", [", 1 of 3 shots ", "Saves 4 of 4 runs", "Middle overs"])
+  expect shows("{singh}b{up}\r", [", 1 of 3 shots ", "Saves 0 of 6 runs", "Jones bowling"])
+  expect shows("{singh}b{up}\ro", ["left-handed, 3 shots ", "Saves 4 of 14 runs"])
+}
+
+test "the lists of batters and of shots follow o" {
+  expect dialog_rows(side_screen("{off_patel}a"))[1..5] == [
+    "All batters 3 3 usual",
+    "Okafor right 2 3 usual",
+    "Singh left 1 0 usual",
+    "Reid right 0 0 usual",
+  ]
+
+  listed = dialog_rows(side_screen("{off_patel}v"))
+  expect listed[1..5].map(row => row.cut(' ').0) == ["1", "2", "5", ""]
+}
+
+test "o follows a bowler who is added or deleted, and one with no shots has none" {
+  expect shows("o", ["All batters, 0 of 7 shots "])
+  expect shows("obnJONES\r", ["All batters, 3 of 7 shots "])
+  expect shows("{off_patel}bdy{escape}", ["All batters, 0 of 7 shots ", "Anyone bowling"])
+  expect not side_screen("so").contains("+ Move")
+}
+
+test "o only says so if the sheet has no bowler column" {
+  expect screen_after("o").contains("This sheet has no bowler column")
+  expect screen_after("o1") == screen_after("")
+}
+
+test "o doesn't need a batter column" {
+  sheet = shots.parse("bowler,direction,distance,height\nPatel,1,2,3\n,1,2,3\n")
+  expect sheet_screen(sheet, "bnPatel\ro").starts_with("okafor, right-handed, 1 of 2 shots ")
+}
+
+test "the help has the keys for a side, and no line of it is cut short" {
+  screen = screen_after("?")
+  expect ["│ a ", "│ x ", "│ o ", "usual field", "own field"].all(text => screen.contains(text))
+  expect not screen.contains("…")
 }
