@@ -57,6 +57,7 @@
   restrictions, or deleting a bowler or a stage.
 - One bad line refuses the whole sheet, though blank ones are skipped. So does a second column with
   the name of one that's read. A sheet with no `batter` column can't give two different hands either.
+- Whatever isn't UTF-8 in a sheet is read as Latin-1.
 - A file of fields that can't be read is never overwritten. That, or a refused sheet, ends the program
   with exit code 1.
 - If a save fails, the screen says so and it's tried again. If it still fails at the end, the fields

@@ -75,9 +75,8 @@ fn run_on_screen(fields: Path, edit app: App) -> ui.Ending {
 }
 
 fn load_sheet(file: cli.File, default_hand: Hand) -> Sheet {
-  // A spreadsheet may not write UTF-8, but that can only affect columns that aren't read.
   bytes = io.read(file.path()) catch e { fail Failure { message: "can't read the shots: {e}" } }
-  shots.parse(bytes.utf8_lossy(), default_hand) catch e { fail Failure { message: "{file}: {e}" } }
+  shots.parse(shots.decode(bytes), default_hand) catch e { fail Failure { message: "{file}: {e}" } }
 }
 
 fn run(options: Options) -> ui.Ending {

@@ -441,3 +441,12 @@ test "o follows the bowler that a window turns to when another deletes its own" 
   expect windows[0].app.plan.bowler == "Anyone"
     and windows[0].app.plan.board.batting.rows.is_empty()
 }
+
+test "names that differ only in an accent stay apart in a sheet that isn't UTF-8" {
+  header = "batter,direction,distance,height\n"
+  io.save("okafor.csv", concat([header, "M", [0xfc], "ller,1,2,3\nM", [0xf6], "ller,1,2,3\n"]))
+  run_as_written()
+  Stdin.after(1s, "a")
+  Stdin.after(2s, "\rq")
+  expect main() == 0 and Stdout.out.contains("Müller") and Stdout.out.contains("Möller")
+}

@@ -71,6 +71,19 @@ pub Mistake is Shown {
   }
 }
 
+// A spreadsheet may not write UTF-8. Any byte that isn't is read as Latin-1, since one replacement
+// character for them all would make Müller and Möller the same batter.
+pub fn decode(bytes: [u8]) -> Text {
+  var text = "", at = 0
+  while at < bytes.size {
+    (letter, size) = bytes.decode_char(at) else (Char(bytes[at]), 1)
+    text.push_char(letter)
+    at += size
+  }
+
+  text
+}
+
 // One bad row refuses the whole file, since a shot that was left out would mislead the captain.
 // `default_hand` is for any batter whose hand is never given.
 pub fn parse(text: Str, default_hand: Hand = :right) -> Sheet {

@@ -124,3 +124,8 @@ test "the batter, the hand and the bowler can't be there twice either" {
   name = each("batter", "hand", "bowler")
   expect parse("{name},{name.upper_ascii()},{header}") fails :repeated_column(name)
 }
+
+test "any UTF-8 is read as it is, even after a byte that isn't" (text: Text) {
+  expect decode(text.bytes) == text
+  expect decode(concat([[0xff], text])) == "ÿ{text}"
+}
