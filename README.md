@@ -1,28 +1,31 @@
 # Cricket Field Setter
 
-Move fielders around a cricket ground over a batter's recorded shots, and see which runs each
-arrangement would have saved. It names the positions, shows the costliest gaps, and suggests the
-best move for one fielder within the restrictions for the stage of the match.
+Move fielders around a cricket ground over the recorded shots of a batter or a whole side, and see
+which runs each arrangement would have saved. It names the positions, shows the costliest gaps, and
+suggests the best move for one fielder within the restrictions for the stage of the match.
 
     stet build
-    tmp/main samples/okafor.csv
+    tmp/main samples/okafor.csv        # one batter
+    tmp/main samples/northfield.csv    # a side
 
 It wants a terminal of at least 80 by 24. Each bowler has a field for each stage, and every change
-is saved as you go in `fields.json`, or in the file that `--fields FILE` names. `--left-handed`
-starts with the field mirrored. For two batters, run it in two windows, which share the fields and
-the restrictions.
+is saved as you go in `fields.json`, or in the file that `--fields FILE` names. Several windows can
+run at once, and share the fields and the restrictions.
 
 | Key | What it does |
 |-|-|
 | `1`-`9`, `w`, Tab | Picks a fielder, the wicketkeeper or the next player |
 | Arrows, or `hjkl` | Moves them 3 m, or 1 m with Shift |
 | `s`, `S` | Suggests the best move for any fielder, or for this one. Enter makes it |
-| `u` | Undoes the last change to this field |
-| `m` | Mirrors the field for a left-hander, or back |
+| `u` | Undoes the last change that was made for this batter, bowler and stage |
+| `a` | Chooses a batter, or All batters |
+| `x` | Drops this batter's own field, so that they get the usual one |
+| `o` | Judges only the shots off this bowler, or all of them again |
+| `m` | Changes this batter's hand until you quit, which mirrors the field |
 | `b`, `t` | Chooses, adds or deletes a bowler, or a stage of the match |
 | `r` | Enters this stage's restrictions: the most fielders outside the circle, on the leg side and behind square on the leg side, and the fewest close catchers |
-| `c` | Copies this bowler's field from the stage before |
-| `v` | Lists every shot, and who stops it |
+| `c` | Copies the field that this batter gets at the stage before |
+| `v` | Lists the shots being judged, and who stops it |
 | `?` | Explains the keys, and the marks on the drawing |
 | `q` | Quits |
 
@@ -40,6 +43,23 @@ They're in a CSV file, with a line for each. Any other columns are ignored.
   had stopped it, or where a lofted one landed. The rope is 69 m away straight, 59 m square and 51 m
   behind, so note a four as more than that, and more still if it was hit hard.
 - **height** is in metres, at the top of the flight. Under 1 counts as along the ground.
+
+The sheet may have any of three more columns. Names are trimmed, and their case is ignored.
+
+- **batter** is who played the shot, and can't be blank. Without it, the sheet is one batter.
+- **hand** is `right`, `left`, `r`, `l` or blank, and only has to be given once for a batter. One
+  whose hand is never given is right-handed, or left-handed with `--left-handed`.
+- **bowler** may be blank. For `o`, add the bowler under that name with `b`.
+
+## Planning for a side
+
+A sheet with a `batter` column opens at All batters. That judges every shot against the usual field
+for the bowler and the stage, mirrored for each left-hander, and draws them all as for a
+right-hander. The usual field is changed there, or from a sheet with no `batter` column.
+
+Choose a batter with `a` to judge only their shots. They get the usual field, and follow its changes,
+until you change the field with them chosen. That saves their own field, for this bowler and stage
+alone. The heading over the players says which of the two you're looking at.
 
 ## How a shot is judged
 

@@ -42,9 +42,15 @@ fn play(steps: [(Str, Str)]) {
 }
 
 // This is far more than any batter plays in a career.
-fn many_shots() -> Text {
-  var text = "direction,distance,height\n"
+fn many_shots(batters: Size? = none) -> Text {
+  var text = if batters is none { "" } else { "batter,hand,bowler," }
+  text.add("direction,distance,height\n")
   for shot in 0..50_000 {
+    if batters is some(count) {
+      batter = shot % count
+      text.add("Batter {batter},{["left", "right"][batter % 2]},{["Patel", "Jones"][shot % 2]},")
+    }
+
     text.add("{shot * 7 % 360},{shot * 13 % 91},{if shot % 4 == 0 { shot % 19 } else { 0 }}\n")
   }
 
@@ -67,4 +73,21 @@ fn main() {
     ("vb", "Bowlers"),
     ("\rm", "right-handed"),
   ])
+
+  // The second sheet has a new batter on every line.
+  for batters in [11, 50_000] {
+    io.remove("fields.json")
+    io.save("shots.csv", many_shots(batters))
+    play([
+      ("", "All batters, 50,000 shots"),
+      ("bnPatel\ro", "25,000 of 50,000 shots"),
+      ("a", "Concedes"),
+      ("\x1b[B\r", "Batter 0, left-handed"),
+      ("9j", "own field"),
+      ("x", "Back to the usual field"),
+      ("u", "own field"),
+    ])
+
+    play([("", "usual field"), ("b\x1b[B\ra\x1b[B\r", "own field")])
+  }
 }
