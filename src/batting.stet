@@ -21,12 +21,20 @@ pub fn Scope.owner(self, sheet: Sheet) -> NameKey? {
   if sheet.names_batters { @batter } else { none }
 }
 
-pub fn Scope.rows_in(self, sheet: Sheet) -> List<Row> {
+pub fn Scope.rows_in(self, rows: [Row]) -> List<Row> {
+  claim identical(result, rows.filter(row => is_by(@batter, row) and is_off(@bowler, row)))
+
   bowler = @bowler.map(name => unicode.name_key(name))
-  sheet.rows.filter(row => @covers_batter(row) and (bowler is none or bowler == row.bowler))
+  rows.filter(row => @covers_batter(row) and (bowler is none or bowler == row.bowler))
 }
 
 fn Scope.covers_batter(self, row: Row) -> Bool { @batter is none or @batter == row.batter }
+
+spec fn is_by(batter: NameKey?, row: Row) -> Bool { batter is not some(key) or row.batter == key }
+
+spec fn is_off(bowler: Text?, row: Row) -> Bool {
+  bowler is not some(name) or row.bowler == unicode.name_key(name)
+}
 
 // The shots as the scorer noted them, and the flight of each from its striker's point of view. So
 // one field serves for them all, and is mirrored for each left-hander.
@@ -36,8 +44,8 @@ pub type Batting {
   pub readonly rows: List<Row>,
   pub readonly flights: List<Flight>,
 } where scope.batter is not some(batter) or sheet.batters.has(batter)
-  claim @rows == @scope.rows_in(@sheet)
-  claim @flights == flights_of(@rows, @sheet)
+  claim identical(@rows, @scope.rows_in(@sheet.rows))
+  claim @flights.size == @rows.size and @flights == flights_of(@rows, @sheet)
 
 pub fn flight_of(row: Row, sheet: Sheet) -> Flight {
   flight = Flight.of(row.shot)
@@ -47,7 +55,9 @@ pub fn flight_of(row: Row, sheet: Sheet) -> Flight {
 fn flights_of(rows: [Row], sheet: Sheet) -> List<Flight> { rows.map(row => flight_of(row, sheet)) }
 
 pub fn Batting.of(take sheet: Sheet, take scope: Scope) -> Batting {
-  rows = scope.rows_in(sheet)
+  claim identical(result.sheet, old sheet) and result.scope == old scope
+
+  rows = scope.rows_in(sheet.rows)
   flights = flights_of(rows, sheet)
   Batting { sheet, scope, rows, flights }
 }

@@ -141,6 +141,10 @@ pub fn Book.apply(edit self, change: Change) {
     change.names_restrictions(stage) or @stages.get(stage) == rules
   }
 
+  claim if change is :drop_own_field(_) {
+    identical(@stages, old @stages) and identical(@bowlers, old @bowlers)
+  }
+
   // No other field is touched.
   claim every bowler: Name, stage: Name {
     change.names_field(bowler, stage)

@@ -43,6 +43,7 @@ pub type Plan {
   claim @book.stages.get(@stage) == @board.restrictions
   claim @board.field
     == @book.field_against(@board.batting.scope.owner(@board.batting.sheet), @bowler, @stage)
+  claim @book.bowlers.has(@bowler)
   // If just one bowler's shots are being judged, they're this bowler's.
   claim @board.batting.scope.bowler is none or @board.batting.scope.bowler == @bowler
 
@@ -84,6 +85,9 @@ fn Plan.open(edit self, take opened: Book, bowler: Name, stage: Name) {
 }
 
 fn Plan.put_field(edit self, owner: NameKey?, bowler: Name, stage: Name, setting: Field) {
+  claim @bowler == bowler and @stage == stage
+  claim @book.keeps_all_but(old @book, owner, bowler, stage)
+
   entry = Entry { bowler, stage, field: setting, restrictions: @board.restrictions }
   change: Change = if owner is some(batter) {
     :set_own_field(batter, entry)
@@ -95,6 +99,9 @@ fn Plan.put_field(edit self, owner: NameKey?, bowler: Name, stage: Name, setting
 }
 
 fn Plan.follow_usual_field(edit self, batter: NameKey) {
+  claim @bowler == old @bowler and @stage == old @stage
+  claim @book.keeps_all_but(old @book, batter, @bowler, @stage)
+
   @turn_to(@bowler, @stage, :drop_own_field(Matchup { batter, bowler: @bowler, stage: @stage }))
 }
 

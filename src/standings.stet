@@ -21,7 +21,7 @@ pub fn of(current: Plan) -> List<Standing> {
   sheet = current.board.batting.sheet
   var pooled = Standing.start(none, current)
   var by_batter = Map.of(sheet.batters.keys(), key => (copy key, Standing.start(key, current)))
-  for row in Scope { ..current.board.batting.scope, batter: none }.rows_in(sheet) {
+  for row in Scope { ..current.board.batting.scope, batter: none }.rows_in(sheet.rows) {
     played = batting.flight_of(row, sheet)
     pooled.add(played)
     by_batter[row.batter].add(played)
