@@ -85,19 +85,27 @@ They end at the figures and the book in memory, short of the screen and the file
   the shot's runs, and any other stop saves all but a single.
 - A player's stops, catches and runs are those of the shots credited to them. The runs saved and the
   runs conceded add up to what the shots are worth.
-- The figures and the gaps are always those for the present field and hand.
+- The shots being judged are all those of the chosen batter, or of the side, and no others. With `o`,
+  they're just those of them that are off the chosen bowler.
+- The figures and the gaps are always those for these shots, and for the present field and hands. The
+  field is the batter's own for this bowler and stage if there is one, and otherwise the usual one.
+- Under one field, the runs saved and conceded for All batters are the sums of each batter's. The
+  figures in the list at `a` are only tested.
 - A suggestion moves just one of the nine fielders, and leaves the field within all the restrictions
   that were entered for the stage. That's still so when you accept it, and the total then changes by
   just what it promised.
-- No allowed move saves more than the suggestion, and none that saves as much is shorter. With `S`,
-  it moves the chosen fielder, and is the best of their moves.
+- No allowed move saves more of the shots being judged than the suggestion, and none that saves as
+  much is shorter. With `S`, it moves the chosen fielder, and is the best of their moves.
 - A move is suggested just when an allowed one saves more runs, or puts right a field that breaks
   its restrictions.
-- Mirroring changes the hand, and keeps the positions and the restrictions. Each shot takes the same
-  path over the ground, and is worth the same. Mirroring twice brings back the same figures and gaps.
-- Setting a bowler's field for one stage changes no other field, and no stage's restrictions.
-  Entering a limit changes no field, and no other limit of any stage. Writing them to the file is
-  only tested.
+- Mirroring changes the chosen batter's hand and nobody else's, and keeps the positions and the
+  restrictions. Each shot takes the same path over the ground, and is worth the same. Mirroring twice
+  brings back the same figures and gaps.
+- Setting a field, dropping it or undoing a change touches just the field for that batter (or the
+  usual one), bowler and stage, and no stage's restrictions. So with one of a side chosen, every other
+  batter gets the fields that they got before, and the usual ones stay as they were.
+- Entering a limit changes no field, and no other limit of any stage. Writing fields and limits to the
+  file is only tested.
 
 ## What's checked as it runs
 
@@ -113,9 +121,12 @@ They end at the figures and the book in memory, short of the screen and the file
 - The names of positions. Every spot on the ground is compared with a chart.
 - Which gaps are the costliest. They're compared with trying every wedge.
 - A mirrored field does as well against a left-hander who plays the same strokes.
-- Adding, choosing and deleting bowlers and stages, and undo. They're compared with a plain log.
+- Adding, choosing and deleting bowlers and stages, and what undo brings back. They're compared with
+  a plain log.
+- Each row of the list of batters. It's compared with choosing that batter.
 - Saved fields come back as they were, after a crash, and when several copies of the program save at
-  once.
+  once. A file from before there were own fields opens as usual ones.
 - A running copy takes up the fields and the restrictions that another saves. Until it has, the
   proofs above are about the restrictions on its own screen.
-- Reading the shots, the screen and the keys.
+- Reading the sheet, including which names are the same and each batter's hand.
+- The screen and the keys, including which field `c` copies.

@@ -1,4 +1,6 @@
 // The shots that are being judged, out of all those in the sheet.
+part proofs/batting
+
 import unicode
 import ./flight { Flight }
 import ./ground { Hand }
@@ -46,6 +48,7 @@ pub type Batting {
 } where scope.batter is not some(batter) or sheet.batters.has(batter)
   claim identical(@rows, @scope.rows_in(@sheet.rows))
   claim @flights.size == @rows.size and @flights == flights_of(@rows, @sheet)
+  claim every shot in 0..@rows.size { identical(@flights[shot], flight_of(@rows[shot], @sheet)) }
 
 pub fn flight_of(row: Row, sheet: Sheet) -> Flight {
   flight = Flight.of(row.shot)

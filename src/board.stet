@@ -21,6 +21,8 @@ pub type Board {
   claim @report.value == fielding.assess(@batting.flights, @field)
   claim @report.shares.sum(share => share.saved)
     == fielding.runs_saved(@batting.flights, @field.spots)
+  claim @report.shares.sum(share => share.saved) + @report.conceded
+    == @batting.flights.sum(flight => flight.runs)
   claim @gaps.value == gaps.costliest(@batting.flights, @report.stops)
   // A suggestion never outlives the field, the restrictions or the hand that it was made for.
   claim if @suggestion is some(move) { suggestion.is_sound(move, @field, @restrictions) }
@@ -91,6 +93,23 @@ pub fn mirroring_twice_changes_nothing(before: Board) -> ProofOnly<Bool> {
       and after.report == before.report
       and after.gaps == before.gaps
   )
+}
+
+// Under one field, the runs saved and conceded for "All batters" are the sums of each batter's.
+pub proof fn all_batters_is_the_sum(pooled: Board, alone: [Board]) {
+  require batting.is_split(pooled.batting.value, alone.map(one => one.batting.value))
+  require every one in alone { one.field == pooled.field }
+  claim pooled.report.shares.sum(share => share.saved)
+    == alone.sum(one => one.report.shares.sum(share => share.saved))
+  claim pooled.report.conceded == alone.sum(one => one.report.conceded)
+
+  each_batter = alone.map(one => one.batting.value)
+  batting.adds_up(
+    pooled.batting.value,
+    each_batter,
+    shot => fielding.saved_on(shot, pooled.field.spots),
+  )
+  batting.adds_up(pooled.batting.value, each_batter, shot => shot.runs)
 }
 
 pub fn Board.suggest(edit self, only: Player?) {

@@ -66,6 +66,13 @@ pub fn Book.own_field(self, batter: NameKey?, bowler: Name, stage: Name) -> Fiel
 }
 
 pub fn Book.field_against(self, batter: NameKey?, bowler: Name, stage: Name) -> Field {
+  claim if batter is some(key)
+      and @own_fields.get(Matchup { batter: key, bowler, stage }) is some(own) {
+    result == own
+  } else {
+    result == @field_for(bowler, stage)
+  }
+
   @own_field(batter, bowler, stage) else @field_for(bowler, stage)
 }
 

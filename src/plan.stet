@@ -123,21 +123,25 @@ spec fn Plan.changed_only_here(self, before: Plan) -> Bool {
     and @book.keeps_all_but(before.book, before.owner(), before.bowler, before.stage)
 }
 
+// Whatever was done for one of a side, everyone else walks out to the field that they'd have had,
+// and so does "All batters".
+spec fn Plan.spares_other_batters(self, before: Plan) -> Bool {
+  chosen = before.board.batting.scope.batter else return true
+  not before.board.batting.sheet.names_batters or every other: NameKey?, bowler: Name, stage: Name {
+    other == chosen
+      or @book.field_against(other, bowler, stage)
+        == before.book.field_against(other, bowler, stage)
+  }
+}
+
 // With a batter chosen from a side, this sets their own field. Otherwise it sets the usual one.
 pub fn Plan.set_field(edit self, setting: Field) {
-  claim @changed_only_here(old self)
+  claim @changed_only_here(old self) and @spares_other_batters(old self)
   claim @board.field == setting and @board.restrictions == old @board.restrictions
   claim if @owner() is none {
     @book.saved_field(@bowler, @stage) == setting
   } else {
     @book.own_field(@owner(), @bowler, @stage) == setting
-  }
-
-  // Whatever is done for one batter, everyone else walks out to the field that they'd have had.
-  claim @owner() is none or every other: NameKey?, bowler: Name, stage: Name {
-    other == @owner()
-      or @book.field_against(other, bowler, stage)
-        == (old @book).field_against(other, bowler, stage)
   }
 
   @remember_field()
@@ -146,7 +150,7 @@ pub fn Plan.set_field(edit self, setting: Field) {
 
 // Returns false if the chosen batter has no field of their own here.
 pub fn Plan.drop_own_field(edit self) -> Bool {
-  claim @changed_only_here(old self)
+  claim @changed_only_here(old self) and @spares_other_batters(old self)
   claim result == (old self).has_own_field() and not @has_own_field()
   claim @board.field == (old @book).field_for(@bowler, @stage)
 
@@ -160,7 +164,7 @@ pub fn Plan.drop_own_field(edit self) -> Bool {
 // Takes back the last change that was made for this batter, bowler and stage. Returns false if
 // there's none.
 pub fn Plan.undo(edit self) -> Bool {
-  claim @changed_only_here(old self)
+  claim @changed_only_here(old self) and @spares_other_batters(old self)
 
   owner = @owner()
   last = @history.find_last_where(past => {
@@ -252,7 +256,7 @@ pub fn Plan.accept_suggestion(edit self) {
       and umpire_accepts(@book.stages[old @stage], move.field)
   }
 
-  claim @changed_only_here(old self)
+  claim @changed_only_here(old self) and @spares_other_batters(old self)
 
   // The total goes up by what was promised.
   claim if old @board.suggestion is some(move) {
