@@ -60,10 +60,6 @@ proof fn sums_by_row(one: Batting, pooled: Batting, measure: fn(Flight) -> Int) 
   }
 
   claim one.flights.sum(measure) == one.rows.sum(row => measured(row, pooled, measure))
-
-  prove every index in 0..one.rows.size {
-    measure(one.flights[index]) == measured(one.rows[index], pooled, measure)
-  }
 }
 
 proof fn batters_share(one: Batting, pooled: Batting, measure: fn(Flight) -> Int) {
@@ -85,11 +81,6 @@ proof fn batters_share(one: Batting, pooled: Batting, measure: fn(Flight) -> Int
   prove identical(one.rows, pooled.rows.filter(row => one.scope.batter == row.batter))
 
   sums_by_row(one, pooled, measure)
-  filter_sum(
-    pooled.rows,
-    row => one.scope.batter == row.batter,
-    row => measured(row, pooled, measure),
-  )
 }
 
 proof fn counted_once(pooled: Batting, alone: [Batting], batter: NameKey, amount: Int, count: Int) {
@@ -116,6 +107,5 @@ proof fn filter_twice(
   if rows.size > 0 {
     earlier = rows[..rows.size - 1]
     filter_twice(earlier, first, second, both)
-    filter_join(earlier.filter(first), rows[rows.size - 1..].filter(first), second)
   }
 }
