@@ -50,6 +50,7 @@ pub type Plan {
 pub fn Plan.new(take opened: Book, take sheet: Sheet) -> Plan {
   claim identical(result.board.batting.sheet, old sheet)
   claim identical(result.board.batting.rows, old sheet.rows)
+  claim (result.board.batting.scope.batter is none) == old sheet.names_batters
 
   bowler = copy opened.bowlers.key_at(0)
   stage = copy opened.stages.key_at(0)
