@@ -1,20 +1,23 @@
 # Notes
 
 ## Open questions
-- **Are two batters of one name, in different sheets, the same batter?** They're taken to be, since
-  a sheet doesn't name its side. So a Singh from another club gets this Singh's own fields.
+- **Should `e` make the move in a stage where the field would then break that stage's restrictions?**
+  It's taken not to, by rule 3, though the move was asked for in every stage. That goes for a field
+  that breaks them already too, unless the move puts it right, since `s` wouldn't offer it there.
 
 ## Rules that must always hold
 1. There are always eleven players, counting the bowler and the wicketkeeper. All are on the ground,
    and no two stand on one spot.
 2. Each shot is credited to at most one fielder, who can reach it. No run is counted twice or lost.
-3. A suggested move never breaks the restrictions that I entered for this stage of the match.
-4. A suggestion moves one fielder and saves what it says. No other allowed move saves more of just
-   the shots being judged.
+3. A suggested move never breaks the restrictions that I entered for the stage that it's made in.
+4. A suggestion moves one fielder and saves what it says, in the stage on the screen. No other
+   allowed move saves more of just the shots being judged.
 5. A mirrored field is the same field to a left-hander, and mirroring twice changes nothing.
 6. A field that I saved comes back as I left it. Saving one never harms another.
 7. Changing one batter's field never changes another batter's, or the usual one.
 8. Under one field, the runs saved and conceded for "All batters" are the sums of each batter's.
+9. In the stage on the screen, `e` gives just the field that Enter would.
+10. `e` moves nobody but the suggested fielder, and changes no other bowler's field.
 
 ## Other rules
 - The ground is round, with the rope 60 m from the middle.
@@ -36,6 +39,11 @@
   moves, the shortest is suggested.
 - A field that breaks its restrictions is only offered a move that leaves it within all of them, even
   if that costs runs. If one move can't do that, nothing is suggested.
+- `e` makes the move in another stage even if it costs runs there. It leaves a stage as it is, with
+  no new own field and nothing to undo, if the fielder is already on the spot, if a team-mate is on
+  it (rule 1), or if the field wouldn't then be within that stage's restrictions (rule 3).
+- After `e`, the foot of the screen names each stage that was left, and why. If that would take more
+  than 80 columns, it counts them for each reason instead.
 - A slip who is past 18 m from the bat is called fly slip, however deep the wicketkeeper stands.
 - Mirroring turns the field over, and leaves the shots where they went. A batter has the same field
   for either hand. The new hand counts under "All batters" too, and isn't saved.

@@ -61,6 +61,10 @@ Choose a batter with `a` to judge only their shots. They get the usual field, an
 until you change the field with them chosen. That saves their own field, for this bowler and stage
 alone. The heading over the players says which of the two you're looking at.
 
+Batters of one name are the same batter, in any sheet, so a Singh from another club gets this Singh's
+own fields. To keep clubs apart, give each its own file with `--fields`. That file has its own usual
+fields, bowlers and stages too.
+
 ## How a shot is judged
 
 A player takes half a second to react, runs at 5 m/s, and can reach 1.5 m sideways and 2.5 m up. A
