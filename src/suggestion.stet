@@ -13,6 +13,21 @@ pub data Suggestion { player: Player, field: Field, gain: Int }
 
 pub fn Suggestion.spot(self) -> Spot { @field.spots[@player] }
 
+// Why a move isn't made in some other field than the one that it was suggested for.
+pub table Obstacle | reason: Str {
+  already_there    | "already there"
+  spot_taken       | "spot taken"
+  not_allowed      | "not allowed"
+}
+
+// Returns `setting` with the same fielder on the suggested spot, whatever that saves or costs.
+pub fn Suggestion.made_in(self, setting: Field, rules: Restrictions) -> Field {
+  if setting.spots[@player] == @spot() { fail Obstacle.already_there }
+  after = setting.moved(@player, @spot()) else fail Obstacle.spot_taken
+  if not rules.allow(after) { fail Obstacle.not_allowed }
+  after
+}
+
 // The field after the move is within the restrictions, and just one of the nine has moved.
 pub spec fn is_sound(move: Suggestion, before: Field, rules: Restrictions) -> Bool {
   is_allowed(move.player, before, move.field, rules)

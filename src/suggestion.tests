@@ -157,3 +157,34 @@ test "over a career's shots, a move gains what judging the whole field again wou
     expect gains.for_move(index % 9, spot) == fielding.assess(flights, after).saved() - before
   }
 }
+
+fn placed(player: Player, off: ground.Metres, forward: ground.Metres) -> Field {
+  Field.standard().moved(player, Spot { off, forward }) else panic("the spot is free")
+}
+
+// Point goes back to the rope, which makes three outside the circle.
+fn to_deep_point() -> Suggestion { Suggestion { player: 2, field: placed(2, 50, 0), gain: 4 } }
+
+test "a move is made in another field from wherever the fielder stands, and nobody else moves" {
+  move = to_deep_point()
+  expect move.made_in(placed(2, -10, 5), no_limits) == move.field
+  expect move.made_in(placed(8, -20, -30), no_limits) == placed(8, -20, -30).moved(2, move.spot())
+}
+
+test "a move isn't made in a field where the fielder or a team-mate is on the spot" {
+  expect to_deep_point().made_in(placed(2, 50, 0), no_limits) fails :already_there
+  expect to_deep_point().made_in(placed(3, 50, 0), no_limits) fails :spot_taken
+
+  behind = Suggestion { player: 0, field: placed(0, 0, -20), gain: 4 }
+  expect behind.made_in(placed(field.keeper, 0, -20), no_limits) fails :spot_taken
+}
+
+test "a move is made in another field only if that ends up within the restrictions" {
+  move = to_deep_point()
+  expect move.made_in(Field.standard(), Restrictions { most_outside_circle: 3 }) == move.field
+  expect move.made_in(Field.standard(), Restrictions { most_outside_circle: 2 }) fails :not_allowed
+
+  // Both of these fields break the restrictions to begin with, and the move mends only the first.
+  expect move.made_in(placed(2, -10, 5), Restrictions { most_on_leg_side: 4 }) == move.field
+  expect move.made_in(Field.standard(), Restrictions { most_on_leg_side: 3 }) fails :not_allowed
+}
