@@ -83,7 +83,7 @@ pub fn App.copy_previous_stage(edit self) {
     return
   }
 
-  @plan.set_field(@plan.book.field_against(@plan.owner(), @plan.bowler, stage))
+  @plan.set_field(@plan.field_at(stage))
   @notice = "Copied the field from {stage}. Press u to undo."
 }
 

@@ -28,6 +28,11 @@ pub fn Entry.against(self, batter: NameKey) -> Matchup {
   Matchup { batter, bowler: @bowler, stage: @stage }
 }
 
+// With no batter, the change is to the usual field.
+pub fn Entry.change_for(self, batter: NameKey?) -> Change {
+  if batter is some(key) { :set_own_field(key, self) } else { :set_field(self) }
+}
+
 // Setting something for a bowler or a stage that isn't in the book adds them. So a change can be
 // made to any book, and making it twice does no harm.
 pub type Change =

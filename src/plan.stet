@@ -6,7 +6,7 @@ import ./book { Book, Change, Entry, Matchup, Name }
 import ./field { Field, Player }
 import ./restrictions { Limit, Restrictions, Zone, umpire_accepts }
 import ./shots { NameKey, Sheet }
-import ./suggestion
+import ./suggestion { Obstacle }
 
 // The book's two lists of names.
 pub table Index | title: Str {
@@ -63,7 +63,11 @@ pub fn Plan.scope(self) -> Scope { @board.batting.scope }
 pub fn Plan.owner(self) -> NameKey? { @scope().owner(@board.batting.sheet) }
 pub fn Plan.has_own_field(self) -> Bool { @book.own_field(@owner(), @bowler, @stage) is not none }
 
-// Every change that the captain makes to the book or the page comes through here.
+// Returns the field that this batter gets from this bowler at a stage.
+pub fn Plan.field_at(self, stage: Name) -> Field { @book.field_against(@owner(), @bowler, stage) }
+
+// Every change that the captain makes to the book or the page comes through here, except to a field
+// that's not on the board.
 fn Plan.turn_to(edit self, bowler: Name, stage: Name, change: Change? = none) {
   var changed = @book
   if change is some(made) {
@@ -90,13 +94,7 @@ fn Plan.put_field(edit self, owner: NameKey?, bowler: Name, stage: Name, setting
   claim @book.keeps_all_but(old @book, owner, bowler, stage)
 
   entry = Entry { bowler, stage, field: setting, restrictions: @board.restrictions }
-  change: Change = if owner is some(batter) {
-    :set_own_field(batter, entry)
-  } else {
-    :set_field(entry)
-  }
-
-  @turn_to(bowler, stage, change)
+  @turn_to(bowler, stage, entry.change_for(owner))
 }
 
 fn Plan.follow_usual_field(edit self, batter: NameKey) {
@@ -106,13 +104,13 @@ fn Plan.follow_usual_field(edit self, batter: NameKey) {
   @turn_to(@bowler, @stage, :drop_own_field(Matchup { batter, bowler: @bowler, stage: @stage }))
 }
 
-fn Plan.remember_field(edit self) {
+fn Plan.remember_field(edit self, stage: Name) {
   @history.push(Replaced {
     owner: @owner(),
     bowler: @bowler,
-    stage: @stage,
-    field: @board.field,
-    was_own: @has_own_field(),
+    stage,
+    field: @field_at(stage),
+    was_own: @book.own_field(@owner(), @bowler, stage) is not none,
   })
 }
 
@@ -145,8 +143,19 @@ pub fn Plan.set_field(edit self, setting: Field) {
     @book.own_field(@owner(), @bowler, @stage) == setting
   }
 
-  @remember_field()
+  @remember_field(@stage)
   @put_field(@owner(), @bowler, @stage, setting)
+}
+
+// Does what `set_field` would do at another stage, without judging the shots again.
+fn Plan.set_field_at(edit self, stage: Name, setting: Field) {
+  require stage != @stage
+
+  @remember_field(stage)
+  entry = Entry { bowler: @bowler, stage, field: setting, restrictions: @book.stages[stage] }
+  change = entry.change_for(@owner())
+  @book.apply(change)
+  @unsaved.push(change)
 }
 
 // Returns false if the chosen batter has no field of their own here.
@@ -157,7 +166,7 @@ pub fn Plan.drop_own_field(edit self) -> Bool {
 
   batter = @owner() else return false
   if not @has_own_field() { return false }
-  @remember_field()
+  @remember_field(@stage)
   @follow_usual_field(batter)
   true
 }
@@ -266,6 +275,24 @@ pub fn Plan.accept_suggestion(edit self) {
   }
 
   if @board.suggestion is some(move) { @set_field(move.field) }
+}
+
+// Makes the suggested move in every stage that it can. Returns the others, in the book's order.
+pub fn Plan.accept_in_every_stage(edit self) -> Map<Name, Obstacle> {
+  var left = Map<Name, Obstacle>()
+  move = @board.suggestion else return left
+  for stage, rules in copy @book.stages {
+    if stage == @stage { continue }
+    setting = move.made_in(@field_at(stage), rules) catch obstacle {
+      left[stage] = obstacle
+      continue
+    }
+
+    @set_field_at(stage, setting)
+  }
+
+  @accept_suggestion()
+  left
 }
 
 pub fn Plan.names(self, index: Index) -> List<Name> {

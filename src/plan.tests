@@ -1,6 +1,7 @@
 import random
 import ./ground { Spot }
 import ./sheets { one_batter, side }
+import ./shots { Shot }
 
 fn new_plan() -> Plan { Plan.new(Book.starter(), one_batter([])) }
 
@@ -115,6 +116,26 @@ fn Model.drop_own_field(edit self) -> Bool {
   true
 }
 
+// Goes to each stage in turn, and makes the move there by hand if it can be made.
+fn Model.move_in_every_stage(edit self, player: Player, spot: Spot) -> Map<Name, Obstacle> {
+  var left = Map<Name, Obstacle>()
+  on_screen = copy @stage
+  for stage in copy @stages {
+    @stage = stage
+    before = @field_for(@batter, @bowler, stage)
+    if before.spots.find(spot) is some(occupant) {
+      left[stage] = if occupant == player { :already_there } else { :spot_taken }
+      continue
+    }
+
+    after = before.moved(player, spot) else panic("the spot is free")
+    if @rules[stage].allow(after) { @put(after) } else { left[stage] = :not_allowed }
+  }
+
+  @stage = on_screen
+  left
+}
+
 fn Model.undo(edit self) -> Bool {
   last = @last_logged(@batter, @bowler, @stage) else return false
   if not @log[last].can_undo { return false }
@@ -204,6 +225,16 @@ fn take_random_step(edit rng: random.Rng, edit plan: Plan, edit model: Model) {
   }
 }
 
+// Returns why stages were left. The fielder varies, so that one may find another on the spot.
+fn move_in_every_stage(edit rng: random.Rng, edit plan: Plan, edit model: Model) -> List<Obstacle> {
+  plan.suggest(rng.below(9))
+  move = copy plan.board.suggestion else return []
+  left = plan.accept_in_every_stage()
+  expect left == model.move_in_every_stage(move.player, move.spot())
+  expect plan.board.field == move.field and plan.board.suggestion is none
+  left.values()
+}
+
 fn check_against_model(current: Book, model: Model) {
   expect current.bowlers.keys() == model.bowlers and current.stages.keys() == model.stages
   for stage in model.stages {
@@ -237,4 +268,42 @@ test "the book, and the changes that are left to save, agree with a plain log" {
 
   reopened = Plan.new(plan.book, one_batter([]))
   expect reopened.bowler == model.bowlers[0] and reopened.stage == model.stages[0]
+}
+
+test "a move in every stage, and undoing it, agree with making it by hand in each" {
+  set_time_limit(120s)
+  cut = Shot { direction: 110.0, distance: 70.0, height: 0.0 }
+  sheet = if each(true, false) { one_batter([cut]) } else { side() }
+  var obstacles = Set<Obstacle>()
+  for seed in 0..20 {
+    var rng = random.new(seed), model = Model {}, saved = Book.starter()
+    var plan = Plan.new(Book.starter(), sheet)
+    for _ in 0..100 {
+      if rng.below(5) == 0 {
+        obstacles.extend(move_in_every_stage(edit rng, edit plan, edit model))
+      } else {
+        take_random_step(edit rng, edit plan, edit model)
+      }
+
+      expect plan.bowler == model.bowler and plan.stage == model.stage
+      expect plan.has_own_field() == model.has_own_field()
+      check_against_model(plan.book, model)
+    }
+
+    for change in plan.unsaved { saved.apply(change) }
+    expect saved == plan.book
+  }
+
+  expect obstacles == Set.of(Obstacle.all)
+}
+
+test "a move in every stage saves each with its own restrictions, in case the stage has gone" {
+  var plan = Plan.new(Book.starter(), side()), saved = Book.starter()
+  plan.choose_batter(each(none, "singh"))
+  plan.suggest(none)
+  expect plan.accept_in_every_stage().is_empty()
+
+  saved.apply(:remove_stage("Final overs"))
+  for change in plan.unsaved { saved.apply(change) }
+  expect saved == plan.book
 }
