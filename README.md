@@ -17,6 +17,7 @@ run at once, and share the fields and the restrictions.
 | `1`-`9`, `w`, Tab | Picks a fielder, the wicketkeeper or the next player |
 | Arrows, or `hjkl` | Moves them 3 m, or 1 m with Shift |
 | `s`, `S` | Suggests the best move for any fielder, or for this one. Enter makes it |
+| `e` | Makes the suggested move in every stage, for this batter and bowler |
 | `u` | Undoes the last change that was made for this batter, bowler and stage |
 | `a` | Chooses a batter, or All batters |
 | `x` | Drops this batter's own field, so that they get the usual one |
@@ -64,6 +65,18 @@ alone. The heading over the players says which of the two you're looking at.
 Batters of one name are the same batter, in any sheet, so a Singh from another club gets this Singh's
 own fields. To keep clubs apart, give each its own file with `--fields`. That file has its own usual
 fields, bowlers and stages too.
+
+## One move in every stage
+
+While a suggestion is showing, `e` sends that fielder to the suggested spot in every stage, whatever
+it saves or costs in the others. Each stage changes as if you'd made the move there, so it becomes a
+chosen batter's own field, and `u` undoes it in one stage at a time.
+
+A stage is left as it is, and the foot of the screen says why, in three cases:
+
+- **already there:** the fielder is on that spot.
+- **spot taken:** a team-mate is.
+- **not allowed:** the field wouldn't be within that stage's restrictions after the move.
 
 ## How a shot is judged
 

@@ -1,13 +1,18 @@
 // The state of the interface, and what the captain can do to it. It uses no ports.
+import unicode
 import ./book { Book, Name }
 import ./field { Heading, Player, Stride }
 import ./plan { Index, Plan }
 import ./shots { Sheet }
 import ./standings { Standing }
+import ./suggestion { Obstacle }
 
 pub const all_batters = "All batters"
 const no_batter_chosen = "Choose a batter first, with a."
 const no_batter_column = "This sheet has no batter column, so it's all one batter."
+
+// A notice has one line, of a screen that may be no wider than this.
+const notice_width = 80
 
 pub type Dialog =
   | restrictions(row: Size)
@@ -113,6 +118,32 @@ pub fn App.accept_suggestion(edit self) {
   move = @plan.board.suggestion else return
   @selected = move.player
   @plan.accept_suggestion()
+}
+
+pub fn App.accept_in_every_stage(edit self) {
+  move = @plan.board.suggestion else {
+    @notice = "There's no suggested move to make. Press s first."
+    return
+  }
+
+  @selected = move.player
+  left = @plan.accept_in_every_stage()
+  @notice = moved_text(@selected, @plan.book.stages.size, left)
+}
+
+// The stages that were left are named if there's room, and otherwise counted.
+fn moved_text(player: Player, stages: Size, left: Map<Name, Obstacle>) -> Text {
+  out_of = stages.with_noun("stage", "stages")
+  moved = "Moved {field.mark(player)} in {stages - left.size} of {out_of}."
+  named = moved + left.map((stage, obstacle) => " {stage}: {obstacle.reason}.").join("")
+  if unicode.display_width(named) <= notice_width { return named }
+
+  counts = Obstacle.all.filter_map(obstacle => {
+    count = left.count((_, found) => found == obstacle)
+    if count > 0 { "{count} {obstacle.reason}" } else { none }
+  })
+
+  "{moved} {counts.join(", ")}."
 }
 
 pub fn App.list_batters(edit self) {

@@ -6,7 +6,7 @@ const lines: List<(Text, Text)> = [
   ("1-9 w Tab", "pick a fielder, the wicketkeeper or the next player"),
   ("←↓↑→ hjkl", "move them 3 m, or 1 m with Shift"),
   ("s S", "suggest the best move for any fielder, or for this one"),
-  ("Enter Esc", "make the suggested move, or leave it"),
+  ("Enter e Esc", "make that move here, make it in every stage, or leave it"),
   ("u", "undo the last change for this batter, bowler and stage"),
   ("a", "choose a batter, or All batters to change the usual field"),
   ("x", "drop the own field that a change for one batter makes"),

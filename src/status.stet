@@ -11,7 +11,7 @@ import ./restrictions { Zone }
 import ./side_panel
 import ./suggestion { Suggestion }
 
-const suggestion_keys = "Enter make the move  Esc leave it"
+const suggestion_keys = "Enter make the move  e make it in every stage  Esc leave it"
 
 pub fn show(state: App) {
   if not state.notice.is_empty() {

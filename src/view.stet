@@ -116,5 +116,6 @@ fn handle_suggestions(edit state: App) {
   if ui.is_pressed(:char('s')) { state.suggest(none) }
   if ui.is_pressed(:char('S')) { state.suggest(state.selected) }
   if ui.is_pressed(:enter) { state.accept_suggestion() }
+  if ui.is_pressed(:char('e')) { state.accept_in_every_stage() }
   if ui.is_pressed(:escape) { state.plan.drop_suggestion() }
 }

@@ -539,3 +539,142 @@ test "the help has the keys for a side, and no line of it is cut short" {
   expect ["│ a ", "│ x ", "│ o ", "usual field", "own field"].all(text => screen.contains(text))
   expect not screen.contains("…")
 }
+
+// The keys that choose each stage of a new book.
+const powerplay = "t\x1b[H\r"
+const middle_overs = "t\x1b[H{down}\r"
+const final_overs = "t\x1b[F\r"
+
+// Returns the line at the foot of the screen that says what happened.
+fn notice_on(screen: Str) -> Text { screen.lines()[22].trim() }
+
+fn side_field(keys: Str) -> field.Field {
+  after_typing(keys, App.new("side", Book.starter(), side())).0.plan.board.field
+}
+
+const singh_everywhere = "{choose_singh}se"
+const sweep = Shot { direction: 250.0, distance: 70.0, height: 0.0 }
+const slog = Shot { direction: 300.0, distance: 56.0, height: 8.0 }
+
+test "e makes a suggested move in every stage, for the chosen batter alone" {
+  expect notice_on(side_screen(singh_everywhere)) == "Moved 3 in 3 of 3 stages."
+  expect shows(singh_everywhere, ["bowling, Powerplay"])
+  expect side_screen("{singh_everywhere}3") == side_screen(singhs_move)
+
+  there = "{singh_everywhere}{each(powerplay, middle_overs, final_overs)}"
+  expect shows(there, [own, "3 backward point", "concedes 6"])
+  expect shows("{there}{choose_okafor}", [usual, "3 point"])
+  expect shows("{there}{choose_all}", [usual, "concedes 13"])
+}
+
+test "e moves the fielder from wherever they stand, in earlier stages too, and nobody else" {
+  moved = "{choose_singh}{final_overs}3j9j{middle_overs}se"
+  expect shows(moved, ["Moved 3 in 3 of 3 stages.", "bowling, Middle overs"])
+
+  stage = each(powerplay, middle_overs, final_overs)
+  nine = if stage == final_overs { nine_moved } else { nine_at_first }
+  expect shows("{moved}{stage}", ["3 backward point       23", nine])
+  expect side_field("{moved}{stage}").spots[2] == side_field(moved).spots[2]
+}
+
+test "e leaves a stage where the fielder is on the spot already, with nothing more to undo" {
+  moved = "{singhs_move}{middle_overs}se"
+  expect notice_on(side_screen(moved)) == "Moved 3 in 2 of 3 stages. Powerplay: already there."
+  expect shows("{moved}{powerplay}u", [usual, "3 point"])
+  expect shows("{moved}{powerplay}uu", [usual, "nothing to undo"])
+}
+
+test "e makes no own field in a stage where the usual one has the fielder on the spot" {
+  moved = "s\r{choose_singh}{middle_overs}se"
+  expect shows(moved, ["Moved 3 in 2 of 3 stages."])
+  expect shows("{moved}{powerplay}u", [usual, "3 backward point", "nothing to undo"])
+}
+
+test "u takes back e in one stage at a time" {
+  undone = "{singh_everywhere}u"
+  expect shows(undone, [usual, "concedes 10"])
+  expect shows("{undone}{middle_overs}", [own, "concedes 6"])
+  expect shows("{undone}{middle_overs}u", [usual, "concedes 10"])
+  expect shows("{undone}{middle_overs}u{final_overs}", [own, "concedes 6"])
+}
+
+test "under All batters, e changes this bowler's usual fields, and no own field" {
+  moved = "bnPatel\r{choose_singh}{final_overs}9j{choose_all}{powerplay}se"
+  expect shows(moved, ["Moved 3 in 3 of 3 stages."])
+
+  stage = each(powerplay, middle_overs, final_overs)
+  expect shows("{moved}{stage}", ["concedes 9"])
+  expect shows("{moved}{stage}b{up}\r", ["Anyone bowling", "concedes 13"])
+  if stage == final_overs {
+    expect shows("{moved}{stage}{choose_singh}", [own, "3 point", "concedes 10"])
+  } else {
+    expect shows("{moved}{stage}{choose_singh}", [usual, "concedes 6"])
+  }
+}
+
+test "with no suggestion showing, e only says to press s" {
+  keys = each("e", "s{escape}e", "s{middle_overs}e")
+  expect shows(keys, ["Press s first."]) and shows("{keys}u", ["nothing to undo"])
+  expect state_after(keys).plan.unsaved.is_empty()
+}
+
+test "e makes the move that S suggested, in the usual fields of a sheet with no batter column" {
+  expect screen_for([sweep], "8S").contains("Move 8 to backward square leg")
+  expect screen_for([sweep], "8S").contains("saves 4 more runs")
+  expect notice_on(screen_for([sweep], "8Se")) == "Moved 8 in 3 of 3 stages."
+
+  screen = screen_for([sweep], "8Se{each(powerplay, middle_overs, final_overs)}")
+  expect screen.contains(usual) and screen.contains("Saves 4 of 4 runs")
+}
+
+test "e moves the suggested fielder, even if another has been picked since" {
+  expect side_screen("{choose_singh}s7e") == side_screen(singh_everywhere)
+}
+
+test "e makes the move even in a stage where it costs runs" {
+  played = [sweep, slog, slog]
+  ready = "{final_overs}8S\r"
+  expect screen_for(played, ready).contains("Saves 8 of 12 runs")
+  expect screen_for(played, "{ready}{powerplay}8Se{final_overs}").contains("Saves 4 of 12 runs")
+}
+
+test "e leaves a stage whose restrictions the move would break" {
+  moved = "{middle_overs}7Se"
+  expect notice_on(screen_for([slog], moved)) == "Moved 7 in 2 of 3 stages. Powerplay: not allowed."
+  expect screen_for([slog], "{moved}{powerplay}u") == screen_for([slog], "7u")
+  expect screen_for([slog], "{moved}{final_overs}").contains("Saves 4 of 4 runs")
+}
+
+test "e leaves a stage where a team-mate is on the spot" {
+  var state = after_typing("8S", App.new("okafor", Book.starter(), one_batter([sweep]))).0
+  move = copy state.plan.board.suggestion else panic("there's a move")
+  taken = field.Field.standard().moved(6, move.spot()) else panic("the spot is free")
+  state.plan.choose(:stage, "Final overs")
+  state.plan.set_field(taken)
+
+  (after, screen) = after_typing("{powerplay}8Se", state)
+  expect notice_on(screen) == "Moved 8 in 2 of 3 stages. Final overs: spot taken."
+  expect after.plan.field_at("Final overs") == taken
+}
+
+test "the stages that e left are counted if their names don't fit" {
+  both = "{singhs_move}{final_overs}r0\r"
+  expect notice_on(side_screen("{both}{middle_overs}se"))
+    == "Moved 3 in 1 of 3 stages. Powerplay: already there. Final overs: not allowed."
+  expect notice_on(side_screen("{both}tnSuper over\r{middle_overs}se"))
+    == "Moved 3 in 1 of 4 stages. 1 already there, 2 not allowed."
+}
+
+test "e works in a match of one stage" {
+  expect notice_on(side_screen("tdydy{escape}se")) == "Moved 3 in 1 of 1 stage."
+}
+
+test "e does nothing behind a dialog" {
+  expect state_after("s{each("t", "bn", "r", "v", "?")}e").plan.unsaved.is_empty()
+}
+
+test "e is shown beside Enter, under a suggestion and in the help" {
+  expect screen_after("s").contains("Enter make the move  e make it in every stage  Esc leave it")
+  expect dialog_rows(screen_after("?"))
+    .has("Enter e Esc make that move here, make it in every stage, or leave it")
+}
