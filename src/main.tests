@@ -253,6 +253,7 @@ const commands: List<Text> = [
   "4j",
   "u",
   "c",
+  "se",
   "r1\r",
   "r3",
   "r\x1b[B4\r",
@@ -449,4 +450,45 @@ test "names that differ only in an accent stay apart in a sheet that isn't UTF-8
   Stdin.after(1s, "a")
   Stdin.after(2s, "\rq")
   expect main() == 0 and Stdout.out.contains("Müller") and Stdout.out.contains("Möller")
+}
+
+test "a move in every stage comes back in the next run" {
+  run_as_written()
+  run_on_sheet(sheets.side_csv, "{choose_singh}se")
+
+  stage = each("t\r", "t\x1b[B\r", "t\x1b[F\r")
+  singh = reopened(side(), "{stage}{choose_singh}")
+  expect singh.has_own_field() and singh.board.report.conceded == 6
+  expect reopened(side(), "{stage}{choose_okafor}").board.field == Field.standard()
+  expect reopened(side(), stage).board.report.conceded == 13
+}
+
+test "e keeps to another window's restrictions and fields in the other stages" {
+  var windows = two_windows(side())
+  windows[1].press("t\x1b[B\r9jt\x1b[F\rr0\r")
+  wait_half_a_second(edit windows)
+  windows[0].press("se")
+  wait_half_a_second(edit windows)
+
+  saved = book_file.load("fields.json")
+  moved = saved.field_for("Anyone", "Powerplay").spots[2]
+  expect windows[1].app.plan.book == saved and moved != Field.standard().spots[2]
+  expect saved.field_for("Anyone", "Middle overs")
+    == Field.standard().stepped(8, :ahead, 3)?.moved(2, moved)
+  expect saved.saved_field("Anyone", "Final overs") is none
+}
+
+test "two windows that press e at once, for different batters, keep both moves in every stage" {
+  var windows = two_windows(side())
+  windows[0].press("{choose_singh}se")
+  windows[1].press("8Se")
+  made = windows.map(window => window.app.plan.board.field)
+  wait_half_a_second(edit windows)
+
+  saved = book_file.load("fields.json")
+  expect windows.all(window => window.app.plan.book == saved)
+  for stage in saved.stages.keys() {
+    expect saved.own_field("singh", "Anyone", stage) == made[0]
+    expect saved.saved_field("Anyone", stage) == made[1]
+  }
 }

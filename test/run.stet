@@ -72,6 +72,8 @@ fn main() {
     ("v", "Outcome"),
     ("vb", "Bowlers"),
     ("\rm", "right-handed"),
+    ("s", "+ Move"),
+    ("e", "in 3 of 3 stages."),
   ])
 
   // The second sheet has a new batter on every line.
@@ -81,6 +83,8 @@ fn main() {
     play([
       ("", "All batters, 50,000 shots"),
       ("bnPatel\ro", "25,000 of 50,000 shots"),
+      ("s", "+ Move"),
+      ("e", "in 3 of 3 stages."),
       ("a", "Concedes"),
       ("\x1b[B\r", "Batter 0, left-handed"),
       ("9j", "own field"),
