@@ -115,6 +115,12 @@ They end at the figures and the book in memory, short of the screen and the file
   much is shorter. With `S`, it moves the chosen fielder, and is the best of their moves.
 - A move is suggested just when an allowed one saves more runs, or puts right a field that breaks
   its restrictions.
+- In the stage on the screen, `e` gives the suggested field, just as Enter does. In each other stage,
+  it puts the fielder on the suggested spot if that's a move to a free spot which leaves the field
+  within that stage's restrictions, and otherwise leaves the stage as it is.
+- `e` moves nobody but the suggested fielder, and changes no other bowler's field and no restrictions.
+  With one of a side chosen, it changes only their own fields, and otherwise only the usual ones.
+  With no suggestion, it changes nothing.
 - Mirroring changes the chosen batter's hand and nobody else's, and keeps the positions and the
   restrictions. Each shot takes the same path over the ground, and is worth the same. Mirroring twice
   brings back the same figures and gaps.
@@ -140,6 +146,8 @@ They end at the figures and the book in memory, short of the screen and the file
 - A mirrored field does as well against a left-hander who plays the same strokes.
 - Adding, choosing and deleting bowlers and stages, and what undo brings back. They're compared with
   a plain log.
+- Undoing `e` in one stage at a time, and the reason that it gives for leaving a stage. They're
+  compared with making the move by hand in each.
 - Each row of the list of batters. It's compared with choosing that batter.
 - Saved fields come back as they were, after a crash, and when several copies of the program save at
   once. A file from before there were own fields opens as usual ones.

@@ -6,7 +6,7 @@ import ./book { Book, Change, Entry, Matchup, Name }
 import ./field { Field, Player }
 import ./restrictions { Limit, Restrictions, Zone, umpire_accepts }
 import ./shots { NameKey, Sheet }
-import ./suggestion { Obstacle }
+import ./suggestion { Obstacle, Suggestion }
 
 // The book's two lists of names.
 pub table Index | title: Str {
@@ -133,6 +133,16 @@ spec fn Plan.spares_other_batters(self, before: Plan) -> Bool {
   }
 }
 
+// This is what a change at that stage goes to: the chosen batter's own field, or else the usual
+// one.
+spec fn Plan.stored_field(self, stage: Name) -> Field? {
+  if @owner() is none {
+    @book.saved_field(@bowler, stage)
+  } else {
+    @book.own_field(@owner(), @bowler, stage)
+  }
+}
+
 // With a batter chosen from a side, this sets their own field. Otherwise it sets the usual one.
 pub fn Plan.set_field(edit self, setting: Field) {
   claim @changed_only_here(old self) and @spares_other_batters(old self)
@@ -150,6 +160,9 @@ pub fn Plan.set_field(edit self, setting: Field) {
 // Does what `set_field` would do at another stage, without judging the shots again.
 fn Plan.set_field_at(edit self, stage: Name, setting: Field) {
   require stage != @stage
+  claim @bowler == old @bowler and @stage == old @stage and identical(@board, old @board)
+  claim @book.keeps_all_but(old @book, @owner(), @bowler, stage)
+  claim @stored_field(stage) == setting
 
   @remember_field(stage)
   entry = Entry { bowler: @bowler, stage, field: setting, restrictions: @book.stages[stage] }
@@ -267,6 +280,7 @@ pub fn Plan.accept_suggestion(edit self) {
   }
 
   claim @changed_only_here(old self) and @spares_other_batters(old self)
+  claim if old @board.suggestion is some(move) { @stored_field(@stage) == move.field }
 
   // The total goes up by what was promised.
   claim if old @board.suggestion is some(move) {
@@ -277,11 +291,81 @@ pub fn Plan.accept_suggestion(edit self) {
   if @board.suggestion is some(move) { @set_field(move.field) }
 }
 
+// Since `before`, it's still open at the same place, and just the fields for this batter and bowler
+// have changed.
+spec fn Plan.changed_only_stages(self, before: Plan) -> Bool {
+  keeps_usual = every bowler: Name, stage: Name {
+    (before.owner() is none and bowler == before.bowler)
+      or @book.saved_field(bowler, stage) == before.book.saved_field(bowler, stage)
+  }
+
+  keeps_own = every other: Matchup {
+    (before.owner() == other.batter and other.bowler == before.bowler)
+      or @book.own_fields.get(other) == before.book.own_fields.get(other)
+  }
+
+  keeps_restrictions = every name, rules in before.book.stages { @book.stages.get(name) == rules }
+  @bowler == before.bowler
+    and @stage == before.stage
+    and identical(@board.batting, before.board.batting)
+    and keeps_usual
+    and keeps_own
+    and keeps_restrictions
+}
+
+// Since `before`, the move has been made at this stage, unless it couldn't be and the stage was
+// left.
+spec fn Plan.has_made(self, before: Plan, move: Suggestion, stage: Name, is_left: Bool) -> Bool {
+  rules = before.book.stages.get(stage) else return false
+  if is_left {
+    suggestion.cannot_be_made(move, before.field_at(stage), rules)
+      and @stored_field(stage) == before.stored_field(stage)
+  } else {
+    @stored_field(stage) is some(after)
+      and suggestion.is_made(move, before.field_at(stage), after, rules)
+  }
+}
+
 // Makes the suggested move in every stage that it can. Returns the others, in the book's order.
 pub fn Plan.accept_in_every_stage(edit self) -> Map<Name, Obstacle> {
+  claim @changed_only_stages(old self) and @spares_other_batters(old self)
+  claim if old @board.suggestion is some(move) {
+    @board.field == move.field
+      and every stage, _ in old @book.stages { @has_made(old self, move, stage, result.has(stage)) }
+  } else {
+    identical(self, old self)
+  }
+
+  // Whoever bats, whoever bowls and whenever, nobody else has moved, and nor has anyone at all for
+  // another bowler.
+  claim if old @board.suggestion is some(move) {
+    every batter: NameKey?, bowler: Name, stage: Name {
+      every player in 0..11 {
+        (player == move.player and bowler == @bowler)
+          or @book.field_against(batter, bowler, stage).spots[player]
+            == (old @book).field_against(batter, bowler, stage).spots[player]
+      }
+    }
+  }
+
+  // The umpire has no new cause to object, at any stage.
+  claim every stage, rules in old @book.stages {
+    @field_at(stage) == (old self).field_at(stage) or umpire_accepts(rules, @field_at(stage))
+  }
+
   var left = Map<Name, Obstacle>()
   move = @board.suggestion else return left
-  for stage, rules in copy @book.stages {
+  stages = copy @book.stages
+  for stage, rules in stages {
+    invariant @changed_only_stages(old self) and identical(@board, old @board)
+    invariant every other: Name {
+      if other != @stage and (old @book.stages).has(other) and not _rest.has(other) {
+        @has_made(old self, move, other, left.has(other))
+      } else {
+        @stored_field(other) == (old self).stored_field(other) and not left.has(other)
+      }
+    }
+
     if stage == @stage { continue }
     setting = move.made_in(@field_at(stage), rules) catch obstacle {
       left[stage] = obstacle

@@ -22,6 +22,13 @@ pub table Obstacle | reason: Str {
 
 // Returns `setting` with the same fielder on the suggested spot, whatever that saves or costs.
 pub fn Suggestion.made_in(self, setting: Field, rules: Restrictions) -> Field {
+  require @player < field.fielder_count
+  claim if succeeds {
+    is_made(self, setting, result, rules)
+  } else {
+    cannot_be_made(self, setting, rules)
+  }
+
   if setting.spots[@player] == @spot() { fail Obstacle.already_there }
   after = setting.moved(@player, @spot()) else fail Obstacle.spot_taken
   if not rules.allow(after) { fail Obstacle.not_allowed }
@@ -37,6 +44,16 @@ spec fn is_allowed(mover: Player, before: Field, after: Field, rules: Restrictio
   umpire_accepts(rules, after) and mover < 9 and every player in 0..11 {
     (after.spots[player] != before.spots[player]) == (player == mover)
   }
+}
+
+// The fielder has gone to the suggested spot, nobody else has moved, and the umpire is content.
+pub spec fn is_made(move: Suggestion, before: Field, after: Field, rules: Restrictions) -> Bool {
+  is_allowed(move.player, before, after, rules)
+    and after.spots[move.player] == move.field.spots[move.player]
+}
+
+pub spec fn cannot_be_made(move: Suggestion, before: Field, rules: Restrictions) -> Bool {
+  every after: Field { not is_made(move, before, after, rules) }
 }
 
 // This compares the answer with every field that there could be, and not just with those that the
