@@ -90,34 +90,37 @@ the circle saves all but a single.
 
 ## What's proved
 
-The proofs are about calls that return, so they don't rule out a crash. They start from each shot's
-flight: the places where it could be fielded, how far a player can run by then, and what it's worth.
-They end at the figures and the book in memory, short of the screen and the file.
+The proofs take each shot's flight as given: where it could be fielded, how far a player can run by
+then, what it's worth, and which side is the batter's off side. They cover the figures, fields and
+restrictions that one window holds in memory. They don't cover the screen, the saved file or what
+another window does, and they don't rule out a crash.
 
 - A field has eleven players, all on the ground, and no two on one spot. No fielder is on the pitch,
   and the bowler and the wicketkeeper are in their own places.
-- Each shot is credited to at most one player: the nearest, and then the lowest number, at the first
-  place where anyone is in time. It gets away only if nobody is.
+- Each shot is credited to at most one player. It's fielded at the first place that anyone can reach
+  in time, by the nearest player, or the lowest number in a tie. It gets away only if nobody can
+  reach it.
 - It's a catch just if the ball hasn't bounced there. A catch or a stop inside the circle saves all
   the shot's runs, and any other stop saves all but a single.
 - A player's stops, catches and runs are those of the shots credited to them. The runs saved and the
   runs conceded add up to what the shots are worth.
 - The shots being judged are all those of the chosen batter, or of the side, and no others. With `o`,
   they're just those of them that are off the chosen bowler.
-- The figures and the gaps are always those for these shots, and for the present field and hands. The
-  field is the batter's own for this bowler and stage if there is one, and otherwise the usual one.
-- Under one field, the runs saved and conceded for All batters are the sums of each batter's. The
-  figures in the list at `a` are only tested.
+- The figures and the gaps are never out of date after a change of shots, field or hand. The field is
+  the batter's own for this bowler and stage if there is one, and otherwise the usual one.
+- The runs saved and conceded for All batters are the sums of each batter's against the usual field.
+  So they needn't match the sums once a batter has their own.
 - A suggestion moves just one of the nine fielders, and leaves the field within all the restrictions
   that were entered for the stage. That's still so when you accept it, and the total then changes by
   just what it promised.
-- No allowed move saves more of the shots being judged than the suggestion, and none that saves as
-  much is shorter. With `S`, it moves the chosen fielder, and is the best of their moves.
-- A move is suggested just when an allowed one saves more runs, or puts right a field that breaks
-  its restrictions.
+- No other such move saves more runs from the shots being judged, and none that saves as many is
+  shorter. With `S`, it's the best move for the chosen fielder. Moving the wicketkeeper is never
+  considered, even if that would save more.
+- A move is suggested whenever one would save more runs or put right a field that breaks its
+  restrictions, and at no other time.
 - In the stage on the screen, `e` gives the suggested field, just as Enter does. In each other stage,
-  it puts the fielder on the suggested spot if that's a move to a free spot which leaves the field
-  within that stage's restrictions, and otherwise leaves the stage as it is.
+  it puts the fielder on the suggested spot if that spot is free and the field would then be within
+  that stage's restrictions. Otherwise it leaves the stage as it is.
 - `e` moves nobody but the suggested fielder, and changes no other bowler's field and no restrictions.
   With one of a side chosen, it changes only their own fields, and otherwise only the usual ones.
   With no suggestion, it changes nothing.
@@ -127,8 +130,7 @@ They end at the figures and the book in memory, short of the screen and the file
 - Setting a field, dropping it or undoing a change touches just the field for that batter (or the
   usual one), bowler and stage, and no stage's restrictions. So with one of a side chosen, every other
   batter gets the fields that they got before, and the usual ones stay as they were.
-- Entering a limit changes no field, and no other limit of any stage. Writing fields and limits to the
-  file is only tested.
+- Entering a limit changes no field, and no other limit of any stage.
 
 ## What's checked as it runs
 
@@ -151,7 +153,7 @@ They end at the figures and the book in memory, short of the screen and the file
 - Each row of the list of batters. It's compared with choosing that batter.
 - Saved fields come back as they were, after a crash, and when several copies of the program save at
   once. A file from before there were own fields opens as usual ones.
-- A running copy takes up the fields and the restrictions that another saves. Until it has, the
-  proofs above are about the restrictions on its own screen.
+- A window takes up the fields and the restrictions that another saves. If both change one field, or
+  one stage's restrictions, before seeing each other's change, the one saved first is lost.
 - Reading the sheet, including which names are the same and each batter's hand.
 - The screen and the keys, including which field `c` copies.
