@@ -49,3 +49,47 @@ These are all as README.md or NOTES.md has them, but each could hurt a user.
   past a short leg who is on its line, 6 m from the bat, because of the half second to react.
 - **`e` skips a stage where the move would break the restrictions.** That's still the open question
   in NOTES.md. The foot of the screen does say so.
+
+## 2027-01-09, a second review, at b9180d7
+
+I found no new bug. The code hasn't changed since the review above, and its bug is still there.
+
+### What I tried
+I looked where that review didn't, all in the built program, on a terminal.
+
+- 60 random fields, from huddles to the rope, over sheets of both hands, for All batters, one batter
+  and after `m`. On all 180 screens, each player's figures and the gaps' shots and runs agreed with a
+  separate model, and every player and gap was drawn once.
+- Saving while the lock was held, on a slow, full or failing disk, over a crash's leftover file,
+  through a dangling link, and with the folder missing, renamed or removed. Each time the fields were
+  saved, or else printed with exit code 1.
+- The dialogs: Enter and Esc over a suggestion, Ctrl-C in a half-typed name, pasted names that were
+  very long or had control characters, 30 batters, and `e` over 22 stages.
+- The short, joined and repeated forms of the options, a file name that isn't UTF-8, and the line
+  numbers in refusals after blank lines and cells of several lines.
+- 50,000 shots at 250 by 70. The slowest sheet had them all in one gap, where `s` took 1.2 s and a
+  step 0.2 s.
+
+### For the owner to decide
+None of these is a bug, but each could hurt a user.
+
+- **`s` can give up catches for nothing, and doesn't say so.** Take `155,14,1.5` three times and
+  `125,80,0`. First slip catches the three edges. `s` moves him to gully to save 4 more runs, and then
+  nobody catches any. Moving 3 to backward point saves the same 4 and keeps all three catches, but a
+  tie goes to the shorter move.
+- **An own field that's set after `m` comes back on the wrong side.** With the columns
+  `batter,direction,distance,height` and the line `Singh,250,70,0`, choose Singh and press `m`, `s`
+  and Enter: he concedes 0. After a restart he still has that field, but is right-handed again and
+  concedes 4, until `m` is pressed.
+- **Adding a bowler with a batter chosen gives everyone that batter's own field.** With the ticket's
+  sheet, choose Singh, move 3 down 12 m, and add Patel. Okafor now concedes 5 off Patel's usual field,
+  where he conceded 3 off Anyone's. The dialog says only "with a copy of this field".
+- **Names that look alike can be different people, in UTF-8 too.** `O’Brien` and `O'Brien` are two
+  batters, and the one whose hand isn't given is taken as right-handed. So are `Da Silva` with a space
+  and with a no-break space, and the Turkish `Işık` and `IŞIK`. If a bowler's apostrophe is written
+  both ways, `o` judges only some of their shots.
+- **Esc doesn't cancel a restriction.** `r`, `5`, Esc leaves the Powerplay allowing 5 outside the
+  circle. That's saved, `u` doesn't take it back, and the old number is no longer shown.
+- **A gap is named and marked by its middle shot, and not by where its runs go.** Take fours at 40, 41
+  and 42 degrees (80 m), and singles at 54 to 57 (10 m), all along the ground. The gap is "short
+  cover", marked beside the bat, though 12 of its 16 runs cross the rope at deep extra cover.
