@@ -1,9 +1,7 @@
 # Notes
 
 ## Open questions
-- **Should `e` make the move in a stage where the field would then break that stage's restrictions?**
-  It's taken not to, by rule 3, though the move was asked for in every stage. That goes for a field
-  that breaks them already too, unless the move puts it right, since `s` wouldn't offer it there.
+None.
 
 ## Rules that must always hold
 1. There are always eleven players, counting the bowler and the wicketkeeper. All are on the ground,
