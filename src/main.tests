@@ -1,9 +1,11 @@
 // These tests run the real main on a fake terminal. Time is simulated, so waiting takes no time.
+import json
 import random
 import sockets { FakeSignals }
 import system { FakeDisk, FakeEnv, FakeLog, FakeStdin, FakeStdout }
 import tasks
 import unix { FakeTerminal }
+import extra/tui
 import ./book { Entry }
 import ./field { Field }
 import ./ground { Spot }
@@ -491,4 +493,83 @@ test "two windows that press e at once, for different batters, keep both moves i
     expect saved.own_field("singh", "Anyone", stage) == made[0]
     expect saved.saved_field("Anyone", stage) == made[1]
   }
+}
+
+// What a terminal would be showing, after all that the program has written so far.
+fn screen_now() -> Text {
+  var screen = tui.Pane.new(80, 24, 0)
+  _ = screen.push(Stdout.out)
+  screen.frame(0).text()
+}
+
+// Runs main, and `act` once its screen is up. That has to end with a key that quits.
+fn run_while(act: fn() fails io.Error | json.Error) -> u8 {
+  Stdout.out.clear()
+  tasks.all(
+    () => main(),
+    () => {
+      _ = tasks.sleep(1s)
+      act()
+    },
+  ).0
+}
+
+const choose_first_batter = choose_okafor
+const singh_csv = "batter,hand,bowler,direction,distance,height\nSingh,left,Patel,250,70,0\n"
+
+// Returns the file, which has the bowler Patel, a new limit and Singh's own field.
+fn save_fields_for_singh() -> List<u8> {
+  run_on_sheet(singh_csv, "bnPatel\rr3\r{choose_first_batter}s\r")
+  io.read("fields.json")
+}
+
+test "a file of fields that's deleted is written again before quitting" {
+  run_as_written()
+  _ = save_fields_for_singh()
+  exit_code = run_while(() => {
+    io.remove("fields.json")
+    Stdin.after(0s, "q")
+  })
+
+  again = reopened(shots.parse(singh_csv), "b\x1b[B\r{choose_first_batter}")
+  expect exit_code == 0 and again.board.restrictions.most_outside_circle == 3
+  expect again.bowler == "Patel" and again.has_own_field() and again.board.report.conceded == 0
+}
+
+test "a file of fields that's deleted is back within a second" {
+  run_as_written()
+  whole = save_fields_for_singh()
+  expect 0 == run_while(() => {
+    io.remove("fields.json")
+    _ = tasks.sleep(1s)
+    expect Fs.files.get("fields.json") == whole
+    Stdin.after(0s, "q")
+  })
+}
+
+test "a file of fields that's cut short is flagged and left alone, and the fields are printed" {
+  run_as_written()
+  whole = save_fields_for_singh()
+  expect 1 == run_while(() => {
+    io.save("fields.json", whole[..100])
+    _ = tasks.sleep(1s)
+    expect screen_now().contains("Not saved")
+    Stdin.after(0s, "q")
+  })
+
+  expect Stdout.out.ends_with(whole) and Fs.files["fields.json"] == whole[..100]
+}
+
+test "the warning goes once a file that was cut short is put back" {
+  run_as_written()
+  whole = save_fields_for_singh()
+  expect 0 == run_while(() => {
+    io.save("fields.json", whole[..100])
+    _ = tasks.sleep(1s)
+    expect screen_now().contains("Not saved")
+    io.save("fields.json", whole)
+    _ = tasks.sleep(1s)
+    expect not screen_now().contains("Not saved")
+    Stdin.after(0s, "q")
+  })
 }
