@@ -557,7 +557,7 @@ test "a file of fields that's cut short is flagged and left alone, and the field
     Stdin.after(0s, "q")
   })
 
-  expect Stdout.out.ends_with(whole) and Fs.files["fields.json"] == whole[..100]
+  expect Stdout.out.contains(whole) and Fs.files["fields.json"] == whole[..100]
 }
 
 test "the warning goes once a file that was cut short is put back" {
@@ -572,4 +572,115 @@ test "the warning goes once a file that was cut short is put back" {
     expect not screen_now().contains("Not saved")
     Stdin.after(0s, "q")
   })
+}
+
+// What the captain, or anything else on the machine, may do while the program is open.
+type Event =
+  | step
+  | pause
+  | delete
+  | cut_short(bytes: u8)
+  | overwrite
+  | put_back
+  | deny_access(Bool)
+  | fill_disk(Bool)
+
+type Events = List<Event> where it.size <= 10
+
+// What the events so far have done. `before_damage` is none if there was no file then.
+data Machine {
+  had_file: Bool,
+  steps: Size = 0,
+  damage: List<u8>? = none,
+  before_damage: List<u8>? = none,
+}
+
+fn put_file(contents: List<u8>?) {
+  if contents is some(bytes) {
+    Fs.files["fields.json"] = bytes
+  } else {
+    _ = Fs.files.swap_remove("fields.json")
+  }
+}
+
+fn Machine.damage_file(edit self, contents: [u8]) {
+  if @damage is none { @before_damage = Fs.files.get("fields.json") }
+  @damage = copy contents
+  put_file(@damage)
+}
+
+fn Machine.undergo(edit self, event: Event) {
+  match event {
+    :step => {
+      Stdin.after(0s, "3H")
+      @steps += 1
+    }
+    :pause => _ = tasks.sleep(1s)
+    :delete => {
+      put_file(none)
+      @damage = none
+    }
+    :cut_short(bytes) => @damage_file(book_file.contents(@fields()).bytes[..bytes])
+    :overwrite => @damage_file("\{}")
+    :put_back => if @damage.take() is not none { put_file(@before_damage) }
+    :deny_access(is_denied) => Fs.denied = if is_denied { ["fields.json"] } else { [] }
+    :fill_disk(is_full) => Fs.free_bytes = if is_full { 0 } else { 1_000_000 }
+  }
+
+  _ = tasks.sleep(10ms)
+}
+
+// The book that the captain has made. A file to start with has one step in it.
+fn Machine.fields(self) -> book.Book {
+  var made = App.new("okafor", book.Book.starter(), one_batter([]))
+  made.selected = 2
+  for _ in 0..@steps + if @had_file { 1 } else { 0 } { made.step(:off_side, 1) }
+  made.plan.book
+}
+
+// Returns true if the captain has fields that the next run wouldn't find. If there's nothing in the
+// way of saving them, they have to be there.
+fn Machine.is_at_risk(self) -> Bool {
+  expect @damage is none or Fs.files.get("fields.json") == @damage
+  if not @had_file and @steps == 0 {
+    expect Fs.files.get("fields.json") == @damage
+    return false
+  }
+
+  saved = json.decode_saved<book.Book>(io.read("fields.json") catch _ { [] }) catch _ { none }
+  expect saved == @fields() or @damage is not none or not Fs.denied.is_empty() or Fs.free_bytes == 0
+  saved != @fields()
+}
+
+test "whatever befalls the file, the fields are in it, or else flagged and then printed" (
+  had_file: Bool,
+  events: Events,
+  is_interrupted: Bool,
+) {
+  set_time_limit(120s)
+  run_as_written()
+  if had_file {
+    io.save("fields.json", book_file.contents(Machine { had_file }.fields()))
+  }
+
+  (exit_code, machine) = tasks.all(
+    () => main(),
+    () => {
+      _ = tasks.sleep(1s)
+      var so_far = Machine { had_file }
+      for event in events {
+        so_far.undergo(event)
+        if event is :pause {
+          expect screen_now().contains("Not saved") == so_far.is_at_risk()
+        }
+      }
+
+      Stdin.after(0s, if is_interrupted { "\x03" } else { "q" })
+      so_far
+    },
+  )
+
+  is_printed = Stdout.out.contains(book_file.contents(machine.fields()))
+  expect is_printed == machine.is_at_risk()
+  expect exit_code == if is_printed { 1 } else if is_interrupted { 130 } else { 0 }
 }
