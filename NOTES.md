@@ -16,6 +16,7 @@ None.
 8. Under one field, the runs saved and conceded for "All batters" are the sums of each batter's.
 9. In the stage on the screen, `e` gives just the field that Enter would.
 10. `e` moves nobody but the suggested fielder, and changes no other bowler's field.
+11. When I quit, my fields are either in a file that can be read, or printed with exit code 1.
 
 ## Other rules
 - The ground is round, with the rope 60 m from the middle.
@@ -64,10 +65,14 @@ None.
 - One bad line refuses the whole sheet, though blank ones are skipped. So does a second column with
   the name of one that's read. A sheet with no `batter` column can't give two different hands either.
 - Whatever isn't UTF-8 in a sheet is read as Latin-1.
-- A file of fields that can't be read is never overwritten. That, or a refused sheet, ends the program
-  with exit code 1.
+- A file of fields that can't be read is never overwritten. At the start, that or a refused sheet
+  ends the program with exit code 1.
+- A window that has never read or written the file, and has changed nothing, has no fields to lose.
+  It writes none, and says nothing of a file that turns up and can't be read.
+- If several windows are open when the file goes, the first to notice writes what it holds, and the
+  others take that up. It lacks any change that another saved and it hadn't yet seen.
 - If a save fails, the screen says so and it's tried again. If it still fails at the end, the fields
   are printed, and the exit code is 1.
 - A running copy shows another's changes within half a second, and then withdraws any suggestion. It
-  doesn't while its own saves are failing, or the file is missing or can't be read. If two change the
-  same field, or the same stage's restrictions, before seeing each other's, the later save wins.
+  doesn't while its own saves are failing, or the file can't be read. If two change the same field,
+  or the same stage's restrictions, before seeing each other's, the later save wins.

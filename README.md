@@ -12,6 +12,10 @@ It wants a terminal of at least 80 by 24. Each bowler has a field for each stage
 is saved as you go in `fields.json`, or in the file that `--fields FILE` names. Several windows can
 run at once, and share the fields and the restrictions.
 
+If the file goes missing while a window has it open, it's written again within a second, and before
+quitting. So to start afresh, quit before you delete it. If it can no longer be read, it's left as it
+is, and the screen says "Not saved" until it can be. Quitting then prints the fields, and exits with 1.
+
 | Key | What it does |
 |-|-|
 | `1`-`9`, `w`, Tab | Picks a fielder, the wicketkeeper or the next player |
@@ -153,6 +157,8 @@ another window does, and they don't rule out a crash.
 - Each row of the list of batters. It's compared with choosing that batter.
 - Saved fields come back as they were, after a crash, and when several copies of the program save at
   once. A file from before there were own fields opens as usual ones.
+- The fields end up in a file that can be read, or are flagged and then printed, when the file is
+  deleted, damaged or shut off, or the disk is full.
 - A window takes up the fields and the restrictions that another saves. If both change one field, or
   one stage's restrictions, before seeing each other's change, the one saved first is lost.
 - Reading the sheet, including which names are the same and each batter's hand.

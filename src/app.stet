@@ -32,7 +32,9 @@ pub data App {
   dialog: Dialog? = none,
   // This is shown until the next key.
   notice: Text = "",
-  // This is shown until a save succeeds.
+  // Whether this copy has ever read or written the file of fields.
+  has_file: Bool = false,
+  // This is shown until the fields are in a file that can be read.
   save_failure: Text? = none,
 }
 
@@ -160,6 +162,7 @@ pub fn App.list_batters(edit self) {
 
 // Takes the book that's in the file now.
 pub fn App.catch_up(edit self, take latest: Book) {
+  @has_file = true
   if @plan.catch_up(latest) and @dialog is :batters(_, row) {
     @dialog = :batters(Frozen.of(standings.of(@plan)), row)
   }

@@ -12,9 +12,6 @@ pub fn saved_book(path: Path) -> Book? {
   json.decode_saved<Book>(contents)
 }
 
-// A file that can't be understood is a failure and not a new book, or the next save would erase it.
-pub fn load(path: Path) -> Book { saved_book(path) else Book.starter() }
-
 pub fn contents(current: Book) -> Text { json.pretty(json.encode(current)) + "\n" }
 
 // The captain may have the program open for two batters at once. So the changes are made to what

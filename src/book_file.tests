@@ -8,6 +8,8 @@ import ./restrictions { Restrictions }
 
 with Fs, Disk, FileInfo, FileControl = FakeDisk.new()
 
+fn load(path: Path) -> Book { saved_book(path) else panic("there's a file") }
+
 fn sweeper(metres: Int) -> Field {
   Field.standard().moved(2, Spot { off: metres, forward: 0 }) else panic("the spot is free")
 }

@@ -7,6 +7,7 @@ import screen_io { ScreenIo }
 import terminal
 import extra/term_ui as ui
 import ./app { App }
+import ./book { Book }
 import ./book_file
 import ./ground { Hand }
 import ./shots { Sheet }
@@ -33,11 +34,27 @@ const screen_options = ui.Options { uses_mouse: false, uses_alt: false }
 
 const sync_interval = 250ms
 
-fn save_changes(path: Path, edit app: App) {
-  if app.plan.unsaved.is_empty() { return }
+// A file that can't be understood is a failure and not a new book, or the next save would erase it.
+fn open_app(file_name: Str, path: Path, take sheet: Sheet) -> App {
+  saved = book_file.saved_book(path)
+  App { ..App.new(file_name, saved else Book.starter(), sheet), has_file: saved is not none }
+}
+
+// Makes sure that this copy's fields are in a file that can be read, and fails if it can't. Returns
+// what the file holds, or none if this copy has no file and nothing to put in one.
+fn keep_saved(path: Path, edit app: App) -> Book? {
+  if app.plan.unsaved.is_empty() {
+    if not app.has_file {
+      return book_file.saved_book(path) catch _ { none }
+    }
+
+    if book_file.saved_book(path) is some(latest) { return latest }
+  }
+
   book_file.save(path, app.plan.book, app.plan.unsaved)
   app.plan.mark_saved()
-  app.save_failure = none
+  app.has_file = true
+  book_file.saved_book(path)
 }
 
 // Saves this copy's changes, and takes up those of any other that's running.
@@ -45,16 +62,18 @@ fn sync_with_file(path: Path, edit app: App) {
   if not ui.every("sync", sync_interval) { return }
 
   // After a failure the captain can carry on, and the save is tried again.
-  save_changes(path, edit app) catch e { app.save_failure = "{e}" }
+  latest = keep_saved(path, edit app) catch e {
+    app.save_failure = "{e}"
+    return
+  }
 
-  // If the file has gone or can't be read, the book on the screen is the best that there is.
-  latest = book_file.saved_book(path) catch _ { none }
+  app.save_failure = none
   app.catch_up(latest else return)
 }
 
 // The last chance to keep the captain's work, once the screen has closed.
 fn save_or_print(path: Path, edit app: App) {
-  save_changes(path, edit app) catch e {
+  _ = keep_saved(path, edit app) catch e {
     Console.print(book_file.contents(app.plan.book))
     fail Failure { message: "can't save the fields, so they're printed above: {e}" }
   }
@@ -82,12 +101,11 @@ fn load_sheet(file: cli.File, default_hand: Hand) -> Sheet {
 fn run(options: Options) -> ui.Ending {
   sheet = load_sheet(options.shots, if options.left_handed { :left } else { :right })
   fields: Path = if options.fields is some(file) { file.path() } else { "fields.json" }
-  opened = book_file.load(fields) catch e {
+  file_name = (options.shots.text().split('/').last() else "").trim_suffix(".csv")
+  var app = open_app(file_name, fields, sheet) catch e {
     fail Failure { message: "can't read the saved fields in {fields.display()}: {e}" }
   }
 
-  file_name = (options.shots.text().split('/').last() else "").trim_suffix(".csv")
-  var app = App.new(file_name, opened, sheet)
   ending = run_on_screen(fields, edit app) catch e {
     save_or_print(fields, edit app)
     fail Failure { message: "can't use the terminal: {e}" }

@@ -85,8 +85,11 @@ test "--left-handed starts with the field mirrored" {
   expect main() == 0 and Stdout.out.contains("okafor, left-handed")
 }
 
+// The book that a new run would open.
+fn load(path: Path) -> Book { open_app("okafor", path, one_batter([])).plan.book }
+
 fn saved_point(bowler: Str, stage: Str) -> Spot {
-  book_file.load("fields.json").field_for(bowler, stage).spots[2]
+  load("fields.json").field_for(bowler, stage).spots[2]
 }
 
 test "fields and restrictions come back in the next run" {
@@ -98,7 +101,7 @@ test "fields and restrictions come back in the next run" {
   expect main() == 0
   expect saved_point("Patel", "Powerplay") == Spot { off: 30, forward: 0 }
   expect saved_point("Anyone", "Powerplay") == Spot { off: 24, forward: 0 }
-  expect book_file.load("fields.json").stages["Powerplay"].most_outside_circle == 1
+  expect load("fields.json").stages["Powerplay"].most_outside_circle == 1
 }
 
 test "the last move is saved after Ctrl-C or SIGTERM" {
@@ -146,7 +149,7 @@ test "--fields names the file that's read and saved" {
     expect main() == 0
   }
 
-  expect book_file.load("club.json").field_for("Anyone", "Powerplay").spots[2].off == 30
+  expect load("club.json").field_for("Anyone", "Powerplay").spots[2].off == 30
   expect not Fs.files.has("fields.json")
 }
 
@@ -168,11 +171,11 @@ test "a save that failed is made without another key, once there's room" {
 }
 
 test "the warning goes once a save succeeds" {
-  var app = App.new("okafor", book.Book.starter(), one_batter([]))
-  app.step(:off_side, 1)
-  app.save_failure = "the disk is full"
-  save_changes("fields.json", edit app)
-  expect app.save_failure is none
+  var windows = [Window.open()]
+  windows[0].press("3h")
+  windows[0].app.save_failure = "the disk is full"
+  wait_half_a_second(edit windows)
+  expect windows[0].app.save_failure is none
 }
 
 test "a field that was saved isn't saved again over another copy's later change" {
@@ -183,7 +186,7 @@ test "a field that was saved isn't saved again over another copy's later change"
     () => expect main() == 0,
     () => {
       _ = tasks.sleep(2s)
-      other = book_file.load("fields.json")
+      other = load("fields.json")
       restrictions = other.stages["Powerplay"]
       entry = Entry { bowler: "Anyone", stage: "Powerplay", field: Field.standard(), restrictions }
       book_file.save("fields.json", other, [:set_field(entry)])
@@ -191,7 +194,7 @@ test "a field that was saved isn't saved again over another copy's later change"
   )
 
   expect saved_point("Anyone", "Powerplay").off == 24
-  expect book_file.load("fields.json").stages["Powerplay"].most_outside_circle == 1
+  expect load("fields.json").stages["Powerplay"].most_outside_circle == 1
 }
 
 // Runs main, while another copy saves these restrictions for the Powerplay after a second.
@@ -201,7 +204,7 @@ fn run_while_another_copy_enters(rules: Restrictions) {
     () => {
       _ = tasks.sleep(1s)
       change = book.Change.set_restrictions("Powerplay", rules)
-      var other = book.Book.starter()
+      var other = Book.starter()
       other.apply(change)
       book_file.save("fields.json", other, [change])
     },
@@ -212,7 +215,7 @@ test "a suggestion keeps to a restriction that was entered in another copy" {
   run_as_written()
   Stdin.after(2s, "s\rq")
   run_while_another_copy_enters(Restrictions { fewest_close: 1 })
-  saved = book_file.load("fields.json")
+  saved = load("fields.json")
   expect saved.stages["Powerplay"].allow(saved.field_for("Anyone", "Powerplay"))
 }
 
@@ -220,7 +223,7 @@ test "entering one limit keeps those that were entered in another copy" {
   run_as_written()
   Stdin.after(2s, "r1\rq")
   run_while_another_copy_enters(Restrictions { fewest_close: 1 })
-  expect book_file.load("fields.json").stages["Powerplay"]
+  expect load("fields.json").stages["Powerplay"]
     == Restrictions { most_outside_circle: 1, fewest_close: 1 }
 }
 
@@ -228,8 +231,7 @@ test "entering one limit keeps those that were entered in another copy" {
 type Window { app: App, session: ui.Session }
 
 fn Window.open(take sheet: Sheet = one_batter([])) -> Window {
-  app = App.new("okafor", book_file.load("fields.json"), sheet)
-  Window { app, session: ui.Session.new((80, 24)) }
+  Window { app: open_app("okafor", "fields.json", sheet), session: ui.Session.new((80, 24)) }
 }
 
 fn Window.press(edit self, keys: Str) {
@@ -297,7 +299,7 @@ test "whatever is done in two windows, both soon have the book that's in the fil
     if is_at_once { windows[1 - used].run_any_command(edit rng) }
     wait_half_a_second(edit windows)
 
-    saved = book_file.load("fields.json")
+    saved = load("fields.json")
     expect windows.all(window => window.app.plan.book == saved)
 
     // When they take turns, nothing is saved or lost that the captain didn't see.
@@ -386,7 +388,7 @@ fn reopened(take sheet: Sheet, keys: Str) -> plan.Plan {
 test "an own field is kept through a run without its batter, and a changed hand isn't" {
   run_as_written()
   run_on_sheet(sheets.side_csv, "{choose_singh}s\rm")
-  left = book_file.load("fields.json").own_field("singh", "Anyone", "Powerplay")
+  left = load("fields.json").own_field("singh", "Anyone", "Powerplay")
   run_on_sheet("batter,direction,distance,height\nReid,20,45,0\n", "{each("", choose_reid)}9j")
 
   again = reopened(shots.parse(sheets.side_csv.replace("Singh", " SINGH")), choose_singh)
@@ -472,7 +474,7 @@ test "e keeps to another window's restrictions and fields in the other stages" {
   windows[0].press("se")
   wait_half_a_second(edit windows)
 
-  saved = book_file.load("fields.json")
+  saved = load("fields.json")
   moved = saved.field_for("Anyone", "Powerplay").spots[2]
   expect windows[1].app.plan.book == saved and moved != Field.standard().spots[2]
   expect saved.field_for("Anyone", "Middle overs")
@@ -487,7 +489,7 @@ test "two windows that press e at once, for different batters, keep both moves i
   made = windows.map(window => window.app.plan.board.field)
   wait_half_a_second(edit windows)
 
-  saved = book_file.load("fields.json")
+  saved = load("fields.json")
   expect windows.all(window => window.app.plan.book == saved)
   for stage in saved.stages.keys() {
     expect saved.own_field("singh", "Anyone", stage) == made[0]
@@ -631,8 +633,8 @@ fn Machine.undergo(edit self, event: Event) {
 }
 
 // The book that the captain has made. A file to start with has one step in it.
-fn Machine.fields(self) -> book.Book {
-  var made = App.new("okafor", book.Book.starter(), one_batter([]))
+fn Machine.fields(self) -> Book {
+  var made = App.new("okafor", Book.starter(), one_batter([]))
   made.selected = 2
   for _ in 0..@steps + if @had_file { 1 } else { 0 } { made.step(:off_side, 1) }
   made.plan.book
@@ -647,7 +649,7 @@ fn Machine.is_at_risk(self) -> Bool {
     return false
   }
 
-  saved = json.decode_saved<book.Book>(io.read("fields.json") catch _ { [] }) catch _ { none }
+  saved = json.decode_saved<Book>(io.read("fields.json") catch _ { [] }) catch _ { none }
   expect saved == @fields() or @damage is not none or not Fs.denied.is_empty() or Fs.free_bytes == 0
   saved != @fields()
 }
@@ -683,4 +685,41 @@ test "whatever befalls the file, the fields are in it, or else flagged and then 
   is_printed = Stdout.out.contains(book_file.contents(machine.fields()))
   expect is_printed == machine.is_at_risk()
   expect exit_code == if is_printed { 1 } else if is_interrupted { 130 } else { 0 }
+}
+
+test "a window writes again a file that it only took up from another, once that one has quit" {
+  var windows = two_windows()
+  windows[0].press("3h")
+  wait_half_a_second(edit windows)
+  io.remove("fields.json")
+  save_or_print("fields.json", edit windows[1].app)
+  expect saved_point("Anyone", "Powerplay").off == 27
+}
+
+test "two windows that change fields at once, as the file goes, keep the old ones and the new" {
+  var windows = two_windows(side())
+  windows[0].press("3h")
+  wait_half_a_second(edit windows)
+  io.remove("fields.json")
+  windows[each(0, 1)].press("{choose_singh}3l")
+  _ = tasks.map(windows.map(window => window.app), app => {
+    var quitting = copy app
+    save_or_print("fields.json", edit quitting)
+  })
+
+  expect saved_point("Anyone", "Powerplay").off == 27
+  expect load("fields.json").own_field("singh", "Anyone", "Powerplay")?.spots[2].off == 30
+}
+
+test "the warning can be seen behind any dialog" {
+  run_as_written()
+  _ = save_fields_for_singh()
+  key = each("a", "b", "r", "v", "?")
+  expect 1 == run_while(() => {
+    Stdin.after(0s, key)
+    io.save("fields.json", "")
+    _ = tasks.sleep(1s)
+    expect screen_now().contains("Not saved")
+    Stdin.after(0s, "\x03")
+  })
 }
