@@ -129,3 +129,16 @@ test "any UTF-8 is read as it is, even after a byte that isn't" (text: Text) {
   expect decode(text.bytes) == text
   expect decode(concat([[0xff], text])) == "ÿ{text}"
 }
+
+const with_notes = "direction,distance,height,notes\n"
+
+test "two ditto marks don't swallow the shot between them" {
+  expect parse("{with_notes}40,80,0,\"\n90,80,0,\"\n") fails _
+  expect side(["Okafor,r,P", "\",r,P", "\",r,P"]) fails _
+}
+
+test "a note may run over several lines, unless it has enough commas for a line of its own" {
+  last = "90,80,0,\"a, b, c, d\"\n"
+  expect shots_in("{with_notes}40,80,0,\"firm, low,\npast cover\"\n{last}").size == 2
+  expect parse("{with_notes}40,80,0,\"firm, low,\npast cover, four\"\n{last}") fails _
+}
