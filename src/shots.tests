@@ -142,3 +142,28 @@ test "a note may run over several lines, unless it has enough commas for a line 
   expect shots_in("{with_notes}40,80,0,\"firm, low,\npast cover\"\n{last}").size == 2
   expect parse("{with_notes}40,80,0,\"firm, low,\npast cover, four\"\n{last}") fails _
 }
+
+// What a scorer may type in a cell that isn't a number.
+table Jotting | typed: Str | is_stray: Bool {
+  word        | `firm`     | false
+  quoted      | `"a, b"`   | false
+  ditto       | `"`        | true
+  opening     | `"firm`    | true
+  closing     | `firm"`    | true
+}
+
+test "a sheet that opens has a shot for every line, wherever quotes have strayed" {
+  ending = each("\n", "\r\n")
+  (first, last) = each(("over", "notes"), ("batter", "bowler"))
+  for choice in 0..Jotting.all.size.pow(6) {
+    cells =
+      List.filled_by(6, at => Jotting.all[choice / Jotting.all.size.pow(at) % Jotting.all.size])
+    lines = cells.chunks(2).map(pair => "{pair[0].typed},40,80,0,{pair[1].typed}{ending}")
+    opened = shots_in("{first},direction,distance,height,{last}{ending}{lines.join("")}") catch _ {
+      expect cells.any(cell => cell.is_stray)
+      continue
+    }
+
+    expect opened.size == lines.size
+  }
+}
