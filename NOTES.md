@@ -1,7 +1,10 @@
 # Notes
 
 ## Open questions
-None.
+- **Should a sheet be refused when stray quotes get past the rule about commas?** It's taken not to
+  be, since the rule was to be one simple one. They can only get past it if a line that they join is
+  short of cells too, or if one of them is in the headings and so changes the number of columns. Rule
+  12 doesn't hold for such a sheet.
 
 ## Rules that must always hold
 1. There are always eleven players, counting the bowler and the wicketkeeper. All are on the ground,
@@ -17,6 +20,7 @@ None.
 9. In the stage on the screen, `e` gives just the field that Enter would.
 10. `e` moves nobody but the suggested fielder, and changes no other bowler's field.
 11. When I quit, my fields are either in a file that can be read, or printed with exit code 1.
+12. A sheet that opens has lost no shot to a stray quote.
 
 ## Other rules
 - The ground is round, with the rope 60 m from the middle.

@@ -56,6 +56,11 @@ The sheet may have any of three more columns. Names are trimmed, and their case 
   whose hand is never given is right-handed, or left-handed with `--left-handed`.
 - **bowler** may be blank. For `o`, add the bowler under that name with `b`.
 
+Ditto marks aren't understood, so write the name or the note again. To CSV, all that's between two `"`
+is one cell, which would swallow shots. So the sheet is refused if a cell holds a line break and
+enough commas for a whole line: one fewer than there are columns, or more. A note with fewer commas
+may run over several lines.
+
 ## Planning for a side
 
 A sheet with a `batter` column opens at All batters. That judges every shot against the usual field
@@ -161,5 +166,5 @@ another window does, and they don't rule out a crash.
   deleted, damaged or shut off, or the disk is full.
 - A window takes up the fields and the restrictions that another saves. If both change one field, or
   one stage's restrictions, before seeing each other's change, the one saved first is lost.
-- Reading the sheet, including which names are the same and each batter's hand.
+- Reading the sheet, including stray quotes, which names are the same and each batter's hand.
 - The screen and the keys, including which field `c` copies.

@@ -723,3 +723,19 @@ test "the warning can be seen behind any dialog" {
     Stdin.after(0s, "\x03")
   })
 }
+
+test "a sheet with ditto marks is refused, with the line where they begin" {
+  run_as_written()
+  io.save(
+    "okafor.csv",
+    """
+      batter,hand,bowler,direction,distance,height
+      Okafor,r,P,40,80,0
+      ",r,P,90,80,0
+      ",r,P,120,80,0
+      """,
+  )
+
+  reason = "a cell seems to have swallowed a line, and a stray quote may be the cause"
+  expect main() == 1 and Log.lines == ["fieldsetter: okafor.csv: line 3: {reason}"]
+}

@@ -48,6 +48,7 @@ pub type Mistake =
   | not_csv(csv.ParseError)
   | no_column(name: Text)
   | repeated_column(name: Text)
+  | stray_quote(line: Size)
   | bad_direction(line: Size)
   | bad_distance(line: Size)
   | bad_height(line: Size)
@@ -61,6 +62,9 @@ pub Mistake is Shown {
       :not_csv(problem) => "{problem}"
       :no_column(name) => "the first line has no column called {name}"
       :repeated_column(name) => "the first line has more than one column called {name}"
+      :stray_quote(line) => {
+        "line {line}: a cell seems to have swallowed a line, and a stray quote may be the cause"
+      }
       :bad_direction(line) => "line {line}: the direction must be 0 to 360 degrees"
       :bad_distance(line) => "line {line}: the distance must be a number of metres, 0 or more"
       :bad_height(line) => "line {line}: the height must be a number of metres, 0 or more"
@@ -100,6 +104,7 @@ fn read_rows(text: Str, default_hand: Hand) -> Sheet {
     []
   }
 
+  check_quotes(reader.row, names.size, reader.line)
   columns = Columns.among(names)
   var rows = List<Row>(), batters = Map<NameKey, NotedBatter>()
   if columns.batter is none { batters[unnamed] = NotedBatter { name: "" } }
@@ -108,6 +113,7 @@ fn read_rows(text: Str, default_hand: Hand) -> Sheet {
 
     // A spreadsheet writes an empty row as commas.
     if cells.all(cell => cell.is_blank()) { continue }
+    check_quotes(cells, names.size, line)
     if cells.size != names.size { fail csv.ParseError { line, kind: :wrong_cell_count } }
 
     name = text_in(cells, columns.batter)
@@ -132,6 +138,14 @@ fn read_rows(text: Str, default_hand: Hand) -> Sheet {
     rows,
     names_batters: columns.batter is not none,
     names_bowlers: columns.bowler is not none,
+  }
+}
+
+// To CSV, all that's between two stray quotes, such as ditto marks, is one cell. A real note may
+// run over several lines too, but seldom has the commas of a whole one.
+fn check_quotes(cells: [Text], columns: Size, line: Size) {
+  if cells.any(cell => (cell.has('\n') or cell.has('\r')) and cell.count(",") >= columns - 1) {
+    fail Mistake.stray_quote(line)
   }
 }
 

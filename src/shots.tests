@@ -55,6 +55,10 @@ test "columns that aren't read may share a name" {
 
 data OtherColumn { place: u8, name: Text, cell: Text, is_doubled: Bool }
 
+fn could_hide_a_line(cell: Str, columns: Size) -> Bool {
+  cell.bytes.any(byte => byte is '\n' | '\r') and cell.split(',').count() >= columns
+}
+
 test "no other columns change the shots, whatever they're called, hold or stand beside" (
   shot: Shot,
   others: List<OtherColumn>,
@@ -75,7 +79,9 @@ test "no other columns change the shots, whatever they're called, hold or stand 
   var writer = csv.Writer.for_programs(',')
   writer.write_row(names)
   writer.write_row(cells)
-  expect shots_in(writer.take_text()) == [shot]
+  opened: List<Shot>? = shots_in(writer.take_text()) catch :stray_quote(_) { none }
+  is_suspect = (names + cells).any(cell => could_hide_a_line(cell, names.size))
+  expect if is_suspect { opened is none } else { opened == [shot] }
 }
 
 // Reads a sheet from the batter, the hand and the bowler of each line.
@@ -133,14 +139,14 @@ test "any UTF-8 is read as it is, even after a byte that isn't" (text: Text) {
 const with_notes = "direction,distance,height,notes\n"
 
 test "two ditto marks don't swallow the shot between them" {
-  expect parse("{with_notes}40,80,0,\"\n90,80,0,\"\n") fails _
-  expect side(["Okafor,r,P", "\",r,P", "\",r,P"]) fails _
+  expect parse("{with_notes}40,80,0,\"\n90,80,0,\"\n") fails :stray_quote(2)
+  expect side(["Okafor,r,P", "\",r,P", "\",r,P"]) fails :stray_quote(3)
 }
 
 test "a note may run over several lines, unless it has enough commas for a line of its own" {
   last = "90,80,0,\"a, b, c, d\"\n"
   expect shots_in("{with_notes}40,80,0,\"firm, low,\npast cover\"\n{last}").size == 2
-  expect parse("{with_notes}40,80,0,\"firm, low,\npast cover, four\"\n{last}") fails _
+  expect parse("{with_notes}40,80,0,\"firm, low,\npast cover, four\"\n{last}") fails :stray_quote(2)
 }
 
 // What a scorer may type in a cell that isn't a number.
@@ -166,4 +172,21 @@ test "a sheet that opens has a shot for every line, wherever quotes have strayed
 
     expect opened.size == lines.size
   }
+}
+
+test "a cell with a line break is refused at one comma fewer than there are columns" {
+  (others, commas, line_break) = (each(0..4), each(0..9), each("\n", "\r\n", "\r"))
+  cell = "\"a{",".repeat(commas)}{line_break}b\""
+  (heading, note, line) = each((cell[..], "", 1), ("notes", cell[..], 3))
+  rest = ",".repeat(others)
+  text = "direction,distance,height,{heading}{rest}\n1,2,3,{rest}\n1,2,3,{note}{rest}\n"
+  if commas >= 3 + others {
+    expect parse(text) fails :stray_quote(line)
+  } else {
+    expect shots_in(text).size == 2
+  }
+}
+
+test "stray quotes in different columns are named as the cause too" {
+  expect side(["\",r,P", "Singh,l,\""]) fails :stray_quote(2)
 }
