@@ -739,3 +739,100 @@ test "a sheet with ditto marks is refused, with the line where they begin" {
   reason = "a cell seems to have swallowed a line, and a stray quote may be the cause"
   expect main() == 1 and Log.lines == ["fieldsetter: okafor.csv: line 3: {reason}"]
 }
+
+// Runs main on this sheet, and returns the screen after these keys, with single spaces.
+fn screen_after(sheet: [u8], keys: Str) -> Text {
+  io.save("okafor.csv", sheet)
+  Stdout.out.clear()
+  Stdin.after(1s, keys)
+  Stdin.after(3s, "\x03")
+  (exit_code, screen) = tasks.all(
+    () => main(),
+    () => {
+      _ = tasks.sleep(2s)
+      screen_now()
+    },
+  )
+
+  expect exit_code == 130
+  screen.words().list().join(" ")
+}
+
+const look_alikes_csv = """
+  batter,hand,bowler,direction,distance,height
+  O’Brien,left,O'Neill,250,70,0
+  O'Brien,,O’Neill,270,40,0
+  Da Silva,left,,305,52,9
+  Da\u{a0}Silva,,,270,40,0
+  Da  Silva,,,20,45,0
+
+  """
+
+test "a batter is one person, whichever apostrophe or spaces the name has" {
+  run_as_written()
+  screen = screen_after(look_alikes_csv, "a")
+  expect screen.contains("All batters 5 7 usual") and screen.count(" left ") == 2
+  expect screen.contains("O’Brien left 2 4 usual") and screen.contains("Da Silva left 3 3 usual")
+
+  io.save("okafor.csv", "{look_alikes_csv}O‘Brien,right,,10,10,0\n")
+  expect main() == 1 and Log.lines.any(line => line.contains("line 7: an earlier line gives"))
+}
+
+test "a bowler is one person, whichever apostrophe the name has" {
+  run_as_written()
+  screen = screen_after(look_alikes_csv, "bnO'Neill\ro")
+  expect screen.contains("All batters, 2 of 5 shots") and screen.contains("Saves 2 of 6")
+  expect screen_after(look_alikes_csv, "bnO’Neill\r").contains("already in the list")
+}
+
+fn own_field(batter: Text, setting: Field) -> book.Change {
+  entry = Entry {
+    bowler: "Anyone",
+    stage: "Powerplay",
+    field: setting,
+    restrictions: Restrictions {},
+  }
+
+  :set_own_field(batter, entry)
+}
+
+// This is what s and Enter give a left-hander whose shot is 250,70,0.
+fn suggested_field() -> Field {
+  var current = plan.Plan.new(Book.starter(), shots.parse(singh_csv) catch e { panic("{e}") })
+  current.suggest(none)
+  current.accept_suggestion()
+  current.board.field
+}
+
+// Writes the file with its names just as these changes have them, as earlier versions did.
+fn save_as_spelled(changes: [book.Change]) {
+  var saved = Book.starter()
+  for change in changes { saved.apply(change) }
+  io.save("fields.json", book_file.contents(saved))
+}
+
+test "of two own fields for one batter the first counts, and x drops both" {
+  run_as_written()
+  usual = Entry {
+    bowler: "Anyone",
+    stage: "Powerplay",
+    field: Field.standard(),
+    restrictions: Restrictions {},
+  }
+
+  save_as_spelled([
+    :set_field(Entry { ..usual, bowler: "O'Neill" }),
+    :set_field(Entry { ..usual, bowler: "O’Neill" }),
+    own_field("o’brien", suggested_field()),
+    own_field("o'brien", Field.standard().stepped(8, :ahead, 3) else panic("the spot is free")),
+  ])
+
+  sheet = "batter,hand,direction,distance,height\nO’Brien,left,250,70,0\nO'Brien,left,250,70,0\n"
+  screen = screen_after(sheet, "a")
+  expect screen.contains("O’Brien left 2 0 own") and not screen.contains("O'Brien")
+  expect screen_after(sheet, "{choose_first_batter}xa").contains("O’Brien left 2 8 usual")
+  expect screen_after(sheet, "a").contains("O’Brien left 2 8 usual")
+
+  bowlers = screen_after(sheet, "b")
+  expect bowlers.contains("O'Neill") and bowlers.contains("O’Neill")
+}
