@@ -21,6 +21,7 @@
 10. `e` moves nobody but the suggested fielder, and changes no other bowler's field.
 11. When I quit, my fields are either in a file that can be read, or printed with exit code 1.
 12. A sheet that opens has lost no shot to a stray quote.
+13. A batter or a bowler is the same person, whichever apostrophe or spacing the name is in.
 
 ## Other rules
 - The ground is round, with the rope 60 m from the middle.
@@ -53,16 +54,22 @@
 - "All batters" judges every shot against the usual field, even for a batter who has their own.
 - A batter follows the usual field until it's changed with them chosen, by a step, a suggested move
   or `c`. It's then their own for that bowler and stage, even if it's the same as the usual one.
-- Own fields are saved under the batter's name in lower case, and are kept for batters who aren't in
-  today's sheet. Fields that were saved before there were own fields are usual ones.
+- Own fields are saved under the batter's name in lower case, with plain apostrophes and single
+  spaces, and are kept for batters who aren't in today's sheet. Fields that were saved before there
+  were own fields are usual ones.
+- An own field that was saved under another spelling is still that batter's. If there are two for one
+  batter, bowler and stage, the first in the file counts, and the next save drops the other.
+- Bowlers or stages that were saved under two spellings both stay, each with its own fields. With
+  either such bowler, `o` finds the shots off both.
 - `o` matches the chosen bowler's name with the sheet's, so Anyone has no shots unless the sheet names
   them, and a shot with a blank bowler is off nobody. The sheet's bowlers aren't added to the list.
 - A new file has a bowler called Anyone, and three stages with one-day restrictions. A bowler starts
   each stage with the standard field, except that a new bowler or stage takes the one on the screen
   as its usual field. The program opens at the first bowler and the first stage.
-- Names that differ only in case are the same name. If two running copies each add it, the file keeps
-  the spelling that was saved first. Deleting a bowler or a stage deletes every batter's field for
-  it. The last bowler or stage can't be deleted.
+- A tab or a line break inside a name counts as a space.
+- If two running copies each add the same name, the file keeps the spelling that was saved first.
+  Deleting a bowler or a stage deletes every batter's field for it. The last bowler or stage can't be
+  deleted.
 - Undo goes back to the start of the run, or to when another copy last changed the field. It covers
   the field for the chosen batter (or "All batters"), bowler and stage, including `x`. It doesn't cover
   restrictions, or deleting a bowler or a stage.

@@ -49,12 +49,16 @@ They're in a CSV file, with a line for each. Any other columns are ignored.
   behind, so note a four as more than that, and more still if it was hit hard.
 - **height** is in metres, at the top of the flight. Under 1 counts as along the ground.
 
-The sheet may have any of three more columns. Names are trimmed, and their case is ignored.
+The sheet may have any of three more columns.
 
 - **batter** is who played the shot, and can't be blank. Without it, the sheet is one batter.
 - **hand** is `right`, `left`, `r`, `l` or blank, and only has to be given once for a batter. One
   whose hand is never given is right-handed, or left-handed with `--left-handed`.
 - **bowler** may be blank. For `o`, add the bowler under that name with `b`.
+
+The name of a batter, a bowler or a stage is trimmed, and is shown as it was first spelled. Its case
+is ignored, `'`, `’` and `‘` are the same, and any run of spaces, no-break ones too, counts as one.
+Accents still count, and so does the Turkish dotless ı. So Müller isn't Muller, and Işık isn't IŞIK.
 
 Ditto marks aren't understood, so write the name or the note again. To CSV, all that's between two `"`
 is one cell, which would swallow shots. So the sheet is refused if a cell holds a line break and

@@ -1,7 +1,6 @@
 // The shots that are being judged, out of all those in the sheet.
 part proofs/batting
 
-import unicode
 import ./flight { Flight }
 import ./ground { Hand }
 import ./shots { NameKey, Row, Sheet }
@@ -26,7 +25,7 @@ pub fn Scope.owner(self, sheet: Sheet) -> NameKey? {
 pub fn Scope.rows_in(self, rows: [Row]) -> List<Row> {
   claim identical(result, rows.filter(row => is_by(@batter, row) and is_off(@bowler, row)))
 
-  bowler = @bowler.map(name => unicode.name_key(name))
+  bowler = @bowler.map(name => shots.name_key(name))
   rows.filter(row => @covers_batter(row) and (bowler is none or bowler == row.bowler))
 }
 
@@ -35,7 +34,7 @@ fn Scope.covers_batter(self, row: Row) -> Bool { @batter is none or @batter == r
 spec fn is_by(batter: NameKey?, row: Row) -> Bool { batter is not some(key) or row.batter == key }
 
 spec fn is_off(bowler: Text?, row: Row) -> Bool {
-  bowler is not some(name) or row.bowler == unicode.name_key(name)
+  bowler is not some(name) or row.bowler == shots.name_key(name)
 }
 
 // The shots as the scorer noted them, and the flight of each from its striker's point of view. So

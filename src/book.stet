@@ -1,7 +1,6 @@
 // The captain's book: the restrictions for each stage of the match, and each bowler's fields for
 // it.
 import json { Json }
-import unicode
 import ./field { Field }
 import ./restrictions { Restrictions }
 import ./shots { NameKey }
@@ -191,16 +190,28 @@ pub fn Book.apply(edit self, change: Change) {
   }
 }
 
-// Names that differ only in case are the same name. A file may still have both, if it was edited by
-// hand, so an exact match comes first.
+// Earlier versions saved own fields under keys that told more spellings apart. If that leaves two
+// for one batter, bowler and stage, the first counts.
+pub fn Book.rekey_batters(edit self) {
+  var rekeyed = Map<Matchup, Field>()
+  for matchup, setting in @own_fields {
+    current = Matchup { ..matchup, batter: shots.name_key(matchup.batter) }
+    if not rekeyed.has(current) { rekeyed[current] = setting }
+  }
+
+  @own_fields = rekeyed
+}
+
+// Names with the same key are the same name. A file may still have both, if an earlier version
+// wrote it or it was edited by hand, so an exact match comes first.
 pub fn listed_as(name: Name, names: [Name]) -> Name? {
   if names.has(name) { return name }
-  key = unicode.name_key(name)
-  copy try names.first_where(other => unicode.name_key(other) == key)
+  key = shots.name_key(name)
+  copy try names.first_where(other => shots.name_key(other) == key)
 }
 
 // Returns the change with its names as this book spells them, since another copy of the program may
-// have added the same bowler or stage in another case.
+// have added the same bowler or stage in another spelling.
 pub fn Book.respelled(self, change: Change) -> Change {
   match change {
     :set_field(entry) => :set_field(@respelled_entry(entry))

@@ -5,6 +5,7 @@ import ./book { Entry, Matchup, Name }
 import ./field { Field, Player }
 import ./ground { Spot }
 import ./restrictions { Restrictions }
+import ./shots
 
 with Fs, Disk, FileInfo, FileControl = FakeDisk.new()
 
@@ -43,7 +44,8 @@ fn Edit.change(self, current: Book) -> Change? {
       after = try current.field_for(bowler, stage).moved(player % 9, spot)
       :set_field(Entry { bowler, stage, field: after, restrictions: Restrictions {} })
     }
-    :move_own(Matchup { batter, bowler, stage }, player, spot) => {
+    :move_own(Matchup { batter: name, bowler, stage }, player, spot) => {
+      batter = shots.name_key(name)
       after = try current.field_against(batter, bowler, stage).moved(player % 9, spot)
       :set_own_field(batter, Entry { bowler, stage, field: after, restrictions: Restrictions {} })
     }
@@ -58,7 +60,7 @@ test "any book reads back as it was, in the same order" (edits: List<Edit>) {
   var current = Book.starter(), changes = List<Change>()
   if each(true, false) { save("fields.json", current, []) }
   for step in edits {
-    // The program refuses a new name that differs from a listed one only in case.
+    // The program refuses a new name that is a listed one in another spelling.
     change = current.respelled(step.change(current) else continue)
     current.apply(change)
     changes.push(change)

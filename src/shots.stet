@@ -15,8 +15,13 @@ pub data Shot {
   height: Length,
 }
 
-// A name with no case, and no spaces around it. This is how batters and bowlers are told apart.
+// What `name_key` makes of a name. This is how batters, bowlers and stages are told apart.
 pub type NameKey = Text
+
+// The key has no case, one kind of apostrophe, and just one space between its words.
+pub fn name_key(name: Str) -> NameKey {
+  unicode.name_key(unicode.words(name).join(" ").replace("’", "'").replace("‘", "'"))
+}
 
 // The name is as it was first spelled.
 pub data Batter { name: Text, hand: Hand }
@@ -118,7 +123,7 @@ fn read_rows(text: Str, default_hand: Hand) -> Sheet {
 
     name = text_in(cells, columns.batter)
     if columns.batter is not none and name.is_empty() { fail Mistake.blank_batter(line) }
-    batter = unicode.name_key(name)
+    batter = name_key(name)
     batters.get_or_insert(batter, NotedBatter { name })
       .note_hand(text_in(cells, columns.hand), line)
 
@@ -127,7 +132,7 @@ fn read_rows(text: Str, default_hand: Hand) -> Sheet {
       number: rows.size + 1,
       shot: columns.shot_in(cells, line),
       batter,
-      bowler: if bowler.is_empty() { none } else { unicode.name_key(bowler) },
+      bowler: if bowler.is_empty() { none } else { name_key(bowler) },
     })
   }
 
