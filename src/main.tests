@@ -836,3 +836,30 @@ test "of two own fields for one batter the first counts, and x drops both" {
   bowlers = screen_after(sheet, "b")
   expect bowlers.contains("O'Neill") and bowlers.contains("O’Neill")
 }
+
+test "a change to one of two saved spellings never lands on the other, once the first has gone" {
+  names: List<book.Name> = ["O'Neill", "O’Neill"]
+  var changes = List<book.Change>()
+  for bowler in names {
+    for stage in names {
+      entry = Entry { bowler, stage, field: Field.standard(), restrictions: Restrictions {} }
+      changes.extend([entry.change_for(none), entry.change_for("singh")])
+    }
+  }
+
+  save_as_spelled(changes)
+  before = load("fields.json")
+
+  // One window deletes the second bowler or stage, as the other changes something of it.
+  (list, other_list) = each(("b", "t"), ("t", "b"))
+  var windows = two_windows(side())
+  windows[0].press("{list}\x1b[Fdy")
+  windows[1].press("{list}\x1b[F\r{other_list}\x1b[F\x1b[A\r")
+  windows[1].press(each("3h", "{choose_singh}3h", "{choose_singh}x", "r5\r", "{list}dy"))
+  wait_half_a_second(edit windows)
+
+  after = load("fields.json")
+  expect after.saved_field("O'Neill", "O'Neill") == before.saved_field("O'Neill", "O'Neill")
+  expect after.own_field("singh", "O'Neill", "O'Neill") == Field.standard()
+  expect list == "b" or after.stages["O'Neill"] == before.stages["O'Neill"]
+}
