@@ -202,36 +202,50 @@ pub fn Book.rekey_batters(edit self) {
   @own_fields = rekeyed
 }
 
-// Names with the same key are the same name. A file may still have both, if an earlier version
-// wrote it or it was edited by hand, so an exact match comes first.
+// Names with the same key are the same name.
 pub fn listed_as(name: Name, names: [Name]) -> Name? {
-  if names.has(name) { return name }
   key = shots.name_key(name)
   copy try names.first_where(other => shots.name_key(other) == key)
 }
 
-// Returns the change with its names as this book spells them, since another copy of the program may
-// have added the same bowler or stage in another spelling.
-pub fn Book.respelled(self, change: Change) -> Change {
+// Returns the change, which was made in `source`, with its names as this book spells them. Another
+// copy of the program may have added the same bowler or stage in another spelling.
+pub fn Book.respelled(self, change: Change, source: Book) -> Change {
   match change {
-    :set_field(entry) => :set_field(@respelled_entry(entry))
-    :set_own_field(batter, entry) => :set_own_field(batter, @respelled_entry(entry))
+    :set_field(entry) => :set_field(@respelled_entry(entry, source))
+    :set_own_field(batter, entry) => :set_own_field(batter, @respelled_entry(entry, source))
     :drop_own_field(matchup) => {
       :drop_own_field(Matchup {
         ..matchup,
-        bowler: @bowler_name(matchup.bowler),
-        stage: @stage_name(matchup.stage),
+        bowler: @bowler_name(matchup.bowler, source),
+        stage: @stage_name(matchup.stage, source),
       })
     }
-    :set_restrictions(stage, rules) => :set_restrictions(@stage_name(stage), rules)
-    :remove_bowler(bowler) => :remove_bowler(@bowler_name(bowler))
-    :remove_stage(stage) => :remove_stage(@stage_name(stage))
+    :set_restrictions(stage, rules) => :set_restrictions(@stage_name(stage, source), rules)
+    :remove_bowler(bowler) => :remove_bowler(@bowler_name(bowler, source))
+    :remove_stage(stage) => :remove_stage(@stage_name(stage, source))
   }
 }
 
-fn Book.respelled_entry(self, entry: Entry) -> Entry {
-  Entry { ..entry, bowler: @bowler_name(entry.bowler), stage: @stage_name(entry.stage) }
+fn Book.respelled_entry(self, entry: Entry, source: Book) -> Entry {
+  Entry {
+    ..entry,
+    bowler: @bowler_name(entry.bowler, source),
+    stage: @stage_name(entry.stage, source),
+  }
 }
 
-pub fn Book.bowler_name(self, name: Name) -> Name { listed_as(name, @bowlers.keys()) else name }
-pub fn Book.stage_name(self, name: Name) -> Name { listed_as(name, @stages.keys()) else name }
+pub fn Book.bowler_name(self, name: Name, source: Book) -> Name {
+  respelled_among(name, @bowlers.keys(), source.bowlers.keys())
+}
+
+pub fn Book.stage_name(self, name: Name, source: Book) -> Name {
+  respelled_among(name, @stages.keys(), source.stages.keys())
+}
+
+// A book may have two spellings of a name, if an earlier version wrote it or it was edited by hand.
+// Each has its own fields, so one that the source lists too never stands in for the other.
+fn respelled_among(name: Name, names: [Name], in_source: [Name]) -> Name {
+  if names.has(name) { return name }
+  listed_as(name, names.filter(other => not in_source.has(other))) else name
+}

@@ -26,7 +26,7 @@ pub fn save(path: Path, current: Book, changes: [Change]) {
   io.update(path, wait: longest_wait, held => {
     saved = held else return contents(current).into_bytes()
     var merged = decoded(saved)
-    for change in changes { merged.apply(merged.respelled(change)) }
+    for change in changes { merged.apply(merged.respelled(change, current)) }
     contents(merged).into_bytes()
   })
 }

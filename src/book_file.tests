@@ -29,6 +29,15 @@ fn save_sweeper(bowler: Name, metres: Int) {
   save("fields.json", current, [change])
 }
 
+// The book of a copy that has none of the usual names, as they're usually spelled.
+fn other_spellings() -> Book {
+  var other = Book.starter()
+  other.apply(with_field("ANYONE", "POWERPLAY"))
+  other.apply(:remove_bowler("Anyone"))
+  for stage in Book.starter().stages.keys() { other.apply(:remove_stage(stage)) }
+  other
+}
+
 // A generated field is never a valid one, so fields are made by moving a fielder.
 type Edit =
   | move(bowler: Name, stage: Name, Player, Spot)
@@ -61,7 +70,7 @@ test "any book reads back as it was, in the same order" (edits: List<Edit>) {
   if each(true, false) { save("fields.json", current, []) }
   for step in edits {
     // The program refuses a new name that is a listed one in another spelling.
-    change = current.respelled(step.change(current) else continue)
+    change = current.respelled(step.change(current) else continue, other_spellings())
     current.apply(change)
     changes.push(change)
   }
@@ -99,7 +108,7 @@ test "every kind of change finds a name that another copy saved in another case"
     :remove_bowler("anyone"),
   ]
 
-  save("fields.json", Book.starter(), changes)
+  save("fields.json", other_spellings(), changes)
   saved = load("fields.json")
   expect saved.bowlers.keys() == ["Patel"] and saved.stages.keys() == ["Powerplay", "Middle overs"]
   expect saved.field_for("Patel", "Powerplay") == sweeper(40)
@@ -108,7 +117,7 @@ test "every kind of change finds a name that another copy saved in another case"
 
 fn save_own_sweeper(batter: Text, bowler: Name, stage: Name) {
   entry = Entry { bowler, stage, field: sweeper(50), restrictions: Restrictions {} }
-  save("fields.json", Book.starter(), [:set_own_field(batter, entry)])
+  save("fields.json", other_spellings(), [:set_own_field(batter, entry)])
 }
 
 test "copies that save at once keep each batter's own field, however they spell the bowler" {
@@ -116,7 +125,7 @@ test "copies that save at once keep each batter's own field, however they spell 
   batters: List<Text> = ["singh", "reid", "okafor"]
   _ = tasks.map(batters, batter => save_own_sweeper(batter, "PATEL", "powerplay"))
   dropped = Matchup { batter: "reid", bowler: "patel", stage: "POWERPLAY" }
-  save("fields.json", Book.starter(), [:drop_own_field(dropped)])
+  save("fields.json", other_spellings(), [:drop_own_field(dropped)])
 
   saved = load("fields.json")
   expect batters.map(batter => saved.field_against(batter, "Patel", "Powerplay"))

@@ -240,7 +240,7 @@ pub fn Plan.catch_up(edit self, take latest: Book) -> Bool {
   // Undo would wipe out what the other copy did to a field.
   @history.retain(past => past.is_untouched(@book, latest))
 
-  (bowler, stage) = (latest.bowler_name(@bowler), latest.stage_name(@stage))
+  (bowler, stage) = (latest.bowler_name(@bowler, @book), latest.stage_name(@stage, @book))
   @open(latest, bowler, stage)
   true
 }
