@@ -863,3 +863,31 @@ test "a change to one of two saved spellings never lands on the other, once the 
   expect after.own_field("singh", "O'Neill", "O'Neill") == Field.standard()
   expect list == "b" or after.stages["O'Neill"] == before.stages["O'Neill"]
 }
+
+const czech_and_irish_csv = """
+  batter,hand,bowler,direction,distance,height
+  O’Brien,left,O’Neill,250,70,0
+  Šimek,left,,250,70,0
+
+  """
+
+fn saved_on_windows() -> List<u8> {
+  czech_and_irish_csv.bytes.replace("’", [0x92]).replace("Š", [0x8a])
+}
+
+test "a sheet in Windows-1252 keeps its names" {
+  run_as_written()
+  screen = screen_after(saved_on_windows(), "a")
+  expect screen.contains("O’Brien left 1") and screen.contains("Šimek left 1")
+  expect screen_after(saved_on_windows(), "bn{each("O'Neill", "O’Neill")}\ro")
+    .contains("All batters, 1 of 2 shots")
+}
+
+test "own fields that were saved from a sheet in either encoding are found from both" {
+  run_as_written()
+  (irish, czech) = each(("o\u{92}brien", "\u{8a}imek"), ("o’brien", "šimek"))
+  save_as_spelled([own_field(irish, suggested_field()), own_field(czech, suggested_field())])
+  sheet = if each(true, false) { saved_on_windows() } else { copy czech_and_irish_csv.bytes }
+  screen = screen_after(sheet, "a")
+  expect screen.contains("O’Brien left 1 0 own") and screen.contains("Šimek left 1 0 own")
+}
