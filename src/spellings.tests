@@ -115,3 +115,29 @@ test "an own field from an earlier version is that batter's, and nobody else's" 
   current.choose_batter(sheet.rows[0].batter)
   expect current.board.field == if pair.is_same() { sweeper() } else { Field.standard() }
 }
+
+// The characters of Windows-1252 from 0x80 to 0x9f, as Python's cp1252 has them. The five that it
+// leaves undefined, and all the other bytes, stand for themselves.
+const windows_codes: List<u32> = [
+  0x20ac, 0x0081, 0x201a, 0x0192, 0x201e, 0x2026, 0x2020, 0x2021, 0x02c6, 0x2030, 0x0160, 0x2039,
+  0x0152, 0x008d, 0x017d, 0x008f, 0x0090, 0x2018, 0x2019, 0x201c, 0x201d, 0x2022, 0x2013, 0x2014,
+  0x02dc, 0x2122, 0x0161, 0x203a, 0x0153, 0x009d, 0x017e, 0x0178,
+]
+
+test "every character of Windows-1252 gives the same people, and fields, as it does in UTF-8" {
+  byte = u8(each(0x80..=0xff))
+  letter = Char.of(windows_codes.get(Int(byte) - 0x80) else byte) else panic("it's a character")
+  (before, after) = each(("O", "n"), ("", "n"), ("O", ""))
+  name = concat([before, [byte], after])
+  bytes = concat(["batter,hand,bowler,direction,distance,height\n", name, ",,", name, ",250,70,0"])
+  sheet = shots.parse(shots.decode(bytes))
+  expect sheet == sheet_of(["{before}{letter}{after},,{before}{letter}{after}"])
+
+  // Earlier versions read this sheet as Latin-1. There … is a space, which they trimmed from a
+  // name's ends, so that field can't be told from one for the name without it.
+  is_latin_1 = each(true, false)
+  is_trimmed = is_latin_1 and letter == '…' and (before.is_empty() or after.is_empty())
+  save_as_before("{before}{if is_latin_1 { Char(byte) } else { letter }}{after}")
+  owner = if is_trimmed { shots.name_key(before + after) } else { sheet.rows[0].batter }
+  expect saved().own_field(owner, "Anyone", "Powerplay") == sweeper()
+}
