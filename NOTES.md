@@ -5,6 +5,12 @@
   be, since the rule was to be one simple one. They can only get past it if a line that they join is
   short of cells too, or if one of them is in the headings and so changes the number of columns. Rule
   12 doesn't hold for such a sheet.
+- **Should a sheet be read wholly as Windows-1252 if any of it isn't UTF-8?** It's taken not to be, so
+  that one with lines in each encoding still reads. But a few pairs of Windows letters happen to be
+  UTF-8 too, such as the `ÍŽ` of KRÍŽ, or `É` and a no-break space. Those are misread, and rule 13
+  doesn't hold for such a name.
+- **Whose is an own field that was saved for `Smith…` from a Windows sheet?** Earlier versions took a
+  `…` at either end of such a name for a space, and saved it as Smith's. It stays Smith's, by rule 7.
 
 ## Rules that must always hold
 1. There are always eleven players, counting the bowler and the wicketkeeper. All are on the ground,
@@ -21,7 +27,7 @@
 10. `e` moves nobody but the suggested fielder, and changes no other bowler's field.
 11. When I quit, my fields are either in a file that can be read, or printed with exit code 1.
 12. A sheet that opens has lost no shot to a stray quote.
-13. A batter or a bowler is the same person, whichever apostrophe or spacing the name is in.
+13. A batter or a bowler is the same person, whichever apostrophe, spacing or encoding the name is in.
 
 ## Other rules
 - The ground is round, with the rope 60 m from the middle.
@@ -57,8 +63,9 @@
 - Own fields are saved under the batter's name in lower case, with plain apostrophes and single
   spaces, and are kept for batters who aren't in today's sheet. Fields that were saved before there
   were own fields are usual ones.
-- An own field that was saved under another spelling is still that batter's. If there are two for one
-  batter, bowler and stage, the first in the file counts, and the next save drops the other.
+- An own field that was saved under another spelling is still that batter's, even one that was spoiled
+  by being read as Latin-1. If there are two for one batter, bowler and stage, the first in the file
+  counts, and the next save drops the other.
 - Bowlers or stages that were saved under two spellings both stay, each with its own fields. With
   either such bowler, `o` finds the shots off both.
 - `o` matches the chosen bowler's name with the sheet's, so Anyone has no shots unless the sheet names
@@ -75,7 +82,7 @@
   restrictions, or deleting a bowler or a stage.
 - One bad line refuses the whole sheet, though blank ones are skipped. So does a second column with
   the name of one that's read. A sheet with no `batter` column can't give two different hands either.
-- Whatever isn't UTF-8 in a sheet is read as Latin-1.
+- The five bytes that Windows-1252 leaves undefined are read as in Latin-1, as control characters.
 - A file of fields that can't be read is never overwritten. At the start, that or a refused sheet
   ends the program with exit code 1.
 - A window that has never read or written the file, and has changed nothing, has no fields to lose.

@@ -36,7 +36,8 @@ is, and the screen says "Not saved" until it can be. Quitting then prints the fi
 
 ## The shots
 
-They're in a CSV file, with a line for each. Any other columns are ignored.
+They're in a CSV file, with a line for each. Any other columns are ignored. Whatever isn't UTF-8 is
+read as Windows-1252.
 
     direction,distance,height
     40,80,0
@@ -170,5 +171,6 @@ another window does, and they don't rule out a crash.
   deleted, damaged or shut off, or the disk is full.
 - A window takes up the fields and the restrictions that another saves. If both change one field, or
   one stage's restrictions, before seeing each other's change, the one saved first is lost.
-- Reading the sheet, including stray quotes, which names are the same and each batter's hand.
+- Reading the sheet, including its encoding, stray quotes and each batter's hand.
+- Which names are the same, and that an own field saved under another spelling is still found.
 - The screen and the keys, including which field `c` copies.

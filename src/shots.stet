@@ -18,9 +18,16 @@ pub data Shot {
 // What `name_key` makes of a name. This is how batters, bowlers and stages are told apart.
 pub type NameKey = Text
 
-// The key has no case, one kind of apostrophe, and just one space between its words.
+// The key has no case, one kind of apostrophe, and just one space between its words. A name that
+// was misread as Latin-1, as earlier versions saved some, has the key of the one that was meant.
 pub fn name_key(name: Str) -> NameKey {
-  unicode.name_key(unicode.words(name).join(" ").replace("’", "'").replace("‘", "'"))
+  var meant = ""
+  for letter in name.chars {
+    mended = as_windows_1252(letter)
+    meant.push_char(if mended is '’' | '‘' { '\'' } else { mended })
+  }
+
+  unicode.name_key(unicode.words(meant).join(" "))
 }
 
 // The name is as it was first spelled.
@@ -80,12 +87,18 @@ pub Mistake is Shown {
   }
 }
 
-// A spreadsheet may not write UTF-8. Any byte that isn't is read as Latin-1, since one replacement
-// character for them all would make Müller and Möller the same batter.
+// What Windows-1252 has from 0x80 to 0x9f, where Latin-1 has control characters. The five that it
+// leaves undefined stay as they are.
+const windows_letters: List<Char> =
+  "€\u{81}‚ƒ„…†‡ˆ‰Š‹Œ\u{8d}Ž\u{8f}\u{90}‘’“”•–—˜™š›œ\u{9d}žŸ".char_list()
+
+fn as_windows_1252(latin_1: Char) -> Char { windows_letters.get(Int(latin_1) - 0x80) else latin_1 }
+
+// A spreadsheet may not write UTF-8. Any byte that isn't is read as Windows-1252.
 pub fn decode(bytes: [u8]) -> Text {
   var text = "", at = 0
   while at < bytes.size {
-    (letter, size) = bytes.decode_char(at) else (Char(bytes[at]), 1)
+    (letter, size) = bytes.decode_char(at) else (as_windows_1252(Char(bytes[at])), 1)
     text.push_char(letter)
     at += size
   }

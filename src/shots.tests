@@ -192,7 +192,8 @@ test "stray quotes in different columns are named as the cause too" {
 }
 
 // Saved keys are made into keys again when they're read.
-fn keeps_its_key(name: Str) -> Bool {
+fn keeps_its_key(cell: Str) -> Bool {
+  name = unicode.trim(cell)
   key = name_key(name)
   name_key(key) == key and name_key(unicode.name_key(name)) == key
 }
