@@ -209,3 +209,13 @@ test "no letter changes its key by being saved" {
     expect keeps_its_key("{letter}") and keeps_its_key("a{letter}\u{301}b")
   }
 }
+
+test "blank rows above the headings are skipped, and still count as lines" {
+  sheet = ",,\n \n{header}40,80,0\n"
+  expect shots_in(sheet).size == 1
+  expect parse("{sheet}400,80,0\n") fails :bad_direction(5)
+}
+
+test "a sheet of nothing but blank rows is refused" {
+  expect parse(each(",,", " \n", ",,\n\n \n,,\n")) fails :no_column("direction")
+}
