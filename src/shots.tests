@@ -219,3 +219,29 @@ test "blank rows above the headings are skipped, and still count as lines" {
 test "a sheet of nothing but blank rows is refused" {
   expect parse(each(",,", " \n", ",,\n\n \n,,\n")) fails :no_column("direction")
 }
+
+table Blank   | typed: Str {
+  empty       | ""
+  space       | " "
+  no_break    | "\u{a0}"
+  few_commas  | ","
+  commas      | ",,"
+  many_commas | " ,\t,,, "
+  quoted      | `"","",""`
+}
+
+test "blank rows anywhere change nothing but the line numbers" (
+  blanks: List<(u8, Blank)>,
+  has_mark: Bool,
+  is_crlf: Bool,
+) {
+  var lines: List<Text> = ["direction,distance,height", "1,2,3", "4,5,6"]
+  plain = parse(lines.join("\n"))
+  for (place, blank) in blanks { lines.insert(Int(place) % (lines.size + 1), blank.typed) }
+
+  text = (if has_mark { "\u{feff}" } else { "" }) + lines.join(if is_crlf { "\r\n" } else { "\n" })
+  expect parse(text) == plain
+
+  line = 1 + (lines.find_where(typed => typed == "4,5,6") else panic("it's still there"))
+  expect parse(text.replace("4,5,6", "400,5,6")) fails :bad_direction(line)
+}
