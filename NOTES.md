@@ -80,8 +80,10 @@
 - Undo goes back to the start of the run, or to when another copy last changed the field. It covers
   the field for the chosen batter (or "All batters"), bowler and stage, including `x`. It doesn't cover
   restrictions, or deleting a bowler or a stage.
-- One bad line refuses the whole sheet, though blank ones are skipped. So does a second column with
-  the name of one that's read. A sheet with no `batter` column can't give two different hands either.
+- One bad line refuses the whole sheet. So does a second column with the name of one that's read. A
+  sheet with no `batter` column can't give two different hands either.
+- Blank rows are skipped, above the headings too, but count in line numbers. A sheet with nothing else
+  is refused.
 - The five bytes that Windows-1252 leaves undefined are read as in Latin-1, as control characters.
 - A file of fields that can't be read is never overwritten. At the start, that or a refused sheet
   ends the program with exit code 1.

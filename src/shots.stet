@@ -116,21 +116,18 @@ pub fn parse(text: Str, default_hand: Hand = :right) -> Sheet {
 // read.
 fn read_rows(text: Str, default_hand: Hand) -> Sheet {
   var reader = csv.reader(text, ',')
-  names: List<Text> = if reader.next() {
+  names: List<Text> = if next_filled_row(edit reader) {
+    check_quotes(reader.row, reader.row.size, reader.line)
     reader.row.map(name => name.trim().lower_ascii())
   } else {
     []
   }
 
-  check_quotes(reader.row, names.size, reader.line)
   columns = Columns.among(names)
   var rows = List<Row>(), batters = Map<NameKey, NotedBatter>()
   if columns.batter is none { batters[unnamed] = NotedBatter { name: "" } }
-  while reader.next() {
+  while next_filled_row(edit reader) {
     (cells, line) = (reader.row, reader.line)
-
-    // A spreadsheet writes an empty row as commas.
-    if cells.all(cell => cell.is_blank()) { continue }
     check_quotes(cells, names.size, line)
     if cells.size != names.size { fail csv.ParseError { line, kind: :wrong_cell_count } }
 
@@ -157,6 +154,15 @@ fn read_rows(text: Str, default_hand: Hand) -> Sheet {
     names_batters: columns.batter is not none,
     names_bowlers: columns.bowler is not none,
   }
+}
+
+// Returns false if only blank rows are left. A spreadsheet writes one as commas.
+fn next_filled_row(edit reader: csv.Reader) -> Bool {
+  while reader.next() {
+    if not reader.row.all(cell => cell.is_blank()) { return true }
+  }
+
+  false
 }
 
 // To CSV, all that's between two stray quotes, such as ditto marks, is one cell. A real note may

@@ -217,7 +217,7 @@ test "blank rows above the headings are skipped, and still count as lines" {
 }
 
 test "a sheet of nothing but blank rows is refused" {
-  expect parse(each(",,", " \n", ",,\n\n \n,,\n")) fails :no_column("direction")
+  expect parse(each(",,", " \n", ",,\n\n \n,,\n", "\"\n\"")) fails :no_column("direction")
 }
 
 table Blank   | typed: Str {
