@@ -47,6 +47,25 @@ type Edit =
   | remove_bowler(Name)
   | remove_stage(Name)
 
+// The program refuses a new name that is a listed one in another spelling.
+fn Edit.as_listed_in(self, current: Book) -> Edit {
+  (bowlers, stages) = (current.bowlers.keys(), current.stages.keys())
+  match self {
+    :move(bowler, stage, player, spot) =>
+      :move(listed(bowler, bowlers), listed(stage, stages), player, spot)
+    :move_own(Matchup { batter, bowler, stage }, player, spot) => {
+      matchup = Matchup { batter, bowler: listed(bowler, bowlers), stage: listed(stage, stages) }
+      :move_own(matchup, player, spot)
+    }
+    :drop_own(nth) => :drop_own(nth)
+    :restrict(stage, rules) => :restrict(listed(stage, stages), rules)
+    :remove_bowler(name) => :remove_bowler(listed(name, bowlers))
+    :remove_stage(name) => :remove_stage(listed(name, stages))
+  }
+}
+
+fn listed(name: Name, names: [Name]) -> Name { book.listed_as(name, names) else name }
+
 fn Edit.change(self, current: Book) -> Change? {
   match self {
     :move(bowler, stage, player, spot) => {
@@ -69,8 +88,7 @@ test "any book reads back as it was, in the same order" (edits: List<Edit>) {
   var current = Book.starter(), changes = List<Change>()
   if each(true, false) { save("fields.json", current, []) }
   for step in edits {
-    // The program refuses a new name that is a listed one in another spelling.
-    change = current.respelled(step.change(current) else continue, other_spellings())
+    change = step.as_listed_in(current).change(current) else continue
     current.apply(change)
     changes.push(change)
   }
