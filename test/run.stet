@@ -15,8 +15,9 @@ fn wait_for(terminal: net.Conn, edit screen: tui.Pane, text: Str) {
   }
 }
 
-// For each step, types its keys and waits for its text. Then quits.
-fn play(steps: [(Str, Str)]) {
+// For each step, types its keys and waits for its text. Then quits, right after deleting the file
+// of fields if it's asked to.
+fn play(steps: [(Str, Str)], deletes_fields: Bool = false) {
   program = settings.program("PROGRAM") else panic("PROGRAM isn't set")
   options = exec.Start {
     input: :terminal,
@@ -34,6 +35,7 @@ fn play(steps: [(Str, Str)]) {
     wait_for(terminal, edit screen, text)
   }
 
+  if deletes_fields { io.remove("fields.json") }
   terminal.add("q".bytes)
 
   // Read to the end, since it can't end while the terminal's buffer is full.
@@ -94,4 +96,15 @@ fn main() {
 
     play([("", "usual field"), ("b\x1b[B\ra\x1b[B\r", "own field")])
   }
+
+  // A field outlasts the file being deleted, and the sheet being saved again on Windows.
+  sheet = many_shots(50_000)
+  io.save("shots.csv", sheet.replace("Batter ", "O'Šimek "))
+  play([("", "50,000 shots"), ("a\x1b[B\r9j", "own field")])
+  play([("", "50,000 shots")], deletes_fields: true)
+  io.save("shots.csv", concat([
+    ",,\n",
+    sheet.bytes.replace("Batter ", concat(["O", [0x92, 0x8a], "imek", [0xa0]])),
+  ]))
+  play([("", "50,000 shots"), ("a\x1b[B\r", "O’Šimek"), ("", "own field")])
 }
