@@ -1,17 +1,5 @@
 # Notes
 
-## Open questions
-- **Should a sheet be refused when stray quotes get past the rule about commas?** It's taken not to
-  be, since the rule was to be one simple one. They can only get past it if a line that they join is
-  short of cells too, or if one of them is in the headings and so changes the number of columns. Rule
-  12 doesn't hold for such a sheet.
-- **Should a sheet be read wholly as Windows-1252 if any of it isn't UTF-8?** It's taken not to be, so
-  that one with lines in each encoding still reads. But a few pairs of Windows letters happen to be
-  UTF-8 too, such as the `ÍŽ` of KRÍŽ, or `É` and a no-break space. Those are misread, and rule 13
-  doesn't hold for such a name.
-- **Whose is an own field that was saved for `Smith…` from a Windows sheet?** Earlier versions took a
-  `…` at either end of such a name for a space, and saved it as Smith's. It stays Smith's, by rule 7.
-
 ## Rules that must always hold
 1. There are always eleven players, counting the bowler and the wicketkeeper. All are on the ground,
    and no two stand on one spot.
@@ -26,8 +14,12 @@
 9. In the stage on the screen, `e` gives just the field that Enter would.
 10. `e` moves nobody but the suggested fielder, and changes no other bowler's field.
 11. When I quit, my fields are either in a file that can be read, or printed with exit code 1.
-12. A sheet that opens has lost no shot to a stray quote.
+12. A sheet that opens has lost no shot to a stray quote, unless a line that the quotes join is short
+    of cells too, or one of the quotes is in the headings.
 13. A batter or a bowler is the same person, whichever apostrophe, spacing or encoding the name is in.
+    There are two exceptions, both in Windows sheets. A pair of letters that happens to be UTF-8 too
+    is misread. And an own field that an earlier version saved for a name with `…` at either end
+    belongs to the name without it, by rule 7.
 
 ## Other rules
 - The ground is round, with the rope 60 m from the middle.

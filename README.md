@@ -102,6 +102,18 @@ A shot that nobody reaches is worth 6 or 4 if it crosses the rope. Otherwise it'
 2 from 35 m and 3 from 55 m. A catch, or a stop inside the circle, saves all of that. A stop outside
 the circle saves all but a single.
 
+## Limits
+
+- **Some stray quotes aren't noticed.** They get past the rule about commas if a line that they join
+  is short of cells too, or if one of them is in the headings. The sheet then opens without the shots
+  between them.
+- **A few names in a Windows sheet are misread.** Each byte is read as Windows-1252 only if it isn't
+  UTF-8, so that a sheet may have lines in each. But a few pairs of Windows letters happen to be UTF-8
+  too, such as the `ÍŽ` of KRÍŽ, or `É` and a no-break space. Save such a sheet as UTF-8.
+- **An old field for `Smith…` is Smith's.** Earlier versions dropped a `…` from either end of a name
+  in a Windows sheet. An own field that they saved for such a name can't be told from one for the name
+  without it.
+
 ## What's proved
 
 The proofs take each shot's flight as given: where it could be fielded, how far a player can run by
