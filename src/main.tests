@@ -891,3 +891,93 @@ test "own fields that were saved from a sheet in either encoding are found from 
   screen = screen_after(sheet, "a")
   expect screen.contains("O’Brien left 1 0 own") and screen.contains("Šimek left 1 0 own")
 }
+
+test "a limit is kept as it's typed, and neither Esc nor u takes it back" {
+  run_as_written()
+  Stdin.after(500ms, "r5\x1b")
+  screen = screen_after(singh_csv, "u")
+  expect screen.contains("outside 2 (≤ 5)") and screen.contains("nothing to undo")
+  expect screen_after(singh_csv, "").contains("outside 2 (≤ 5)")
+}
+
+test "a heading may have plain spaces around it, but isn't read with a no-break one" {
+  run_as_written()
+  (space, hand) = each(("\u{a0}", "right"), (" ", "left"))
+  sheet = "batter,hand{space},direction,distance,height\nSingh,left,250,70,0\n"
+  expect screen_after(sheet, "a").contains("Singh {hand} 1")
+}
+
+test "with either of two saved spellings of a bowler, o finds the shots off both" {
+  run_as_written()
+  usual = Entry {
+    bowler: "Anyone",
+    stage: "Powerplay",
+    field: Field.standard(),
+    restrictions: Restrictions {},
+  }
+
+  save_as_spelled([
+    :set_field(Entry { ..usual, bowler: "O'Neill" }),
+    :set_field(Entry { ..usual, bowler: "O’Neill" }),
+  ])
+
+  sheet = """
+    batter,hand,bowler,direction,distance,height
+    Singh,left,O'Neill,250,70,0
+    Singh,,O’Neill,270,40,0
+    Singh,,Patel,20,45,0
+    """
+  (keys, bowler) = each(("ob\x1b[B\r", "O'Neill"), ("ob\x1b[F\r", "O’Neill"))
+  screen = screen_after(sheet, keys)
+  expect screen.starts_with("All batters, 2 of 3 shots {bowler} bowling")
+  expect screen.contains("Saves 2 of 6")
+}
+
+test "a tab or a line break inside a name counts as a space" {
+  run_as_written()
+  sheet = """
+    batter,hand,direction,distance,height
+    Da Silva,left,250,70,0
+    Da\tSilva,,270,40,0
+    "Da
+    Silva",,270,40,0
+    """
+  screen = screen_after(sheet, "a")
+  expect screen.contains("All batters 3 4 usual") and screen.contains("Da Silva left 3 4 usual")
+  expect screen.count("Silva") == 1
+}
+
+test "-l and -f are the short options, and the title has the sheet's name without its folder" {
+  run_as_written()
+  io.make_folders("club")
+  io.save("club/Okafor 2026.csv", "direction,distance,height\n312,80,0\n")
+  Env.arguments = ["-l", "-f", "north.json", "club/Okafor 2026.csv"]
+  expect 0 == run_while(() => {
+    expect screen_now().starts_with("Okafor 2026, left-handed, 1 shot ")
+    expect screen_now().contains("Saves 4 of 4 runs")
+    Stdin.after(0s, "3LKq")
+  })
+
+  expect load("north.json").field_for("Anyone", "Powerplay").spots[2]
+    == Spot { off: 25, forward: -1 }
+  expect not Fs.files.has("fields.json")
+}
+
+test "q only closes the list of shots or the help, and the next q quits" {
+  run_as_written()
+  expect 0 == run_while(() => {
+    before = screen_now()
+    for key in ["v", "?"] {
+      Stdin.after(0s, key)
+      _ = tasks.sleep(1s)
+      expect screen_now() != before
+      Stdin.after(0s, "q")
+      _ = tasks.sleep(1s)
+      expect screen_now() == before
+    }
+
+    Stdin.after(0s, "q")
+  })
+
+  expect not Fs.files.has("fields.json")
+}

@@ -678,3 +678,24 @@ test "e is shown beside Enter, under a suggestion and in the help" {
   expect dialog_rows(screen_after("?"))
     .has("Enter e Esc make that move here, make it in every stage, or leave it")
 }
+
+test "a limit stops at 9" {
+  expect state_after("r9{right}\r").plan.board.restrictions.most_outside_circle == 9
+}
+
+test "a suggestion counts runs only, so it may give up catches" {
+  edge = Shot { direction: 155.0, distance: 14.0, height: 1.5 }
+  played = [edge, edge, edge, Shot { direction: 125.0, distance: 80.0, height: 0.0 }]
+  expect screen_for(played, "").contains("1 first slip           15    3  3    3")
+  expect screen_for(played, "s").contains("Move 1 to gully, 13 m from the bat: saves 4 more runs.")
+  expect screen_for(played, "s\r").contains("1 gully                13    4  0    7")
+}
+
+test "a gap is named after its middle shot, and not after where its runs go" {
+  fours = "40,80,0\n41,80,0\n42,80,0\n"
+  singles = "54,10,0\n55,10,0\n56,10,0\n57,10,0\n"
+  sheet = shots.parse("direction,distance,height\n{fours}{singles}")
+  (state, screen) = after_typing("", App.new("okafor", Book.starter(), sheet))
+  expect state.plan.board.gaps.size == 1
+    and screen.contains("a short cover                   7   16")
+}
