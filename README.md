@@ -104,6 +104,15 @@ the circle saves all but a single.
 
 ## Limits
 
+- **Esc doesn't cancel a restriction.** Each number that you type under `r` is saved at once, and `u`
+  doesn't take it back. To change your mind, type the old number again.
+- **A suggestion may give up catches without saying so.** It counts runs only, so it will move a slip
+  who takes three catches to gully, if that saves more runs. Check the `Ct` column afterwards.
+- **A gap is named and marked by its middle shot.** Most of its runs may go somewhere else. Three
+  fours through extra cover and four singles just beside them make one gap, called short cover.
+- **A heading that's nearly right is ignored in silence.** Its case and any plain spaces around it
+  don't matter, but `hand` with a no-break space after it is just another column. Every batter is
+  then judged as if no hand had been given.
 - **Some stray quotes aren't noticed.** They get past the rule about commas if a line that they join
   is short of cells too, or if one of them is in the headings. The sheet then opens without the shots
   between them.
