@@ -1,6 +1,6 @@
 import ./ground { Hand }
-import ./sheets { one_batter }
 import ./shots { Shot }
+import ./testing/sheets { one_batter }
 
 fn board_for(played: [Shot], hand: Hand = :right, rules: Restrictions = Restrictions {}) -> Board {
   sheet = one_batter(played, hand)

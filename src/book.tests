@@ -1,8 +1,4 @@
-import ./ground { Spot }
-
-fn sweeper(metres: Int) -> Field {
-  Field.standard().moved(2, Spot { off: metres, forward: 0 }) else panic("the spot is free")
-}
+import ./testing/fields { sweeper }
 
 fn setting(bowler: Name, stage: Name, metres: Int) -> Change {
   :set_field(Entry { bowler, stage, field: sweeper(metres), restrictions: Restrictions {} })

@@ -6,14 +6,11 @@ import ./field { Field, Player }
 import ./ground { Spot }
 import ./restrictions { Restrictions }
 import ./shots
+import ./testing/fields { sweeper }
 
 with Fs, Disk, FileInfo, FileControl = FakeDisk.new()
 
 fn load(path: Path) -> Book { saved_book(path) else panic("there's a file") }
-
-fn sweeper(metres: Int) -> Field {
-  Field.standard().moved(2, Spot { off: metres, forward: 0 }) else panic("the spot is free")
-}
 
 // Saves one field, from a copy of the program that started before there was a file.
 fn save_sweeper(bowler: Name, metres: Int) {

@@ -1,7 +1,7 @@
 import ./book { Book }
 import ./ground { Spot }
-import ./sheets { one_batter }
 import ./shots { Shot }
+import ./testing/sheets { one_batter }
 
 // This is about the size of the drawing on an 80 by 24 screen.
 fn drawn(state: App) -> Text {

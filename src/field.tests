@@ -1,6 +1,4 @@
-fn with_first_at(off: Int, forward: Int) -> Field {
-  Field.standard().moved(0, Spot { off, forward }) else panic("that spot is free")
-}
+import ./testing/fields { placed }
 
 fn first_after(field: Field, heading: Heading) -> Spot? {
   field.stepped(0, heading, 3).map(after => after.spots[0])
@@ -25,13 +23,13 @@ test "the wicketkeeper stands from 2 m to 25 m behind the striker" {
 }
 
 test "a stride carries on past the pitch or a team-mate" {
-  expect first_after(with_first_at(2, 5), :leg_side) == Spot { off: -2, forward: 5 }
-  expect first_after(with_first_at(21, 0), :off_side) == Spot { off: 25, forward: 0 }
+  expect first_after(placed(0, 2, 5), :leg_side) == Spot { off: -2, forward: 5 }
+  expect first_after(placed(0, 21, 0), :off_side) == Spot { off: 25, forward: 0 }
 }
 
 test "a stride stops short at the rope" {
-  expect first_after(with_first_at(58, 9), :off_side) == Spot { off: 60, forward: 9 }
-  expect first_after(with_first_at(60, 9), :off_side) is none
+  expect first_after(placed(0, 58, 9), :off_side) == Spot { off: 60, forward: 9 }
+  expect first_after(placed(0, 60, 9), :off_side) is none
 }
 
 test "the wicketkeeper moves only up and back, and the bowler not at all" {

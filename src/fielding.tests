@@ -1,15 +1,8 @@
-import ./shots { Shot }
+import ./testing/fields { placed }
+import ./testing/sheets { hit }
 
 const point = 2
 const cover = 3
-
-fn hit(direction: F64, distance: F64, height: F64) -> Flight {
-  Flight.of(Shot { direction, distance, height })
-}
-
-fn moved(player: Player, off: Int, forward: Int) -> Field {
-  Field.standard().moved(player, Spot { off, forward }) else panic("the spot is free")
-}
 
 test "a four that's hit straight to point saves all four runs" {
   expect judge(hit(90.0, 80.0, 0.0), Field.standard())
@@ -17,7 +10,7 @@ test "a four that's hit straight to point saves all four runs" {
 }
 
 test "a sweeper turns a four into a single" {
-  expect judge(hit(90.0, 80.0, 0.0), moved(point, 55, 0))?.saved == 3
+  expect judge(hit(90.0, 80.0, 0.0), placed(point, 55, 0))?.saved == 3
 }
 
 test "a stop gives away a single only along the ground, outside the circle, if there was a run" {
@@ -35,8 +28,8 @@ test "a stop gives away a single only along the ground, outside the circle, if t
 test "a lofted shot that's fielded after it lands isn't a catch" {
   // It lands at 40 m, and rolls on to 50 m.
   lofted = hit(90.0, 40.0, 4.9)
-  expect judge(lofted, moved(point, 48, 0)) is some(Stop { is_catch: true, saved: 2, .. })
-  expect judge(lofted, moved(point, 52, 0)) is some(Stop { is_catch: false, saved: 1, .. })
+  expect judge(lofted, placed(point, 48, 0)) is some(Stop { is_catch: true, saved: 2, .. })
+  expect judge(lofted, placed(point, 52, 0)) is some(Stop { is_catch: false, saved: 1, .. })
 }
 
 test "a player who is exactly a reach away is in time" {
@@ -53,7 +46,7 @@ test "a hard shot beats the ring, and a gentle one on the same line doesn't" {
 test "a lofted shot clears the ring, and is caught in the deep" {
   lofted = hit(90.0, 50.0, 10.0)
   expect judge(lofted, Field.standard()) is none
-  expect judge(lofted, moved(point, 55, 3))
+  expect judge(lofted, placed(point, 55, 3))
     is some(Stop { player: 2, is_catch: true, saved: 3, .. })
 }
 
@@ -63,7 +56,7 @@ test "an edge carries to slip" {
 }
 
 test "a shot that two could reach is credited to the first" {
-  report = assess([hit(90.0, 80.0, 0.0)], moved(cover, 55, 0))
+  report = assess([hit(90.0, 80.0, 0.0)], placed(cover, 55, 0))
   expect report.shares[point] == Share { stops: 1, saved: 4 } and report.shares[cover] == Share {}
 }
 
@@ -72,7 +65,7 @@ test "of two who get to a catch in time, the nearer is credited, whatever their 
   skied = hit(90.0, 50.0, 40.0)
   (nearer, farther) = each((point, cover), (cover, point))
   setting =
-    moved(nearer, 50, 10).moved(farther, Spot { off: 50, forward: -11 }) else panic("it's free")
+    placed(nearer, 50, 10).moved(farther, Spot { off: 50, forward: -11 }) else panic("it's free")
   expect reaches(setting.spots[farther], skied.waypoints[0])
   expect judge(skied, setting)?.player == nearer
 }
@@ -80,7 +73,7 @@ test "of two who get to a catch in time, the nearer is credited, whatever their 
 test "a shot between two who are equally near is credited to the lower number" {
   report = assess(
     [hit(90.0, 80.0, 0.0)],
-    moved(point, 24, 2).moved(cover, Spot { off: 24, forward: -2 }) else panic("it's free"),
+    placed(point, 24, 2).moved(cover, Spot { off: 24, forward: -2 }) else panic("it's free"),
   )
   expect report.shares.map(share => share.stops) == [0, 0, 1, 0, 0, 0, 0, 0, 0, 0, 0]
 }

@@ -1,8 +1,5 @@
 import random
-
-fn hit(direction: F64, distance: F64, height: F64) -> Flight {
-  Flight.of(Shot { direction, distance, height })
-}
+import ./testing/sheets { hit }
 
 fn Flight.at(self, off: Int, forward: Int) -> Waypoint? {
   @waypoints.first_where(waypoint => waypoint.spot == Spot { off, forward })

@@ -1,10 +1,10 @@
 import random
 import ./field { Field }
 import ./positions
-import ./shots { Shot }
+import ./testing/sheets { hit }
 
 fn fours(directions: [F64]) -> List<Flight> {
-  directions.map(direction => Flight.of(Shot { direction, distance: 90.0, height: 0.0 }))
+  directions.map(direction => hit(direction, 90.0, 0.0))
 }
 
 fn gaps_with_no_field(flights: [Flight]) -> List<Gap> {
@@ -23,17 +23,12 @@ test "a gap is twenty degrees wide, and may lie across the straight" {
 }
 
 test "a stop, a block and a towering six aren't gaps" {
-  flights = fours([90.0]) + [
-    Flight.of(Shot { direction: 0.0, distance: 3.0, height: 0.0 }),
-    Flight.of(Shot { direction: 300.0, distance: 90.0, height: 20.0 }),
-  ]
+  flights = fours([90.0]) + [hit(0.0, 3.0, 0.0), hit(300.0, 90.0, 20.0)]
   expect costliest(flights, fielding.assess(flights, Field.standard()).stops).is_empty()
 }
 
 test "gaps share no shot, and cost what their shots do" (hits: List<(u16, u8)>) {
-  flights = hits.map(((degrees, metres)) => {
-    Flight.of(Shot { direction: F64(degrees % 360), distance: F64(metres), height: 0.0 })
-  })
+  flights = hits.map(((degrees, metres)) => { hit(F64(degrees % 360), F64(metres), 0.0) })
 
   stops = fielding.assess(flights, Field.standard()).stops
   gaps = costliest(flights, stops)
@@ -52,7 +47,7 @@ test "each gap is a whole wedge, and no wedge of the shots that are left costs m
   var rng = random.new(each(0..30))
   flights = List.filled_by(each(3, 10, 200), _ => {
     height = if rng.below(3) == 0 { 20.0 * rng.float() } else { 0.0 }
-    Flight.of(Shot { direction: 360.0 * rng.float(), distance: 100.0 * rng.float(), height })
+    hit(360.0 * rng.float(), 100.0 * rng.float(), height)
   })
 
   stops = fielding.assess(flights, Field.standard()).stops

@@ -9,9 +9,9 @@ import extra/tui
 import ./book { Entry }
 import ./field { Field }
 import ./ground { Spot }
-import ./restrictions { Restrictions }
-import ./sheets { choose_all, choose_okafor, choose_reid, choose_singh, one_batter, side }
 import ./plan
+import ./restrictions { Restrictions }
+import ./testing/sheets { choose_all, choose_okafor, choose_reid, choose_singh, one_batter, side }
 
 fn disk_with_shots() -> FakeDisk {
   var disk = FakeDisk.new()

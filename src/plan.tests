@@ -1,13 +1,10 @@
 import random
 import ./ground { Spot }
-import ./sheets { one_batter, side }
 import ./shots { Shot }
+import ./testing/fields { sweeper }
+import ./testing/sheets { one_batter, side }
 
 fn new_plan() -> Plan { Plan.new(Book.starter(), one_batter([])) }
-
-fn sweeper(metres: Int) -> Field {
-  Field.standard().moved(2, Spot { off: metres, forward: 0 }) else panic("the spot is free")
-}
 
 test "a new bowler starts with the field on the board, and then has their own" {
   var plan = new_plan()

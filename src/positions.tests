@@ -1,3 +1,5 @@
+import ./testing/fields { placed }
+
 fn names(setting: Field) -> List<Text> { List.filled_by(11, player => of_player(setting, player)) }
 
 test "the standard field has its usual names" {
@@ -17,7 +19,7 @@ test "a name depends on how deep the fielder is" {
 }
 
 test "slips are numbered from the wicketkeeper" {
-  setting = Field.standard().moved(2, Spot { off: 2, forward: -14 }) else panic("it's free")
+  setting = placed(2, 2, -14)
   expect names(setting)[..3] == ["second slip", "third man", "first slip"]
 }
 
@@ -36,12 +38,12 @@ test "a full cordon is numbered outwards, whoever stands where" {
 }
 
 test "of two slips who are equally wide, the deeper is first" {
-  setting = Field.standard().moved(2, Spot { off: 4, forward: -15 }) else panic("it's free")
+  setting = placed(2, 4, -15)
   expect names(setting)[..3] == ["second slip", "third man", "first slip"]
 }
 
 test "a player is only numbered among the slips" {
-  leg_slip = Field.standard().moved(2, Spot { off: -2, forward: -10 }) else panic("it's free")
+  leg_slip = placed(2, -2, -10)
   expect names(leg_slip)[..3] == ["first slip", "third man", "leg slip"]
 }
 

@@ -1,6 +1,4 @@
-fn with_slip_at(off: Int, forward: Int) -> Field {
-  Field.standard().moved(0, Spot { off, forward }) else panic("the spot is free")
-}
+import ./testing/fields { placed }
 
 fn counts(setting: Field) -> List<Int> { Zone.all.map(zone => zone.fielders(setting)) }
 
@@ -9,9 +7,9 @@ test "the bowler and the wicketkeeper aren't counted" {
 }
 
 test "a fielder who is dead straight is on neither side, and one who is square isn't behind" {
-  expect counts(with_slip_at(0, -40)) == [3, 4, 1, 0]
-  expect counts(with_slip_at(-13, 0)) == [2, 5, 1, 1]
-  expect counts(with_slip_at(-14, -1)) == [2, 5, 2, 0]
+  expect counts(placed(0, 0, -40)) == [3, 4, 1, 0]
+  expect counts(placed(0, -13, 0)) == [2, 5, 1, 1]
+  expect counts(placed(0, -14, -1)) == [2, 5, 2, 0]
 }
 
 test "a field may be right on each limit, but not past it" {
@@ -22,7 +20,7 @@ test "a field may be right on each limit, but not past it" {
     fewest_close: 1,
   }
 
-  setting = with_slip_at(-4, -8)
+  setting = placed(0, -4, -8)
   expect exact.allow(setting)
 
   zone = each(Zone.all)

@@ -8,6 +8,7 @@ import ./field { Field }
 import ./plan { Index, Plan }
 import ./restrictions { Restrictions }
 import ./shots { Sheet }
+import ./testing/fields { sweeper }
 
 with Fs, Disk = FakeDisk.new()
 
@@ -90,17 +91,13 @@ fn saved() -> Book {
   book_file.saved_book("fields.json") else panic("there's a file")
 }
 
-fn sweeper() -> Field {
-  Field.standard().stepped(2, :off_side, 3) else panic("the spot is free")
-}
-
 // Writes the file as earlier versions did, with an own field for a batter whose name they read so.
 fn save_as_before(name: Str) {
   var earlier = Book.starter()
   entry = Entry {
     bowler: "Anyone",
     stage: "Powerplay",
-    field: sweeper(),
+    field: sweeper(27),
     restrictions: Restrictions {},
   }
 
@@ -113,7 +110,7 @@ test "an own field from an earlier version is that batter's, and nobody else's" 
   sheet = sheet_of(["{pair.second()},,"])
   var current = Plan.new(saved(), sheet)
   current.choose_batter(sheet.rows[0].batter)
-  expect current.board.field == if pair.is_same() { sweeper() } else { Field.standard() }
+  expect current.board.field == if pair.is_same() { sweeper(27) } else { Field.standard() }
 }
 
 // The characters of Windows-1252 from 0x80 to 0x9f, as Python's cp1252 has them. The five that it
@@ -139,5 +136,5 @@ test "every character of Windows-1252 gives the same people, and fields, as it d
   is_trimmed = is_latin_1 and letter == '…' and (before.is_empty() or after.is_empty())
   save_as_before("{before}{if is_latin_1 { Char(byte) } else { letter }}{after}")
   owner = if is_trimmed { shots.name_key(before + after) } else { sheet.rows[0].batter }
-  expect saved().own_field(owner, "Anyone", "Powerplay") == sweeper()
+  expect saved().own_field(owner, "Anyone", "Powerplay") == sweeper(27)
 }

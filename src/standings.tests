@@ -2,8 +2,8 @@ import random
 import ./board { Board }
 import ./book { Book }
 import ./ground { Spot }
-import ./sheets
 import ./shots { Shot }
+import ./testing/sheets
 
 // A line of a sheet. Every other batter is left-handed, starting with the first.
 data Line { batter: Size, bowler: Size, shot: Shot }

@@ -1,13 +1,10 @@
 import random
 import ./fielding
 import ./positions
-import ./shots { Shot }
+import ./testing/fields { placed }
+import ./testing/sheets { hit }
 
 const no_limits = Restrictions {}
-
-fn hit(direction: F64, distance: F64, height: F64) -> Flight {
-  Flight.of(Shot { direction, distance, height })
-}
 
 // Two catches at deep midwicket, and a four through extra cover.
 fn slogs() -> List<Flight> {
@@ -156,10 +153,6 @@ test "over a career's shots, a move gains what judging the whole field again wou
     after = setting.moved(index % 9, spot) else continue
     expect gains.for_move(index % 9, spot) == fielding.assess(flights, after).saved() - before
   }
-}
-
-fn placed(player: Player, off: ground.Metres, forward: ground.Metres) -> Field {
-  Field.standard().moved(player, Spot { off, forward }) else panic("the spot is free")
 }
 
 // Point goes back to the rope, which makes three outside the circle.

@@ -6,8 +6,8 @@ import ./book { Book }
 import ./fielding
 import ./ground { Spot }
 import ./restrictions { Restrictions }
-import ./sheets { choose_all, choose_okafor, choose_reid, choose_singh, one_batter, side }
 import ./shots { Sheet, Shot }
+import ./testing/sheets { choose_all, choose_okafor, choose_reid, choose_singh, one_batter, side }
 
 const left = "\x1b[D"
 const right = "\x1b[C"

@@ -1,6 +1,11 @@
-// Sheets for the other modules' tests.
-import ./ground { Hand }
-import ./shots { Batter, NameKey, Row, Sheet, Shot }
+// Shots and sheets for the other modules' tests.
+import ../flight { Flight }
+import ../ground { Hand }
+import ../shots { Batter, NameKey, Row, Sheet, Shot }
+
+pub fn hit(direction: F64, distance: F64, height: F64) -> Flight {
+  Flight.of(Shot { direction, distance, height })
+}
 
 pub fn one_batter(played: [Shot], hand: Hand = :right) -> Sheet {
   var batters = Map<NameKey, Batter>()
