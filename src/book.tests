@@ -1,14 +1,5 @@
+import ./testing/books { book_after, setting }
 import ./testing/fields { sweeper }
-
-fn setting(bowler: Name, stage: Name, metres: Int) -> Change {
-  :set_field(Entry { bowler, stage, field: sweeper(metres), restrictions: Restrictions {} })
-}
-
-fn after(changes: [Change]) -> Book {
-  var book = Book.starter()
-  for change in changes { book.apply(change) }
-  book
-}
 
 test "the standard field is allowed at every stage of a new book" {
   expect Book.starter().stages.all((_, rules) => rules.allow(Field.standard()))
@@ -21,10 +12,10 @@ test "a new book has the three stages of a one-day match" {
 }
 
 test "each bowler has a field for each stage, which starts as the standard one" {
-  book = after([
-    setting("Patel", "Powerplay", 40),
-    setting("Patel", "Final overs", 50),
-    setting("Anyone", "Powerplay", 55),
+  book = book_after([
+    setting("Patel", "Powerplay", sweeper(40)),
+    setting("Patel", "Final overs", sweeper(50)),
+    setting("Anyone", "Powerplay", sweeper(55)),
   ])
   expect book.field_for("Patel", "Powerplay") == sweeper(40)
   expect book.field_for("Patel", "Final overs") == sweeper(50)
@@ -34,18 +25,18 @@ test "each bowler has a field for each stage, which starts as the standard one" 
 }
 
 test "removing a stage removes its fields, and keeps the others in order" {
-  book = after([setting("Patel", "Powerplay", 40), :remove_stage("Powerplay")])
+  book = book_after([setting("Patel", "Powerplay", sweeper(40)), :remove_stage("Powerplay")])
   expect book.stages.keys() == ["Middle overs", "Final overs"]
   expect book.saved_field("Patel", "Powerplay") is none
 }
 
 test "a field for a stage that has gone brings the stage back" {
-  expect after([:remove_stage("Powerplay"), setting("Patel", "Powerplay", 40)]).stages
+  expect book_after([:remove_stage("Powerplay"), setting("Patel", "Powerplay", sweeper(40))]).stages
     .has("Powerplay")
 }
 
 test "the last bowler and the last stage stay" {
-  book = after([
+  book = book_after([
     :remove_bowler("Anyone"),
     :remove_stage("Powerplay"),
     :remove_stage("Middle overs"),
@@ -54,13 +45,11 @@ test "the last bowler and the last stage stay" {
   expect book.bowlers.keys() == ["Anyone"] and book.stages.keys() == ["Final overs"]
 }
 
-fn own(batter: NameKey, bowler: Name, stage: Name, metres: Int) -> Change {
-  entry = Entry { bowler, stage, field: sweeper(metres), restrictions: Restrictions {} }
-  :set_own_field(batter, entry)
-}
-
 test "a batter gets the usual field, except where they have their own" {
-  var book = after([own("singh", "Anyone", "Powerplay", 40), setting("Anyone", "Powerplay", 50)])
+  var book = book_after([
+    setting("Anyone", "Powerplay", sweeper(40), batter: "singh"),
+    setting("Anyone", "Powerplay", sweeper(50)),
+  ])
   expect book.field_against("singh", "Anyone", "Powerplay") == sweeper(40)
   expect book.field_against("singh", "Anyone", "Final overs") == Field.standard()
   expect book.field_against("reid", "Anyone", "Powerplay") == sweeper(50)
@@ -71,18 +60,18 @@ test "a batter gets the usual field, except where they have their own" {
 }
 
 test "removing a bowler or a stage removes every batter's field for it, and no other" {
-  book = after([
-    own("singh", "Patel", "Final overs", 40),
-    own("reid", "Patel", "Final overs", 41),
-    own("singh", "Anyone", "Powerplay", 42),
+  book = book_after([
+    setting("Patel", "Final overs", sweeper(40), batter: "singh"),
+    setting("Patel", "Final overs", sweeper(41), batter: "reid"),
+    setting("Anyone", "Powerplay", sweeper(42), batter: "singh"),
     each(:remove_bowler("Patel"), :remove_stage("Final overs")),
   ])
   expect book.own_fields.values() == [sweeper(42)]
 }
 
 test "the last bowler and the last stage keep their batters' fields" {
-  book = after([
-    own("singh", "Anyone", "Final overs", 40),
+  book = book_after([
+    setting("Anyone", "Final overs", sweeper(40), batter: "singh"),
     :remove_bowler("Anyone"),
     :remove_stage("Powerplay"),
     :remove_stage("Middle overs"),
@@ -92,7 +81,7 @@ test "the last bowler and the last stage keep their batters' fields" {
 }
 
 test "an own field for a bowler and a stage that have gone brings them back" {
-  book = after([own("singh", "Patel", "Super over", 40)])
+  book = book_after([setting("Patel", "Super over", sweeper(40), batter: "singh")])
   expect book.bowlers.has("Patel") and book.stages.has("Super over")
   expect book.saved_field("Patel", "Super over") is none
 }

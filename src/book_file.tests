@@ -1,36 +1,25 @@
 import sim
 import system { FakeDisk }
 import tasks
-import ./book { Entry, Matchup, Name }
-import ./field { Field, Player }
+import ./book { Matchup, Name }
+import ./field { Player }
 import ./ground { Spot }
 import ./restrictions { Restrictions }
 import ./shots
+import ./testing/books { book_after, load, setting }
 import ./testing/fields { sweeper }
 
 with Fs, Disk, FileInfo, FileControl = FakeDisk.new()
 
-fn load(path: Path) -> Book { saved_book(path) else panic("there's a file") }
-
 // Saves one field, from a copy of the program that started before there was a file.
 fn save_sweeper(bowler: Name, metres: Int) {
-  change = Change.set_field(Entry {
-    bowler,
-    stage: "Powerplay",
-    field: sweeper(metres),
-    restrictions: Restrictions {},
-  })
-
-  var current = Book.starter()
-  current.apply(change)
-  save("fields.json", current, [change])
+  change = setting(bowler, "Powerplay", sweeper(metres))
+  save("fields.json", book_after([change]), [change])
 }
 
 // The book of a copy that has none of the usual names, as they're usually spelled.
 fn other_spellings() -> Book {
-  var other = Book.starter()
-  other.apply(with_field("ANYONE", "POWERPLAY"))
-  other.apply(:remove_bowler("Anyone"))
+  var other = book_after([setting("ANYONE", "POWERPLAY", sweeper(40)), :remove_bowler("Anyone")])
   for stage in Book.starter().stages.keys() { other.apply(:remove_stage(stage)) }
   other
 }
@@ -67,12 +56,12 @@ fn Edit.change(self, current: Book) -> Change? {
   match self {
     :move(bowler, stage, player, spot) => {
       after = try current.field_for(bowler, stage).moved(player % 9, spot)
-      :set_field(Entry { bowler, stage, field: after, restrictions: Restrictions {} })
+      setting(bowler, stage, after)
     }
     :move_own(Matchup { batter: name, bowler, stage }, player, spot) => {
       batter = shots.name_key(name)
       after = try current.field_against(batter, bowler, stage).moved(player % 9, spot)
-      :set_own_field(batter, Entry { bowler, stage, field: after, restrictions: Restrictions {} })
+      setting(bowler, stage, after, batter)
     }
     :drop_own(nth) => :drop_own_field(try current.own_fields.keys().get(nth % 4))
     :restrict(stage, rules) => :set_restrictions(stage, rules)
@@ -109,15 +98,11 @@ test "copies that add one bowler, in different cases, save one bowler" {
   expect load("fields.json").bowlers.size == 2
 }
 
-fn with_field(bowler: Name, stage: Name) -> Change {
-  :set_field(Entry { bowler, stage, field: sweeper(40), restrictions: Restrictions {} })
-}
-
 test "every kind of change finds a name that another copy saved in another case" {
   save_sweeper("Patel", 45)
   tight = Restrictions { most_outside_circle: 1 }
   changes: List<Change> = [
-    with_field("PATEL", "powerplay"),
+    setting("PATEL", "powerplay", sweeper(40)),
     :set_restrictions("middle OVERS", tight),
     :remove_stage("final overs"),
     :remove_bowler("anyone"),
@@ -131,8 +116,7 @@ test "every kind of change finds a name that another copy saved in another case"
 }
 
 fn save_own_sweeper(batter: Text, bowler: Name, stage: Name) {
-  entry = Entry { bowler, stage, field: sweeper(50), restrictions: Restrictions {} }
-  save("fields.json", other_spellings(), [:set_own_field(batter, entry)])
+  save("fields.json", other_spellings(), [setting(bowler, stage, sweeper(50), batter)])
 }
 
 test "copies that save at once keep each batter's own field, however they spell the bowler" {
@@ -163,9 +147,10 @@ test "fields that were saved before there were own fields open as usual ones" {
 }
 
 test "if a file has a name in two cases already, saving one doesn't harm the other" {
-  var both = Book.starter()
-  both.apply(with_field("Patel", "Powerplay"))
-  both.apply(with_field("patel", "Powerplay"))
+  both = book_after([
+    setting("Patel", "Powerplay", sweeper(40)),
+    setting("patel", "Powerplay", sweeper(40)),
+  ])
   save("fields.json", both, [])
   save_sweeper("patel", 50)
   expect load("fields.json").field_for("Patel", "Powerplay") == sweeper(40)

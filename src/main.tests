@@ -6,11 +6,12 @@ import system { FakeDisk, FakeEnv, FakeLog, FakeStdin, FakeStdout }
 import tasks
 import unix { FakeTerminal }
 import extra/tui
-import ./book { Entry }
 import ./field { Field }
 import ./ground { Spot }
 import ./plan
 import ./restrictions { Restrictions }
+import ./testing/books { book_after, save_as_spelled, setting }
+import ./testing/fields { placed }
 import ./testing/sheets { choose_all, choose_okafor, choose_reid, choose_singh, one_batter, side }
 
 fn disk_with_shots() -> FakeDisk {
@@ -186,10 +187,8 @@ test "a field that was saved isn't saved again over another copy's later change"
     () => expect main() == 0,
     () => {
       _ = tasks.sleep(2s)
-      other = load("fields.json")
-      restrictions = other.stages["Powerplay"]
-      entry = Entry { bowler: "Anyone", stage: "Powerplay", field: Field.standard(), restrictions }
-      book_file.save("fields.json", other, [:set_field(entry)])
+      change = setting("Anyone", "Powerplay", Field.standard())
+      book_file.save("fields.json", load("fields.json"), [change])
     },
   )
 
@@ -204,9 +203,7 @@ fn run_while_another_copy_enters(rules: Restrictions) {
     () => {
       _ = tasks.sleep(1s)
       change = book.Change.set_restrictions("Powerplay", rules)
-      var other = Book.starter()
-      other.apply(change)
-      book_file.save("fields.json", other, [change])
+      book_file.save("fields.json", book_after([change]), [change])
     },
   )
 }
@@ -409,7 +406,7 @@ test "two windows that plan for different batters at once keep both fields" {
   windows[1].press("{choose_singh}3ll")
   wait_half_a_second(edit windows)
   for window in windows {
-    expect window.app.plan.book.own_fields.map((_, setting) => setting.spots[2].off) == [27, 30]
+    expect window.app.plan.book.own_fields.map((_, own) => own.spots[2].off) == [27, 30]
   }
 
   expect saved_point("Anyone", "Powerplay").off == 24
@@ -785,17 +782,6 @@ test "a bowler is one person, whichever apostrophe the name has" {
   expect screen_after(look_alikes_csv, "bnO’Neill\r").contains("already in the list")
 }
 
-fn own_field(batter: Text, setting: Field) -> book.Change {
-  entry = Entry {
-    bowler: "Anyone",
-    stage: "Powerplay",
-    field: setting,
-    restrictions: Restrictions {},
-  }
-
-  :set_own_field(batter, entry)
-}
-
 // This is what s and Enter give a left-hander whose shot is 250,70,0.
 fn suggested_field() -> Field {
   var current = plan.Plan.new(Book.starter(), shots.parse(singh_csv) catch e { panic("{e}") })
@@ -804,27 +790,13 @@ fn suggested_field() -> Field {
   current.board.field
 }
 
-// Writes the file with its names just as these changes have them, as earlier versions did.
-fn save_as_spelled(changes: [book.Change]) {
-  var saved = Book.starter()
-  for change in changes { saved.apply(change) }
-  io.save("fields.json", book_file.contents(saved))
-}
-
 test "of two own fields for one batter the first counts, and x drops both" {
   run_as_written()
-  usual = Entry {
-    bowler: "Anyone",
-    stage: "Powerplay",
-    field: Field.standard(),
-    restrictions: Restrictions {},
-  }
-
   save_as_spelled([
-    :set_field(Entry { ..usual, bowler: "O'Neill" }),
-    :set_field(Entry { ..usual, bowler: "O’Neill" }),
-    own_field("o’brien", suggested_field()),
-    own_field("o'brien", Field.standard().stepped(8, :ahead, 3) else panic("the spot is free")),
+    setting("O'Neill", "Powerplay", Field.standard()),
+    setting("O’Neill", "Powerplay", Field.standard()),
+    setting("Anyone", "Powerplay", suggested_field(), batter: "o’brien"),
+    setting("Anyone", "Powerplay", placed(8, -23, -40), batter: "o'brien"),
   ])
 
   sheet = "batter,hand,direction,distance,height\nO’Brien,left,250,70,0\nO'Brien,left,250,70,0\n"
@@ -842,8 +814,8 @@ test "a change to one of two saved spellings never lands on the other, once the 
   var changes = List<book.Change>()
   for bowler in names {
     for stage in names {
-      entry = Entry { bowler, stage, field: Field.standard(), restrictions: Restrictions {} }
-      changes.extend([entry.change_for(none), entry.change_for("singh")])
+      changes.push(setting(bowler, stage, Field.standard()))
+      changes.push(setting(bowler, stage, Field.standard(), batter: "singh"))
     }
   }
 
@@ -886,7 +858,10 @@ test "a sheet in Windows-1252 keeps its names" {
 test "own fields that were saved from a sheet in either encoding are found from both" {
   run_as_written()
   (irish, czech) = each(("o\u{92}brien", "\u{8a}imek"), ("o’brien", "šimek"))
-  save_as_spelled([own_field(irish, suggested_field()), own_field(czech, suggested_field())])
+  save_as_spelled([
+    setting("Anyone", "Powerplay", suggested_field(), batter: irish),
+    setting("Anyone", "Powerplay", suggested_field(), batter: czech),
+  ])
   sheet = if each(true, false) { saved_on_windows() } else { copy czech_and_irish_csv.bytes }
   screen = screen_after(sheet, "a")
   expect screen.contains("O’Brien left 1 0 own") and screen.contains("Šimek left 1 0 own")
@@ -909,16 +884,9 @@ test "a heading may have plain spaces around it, but isn't read with a no-break 
 
 test "with either of two saved spellings of a bowler, o finds the shots off both" {
   run_as_written()
-  usual = Entry {
-    bowler: "Anyone",
-    stage: "Powerplay",
-    field: Field.standard(),
-    restrictions: Restrictions {},
-  }
-
   save_as_spelled([
-    :set_field(Entry { ..usual, bowler: "O'Neill" }),
-    :set_field(Entry { ..usual, bowler: "O’Neill" }),
+    setting("O'Neill", "Powerplay", Field.standard()),
+    setting("O’Neill", "Powerplay", Field.standard()),
   ])
 
   sheet = """

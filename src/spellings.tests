@@ -1,13 +1,12 @@
 // Every place that compares names has to agree on who is who, however they're spelled.
-import io
 import system { FakeDisk }
 import unicode
-import ./book { Book, Entry }
+import ./book { Book }
 import ./book_file
 import ./field { Field }
 import ./plan { Index, Plan }
-import ./restrictions { Restrictions }
 import ./shots { Sheet }
+import ./testing/books { load, save_as_spelled, setting }
 import ./testing/fields { sweeper }
 
 with Fs, Disk = FakeDisk.new()
@@ -74,7 +73,7 @@ test "a bowler or a stage is added once, even by two copies" (pair: Pair, index:
   other.add(index, pair.second())
   for window in [one, other] { book_file.save("fields.json", window.book, window.unsaved) }
 
-  added = Plan.new(saved(), sheet_of([])).names(index).split_off(count)
+  added = Plan.new(load("fields.json"), sheet_of([])).names(index).split_off(count)
   expect added[0] == pair.first() and added.size == if pair.is_same() { 1 } else { 2 }
 
   is_taken = {
@@ -87,28 +86,11 @@ test "a bowler or a stage is added once, even by two copies" (pair: Pair, index:
   expect is_taken == pair.is_same()
 }
 
-fn saved() -> Book {
-  book_file.saved_book("fields.json") else panic("there's a file")
-}
-
-// Writes the file as earlier versions did, with an own field for a batter whose name they read so.
-fn save_as_before(name: Str) {
-  var earlier = Book.starter()
-  entry = Entry {
-    bowler: "Anyone",
-    stage: "Powerplay",
-    field: sweeper(27),
-    restrictions: Restrictions {},
-  }
-
-  earlier.apply(:set_own_field(unicode.name_key(name), entry))
-  io.save("fields.json", book_file.contents(earlier))
-}
-
 test "an own field from an earlier version is that batter's, and nobody else's" (pair: Pair) {
-  save_as_before(pair.first())
+  old_key = unicode.name_key(pair.first())
+  save_as_spelled([setting("Anyone", "Powerplay", sweeper(27), batter: old_key)])
   sheet = sheet_of(["{pair.second()},,"])
-  var current = Plan.new(saved(), sheet)
+  var current = Plan.new(load("fields.json"), sheet)
   current.choose_batter(sheet.rows[0].batter)
   expect current.board.field == if pair.is_same() { sweeper(27) } else { Field.standard() }
 }
@@ -134,7 +116,8 @@ test "every character of Windows-1252 gives the same people, and fields, as it d
   // name's ends, so that field can't be told from one for the name without it.
   is_latin_1 = each(true, false)
   is_trimmed = is_latin_1 and letter == '…' and (before.is_empty() or after.is_empty())
-  save_as_before("{before}{if is_latin_1 { Char(byte) } else { letter }}{after}")
+  old_key = unicode.name_key("{before}{if is_latin_1 { Char(byte) } else { letter }}{after}")
+  save_as_spelled([setting("Anyone", "Powerplay", sweeper(27), batter: old_key)])
   owner = if is_trimmed { shots.name_key(before + after) } else { sheet.rows[0].batter }
-  expect saved().own_field(owner, "Anyone", "Powerplay") == sweeper(27)
+  expect load("fields.json").own_field(owner, "Anyone", "Powerplay") == sweeper(27)
 }

@@ -7,6 +7,7 @@ import ./fielding
 import ./ground { Spot }
 import ./restrictions { Restrictions }
 import ./shots { Sheet, Shot }
+import ./testing/books { book_after }
 import ./testing/sheets { choose_all, choose_okafor, choose_reid, choose_singh, one_batter, side }
 
 const left = "\x1b[D"
@@ -260,9 +261,7 @@ test "whatever is pressed, the rules hold and the figures are fresh" (choices: L
   }
 
   // What would be saved is what the captain sees.
-  var saved = Book.starter()
-  for change in state.plan.unsaved { saved.apply(change) }
-  expect saved == state.plan.book
+  expect book_after(state.plan.unsaved) == state.plan.book
 }
 
 test "a long bowler's name doesn't hide the stage" {

@@ -1,0 +1,25 @@
+// Books, changes and files of fields for the other modules' tests.
+import io
+import ../book { Book, Change, Entry, Name }
+import ../book_file
+import ../field { Field }
+import ../restrictions { Restrictions }
+import ../shots { NameKey }
+
+// Returns the change that sets a batter's own field, or else the usual one.
+pub fn setting(bowler: Name, stage: Name, field: Field, batter: NameKey? = none) -> Change {
+  Entry { bowler, stage, field, restrictions: Restrictions {} }.change_for(batter)
+}
+
+pub fn book_after(changes: [Change]) -> Book {
+  var changed = Book.starter()
+  for change in changes { changed.apply(change) }
+  changed
+}
+
+// Writes the file with its names just as these changes have them, as earlier versions did.
+pub fn save_as_spelled(changes: [Change]) {
+  io.save("fields.json", book_file.contents(book_after(changes)))
+}
+
+pub fn load(path: Path) -> Book { book_file.saved_book(path) else panic("there's a file") }
