@@ -7,7 +7,15 @@ import ./shots { NameKey }
 
 pub type Name = Text where not it.is_blank(), "can't be blank"
 
+// Says which of the book's fields is meant: this batter's own, or with no batter, the usual one.
+pub data Slot { batter: NameKey?, bowler: Name, stage: Name }
+
+// What an own field is saved under. The file can't have one with no batter, so this isn't a Slot.
 pub data Matchup { batter: NameKey, bowler: Name, stage: Name }
+
+fn Slot.matchup(self) -> Matchup? {
+  Matchup { batter: try @batter, bowler: @bowler, stage: @stage }
+}
 
 pub type Book {
   pub readonly stages: Map<Name, Restrictions>,
@@ -20,24 +28,12 @@ pub type Book {
 
 pub Book is Json { is_saved = true }
 
-// A field comes with the restrictions that it was set under, in case its stage is missing.
-pub data Entry { bowler: Name, stage: Name, field: Field, restrictions: Restrictions }
-
-pub fn Entry.against(self, batter: NameKey) -> Matchup {
-  Matchup { batter, bowler: @bowler, stage: @stage }
-}
-
-// With no batter, the change is to the usual field.
-pub fn Entry.change_for(self, batter: NameKey?) -> Change {
-  if batter is some(key) { :set_own_field(key, self) } else { :set_field(self) }
-}
-
 // Setting something for a bowler or a stage that isn't in the book adds them. So a change can be
 // made to any book, and making it twice does no harm.
 pub type Change =
-  | set_field(Entry)
-  | set_own_field(batter: NameKey, Entry)
-  | drop_own_field(Matchup)
+  // A field comes with the restrictions that it was set under, in case its stage is missing.
+  | set_field(Slot, Field, Restrictions)
+  | drop_own_field(Slot)
   | set_restrictions(stage: Name, Restrictions)
   | remove_bowler(Name)
   | remove_stage(Name)
@@ -65,80 +61,57 @@ pub fn Book.field_for(self, bowler: Str, stage: Str) -> Field {
 }
 
 // With no batter, there's only the usual field.
-pub fn Book.own_field(self, batter: NameKey?, bowler: Name, stage: Name) -> Field? {
-  @own_fields.get(Matchup { batter: try batter, bowler, stage })
-}
+pub fn Book.own_field(self, slot: Slot) -> Field? { @own_fields.get(try slot.matchup()) }
 
-pub fn Book.field_against(self, batter: NameKey?, bowler: Name, stage: Name) -> Field {
-  claim if batter is some(key)
-      and @own_fields.get(Matchup { batter: key, bowler, stage }) is some(own) {
+// Returns the field that the batter gets: their own if they have one, and otherwise the usual one.
+pub fn Book.field_against(self, slot: Slot) -> Field {
+  claim if slot.batter is not none and @stored_field(slot) is some(own) {
     result == own
   } else {
-    result == @field_for(bowler, stage)
+    result == @field_for(slot.bowler, slot.stage)
   }
 
-  @own_field(batter, bowler, stage) else @field_for(bowler, stage)
+  @own_field(slot) else @field_for(slot.bowler, slot.stage)
 }
 
-// Since `before`, no stage's restrictions have changed, and nor has any field but this batter's own
-// for this bowler and stage. With no batter, it's the usual field that may have.
-pub spec fn Book.keeps_all_but(
-  self,
-  before: Book,
-  batter: NameKey?,
-  bowler: Name,
-  stage: Name,
-) -> Bool {
+// What has been set in just this slot, with no falling back on the usual field or the standard one.
+pub spec fn Book.stored_field(self, slot: Slot) -> Field? {
+  if slot.batter is some(batter) {
+    @own_fields.get(Matchup { batter, bowler: slot.bowler, stage: slot.stage })
+  } else {
+    @saved_field(slot.bowler, slot.stage)
+  }
+}
+
+// Since `before`, no stage's restrictions have changed, and nor has any field but this one.
+pub spec fn Book.keeps_all_but(self, before: Book, slot: Slot) -> Bool {
   keeps_restrictions = every name, rules in before.stages { @stages.get(name) == rules }
-  keeps_usual = every other_bowler: Name, other_stage: Name {
-    (batter is none and other_bowler == bowler and other_stage == stage)
-      or @saved_field(other_bowler, other_stage) == before.saved_field(other_bowler, other_stage)
-  }
-
-  keeps_own = every other: Matchup {
-    (batter == other.batter and other.bowler == bowler and other.stage == stage)
-      or @own_fields.get(other) == before.own_fields.get(other)
-  }
-
-  keeps_restrictions and keeps_usual and keeps_own
-}
-
-spec fn Change.names_field(self, bowler: Str, stage: Str) -> Bool {
-  match self {
-    :set_field(entry) => entry.bowler == bowler and entry.stage == stage
-    :set_own_field(_, _) | :drop_own_field(_) | :set_restrictions(_, _) => false
-    :remove_bowler(name) => name == bowler
-    :remove_stage(name) => name == stage
+  keeps_restrictions and every other: Slot {
+    other == slot or @stored_field(other) == before.stored_field(other)
   }
 }
 
-spec fn Change.names_own_field(self, matchup: Matchup) -> Bool {
+spec fn Change.names_field(self, slot: Slot) -> Bool {
   match self {
-    :set_own_field(batter, entry) => {
-      matchup.batter == batter and matchup.bowler == entry.bowler and matchup.stage == entry.stage
-    }
-    :drop_own_field(dropped) => dropped == matchup
-    :set_field(_) | :set_restrictions(_, _) => false
-    :remove_bowler(name) => name == matchup.bowler
-    :remove_stage(name) => name == matchup.stage
+    :set_field(named, _, _) => named == slot
+    :drop_own_field(named) => named == slot and slot.batter is not none
+    :set_restrictions(_, _) => false
+    :remove_bowler(name) => name == slot.bowler
+    :remove_stage(name) => name == slot.stage
   }
 }
 
 spec fn Change.names_restrictions(self, stage: Str) -> Bool {
   match self {
     :set_restrictions(name, _) | :remove_stage(name) => name == stage
-    :set_field(_) | :set_own_field(_, _) | :drop_own_field(_) | :remove_bowler(_) => false
+    :set_field(_, _, _) | :drop_own_field(_) | :remove_bowler(_) => false
   }
 }
 
 // The last bowler and the last stage aren't removed.
 pub fn Book.apply(edit self, change: Change) {
-  claim if change is :set_field(entry) { @saved_field(entry.bowler, entry.stage) == entry.field }
-  claim if change is :set_own_field(batter, entry) {
-    @own_field(batter, entry.bowler, entry.stage) == entry.field
-  }
-
-  claim if change is :drop_own_field(matchup) { not @own_fields.has(matchup) }
+  claim if change is :set_field(slot, setting, _) { @stored_field(slot) == setting }
+  claim if change is :drop_own_field(slot) { @own_field(slot) is none }
   claim if change is :set_restrictions(stage, rules) { @stages.get(stage) == rules }
 
   // A bowler or a stage that goes leaves no batter's field behind.
@@ -157,26 +130,21 @@ pub fn Book.apply(edit self, change: Change) {
   }
 
   // No other field is touched.
-  claim every bowler: Name, stage: Name {
-    change.names_field(bowler, stage)
-      or @saved_field(bowler, stage) == (old self).saved_field(bowler, stage)
-  }
-
-  claim every matchup: Matchup {
-    change.names_own_field(matchup) or @own_fields.get(matchup) == (old @own_fields).get(matchup)
+  claim every slot: Slot {
+    change.names_field(slot) or @stored_field(slot) == (old self).stored_field(slot)
   }
 
   match change {
-    :set_field(entry) => {
-      if not @stages.has(entry.stage) { @stages[entry.stage] = entry.restrictions }
-      @bowlers.get_or_insert(entry.bowler, Map()).put(entry.stage, entry.field)
+    :set_field(slot, setting, rules) => {
+      if not @stages.has(slot.stage) { @stages[slot.stage] = rules }
+      if not @bowlers.has(slot.bowler) { @bowlers[slot.bowler] = Map() }
+      if slot.matchup() is some(matchup) {
+        @own_fields[matchup] = setting
+      } else {
+        @bowlers[slot.bowler].put(slot.stage, setting)
+      }
     }
-    :set_own_field(batter, entry) => {
-      if not @stages.has(entry.stage) { @stages[entry.stage] = entry.restrictions }
-      if not @bowlers.has(entry.bowler) { @bowlers[entry.bowler] = Map() }
-      @own_fields[entry.against(batter)] = entry.field
-    }
-    :drop_own_field(matchup) => @own_fields.swap_remove(matchup)
+    :drop_own_field(slot) => if slot.matchup() is some(matchup) { @own_fields.swap_remove(matchup) }
     :set_restrictions(stage, rules) => @stages[stage] = rules
     :remove_bowler(bowler) => if @bowlers.size > 1 {
       @bowlers.retain((name, _) => name != bowler)
@@ -212,27 +180,16 @@ pub fn listed_as(name: Name, names: [Name]) -> Name? {
 // copy of the program may have added the same bowler or stage in another spelling.
 pub fn Book.respelled(self, change: Change, source: Book) -> Change {
   match change {
-    :set_field(entry) => :set_field(@respelled_entry(entry, source))
-    :set_own_field(batter, entry) => :set_own_field(batter, @respelled_entry(entry, source))
-    :drop_own_field(matchup) => {
-      :drop_own_field(Matchup {
-        ..matchup,
-        bowler: @bowler_name(matchup.bowler, source),
-        stage: @stage_name(matchup.stage, source),
-      })
-    }
+    :set_field(slot, setting, rules) => :set_field(@respelled_slot(slot, source), setting, rules)
+    :drop_own_field(slot) => :drop_own_field(@respelled_slot(slot, source))
     :set_restrictions(stage, rules) => :set_restrictions(@stage_name(stage, source), rules)
     :remove_bowler(bowler) => :remove_bowler(@bowler_name(bowler, source))
     :remove_stage(stage) => :remove_stage(@stage_name(stage, source))
   }
 }
 
-fn Book.respelled_entry(self, entry: Entry, source: Book) -> Entry {
-  Entry {
-    ..entry,
-    bowler: @bowler_name(entry.bowler, source),
-    stage: @stage_name(entry.stage, source),
-  }
+fn Book.respelled_slot(self, slot: Slot, source: Book) -> Slot {
+  Slot { ..slot, bowler: @bowler_name(slot.bowler, source), stage: @stage_name(slot.stage, source) }
 }
 
 pub fn Book.bowler_name(self, name: Name, source: Book) -> Name {

@@ -1,4 +1,4 @@
-import ./testing/books { book_after, setting }
+import ./testing/books { book_after, setting, slot }
 import ./testing/fields { sweeper }
 
 test "the standard field is allowed at every stage of a new book" {
@@ -50,13 +50,13 @@ test "a batter gets the usual field, except where they have their own" {
     setting("Anyone", "Powerplay", sweeper(40), batter: "singh"),
     setting("Anyone", "Powerplay", sweeper(50)),
   ])
-  expect book.field_against("singh", "Anyone", "Powerplay") == sweeper(40)
-  expect book.field_against("singh", "Anyone", "Final overs") == Field.standard()
-  expect book.field_against("reid", "Anyone", "Powerplay") == sweeper(50)
-  expect book.field_against(none, "Anyone", "Powerplay") == sweeper(50)
+  expect book.field_against(slot("singh", "Anyone", "Powerplay")) == sweeper(40)
+  expect book.field_against(slot("singh", "Anyone", "Final overs")) == Field.standard()
+  expect book.field_against(slot("reid", "Anyone", "Powerplay")) == sweeper(50)
+  expect book.field_against(slot(none, "Anyone", "Powerplay")) == sweeper(50)
 
-  book.apply(:drop_own_field(Matchup { batter: "singh", bowler: "Anyone", stage: "Powerplay" }))
-  expect book.field_against("singh", "Anyone", "Powerplay") == sweeper(50)
+  book.apply(:drop_own_field(slot("singh", "Anyone", "Powerplay")))
+  expect book.field_against(slot("singh", "Anyone", "Powerplay")) == sweeper(50)
 }
 
 test "removing a bowler or a stage removes every batter's field for it, and no other" {

@@ -6,7 +6,7 @@ import ./field { Player }
 import ./ground { Spot }
 import ./restrictions { Restrictions }
 import ./shots
-import ./testing/books { book_after, load, setting }
+import ./testing/books { book_after, load, setting, slot }
 import ./testing/fields { sweeper }
 
 with Fs, Disk, FileInfo, FileControl = FakeDisk.new()
@@ -60,10 +60,13 @@ fn Edit.change(self, current: Book) -> Change? {
     }
     :move_own(Matchup { batter: name, bowler, stage }, player, spot) => {
       batter = shots.name_key(name)
-      after = try current.field_against(batter, bowler, stage).moved(player % 9, spot)
+      after = try current.field_against(slot(batter, bowler, stage)).moved(player % 9, spot)
       setting(bowler, stage, after, batter)
     }
-    :drop_own(nth) => :drop_own_field(try current.own_fields.keys().get(nth % 4))
+    :drop_own(nth) => {
+      Matchup { batter, bowler, stage } = try current.own_fields.keys().get(nth % 4)
+      :drop_own_field(slot(batter, bowler, stage))
+    }
     :restrict(stage, rules) => :set_restrictions(stage, rules)
     :remove_bowler(name) => :remove_bowler(name)
     :remove_stage(name) => :remove_stage(name)
@@ -123,11 +126,11 @@ test "copies that save at once keep each batter's own field, however they spell 
   save_sweeper("Patel", 45)
   batters: List<Text> = ["singh", "reid", "okafor"]
   _ = tasks.map(batters, batter => save_own_sweeper(batter, "PATEL", "powerplay"))
-  dropped = Matchup { batter: "reid", bowler: "patel", stage: "POWERPLAY" }
+  dropped = slot("reid", "patel", "POWERPLAY")
   save("fields.json", other_spellings(), [:drop_own_field(dropped)])
 
   saved = load("fields.json")
-  expect batters.map(batter => saved.field_against(batter, "Patel", "Powerplay"))
+  expect batters.map(batter => saved.field_against(slot(batter, "Patel", "Powerplay")))
     == [sweeper(50), sweeper(45), sweeper(50)]
 }
 
@@ -142,7 +145,7 @@ test "fields that were saved before there were own fields open as usual ones" {
   )
 
   saved = load("fields.json")
-  expect saved.field_against("singh", "Patel", "Powerplay") == sweeper(40)
+  expect saved.field_against(slot("singh", "Patel", "Powerplay")) == sweeper(40)
   expect saved.own_fields.is_empty()
 }
 

@@ -10,7 +10,7 @@ import ./field { Field }
 import ./ground { Spot }
 import ./plan
 import ./restrictions { Restrictions }
-import ./testing/books { book_after, save_as_spelled, setting }
+import ./testing/books { book_after, save_as_spelled, setting, slot }
 import ./testing/fields { placed }
 import ./testing/sheets { choose_all, choose_okafor, choose_reid, choose_singh, one_batter, side }
 
@@ -385,7 +385,7 @@ fn reopened(take sheet: Sheet, keys: Str) -> plan.Plan {
 test "an own field is kept through a run without its batter, and a changed hand isn't" {
   run_as_written()
   run_on_sheet(sheets.side_csv, "{choose_singh}s\rm")
-  left = load("fields.json").own_field("singh", "Anyone", "Powerplay")
+  left = load("fields.json").own_field(slot("singh", "Anyone", "Powerplay"))
   run_on_sheet("batter,direction,distance,height\nReid,20,45,0\n", "{each("", choose_reid)}9j")
 
   again = reopened(shots.parse(sheets.side_csv.replace("Singh", " SINGH")), choose_singh)
@@ -489,7 +489,7 @@ test "two windows that press e at once, for different batters, keep both moves i
   saved = load("fields.json")
   expect windows.all(window => window.app.plan.book == saved)
   for stage in saved.stages.keys() {
-    expect saved.own_field("singh", "Anyone", stage) == made[0]
+    expect saved.own_field(slot("singh", "Anyone", stage)) == made[0]
     expect saved.saved_field("Anyone", stage) == made[1]
   }
 }
@@ -705,7 +705,7 @@ test "two windows that change fields at once, as the file goes, keep the old one
   })
 
   expect saved_point("Anyone", "Powerplay").off == 27
-  expect load("fields.json").own_field("singh", "Anyone", "Powerplay")?.spots[2].off == 30
+  expect load("fields.json").own_field(slot("singh", "Anyone", "Powerplay"))?.spots[2].off == 30
 }
 
 test "the warning can be seen behind any dialog" {
@@ -832,7 +832,7 @@ test "a change to one of two saved spellings never lands on the other, once the 
 
   after = load("fields.json")
   expect after.saved_field("O'Neill", "O'Neill") == before.saved_field("O'Neill", "O'Neill")
-  expect after.own_field("singh", "O'Neill", "O'Neill") == Field.standard()
+  expect after.own_field(slot("singh", "O'Neill", "O'Neill")) == Field.standard()
   expect list == "b" or after.stages["O'Neill"] == before.stages["O'Neill"]
 }
 

@@ -2,7 +2,7 @@
 import unicode
 import ./batting { Scope }
 import ./board { Board }
-import ./book { Book, Change, Entry, Matchup, Name }
+import ./book { Book, Change, Name, Slot }
 import ./field { Field, Player }
 import ./restrictions { Limit, Restrictions, Zone, umpire_accepts }
 import ./shots { NameKey, Sheet }
@@ -14,17 +14,18 @@ pub table Index | title: Str {
   stage         | "Stages of the match"
 }
 
-// What was on the board before a change. `owner` is none if the change was to the usual field.
-type Replaced { owner: NameKey?, bowler: Name, stage: Name, field: Field, was_own: Bool }
+// What was in a slot before a change.
+type Replaced { slot: Slot, field: Field, was_own: Bool }
 
 // Returns true if the field that this is about is still there in `latest`, just as it is in
 // `known`.
 fn Replaced.is_untouched(self, known: Book, latest: Book) -> Bool {
-  if not latest.bowlers.has(@bowler) or not latest.stages.has(@stage) { return false }
-  if @owner is none {
-    latest.saved_field(@bowler, @stage) == known.saved_field(@bowler, @stage)
+  Slot { batter, bowler, stage } = @slot
+  if not latest.bowlers.has(bowler) or not latest.stages.has(stage) { return false }
+  if batter is none {
+    latest.saved_field(bowler, stage) == known.saved_field(bowler, stage)
   } else {
-    latest.own_field(@owner, @bowler, @stage) == known.own_field(@owner, @bowler, @stage)
+    latest.own_field(@slot) == known.own_field(@slot)
   }
 }
 
@@ -41,8 +42,11 @@ pub type Plan {
   // The board always has the field that this batter gets from this bowler, and the restrictions
   // that were entered for this stage.
   claim @book.stages.get(@stage) == @board.restrictions
-  claim @board.field
-    == @book.field_against(@board.batting.scope.owner(@board.batting.sheet), @bowler, @stage)
+  claim @board.field == @book.field_against(Slot {
+    batter: @board.batting.scope.owner(@board.batting.sheet),
+    bowler: @bowler,
+    stage: @stage,
+  })
   claim @book.bowlers.has(@bowler)
   // If just one bowler's shots are being judged, they're this bowler's.
   claim @board.batting.scope.bowler is none or @board.batting.scope.bowler == @bowler
@@ -61,10 +65,16 @@ pub fn Plan.new(take opened: Book, take sheet: Sheet) -> Plan {
 
 pub fn Plan.scope(self) -> Scope { @board.batting.scope }
 pub fn Plan.owner(self) -> NameKey? { @scope().owner(@board.batting.sheet) }
-pub fn Plan.has_own_field(self) -> Bool { @book.own_field(@owner(), @bowler, @stage) is not none }
+
+// Returns the slot that a change to the field on the board goes to.
+pub fn Plan.slot(self) -> Slot { @slot_at(@stage) }
+
+fn Plan.slot_at(self, stage: Name) -> Slot { Slot { batter: @owner(), bowler: @bowler, stage } }
+
+pub fn Plan.has_own_field(self) -> Bool { @book.own_field(@slot()) is not none }
 
 // Returns the field that this batter gets from this bowler at a stage.
-pub fn Plan.field_at(self, stage: Name) -> Field { @book.field_against(@owner(), @bowler, stage) }
+pub fn Plan.field_at(self, stage: Name) -> Field { @book.field_against(@slot_at(stage)) }
 
 // Every change that the captain makes to the book or the page comes through here, except to a field
 // that's not on the board.
@@ -86,32 +96,27 @@ fn Plan.open(edit self, take opened: Book, bowler: Name, stage: Name) {
   @bowler = if @book.bowlers.has(bowler) { bowler } else { @book.bowlers.key_at(0) }
   @stage = if @book.stages.has(stage) { stage } else { @book.stages.key_at(0) }
   if scope.bowler is not none { scope.bowler = @bowler }
-  @board.set(scope, @book.field_against(owner, @bowler, @stage), @book.stages[@stage])
+  slot = Slot { batter: owner, bowler: @bowler, stage: @stage }
+  @board.set(scope, @book.field_against(slot), @book.stages[@stage])
 }
 
-fn Plan.put_field(edit self, owner: NameKey?, bowler: Name, stage: Name, setting: Field) {
-  claim @bowler == bowler and @stage == stage
-  claim @book.keeps_all_but(old @book, owner, bowler, stage)
+fn Plan.put_field(edit self, slot: Slot, setting: Field) {
+  claim @bowler == slot.bowler and @stage == slot.stage
+  claim @book.keeps_all_but(old @book, slot)
 
-  entry = Entry { bowler, stage, field: setting, restrictions: @board.restrictions }
-  @turn_to(bowler, stage, entry.change_for(owner))
+  @turn_to(slot.bowler, slot.stage, :set_field(slot, setting, @board.restrictions))
 }
 
-fn Plan.follow_usual_field(edit self, batter: NameKey) {
+fn Plan.follow_usual_field(edit self) {
   claim @bowler == old @bowler and @stage == old @stage
-  claim @book.keeps_all_but(old @book, batter, @bowler, @stage)
+  claim @book.keeps_all_but(old @book, (old self).slot())
 
-  @turn_to(@bowler, @stage, :drop_own_field(Matchup { batter, bowler: @bowler, stage: @stage }))
+  @turn_to(@bowler, @stage, :drop_own_field(@slot()))
 }
 
-fn Plan.remember_field(edit self, stage: Name) {
-  @history.push(Replaced {
-    owner: @owner(),
-    bowler: @bowler,
-    stage,
-    field: @field_at(stage),
-    was_own: @book.own_field(@owner(), @bowler, stage) is not none,
-  })
+fn Plan.remember_field(edit self, slot: Slot) {
+  was_own = @book.own_field(slot) is not none
+  @history.push(Replaced { slot, field: @book.field_against(slot), was_own })
 }
 
 // Since `before`, it's still open at the same place, and just the field for that place has changed.
@@ -119,27 +124,15 @@ spec fn Plan.changed_only_here(self, before: Plan) -> Bool {
   @bowler == before.bowler
     and @stage == before.stage
     and identical(@board.batting, before.board.batting)
-    and @book.keeps_all_but(before.book, before.owner(), before.bowler, before.stage)
+    and @book.keeps_all_but(before.book, before.slot())
 }
 
 // Whatever was done for one of a side, everyone else walks out to the field that they'd have had,
 // and so does "All batters".
 spec fn Plan.spares_other_batters(self, before: Plan) -> Bool {
   chosen = before.board.batting.scope.batter else return true
-  not before.board.batting.sheet.names_batters or every other: NameKey?, bowler: Name, stage: Name {
-    other == chosen
-      or @book.field_against(other, bowler, stage)
-        == before.book.field_against(other, bowler, stage)
-  }
-}
-
-// This is what a change at that stage goes to: the chosen batter's own field, or else the usual
-// one.
-spec fn Plan.stored_field(self, stage: Name) -> Field? {
-  if @owner() is none {
-    @book.saved_field(@bowler, stage)
-  } else {
-    @book.own_field(@owner(), @bowler, stage)
+  not before.board.batting.sheet.names_batters or every slot: Slot {
+    slot.batter == chosen or @book.field_against(slot) == before.book.field_against(slot)
   }
 }
 
@@ -147,26 +140,21 @@ spec fn Plan.stored_field(self, stage: Name) -> Field? {
 pub fn Plan.set_field(edit self, setting: Field) {
   claim @changed_only_here(old self) and @spares_other_batters(old self)
   claim @board.field == setting and @board.restrictions == old @board.restrictions
-  claim if @owner() is none {
-    @book.saved_field(@bowler, @stage) == setting
-  } else {
-    @book.own_field(@owner(), @bowler, @stage) == setting
-  }
+  claim @book.stored_field(@slot()) == setting
 
-  @remember_field(@stage)
-  @put_field(@owner(), @bowler, @stage, setting)
+  @remember_field(@slot())
+  @put_field(@slot(), setting)
 }
 
 // Does what `set_field` would do at another stage, without judging the shots again.
 fn Plan.set_field_at(edit self, stage: Name, setting: Field) {
   require stage != @stage
   claim @bowler == old @bowler and @stage == old @stage and identical(@board, old @board)
-  claim @book.keeps_all_but(old @book, @owner(), @bowler, stage)
-  claim @stored_field(stage) == setting
+  claim @book.keeps_all_but(old @book, @slot_at(stage))
+  claim @book.stored_field(@slot_at(stage)) == setting
 
-  @remember_field(stage)
-  entry = Entry { bowler: @bowler, stage, field: setting, restrictions: @book.stages[stage] }
-  change = entry.change_for(@owner())
+  @remember_field(@slot_at(stage))
+  change = Change.set_field(@slot_at(stage), setting, @book.stages[stage])
   @book.apply(change)
   @unsaved.push(change)
 }
@@ -177,10 +165,9 @@ pub fn Plan.drop_own_field(edit self) -> Bool {
   claim result == (old self).has_own_field() and not @has_own_field()
   claim @board.field == (old @book).field_for(@bowler, @stage)
 
-  batter = @owner() else return false
   if not @has_own_field() { return false }
-  @remember_field(@stage)
-  @follow_usual_field(batter)
+  @remember_field(@slot())
+  @follow_usual_field()
   true
 }
 
@@ -189,16 +176,13 @@ pub fn Plan.drop_own_field(edit self) -> Bool {
 pub fn Plan.undo(edit self) -> Bool {
   claim @changed_only_here(old self) and @spares_other_batters(old self)
 
-  owner = @owner()
-  last = @history.find_last_where(past => {
-    past.owner == owner and past.bowler == @bowler and past.stage == @stage
-  }) else return false
-
+  slot = @slot()
+  last = @history.find_last_where(past => past.slot == slot) else return false
   past = @history.remove(last)
-  if owner is some(batter) and not past.was_own {
-    @follow_usual_field(batter)
+  if slot.batter is not none and not past.was_own {
+    @follow_usual_field()
   } else {
-    @put_field(owner, @bowler, @stage, past.field)
+    @put_field(slot, past.field)
   }
 
   true
@@ -262,7 +246,7 @@ pub fn Plan.suggest(edit self, only: Player?) {
   claim suggestion.is_best(
     @board.suggestion,
     old @board.batting.flights,
-    (old @book).field_against((old self).owner(), old @bowler, old @stage),
+    (old self).field_at(old @stage),
     old @book.stages[@stage],
     only,
   )
@@ -275,12 +259,12 @@ pub fn Plan.suggest(edit self, only: Player?) {
 pub fn Plan.accept_suggestion(edit self) {
   // The field that goes in the book is within the restrictions that the book has for this stage.
   claim if old @board.suggestion is some(move) {
-    @book.field_against((old self).owner(), old @bowler, old @stage) == move.field
+    @book.field_against((old self).slot()) == move.field
       and umpire_accepts(@book.stages[old @stage], move.field)
   }
 
   claim @changed_only_here(old self) and @spares_other_batters(old self)
-  claim if old @board.suggestion is some(move) { @stored_field(@stage) == move.field }
+  claim if old @board.suggestion is some(move) { @book.stored_field(@slot()) == move.field }
 
   // The total goes up by what was promised.
   claim if old @board.suggestion is some(move) {
@@ -294,22 +278,16 @@ pub fn Plan.accept_suggestion(edit self) {
 // Since `before`, it's still open at the same place, and just the fields for this batter and bowler
 // have changed.
 spec fn Plan.changed_only_stages(self, before: Plan) -> Bool {
-  keeps_usual = every bowler: Name, stage: Name {
-    (before.owner() is none and bowler == before.bowler)
-      or @book.saved_field(bowler, stage) == before.book.saved_field(bowler, stage)
-  }
-
-  keeps_own = every other: Matchup {
-    (before.owner() == other.batter and other.bowler == before.bowler)
-      or @book.own_fields.get(other) == before.book.own_fields.get(other)
+  keeps_fields = every slot: Slot {
+    (slot.batter == before.owner() and slot.bowler == before.bowler)
+      or @book.stored_field(slot) == before.book.stored_field(slot)
   }
 
   keeps_restrictions = every name, rules in before.book.stages { @book.stages.get(name) == rules }
   @bowler == before.bowler
     and @stage == before.stage
     and identical(@board.batting, before.board.batting)
-    and keeps_usual
-    and keeps_own
+    and keeps_fields
     and keeps_restrictions
 }
 
@@ -317,11 +295,12 @@ spec fn Plan.changed_only_stages(self, before: Plan) -> Bool {
 // left.
 spec fn Plan.has_made(self, before: Plan, move: Suggestion, stage: Name, is_left: Bool) -> Bool {
   rules = before.book.stages.get(stage) else return false
+  slot = before.slot_at(stage)
   if is_left {
     suggestion.cannot_be_made(move, before.field_at(stage), rules)
-      and @stored_field(stage) == before.stored_field(stage)
+      and @book.stored_field(slot) == before.book.stored_field(slot)
   } else {
-    @stored_field(stage) is some(after)
+    @book.stored_field(slot) is some(after)
       and suggestion.is_made(move, before.field_at(stage), after, rules)
   }
 }
@@ -339,11 +318,11 @@ pub fn Plan.accept_in_every_stage(edit self) -> Map<Name, Obstacle> {
   // Whoever bats, whoever bowls and whenever, nobody else has moved, and nor has anyone at all for
   // another bowler.
   claim if old @board.suggestion is some(move) {
-    every batter: NameKey?, bowler: Name, stage: Name {
+    every slot: Slot {
       every player in 0..11 {
-        (player == move.player and bowler == @bowler)
-          or @book.field_against(batter, bowler, stage).spots[player]
-            == (old @book).field_against(batter, bowler, stage).spots[player]
+        (player == move.player and slot.bowler == @bowler)
+          or @book.field_against(slot).spots[player]
+            == (old @book).field_against(slot).spots[player]
       }
     }
   }
@@ -362,7 +341,8 @@ pub fn Plan.accept_in_every_stage(edit self) -> Map<Name, Obstacle> {
       if other != @stage and (old @book.stages).has(other) and not _rest.has(other) {
         @has_made(old self, move, other, left.has(other))
       } else {
-        @stored_field(other) == (old self).stored_field(other) and not left.has(other)
+        @book.stored_field(@slot_at(other)) == (old @book).stored_field(@slot_at(other))
+          and not left.has(other)
       }
     }
 
@@ -405,7 +385,7 @@ pub fn Plan.choose_batter(edit self, batter: NameKey?) {
   claim @scope() == Scope { ..(old self).scope(), batter } and identical(@book, old @book)
 
   scope = Scope { ..@scope(), batter }
-  setting = @book.field_against(scope.owner(@board.batting.sheet), @bowler, @stage)
+  setting = @book.field_against(Slot { ..@slot(), batter: scope.owner(@board.batting.sheet) })
   @board.set(scope, setting, @board.restrictions)
 }
 
@@ -430,13 +410,13 @@ pub fn Plan.add(edit self, index: Index, typed: Str) {
   if book.listed_as(name, @names(index)) is not none { fail NameRefusal.taken }
 
   match index {
-    :bowler => @put_field(none, name, @stage, @board.field)
-    :stage => @put_field(none, @bowler, name, @board.field)
+    :bowler => @put_field(Slot { batter: none, bowler: name, stage: @stage }, @board.field)
+    :stage => @put_field(Slot { batter: none, bowler: @bowler, stage: name }, @board.field)
   }
 }
 
 pub fn Plan.remove(edit self, index: Index, name: Name) {
-  @history.retain(past => name != if index is :bowler { past.bowler } else { past.stage })
+  @history.retain(past => name != if index is :bowler { past.slot.bowler } else { past.slot.stage })
   match index {
     :bowler => @turn_to(@bowler, @stage, :remove_bowler(name))
     :stage => @turn_to(@bowler, @stage, :remove_stage(name))

@@ -1,6 +1,7 @@
 import random
 import ./ground { Spot }
 import ./shots { Shot }
+import ./testing/books { slot }
 import ./testing/fields { sweeper }
 import ./testing/sheets { one_batter, side }
 
@@ -238,7 +239,7 @@ fn check_against_model(current: Book, model: Model) {
     expect current.stages[stage] == model.rules[stage]
     for bowler in model.bowlers {
       for batter in batters() {
-        expect current.field_against(batter, bowler, stage)
+        expect current.field_against(slot(batter, bowler, stage))
           == model.field_for(batter, bowler, stage)
       }
     }

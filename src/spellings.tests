@@ -6,7 +6,7 @@ import ./book_file
 import ./field { Field }
 import ./plan { Index, Plan }
 import ./shots { Sheet }
-import ./testing/books { load, save_as_spelled, setting }
+import ./testing/books { load, save_as_spelled, setting, slot }
 import ./testing/fields { sweeper }
 
 with Fs, Disk = FakeDisk.new()
@@ -119,5 +119,5 @@ test "every character of Windows-1252 gives the same people, and fields, as it d
   old_key = unicode.name_key("{before}{if is_latin_1 { Char(byte) } else { letter }}{after}")
   save_as_spelled([setting("Anyone", "Powerplay", sweeper(27), batter: old_key)])
   owner = if is_trimmed { shots.name_key(before + after) } else { sheet.rows[0].batter }
-  expect load("fields.json").own_field(owner, "Anyone", "Powerplay") == sweeper(27)
+  expect load("fields.json").own_field(slot(owner, "Anyone", "Powerplay")) == sweeper(27)
 }

@@ -1,6 +1,7 @@
 // How each batter would do against the field that they'd get, for the list that they're chosen
 // from.
 import ./batting { Scope }
+import ./book { Slot }
 import ./field { Field }
 import ./fielding
 import ./flight { Flight }
@@ -31,9 +32,9 @@ pub fn of(current: Plan) -> List<Standing> {
 }
 
 fn Standing.start(take batter: NameKey?, current: Plan) -> Standing {
-  setting = current.book.field_against(batter, current.bowler, current.stage)
-  is_own = current.book.own_field(batter, current.bowler, current.stage) is not none
-  Standing { batter, field: setting, is_own }
+  slot = Slot { batter, bowler: current.bowler, stage: current.stage }
+  is_own = current.book.own_field(slot) is not none
+  Standing { batter, field: current.book.field_against(slot), is_own }
 }
 
 fn Standing.add(edit self, played: Flight) {

@@ -1,14 +1,16 @@
 // Books, changes and files of fields for the other modules' tests.
 import io
-import ../book { Book, Change, Entry, Name }
+import ../book { Book, Change, Name, Slot }
 import ../book_file
 import ../field { Field }
 import ../restrictions { Restrictions }
 import ../shots { NameKey }
 
+pub fn slot(batter: NameKey?, bowler: Name, stage: Name) -> Slot { Slot { batter, bowler, stage } }
+
 // Returns the change that sets a batter's own field, or else the usual one.
 pub fn setting(bowler: Name, stage: Name, field: Field, batter: NameKey? = none) -> Change {
-  Entry { bowler, stage, field, restrictions: Restrictions {} }.change_for(batter)
+  :set_field(slot(batter, bowler, stage), field, Restrictions {})
 }
 
 pub fn book_after(changes: [Change]) -> Book {
