@@ -129,19 +129,19 @@ pub fn App.accept_in_every_stage(edit self) {
   }
 
   @selected = move.player
-  left = @plan.accept_in_every_stage()
-  @notice = moved_text(@selected, @plan.book.stages.size, left)
+  skipped = @plan.accept_in_every_stage()
+  @notice = moved_text(@selected, @plan.book.stages.size, skipped)
 }
 
-// The stages that were left are named if there's room, and otherwise counted.
-fn moved_text(player: Player, stages: Size, left: Map<Name, Obstacle>) -> Text {
+// The stages that were skipped are named if there's room, and otherwise counted.
+fn moved_text(player: Player, stages: Size, skipped: Map<Name, Obstacle>) -> Text {
   out_of = stages.with_noun("stage", "stages")
-  moved = "Moved {field.mark(player)} in {stages - left.size} of {out_of}."
-  named = moved + left.map((stage, obstacle) => " {stage}: {obstacle.reason}.").join("")
+  moved = "Moved {field.mark(player)} in {stages - skipped.size} of {out_of}."
+  named = moved + skipped.map((stage, obstacle) => " {stage}: {obstacle.reason}.").join("")
   if unicode.display_width(named) <= notice_width { return named }
 
   counts = Obstacle.all.filter_map(obstacle => {
-    count = left.count((_, found) => found == obstacle)
+    count = skipped.count((_, found) => found == obstacle)
     if count > 0 { "{count} {obstacle.reason}" } else { none }
   })
 

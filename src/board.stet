@@ -46,15 +46,20 @@ fn Board.assessed(take batting: Frozen<Batting>, setting: Field, rules: Restrict
   }
 }
 
+// This withdraws any suggestion. The shots are judged again only if they or the field have changed,
+// so a change to a field that isn't on the board costs little.
 pub fn Board.set(edit self, scope: Scope, setting: Field, rules: Restrictions) {
   claim @batting.scope == scope and @field == setting and @restrictions == rules
   claim identical(@batting.sheet, old @batting.sheet)
   claim if scope == old @batting.scope { identical(@batting, old @batting) }
 
-  if scope == @batting.scope {
+  if scope != @batting.scope {
+    self = Board.new(copy @batting.sheet, scope, setting, rules)
+  } else if setting != @field {
     self = Board.assessed(@batting, setting, rules)
   } else {
-    self = Board.new(copy @batting.sheet, scope, setting, rules)
+    @restrictions = rules
+    @suggestion = none
   }
 }
 

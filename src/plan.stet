@@ -76,42 +76,48 @@ pub fn Plan.has_own_field(self) -> Bool { @book.own_field(@slot()) is not none }
 // Returns the field that this batter gets from this bowler at a stage.
 pub fn Plan.field_at(self, stage: Name) -> Field { @book.field_against(@slot_at(stage)) }
 
-// Every change that the captain makes to the book or the page comes through here, except to a field
-// that's not on the board.
-fn Plan.turn_to(edit self, bowler: Name, stage: Name, change: Change? = none) {
-  var changed = @book
-  if change is some(made) {
-    changed.apply(made)
-    @unsaved.push(made)
+// Every change that the captain makes to the book comes through here, so none misses the file.
+fn Plan.make(edit self, change: Change) {
+  @book.apply(change)
+  @unsaved.push(change)
+  (@bowler, @stage) = lay_out(edit @board, @book, @bowler, @stage)
+}
+
+fn Plan.turn_to(edit self, bowler: Name, stage: Name) {
+  (@bowler, @stage) = lay_out(edit @board, @book, bowler, stage)
+}
+
+// Puts what the book has for this bowler and stage on the board, and returns their names. One that
+// the book doesn't have is replaced by its first. This isn't a method, since a Plan's claims don't
+// hold until it has run.
+fn lay_out(edit current: Board, opened: Book, bowler: Name, stage: Name) -> (Name, Name) {
+  slot = Slot {
+    batter: current.batting.scope.owner(current.batting.sheet),
+    bowler: if opened.bowlers.has(bowler) { bowler } else { opened.bowlers.key_at(0) },
+    stage: if opened.stages.has(stage) { stage } else { opened.stages.key_at(0) },
   }
 
-  @open(changed, bowler, stage)
+  var scope = copy current.batting.scope
+  if scope.bowler is not none { scope.bowler = slot.bowler }
+  current.set(scope, opened.field_against(slot), opened.stages[slot.stage])
+  (slot.bowler, slot.stage)
 }
 
-// A name that the book doesn't have is replaced by its first.
-fn Plan.open(edit self, take opened: Book, bowler: Name, stage: Name) {
-  var scope = @scope()
-  owner = @owner()
-  @book = opened
-  @bowler = if @book.bowlers.has(bowler) { bowler } else { @book.bowlers.key_at(0) }
-  @stage = if @book.stages.has(stage) { stage } else { @book.stages.key_at(0) }
-  if scope.bowler is not none { scope.bowler = @bowler }
-  slot = Slot { batter: owner, bowler: @bowler, stage: @stage }
-  @board.set(scope, @book.field_against(slot), @book.stages[@stage])
-}
-
+// Changes a field, with nothing to undo. A new stage takes the restrictions on the board.
 fn Plan.put_field(edit self, slot: Slot, setting: Field) {
-  claim @bowler == slot.bowler and @stage == slot.stage
-  claim @book.keeps_all_but(old @book, slot)
+  claim @bowler == old @bowler
+    and @stage == old @stage
+    and identical(@board.batting, old @board.batting)
+  claim @book.keeps_all_but(old @book, slot) and @book.stored_field(slot) == setting
 
-  @turn_to(slot.bowler, slot.stage, :set_field(slot, setting, @board.restrictions))
+  @make(:set_field(slot, setting, @book.stages.get(slot.stage) else @board.restrictions))
 }
 
 fn Plan.follow_usual_field(edit self) {
   claim @bowler == old @bowler and @stage == old @stage
   claim @book.keeps_all_but(old @book, (old self).slot())
 
-  @turn_to(@bowler, @stage, :drop_own_field(@slot()))
+  @make(:drop_own_field(@slot()))
 }
 
 fn Plan.remember_field(edit self, slot: Slot) {
@@ -144,19 +150,6 @@ pub fn Plan.set_field(edit self, setting: Field) {
 
   @remember_field(@slot())
   @put_field(@slot(), setting)
-}
-
-// Does what `set_field` would do at another stage, without judging the shots again.
-fn Plan.set_field_at(edit self, stage: Name, setting: Field) {
-  require stage != @stage
-  claim @bowler == old @bowler and @stage == old @stage and identical(@board, old @board)
-  claim @book.keeps_all_but(old @book, @slot_at(stage))
-  claim @book.stored_field(@slot_at(stage)) == setting
-
-  @remember_field(@slot_at(stage))
-  change = Change.set_field(@slot_at(stage), setting, @book.stages[stage])
-  @book.apply(change)
-  @unsaved.push(change)
 }
 
 // Returns false if the chosen batter has no field of their own here.
@@ -209,7 +202,7 @@ pub fn Plan.set_limit(edit self, zone: Zone, limit: Limit) {
   claim @book.own_fields == old @book.own_fields
 
   rules = @board.restrictions.with_limit(zone, limit)
-  @turn_to(@bowler, @stage, :set_restrictions(@stage, rules))
+  @make(:set_restrictions(@stage, rules))
 }
 
 // Takes the book that's in the file now, which another copy of the program may have changed.
@@ -225,7 +218,8 @@ pub fn Plan.catch_up(edit self, take latest: Book) -> Bool {
   @history.retain(past => past.is_untouched(@book, latest))
 
   (bowler, stage) = (latest.bowler_name(@bowler, @book), latest.stage_name(@stage, @book))
-  @open(latest, bowler, stage)
+  @book = latest
+  (@bowler, @stage) = lay_out(edit @board, @book, bowler, stage)
   true
 }
 
@@ -292,11 +286,11 @@ spec fn Plan.changed_only_stages(self, before: Plan) -> Bool {
 }
 
 // Since `before`, the move has been made at this stage, unless it couldn't be and the stage was
-// left.
-spec fn Plan.has_made(self, before: Plan, move: Suggestion, stage: Name, is_left: Bool) -> Bool {
+// skipped.
+spec fn Plan.has_made(self, before: Plan, move: Suggestion, stage: Name, is_skipped: Bool) -> Bool {
   rules = before.book.stages.get(stage) else return false
   slot = before.slot_at(stage)
-  if is_left {
+  if is_skipped {
     suggestion.cannot_be_made(move, before.field_at(stage), rules)
       and @book.stored_field(slot) == before.book.stored_field(slot)
   } else {
@@ -305,7 +299,8 @@ spec fn Plan.has_made(self, before: Plan, move: Suggestion, stage: Name, is_left
   }
 }
 
-// Makes the suggested move in every stage that it can. Returns the others, in the book's order.
+// Makes the suggested move in every stage that it can. Returns those that it skipped, in the book's
+// order.
 pub fn Plan.accept_in_every_stage(edit self) -> Map<Name, Obstacle> {
   claim @changed_only_stages(old self) and @spares_other_batters(old self)
   claim if old @board.suggestion is some(move) {
@@ -332,31 +327,32 @@ pub fn Plan.accept_in_every_stage(edit self) -> Map<Name, Obstacle> {
     @field_at(stage) == (old self).field_at(stage) or umpire_accepts(rules, @field_at(stage))
   }
 
-  var left = Map<Name, Obstacle>()
-  move = @board.suggestion else return left
+  var skipped = Map<Name, Obstacle>()
+  move = @board.suggestion else return skipped
   stages = copy @book.stages
   for stage, rules in stages {
-    invariant @changed_only_stages(old self) and identical(@board, old @board)
+    invariant @changed_only_stages(old self)
     invariant every other: Name {
       if other != @stage and (old @book.stages).has(other) and not _rest.has(other) {
-        @has_made(old self, move, other, left.has(other))
+        @has_made(old self, move, other, skipped.has(other))
       } else {
         @book.stored_field(@slot_at(other)) == (old @book).stored_field(@slot_at(other))
-          and not left.has(other)
+          and not skipped.has(other)
       }
     }
 
     if stage == @stage { continue }
     setting = move.made_in(@field_at(stage), rules) catch obstacle {
-      left[stage] = obstacle
+      skipped[stage] = obstacle
       continue
     }
 
-    @set_field_at(stage, setting)
+    @remember_field(@slot_at(stage))
+    @put_field(@slot_at(stage), setting)
   }
 
-  @accept_suggestion()
-  left
+  @set_field(move.field)
+  skipped
 }
 
 pub fn Plan.names(self, index: Index) -> List<Name> {
@@ -409,16 +405,19 @@ pub fn Plan.add(edit self, index: Index, typed: Str) {
   name = Name.of(unicode.trim(typed)) else fail NameRefusal.blank
   if book.listed_as(name, @names(index)) is not none { fail NameRefusal.taken }
 
-  match index {
-    :bowler => @put_field(Slot { batter: none, bowler: name, stage: @stage }, @board.field)
-    :stage => @put_field(Slot { batter: none, bowler: @bowler, stage: name }, @board.field)
+  slot = match index {
+    :bowler => Slot { batter: none, bowler: name, stage: @stage }
+    :stage => Slot { batter: none, bowler: @bowler, stage: name }
   }
+
+  @put_field(slot, @board.field)
+  @turn_to(slot.bowler, slot.stage)
 }
 
 pub fn Plan.remove(edit self, index: Index, name: Name) {
   @history.retain(past => name != if index is :bowler { past.slot.bowler } else { past.slot.stage })
   match index {
-    :bowler => @turn_to(@bowler, @stage, :remove_bowler(name))
-    :stage => @turn_to(@bowler, @stage, :remove_stage(name))
+    :bowler => @make(:remove_bowler(name))
+    :stage => @make(:remove_stage(name))
   }
 }

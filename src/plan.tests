@@ -116,22 +116,22 @@ fn Model.drop_own_field(edit self) -> Bool {
 
 // Goes to each stage in turn, and makes the move there by hand if it can be made.
 fn Model.move_in_every_stage(edit self, player: Player, spot: Spot) -> Map<Name, Obstacle> {
-  var left = Map<Name, Obstacle>()
+  var skipped = Map<Name, Obstacle>()
   on_screen = copy @stage
   for stage in copy @stages {
     @stage = stage
     before = @field_for(@batter, @bowler, stage)
     if before.spots.find(spot) is some(occupant) {
-      left[stage] = if occupant == player { :already_there } else { :spot_taken }
+      skipped[stage] = if occupant == player { :already_there } else { :spot_taken }
       continue
     }
 
     after = before.moved(player, spot) else panic("the spot is free")
-    if @rules[stage].allow(after) { @put(after) } else { left[stage] = :not_allowed }
+    if @rules[stage].allow(after) { @put(after) } else { skipped[stage] = :not_allowed }
   }
 
   @stage = on_screen
-  left
+  skipped
 }
 
 fn Model.undo(edit self) -> Bool {
@@ -223,14 +223,14 @@ fn take_random_step(edit rng: random.Rng, edit plan: Plan, edit model: Model) {
   }
 }
 
-// Returns why stages were left. The fielder varies, so that one may find another on the spot.
+// Returns why stages were skipped. The fielder varies, so that one may find another on the spot.
 fn move_in_every_stage(edit rng: random.Rng, edit plan: Plan, edit model: Model) -> List<Obstacle> {
   plan.suggest(rng.below(9))
   move = copy plan.board.suggestion else return []
-  left = plan.accept_in_every_stage()
-  expect left == model.move_in_every_stage(move.player, move.spot())
+  skipped = plan.accept_in_every_stage()
+  expect skipped == model.move_in_every_stage(move.player, move.spot())
   expect plan.board.field == move.field and plan.board.suggestion is none
-  left.values()
+  skipped.values()
 }
 
 fn check_against_model(current: Book, model: Model) {
