@@ -4,6 +4,7 @@ import ./batting { Scope }
 import ./board { Board }
 import ./book { Book, Change, Name, Slot }
 import ./field { Field, Player }
+import ./history { History }
 import ./restrictions { Limit, Restrictions, Zone, umpire_accepts }
 import ./shots { NameKey, Sheet }
 import ./suggestion { Obstacle, Suggestion }
@@ -14,21 +15,6 @@ pub table Index | title: Str {
   stage         | "Stages of the match"
 }
 
-// What was in a slot before a change.
-type Replaced { slot: Slot, field: Field, was_own: Bool }
-
-// Returns true if the field that this is about is still there in `latest`, just as it is in
-// `known`.
-fn Replaced.is_untouched(self, known: Book, latest: Book) -> Bool {
-  Slot { batter, bowler, stage } = @slot
-  if not latest.bowlers.has(bowler) or not latest.stages.has(stage) { return false }
-  if batter is none {
-    latest.saved_field(bowler, stage) == known.saved_field(bowler, stage)
-  } else {
-    latest.own_field(@slot) == known.own_field(@slot)
-  }
-}
-
 pub type Plan {
   pub readonly book: Book,
   pub readonly bowler: Name,
@@ -36,8 +22,7 @@ pub type Plan {
   pub readonly board: Board,
   // The changes to the book that aren't in its file yet.
   pub readonly unsaved: List<Change> = [],
-  // The fields that have been replaced since the program started, oldest first.
-  history: List<Replaced> = [],
+  history: History = History.new(),
 }
   // The board always has the field that this batter gets from this bowler, and the restrictions
   // that were entered for this stage.
@@ -120,11 +105,6 @@ fn Plan.follow_usual_field(edit self) {
   @make(:drop_own_field(@slot()))
 }
 
-fn Plan.remember_field(edit self, slot: Slot) {
-  was_own = @book.own_field(slot) is not none
-  @history.push(Replaced { slot, field: @book.field_against(slot), was_own })
-}
-
 // Since `before`, it's still open at the same place, and just the field for that place has changed.
 spec fn Plan.changed_only_here(self, before: Plan) -> Bool {
   @bowler == before.bowler
@@ -148,7 +128,7 @@ pub fn Plan.set_field(edit self, setting: Field) {
   claim @board.field == setting and @board.restrictions == old @board.restrictions
   claim @book.stored_field(@slot()) == setting
 
-  @remember_field(@slot())
+  @history.remember(@slot(), @book)
   @put_field(@slot(), setting)
 }
 
@@ -159,7 +139,7 @@ pub fn Plan.drop_own_field(edit self) -> Bool {
   claim @board.field == (old @book).field_for(@bowler, @stage)
 
   if not @has_own_field() { return false }
-  @remember_field(@slot())
+  @history.remember(@slot(), @book)
   @follow_usual_field()
   true
 }
@@ -169,15 +149,8 @@ pub fn Plan.drop_own_field(edit self) -> Bool {
 pub fn Plan.undo(edit self) -> Bool {
   claim @changed_only_here(old self) and @spares_other_batters(old self)
 
-  slot = @slot()
-  last = @history.find_last_where(past => past.slot == slot) else return false
-  past = @history.remove(last)
-  if slot.batter is not none and not past.was_own {
-    @follow_usual_field()
-  } else {
-    @put_field(slot, past.field)
-  }
-
+  past = @history.take_last(@slot()) else return false
+  if past.field is some(setting) { @put_field(@slot(), setting) } else { @follow_usual_field() }
   true
 }
 
@@ -214,9 +187,7 @@ pub fn Plan.catch_up(edit self, take latest: Book) -> Bool {
 
   if not @unsaved.is_empty() or latest == @book { return false }
 
-  // Undo would wipe out what the other copy did to a field.
-  @history.retain(past => past.is_untouched(@book, latest))
-
+  @history.forget_changed(@book, latest)
   (bowler, stage) = (latest.bowler_name(@bowler, @book), latest.stage_name(@stage, @book))
   @book = latest
   (@bowler, @stage) = lay_out(edit @board, @book, bowler, stage)
@@ -347,7 +318,7 @@ pub fn Plan.accept_in_every_stage(edit self) -> Map<Name, Obstacle> {
       continue
     }
 
-    @remember_field(@slot_at(stage))
+    @history.remember(@slot_at(stage), @book)
     @put_field(@slot_at(stage), setting)
   }
 
@@ -415,9 +386,14 @@ pub fn Plan.add(edit self, index: Index, typed: Str) {
 }
 
 pub fn Plan.remove(edit self, index: Index, name: Name) {
-  @history.retain(past => name != if index is :bowler { past.slot.bowler } else { past.slot.stage })
   match index {
-    :bowler => @make(:remove_bowler(name))
-    :stage => @make(:remove_stage(name))
+    :bowler => {
+      @history.forget_bowler(name)
+      @make(:remove_bowler(name))
+    }
+    :stage => {
+      @history.forget_stage(name)
+      @make(:remove_stage(name))
+    }
   }
 }
