@@ -1,7 +1,8 @@
 // The state of the interface, and what the captain can do to it. It uses no ports.
 import unicode
-import ./book { Book, Name }
+import ./book { Book }
 import ./field { Heading, Player, Stride }
+import ./names { Name }
 import ./plan { Index, Plan }
 import ./shots { Sheet }
 import ./standings { Standing }

@@ -3,13 +3,14 @@ part proofs/batting
 
 import ./flight { Flight }
 import ./ground { Hand }
-import ./shots { NameKey, Row, Sheet }
+import ./names { Name, NameKey, name_key }
+import ./shots { Row, Sheet }
 
 pub data Scope {
   // This is none for "All batters".
   batter: NameKey? = none,
-  // If there's a name here, only the shots off that bowler are judged.
-  bowler: Text? = none,
+  // If there's a name here, only the shots off that bowler are judged, however the sheet spells it.
+  bowler_name: Name? = none,
 }
 
 // A sheet of a side opens at "All batters", and any other at its one batter.
@@ -23,18 +24,18 @@ pub fn Scope.owner(self, sheet: Sheet) -> NameKey? {
 }
 
 pub fn Scope.rows_in(self, rows: [Row]) -> List<Row> {
-  claim identical(result, rows.filter(row => is_by(@batter, row) and is_off(@bowler, row)))
+  claim identical(result, rows.filter(row => is_by(@batter, row) and is_off(@bowler_name, row)))
 
-  bowler = @bowler.map(name => shots.name_key(name))
-  rows.filter(row => @covers_batter(row) and (bowler is none or bowler == row.bowler))
+  bowler_key = @bowler_name.map(name => name_key(name))
+  rows.filter(row => @covers_batter(row) and (bowler_key is none or bowler_key == row.bowler_key))
 }
 
 fn Scope.covers_batter(self, row: Row) -> Bool { @batter is none or @batter == row.batter }
 
 spec fn is_by(batter: NameKey?, row: Row) -> Bool { batter is not some(key) or row.batter == key }
 
-spec fn is_off(bowler: Text?, row: Row) -> Bool {
-  bowler is not some(name) or row.bowler == shots.name_key(name)
+spec fn is_off(bowler_name: Name?, row: Row) -> Bool {
+  bowler_name is not some(name) or row.bowler_key == name_key(name)
 }
 
 // The shots as the scorer noted them, and the flight of each from its striker's point of view. So

@@ -2,10 +2,8 @@
 // it.
 import json { Json }
 import ./field { Field }
+import ./names { Name, NameKey, name_key }
 import ./restrictions { Restrictions }
-import ./shots { NameKey }
-
-pub type Name = Text where not it.is_blank(), "can't be blank"
 
 // Says which of the book's fields is meant: this batter's own, or with no batter, the usual one.
 pub data Slot { batter: NameKey?, bowler: Name, stage: Name }
@@ -163,46 +161,36 @@ pub fn Book.apply(edit self, change: Change) {
 pub fn Book.rekey_batters(edit self) {
   var rekeyed = Map<Matchup, Field>()
   for matchup, setting in @own_fields {
-    current = Matchup { ..matchup, batter: shots.name_key(matchup.batter) }
+    current = Matchup { ..matchup, batter: name_key(matchup.batter) }
     if not rekeyed.has(current) { rekeyed[current] = setting }
   }
 
   @own_fields = rekeyed
 }
 
-// Names with the same key are the same name.
-pub fn listed_as(name: Name, names: [Name]) -> Name? {
-  key = shots.name_key(name)
-  copy try names.first_where(other => shots.name_key(other) == key)
-}
-
-// Returns the change, which was made in `source`, with its names as this book spells them. Another
-// copy of the program may have added the same bowler or stage in another spelling.
+// Returns the change, which was made in `source`, with its names as this book spells them.
 pub fn Book.respelled(self, change: Change, source: Book) -> Change {
   match change {
     :set_field(slot, setting, rules) => :set_field(@respelled_slot(slot, source), setting, rules)
     :drop_own_field(slot) => :drop_own_field(@respelled_slot(slot, source))
-    :set_restrictions(stage, rules) => :set_restrictions(@stage_name(stage, source), rules)
-    :remove_bowler(bowler) => :remove_bowler(@bowler_name(bowler, source))
-    :remove_stage(stage) => :remove_stage(@stage_name(stage, source))
+    :set_restrictions(stage, rules) => :set_restrictions(@respelled_stage(stage, source), rules)
+    :remove_bowler(bowler) => :remove_bowler(@respelled_bowler(bowler, source))
+    :remove_stage(stage) => :remove_stage(@respelled_stage(stage, source))
   }
 }
 
 fn Book.respelled_slot(self, slot: Slot, source: Book) -> Slot {
-  Slot { ..slot, bowler: @bowler_name(slot.bowler, source), stage: @stage_name(slot.stage, source) }
+  Slot {
+    ..slot,
+    bowler: @respelled_bowler(slot.bowler, source),
+    stage: @respelled_stage(slot.stage, source),
+  }
 }
 
-pub fn Book.bowler_name(self, name: Name, source: Book) -> Name {
-  respelled_among(name, @bowlers.keys(), source.bowlers.keys())
+pub fn Book.respelled_bowler(self, name: Name, source: Book) -> Name {
+  names.respelled(name, source.bowlers.keys(), @bowlers.keys())
 }
 
-pub fn Book.stage_name(self, name: Name, source: Book) -> Name {
-  respelled_among(name, @stages.keys(), source.stages.keys())
-}
-
-// A book may have two spellings of a name, if an earlier version wrote it or it was edited by hand.
-// Each has its own fields, so one that the source lists too never stands in for the other.
-fn respelled_among(name: Name, names: [Name], in_source: [Name]) -> Name {
-  if names.has(name) { return name }
-  listed_as(name, names.filter(other => not in_source.has(other))) else name
+pub fn Book.respelled_stage(self, name: Name, source: Book) -> Name {
+  names.respelled(name, source.stages.keys(), @stages.keys())
 }

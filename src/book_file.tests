@@ -1,11 +1,11 @@
 import sim
 import system { FakeDisk }
 import tasks
-import ./book { Matchup, Name }
+import ./book { Matchup }
 import ./field { Player }
 import ./ground { Spot }
+import ./names { Name, listed_as, name_key }
 import ./restrictions { Restrictions }
-import ./shots
 import ./testing/books { book_after, load, setting, slot }
 import ./testing/fields { sweeper }
 
@@ -50,7 +50,7 @@ fn Edit.as_listed_in(self, current: Book) -> Edit {
   }
 }
 
-fn listed(name: Name, names: [Name]) -> Name { book.listed_as(name, names) else name }
+fn listed(name: Name, names: [Name]) -> Name { listed_as(name, names) else name }
 
 fn Edit.change(self, current: Book) -> Change? {
   match self {
@@ -59,7 +59,7 @@ fn Edit.change(self, current: Book) -> Change? {
       setting(bowler, stage, after)
     }
     :move_own(Matchup { batter: name, bowler, stage }, player, spot) => {
-      batter = shots.name_key(name)
+      batter = name_key(name)
       after = try current.field_against(slot(batter, bowler, stage)).moved(player % 9, spot)
       setting(bowler, stage, after, batter)
     }

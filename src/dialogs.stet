@@ -3,8 +3,8 @@ import extra/term_ui as ui
 import extra/tui { Style }
 import ./app { App }
 import ./batter_list
-import ./book { Name }
 import ./help
+import ./names { Name }
 import ./plan { Index }
 import ./restrictions { Limit, Zone }
 import ./shot_list

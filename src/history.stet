@@ -1,6 +1,7 @@
 // The fields that have been replaced since the program started, so that undo can bring them back.
-import ./book { Book, Name, Slot }
+import ./book { Book, Slot }
 import ./field { Field }
+import ./names { Name }
 
 // What a slot had before a change. `field` is none if its batter was following the usual field.
 pub data Replaced { slot: Slot, field: Field? }

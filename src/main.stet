@@ -12,6 +12,7 @@ import ./book_file
 import ./ground { Hand }
 import ./shots { Sheet }
 import ./view
+import ./encoding
 
 // Sets a cricket field over the recorded shots of a batter or a side.
 data Options {
@@ -95,7 +96,9 @@ fn run_on_screen(fields: Path, edit app: App) -> ui.Ending {
 
 fn load_sheet(file: cli.File, default_hand: Hand) -> Sheet {
   bytes = io.read(file.path()) catch e { fail Failure { message: "can't read the shots: {e}" } }
-  shots.parse(shots.decode(bytes), default_hand) catch e { fail Failure { message: "{file}: {e}" } }
+  shots.parse(encoding.decode(bytes), default_hand) catch e {
+    fail Failure { message: "{file}: {e}" }
+  }
 }
 
 fn run(options: Options) -> ui.Ending {

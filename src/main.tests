@@ -8,6 +8,7 @@ import unix { FakeTerminal }
 import extra/tui
 import ./field { Field }
 import ./ground { Spot }
+import ./names { Name }
 import ./plan
 import ./restrictions { Restrictions }
 import ./testing/books { book_after, save_as_spelled, setting, slot }
@@ -810,7 +811,7 @@ test "of two own fields for one batter the first counts, and x drops both" {
 }
 
 test "a change to one of two saved spellings never lands on the other, once the first has gone" {
-  names: List<book.Name> = ["O'Neill", "O’Neill"]
+  names: List<Name> = ["O'Neill", "O’Neill"]
   var changes = List<book.Change>()
   for bowler in names {
     for stage in names {

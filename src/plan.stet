@@ -4,11 +4,12 @@ part plan/fields, plan/lists, plan/moves
 import unicode
 import ./batting { Scope }
 import ./board { Board }
-import ./book { Book, Change, Name, Slot }
+import ./book { Book, Change, Slot }
 import ./field { Field, Player }
 import ./history { History }
+import ./names { Name, NameKey, listed_as }
 import ./restrictions { Limit, Restrictions, Zone, umpire_accepts }
-import ./shots { NameKey, Sheet }
+import ./shots { Sheet }
 import ./suggestion { Obstacle, Suggestion }
 
 pub type Plan {
@@ -30,7 +31,7 @@ pub type Plan {
   })
   claim @book.bowlers.has(@bowler)
   // If just one bowler's shots are being judged, they're this bowler's.
-  claim @board.batting.scope.bowler is none or @board.batting.scope.bowler == @bowler
+  claim @board.batting.scope.bowler_name is none or @board.batting.scope.bowler_name == @bowler
 
 pub fn Plan.new(take opened: Book, take sheet: Sheet) -> Plan {
   claim identical(result.board.batting.sheet, old sheet)
@@ -79,7 +80,7 @@ fn lay_out(edit current: Board, opened: Book, bowler: Name, stage: Name) -> (Nam
   }
 
   var scope = copy current.batting.scope
-  if scope.bowler is not none { scope.bowler = slot.bowler }
+  if scope.bowler_name is not none { scope.bowler_name = slot.bowler }
   current.set(scope, opened.field_against(slot), opened.stages[slot.stage])
   (slot.bowler, slot.stage)
 }
@@ -114,10 +115,14 @@ pub fn Plan.choose_batter(edit self, batter: NameKey?) {
 
 // Switches between all the shots, and only those off this bowler.
 pub fn Plan.switch_bowler_only(edit self) {
-  claim (@scope().bowler is none) != ((old self).scope().bowler is none)
+  claim (@scope().bowler_name is none) != ((old self).scope().bowler_name is none)
   claim @scope().batter == (old self).scope().batter and identical(@book, old @book)
 
-  scope = Scope { ..@scope(), bowler: if @scope().bowler is none { @bowler } else { none } }
+  scope = Scope {
+    ..@scope(),
+    bowler_name: if @scope().bowler_name is none { @bowler } else { none },
+  }
+
   @board.set(scope, @board.field, @board.restrictions)
 }
 
@@ -139,7 +144,8 @@ pub fn Plan.catch_up(edit self, take latest: Book) -> Bool {
   if not @unsaved.is_empty() or latest == @book { return false }
 
   @history.forget_changed(@book, latest)
-  (bowler, stage) = (latest.bowler_name(@bowler, @book), latest.stage_name(@stage, @book))
+  bowler = latest.respelled_bowler(@bowler, @book)
+  stage = latest.respelled_stage(@stage, @book)
   @book = latest
   (@bowler, @stage) = lay_out(edit @board, @book, bowler, stage)
   true

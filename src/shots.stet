@@ -2,6 +2,7 @@
 import csv
 import unicode
 import ./ground { Hand }
+import ./names { NameKey, name_key }
 
 pub type Degrees = F64 where 0.0 <= it <= 360.0
 pub type Length = F64 where 0.0 <= it <= F64.max_value()
@@ -15,26 +16,11 @@ pub data Shot {
   height: Length,
 }
 
-// What `name_key` makes of a name. This is how batters, bowlers and stages are told apart.
-pub type NameKey = Text
-
-// The key has no case, one kind of apostrophe, and just one space between its words. A name that
-// was misread as Latin-1, as earlier versions saved some, has the key of the one that was meant.
-pub fn name_key(name: Str) -> NameKey {
-  var meant = ""
-  for letter in name.chars {
-    mended = as_windows_1252(letter)
-    meant.push_char(if mended is '’' | '‘' { '\'' } else { mended })
-  }
-
-  unicode.name_key(unicode.words(meant).join(" "))
-}
-
 // The name is as it was first spelled.
 pub data Batter { name: Text, hand: Hand }
 
 // Shots are numbered from 1, through the whole sheet. The bowler is none if it was left blank.
-pub data Row { number: Size, shot: Shot, batter: NameKey, bowler: NameKey? }
+pub data Row { number: Size, shot: Shot, batter: NameKey, bowler_key: NameKey? }
 
 pub data Sheet {
   // In the order that they first appear.
@@ -87,25 +73,6 @@ pub Mistake is Shown {
   }
 }
 
-// What Windows-1252 has from 0x80 to 0x9f, where Latin-1 has control characters. The five that it
-// leaves undefined stay as they are.
-const windows_letters: List<Char> =
-  "€\u{81}‚ƒ„…†‡ˆ‰Š‹Œ\u{8d}Ž\u{8f}\u{90}‘’“”•–—˜™š›œ\u{9d}žŸ".char_list()
-
-fn as_windows_1252(latin_1: Char) -> Char { windows_letters.get(Int(latin_1) - 0x80) else latin_1 }
-
-// A spreadsheet may not write UTF-8. Any byte that isn't is read as Windows-1252.
-pub fn decode(bytes: [u8]) -> Text {
-  var text = "", at = 0
-  while at < bytes.size {
-    (letter, size) = bytes.decode_char(at) else (as_windows_1252(Char(bytes[at])), 1)
-    text.push_char(letter)
-    at += size
-  }
-
-  text
-}
-
 // One bad row refuses the whole file, since a shot that was left out would mislead the captain.
 // `default_hand` is for any batter whose hand is never given.
 pub fn parse(text: Str, default_hand: Hand = :right) -> Sheet {
@@ -142,7 +109,7 @@ fn read_rows(text: Str, default_hand: Hand) -> Sheet {
       number: rows.size + 1,
       shot: columns.shot_in(cells, line),
       batter,
-      bowler: if bowler.is_empty() { none } else { name_key(bowler) },
+      bowler_key: if bowler.is_empty() { none } else { name_key(bowler) },
     })
   }
 

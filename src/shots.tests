@@ -95,7 +95,7 @@ test "names are trimmed, ignore case, and are shown as first spelled" {
   expect sheet.names_batters and sheet.names_bowlers
   expect sheet.batters.map((_, batter) => batter.name) == ["Singh", "Émile"]
   expect sheet.rows.map(row => row.batter) == ["singh", "émile", "singh", "émile"]
-  expect sheet.rows.map(row => row.bowler) == ["patel", "patel", none, "jones"]
+  expect sheet.rows.map(row => row.bowler_key) == ["patel", "patel", none, "jones"]
 }
 
 test "shots are numbered through the whole sheet, leaving out blank lines" {
@@ -129,11 +129,6 @@ test "a sheet with no batter column is one batter, who has one hand" {
 test "the batter, the hand and the bowler can't be there twice either" {
   name = each("batter", "hand", "bowler")
   expect parse("{name},{name.upper_ascii()},{header}") fails :repeated_column(name)
-}
-
-test "any UTF-8 is read as it is, even after a byte that isn't" (text: Text) {
-  expect decode(text.bytes) == text
-  expect decode(concat([[0xff], text])) == "ÿ{text}"
 }
 
 const with_notes = "direction,distance,height,notes\n"
@@ -189,25 +184,6 @@ test "a cell with a line break is refused at one comma fewer than there are colu
 
 test "stray quotes in different columns are named as the cause too" {
   expect side(["\",r,P", "Singh,l,\""]) fails :stray_quote(2)
-}
-
-// Saved keys are made into keys again when they're read.
-fn keeps_its_key(cell: Str) -> Bool {
-  name = unicode.trim(cell)
-  key = name_key(name)
-  name_key(key) == key and name_key(unicode.name_key(name)) == key
-}
-
-test "a key that was saved, now or by an earlier version, still stands for its name" (name: Text) {
-  expect keeps_its_key(name)
-}
-
-test "no letter changes its key by being saved" {
-  set_time_limit(120s)
-  for code in 0..0x20000 {  // Nothing above this has a case.
-    letter = Char.of(u32(code)) else continue
-    expect keeps_its_key("{letter}") and keeps_its_key("a{letter}\u{301}b")
-  }
 }
 
 test "blank rows above the headings are skipped, and still count as lines" {

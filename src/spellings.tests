@@ -3,7 +3,9 @@ import system { FakeDisk }
 import unicode
 import ./book { Book }
 import ./book_file
+import ./encoding
 import ./field { Field }
+import ./names { name_key }
 import ./plan { Index, Plan }
 import ./shots { Sheet }
 import ./testing/books { load, save_as_spelled, setting, slot }
@@ -109,7 +111,7 @@ test "every character of Windows-1252 gives the same people, and fields, as it d
   (before, after) = each(("O", "n"), ("", "n"), ("O", ""))
   name = concat([before, [byte], after])
   bytes = concat(["batter,hand,bowler,direction,distance,height\n", name, ",,", name, ",250,70,0"])
-  sheet = shots.parse(shots.decode(bytes))
+  sheet = shots.parse(encoding.decode(bytes))
   expect sheet == sheet_of(["{before}{letter}{after},,{before}{letter}{after}"])
 
   // Earlier versions read this sheet as Latin-1. There … is a space, which they trimmed from a
@@ -118,6 +120,6 @@ test "every character of Windows-1252 gives the same people, and fields, as it d
   is_trimmed = is_latin_1 and letter == '…' and (before.is_empty() or after.is_empty())
   old_key = unicode.name_key("{before}{if is_latin_1 { Char(byte) } else { letter }}{after}")
   save_as_spelled([setting("Anyone", "Powerplay", sweeper(27), batter: old_key)])
-  owner = if is_trimmed { shots.name_key(before + after) } else { sheet.rows[0].batter }
+  owner = if is_trimmed { name_key(before + after) } else { sheet.rows[0].batter }
   expect load("fields.json").own_field(slot(owner, "Anyone", "Powerplay")) == sweeper(27)
 }

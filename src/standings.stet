@@ -5,8 +5,8 @@ import ./book { Slot }
 import ./field { Field }
 import ./fielding
 import ./flight { Flight }
+import ./names { NameKey }
 import ./plan { Plan }
-import ./shots { NameKey }
 
 // `batter` is none for "All batters".
 pub data Standing {

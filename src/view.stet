@@ -71,7 +71,7 @@ fn title_line(state: App) {
 }
 
 fn shot_count(judged: Batting) -> Text {
-  if judged.scope.bowler is none { return judged.rows.size.with_noun("shot", "shots") }
+  if judged.scope.bowler_name is none { return judged.rows.size.with_noun("shot", "shots") }
   "{judged.rows.size.with_commas()} of {judged.shots_off_anyone().with_noun("shot", "shots")}"
 }
 

@@ -41,7 +41,7 @@ pub table NameRefusal | message: Str {
 // restrictions too.
 pub fn Plan.add(edit self, index: Index, typed: Str) {
   name = Name.of(unicode.trim(typed)) else fail NameRefusal.blank
-  if book.listed_as(name, @names(index)) is not none { fail NameRefusal.taken }
+  if listed_as(name, @names(index)) is not none { fail NameRefusal.taken }
 
   slot = match index {
     :bowler => Slot { batter: none, bowler: name, stage: @stage }

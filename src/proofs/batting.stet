@@ -8,7 +8,7 @@ pub spec fn is_split(pooled: Batting, alone: [Batting]) -> Bool {
     and every index in 0..alone.size {
       identical(alone[index].sheet, pooled.sheet)
         and alone[index].scope.batter == pooled.sheet.batters.key_at(index)
-        and alone[index].scope.bowler == pooled.scope.bowler
+        and alone[index].scope.bowler_name == pooled.scope.bowler_name
     }
 }
 
@@ -63,7 +63,7 @@ proof fn sums_by_row(one: Batting, pooled: Batting, measure: fn(Flight) -> Int) 
 }
 
 proof fn batters_share(one: Batting, pooled: Batting, measure: fn(Flight) -> Int) {
-  require identical(one.sheet, pooled.sheet), one.scope.bowler == pooled.scope.bowler
+  require identical(one.sheet, pooled.sheet), one.scope.bowler_name == pooled.scope.bowler_name
   require pooled.scope.batter is none, one.scope.batter is not none
   claim one.flights.sum(measure) == pooled.rows.sum(row => if one.scope.batter == row.batter {
     measured(row, pooled, measure)
@@ -73,9 +73,9 @@ proof fn batters_share(one: Batting, pooled: Batting, measure: fn(Flight) -> Int
 
   filter_twice(
     pooled.sheet.rows,
-    row => is_by(pooled.scope.batter, row) and is_off(pooled.scope.bowler, row),
+    row => is_by(pooled.scope.batter, row) and is_off(pooled.scope.bowler_name, row),
     row => one.scope.batter == row.batter,
-    row => is_by(one.scope.batter, row) and is_off(one.scope.bowler, row),
+    row => is_by(one.scope.batter, row) and is_off(one.scope.bowler_name, row),
   )
 
   prove identical(one.rows, pooled.rows.filter(row => one.scope.batter == row.batter))

@@ -1,10 +1,10 @@
 // Books, changes and files of fields for the other modules' tests.
 import io
-import ../book { Book, Change, Name, Slot }
+import ../book { Book, Change, Slot }
 import ../book_file
 import ../field { Field }
+import ../names { Name, NameKey }
 import ../restrictions { Restrictions }
-import ../shots { NameKey }
 
 pub fn slot(batter: NameKey?, bowler: Name, stage: Name) -> Slot { Slot { batter, bowler, stage } }
 

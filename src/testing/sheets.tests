@@ -1,7 +1,8 @@
 // Shots and sheets for the other modules' tests.
 import ../flight { Flight }
 import ../ground { Hand }
-import ../shots { Batter, NameKey, Row, Sheet, Shot }
+import ../names { NameKey }
+import ../shots { Batter, Row, Sheet, Shot }
 
 pub fn hit(direction: F64, distance: F64, height: F64) -> Flight {
   Flight.of(Shot { direction, distance, height })
@@ -11,7 +12,7 @@ pub fn one_batter(played: [Shot], hand: Hand = :right) -> Sheet {
   var batters = Map<NameKey, Batter>()
   batters[shots.unnamed] = Batter { name: "", hand }
   rows = List.filled_by(played.size, index => {
-    Row { number: index + 1, shot: played[index], batter: shots.unnamed, bowler: none }
+    Row { number: index + 1, shot: played[index], batter: shots.unnamed, bowler_key: none }
   })
 
   Sheet { batters, rows, names_batters: false, names_bowlers: false }
