@@ -26,26 +26,24 @@ pub type Dialog =
   | help
 
 pub data App {
-  // This stands for the batter, if the sheet doesn't name one.
-  file_name: Text,
+  // The name of the sheet's file, which stands for the batter if the sheet doesn't name one.
+  sheet_name: Text,
   plan: Plan,
   selected: Player = 0,
   dialog: Dialog? = none,
   // This is shown until the next key.
   notice: Text = "",
-  // Whether this copy has ever read or written the file of fields.
-  has_file: Bool = false,
   // This is shown until the fields are in a file that can be read.
   save_failure: Text? = none,
 }
 
-pub fn App.new(file_name: Str, take opened: Book, take sheet: Sheet) -> App {
-  App { file_name, plan: Plan.new(opened, sheet) }
+pub fn App.new(sheet_name: Str, take opened: Book, take sheet: Sheet) -> App {
+  App { sheet_name, plan: Plan.new(opened, sheet) }
 }
 
 pub fn App.batter_name(self) -> Text {
   batting = @plan.board.batting
-  if not batting.sheet.names_batters { return @file_name }
+  if not batting.sheet.names_batters { return @sheet_name }
   batting.sheet.batters[batting.scope.batter else return all_batters].name
 }
 
@@ -163,7 +161,6 @@ pub fn App.list_batters(edit self) {
 
 // Takes the book that's in the file now.
 pub fn App.catch_up(edit self, take latest: Book) {
-  @has_file = true
   if @plan.catch_up(latest) and @dialog is :batters(_, row) {
     @dialog = :batters(Frozen.of(standings.of(@plan)), row)
   }

@@ -6,13 +6,10 @@ import io
 import screen_io { ScreenIo }
 import terminal
 import extra/term_ui as ui
-import ./app { App }
-import ./book { Book }
-import ./book_file
+import ./encoding
 import ./ground { Hand }
 import ./shots { Sheet }
-import ./view
-import ./encoding
+import ./window { Window }
 
 // Sets a cricket field over the recorded shots of a batter or a side.
 data Options {
@@ -33,60 +30,20 @@ const time_to_stop = 5s
 // Every command is a single key, so Esc and a quick letter are two keys.
 const screen_options = ui.Options { uses_mouse: false, uses_alt: false }
 
-const sync_interval = 250ms
-
-// A file that can't be understood is a failure and not a new book, or the next save would erase it.
-fn open_app(file_name: Str, path: Path, take sheet: Sheet) -> App {
-  saved = book_file.saved_book(path)
-  App { ..App.new(file_name, saved else Book.starter(), sheet), has_file: saved is not none }
-}
-
-// Makes sure that this copy's fields are in a file that can be read, and fails if it can't. Returns
-// what the file holds, or none if this copy has no file and nothing to put in one.
-fn keep_saved(path: Path, edit app: App) -> Book? {
-  if app.plan.unsaved.is_empty() {
-    if not app.has_file {
-      return book_file.saved_book(path) catch _ { none }
-    }
-
-    if book_file.saved_book(path) is some(latest) { return latest }
-  }
-
-  book_file.save(path, app.plan.book, app.plan.unsaved)
-  app.plan.mark_saved()
-  app.has_file = true
-  book_file.saved_book(path)
-}
-
-// Saves this copy's changes, and takes up those of any other that's running.
-fn sync_with_file(path: Path, edit app: App) {
-  if not ui.every("sync", sync_interval) { return }
-
-  // After a failure the captain can carry on, and the save is tried again.
-  latest = keep_saved(path, edit app) catch e {
-    app.save_failure = "{e}"
-    return
-  }
-
-  app.save_failure = none
-  app.catch_up(latest else return)
-}
-
-// The last chance to keep the captain's work, once the screen has closed.
-fn save_or_print(path: Path, edit app: App) {
-  _ = keep_saved(path, edit app) catch e {
-    Console.print(book_file.contents(app.plan.book))
+fn close(fields: Path, edit running: Window) {
+  running.save_or_print(fields) catch e {
     fail Failure { message: "can't save the fields, so they're printed above: {e}" }
   }
 }
 
 // Takes over the terminal, runs the view until it ends, and then puts the terminal back.
-fn run_on_screen(fields: Path, edit app: App) -> ui.Ending {
+fn run_on_screen(fields: Path, edit running: Window) -> ui.Ending {
   (ending, received) = terminal.full_screen(time_to_stop, screen => with ScreenIo = screen.io() {
-    ui.run(edit app, screen_options, (edit draft, edit provider) => with ui.View = edit provider {
-      view.show(edit draft)
-      sync_with_file(fields, edit draft)
-    })
+    ui.run(
+      edit running,
+      screen_options,
+      (edit draft, edit provider) => with ui.View = edit provider { draft.show(fields) },
+    )
   })
 
   // If a signal stopped the program, it exits by that signal once main has returned.
@@ -104,17 +61,17 @@ fn load_sheet(file: cli.File, default_hand: Hand) -> Sheet {
 fn run(options: Options) -> ui.Ending {
   sheet = load_sheet(options.shots, if options.left_handed { :left } else { :right })
   fields: Path = if options.fields is some(file) { file.path() } else { "fields.json" }
-  file_name = (options.shots.text().split('/').last() else "").trim_suffix(".csv")
-  var app = open_app(file_name, fields, sheet) catch e {
+  sheet_name = (options.shots.text().split('/').last() else "").trim_suffix(".csv")
+  var running = Window.open(fields, sheet_name, sheet) catch e {
     fail Failure { message: "can't read the saved fields in {fields.display()}: {e}" }
   }
 
-  ending = run_on_screen(fields, edit app) catch e {
-    save_or_print(fields, edit app)
+  ending = run_on_screen(fields, edit running) catch e {
+    close(fields, edit running)
     fail Failure { message: "can't use the terminal: {e}" }
   }
 
-  save_or_print(fields, edit app)
+  close(fields, edit running)
   ending
 }
 

@@ -6,10 +6,13 @@ import system { FakeDisk, FakeEnv, FakeLog, FakeStdin, FakeStdout }
 import tasks
 import unix { FakeTerminal }
 import extra/tui
+import ./app { App }
+import ./book { Book }
+import ./book_file
 import ./field { Field }
 import ./ground { Spot }
 import ./names { Name }
-import ./plan
+import ./plan { Plan }
 import ./restrictions { Restrictions }
 import ./testing/books { book_after, save_as_spelled, setting, slot }
 import ./testing/fields { placed }
@@ -88,7 +91,7 @@ test "--left-handed starts with the field mirrored" {
 }
 
 // The book that a new run would open.
-fn load(path: Path) -> Book { open_app("okafor", path, one_batter([])).plan.book }
+fn load(path: Path) -> Book { Window.open(path, "okafor", one_batter([])).app.plan.book }
 
 fn saved_point(bowler: Str, stage: Str) -> Spot {
   load("fields.json").field_for(bowler, stage).spots[2]
@@ -173,11 +176,11 @@ test "a save that failed is made without another key, once there's room" {
 }
 
 test "the warning goes once a save succeeds" {
-  var windows = [Window.open()]
+  var windows = [FakeWindow.open()]
   windows[0].press("3h")
-  windows[0].app.save_failure = "the disk is full"
+  windows[0].running.app.save_failure = "the disk is full"
   wait_half_a_second(edit windows)
-  expect windows[0].app.save_failure is none
+  expect windows[0].running.app.save_failure is none
 }
 
 test "a field that was saved isn't saved again over another copy's later change" {
@@ -226,21 +229,25 @@ test "entering one limit keeps those that were entered in another copy" {
 }
 
 // A running copy of the program, with no terminal.
-type Window { app: App, session: ui.Session }
+type FakeWindow { running: Window, session: ui.Session }
 
-fn Window.open(take sheet: Sheet = one_batter([])) -> Window {
-  Window { app: open_app("okafor", "fields.json", sheet), session: ui.Session.new((80, 24)) }
+fn FakeWindow.open(take sheet: Sheet = one_batter([])) -> FakeWindow {
+  FakeWindow {
+    running: Window.open("fields.json", "okafor", sheet),
+    session: ui.Session.new((80, 24)),
+  }
 }
 
-fn Window.press(edit self, keys: Str) {
+fn FakeWindow.plan(self) -> read Plan { @running.app.plan }
+
+fn FakeWindow.press(edit self, keys: Str) {
   @session.send_keys(keys, uses_alt: false)
   _ = @session.render((edit provider) => with ui.View = edit provider {
-    view.show(edit @app)
-    sync_with_file("fields.json", edit @app)
+    @running.show("fields.json")
   })
 }
 
-fn wait_half_a_second(edit windows: [Window]) {
+fn wait_half_a_second(edit windows: [FakeWindow]) {
   for _ in 0..2 {
     for edit window in windows {
       window.session.advance(250ms)
@@ -279,8 +286,8 @@ const commands: List<Text> = [
   "a",
 ]
 
-fn Window.run_any_command(edit self, edit rng: random.Rng) {
-  @app.dialog = none
+fn FakeWindow.run_any_command(edit self, edit rng: random.Rng) {
+  @running.app.dialog = none
   @press("")
   @press(commands[rng.below(commands.size)])
 }
@@ -288,25 +295,25 @@ fn Window.run_any_command(edit self, edit rng: random.Rng) {
 test "whatever is done in two windows, both soon have the book that's in the file" {
   set_time_limit(120s)
   sheet = if each(true, false) { one_batter([]) } else { side() }
-  var rng = random.new(each(0..8)), windows = [Window.open(sheet), Window.open(side())]
+  var rng = random.new(each(0..8)), windows = [FakeWindow.open(sheet), FakeWindow.open(side())]
   for _ in 0..50 {
     used = rng.below(2)
     windows[used].run_any_command(edit rng)
-    seen = copy windows[used].app.plan.book
+    seen = copy windows[used].plan().book
     is_at_once = rng.below(4) == 0
     if is_at_once { windows[1 - used].run_any_command(edit rng) }
     wait_half_a_second(edit windows)
 
     saved = load("fields.json")
-    expect windows.all(window => window.app.plan.book == saved)
+    expect windows.all(window => window.plan().book == saved)
 
     // When they take turns, nothing is saved or lost that the captain didn't see.
     expect is_at_once or saved == seen
   }
 }
 
-fn two_windows(sheet: Sheet = one_batter([])) -> [Window; 2] {
-  var windows = [Window.open(sheet), Window.open(sheet)]
+fn two_windows(sheet: Sheet = one_batter([])) -> [FakeWindow; 2] {
+  var windows = [FakeWindow.open(sheet), FakeWindow.open(sheet)]
   wait_half_a_second(edit windows)
   windows
 }
@@ -328,19 +335,19 @@ test "a window stays at its bowler and stage, even if another spelled them first
   windows[0].press("bnPatel\rtnSuper\r")
   windows[1].press("bnpatel\rtnsuper\r")
   wait_half_a_second(edit windows)
-  expect windows.all(window => window.app.plan.bowler == "Patel")
-  expect windows.all(window => window.app.plan.stage == "Super")
+  expect windows.all(window => window.plan().bowler == "Patel")
+  expect windows.all(window => window.plan().stage == "Super")
 }
 
 test "a suggestion stays until another window changes the book" {
   var windows = two_windows()
   windows[0].press("r1\rs")
   wait_half_a_second(edit windows)
-  expect windows[0].app.plan.board.suggestion is not none
+  expect windows[0].plan().board.suggestion is not none
 
   windows[1].press("r0\r")
   wait_half_a_second(edit windows)
-  expect windows[0].app.plan.board.suggestion is none
+  expect windows[0].plan().board.suggestion is none
 }
 
 test "a window keeps its book if the file goes, is damaged or can't be written" {
@@ -358,7 +365,7 @@ test "a window keeps its book if the file goes, is damaged or can't be written" 
     windows[0].press("h")
   }
 
-  expect windows[0].app.plan.board.field.spots[2].off == 33
+  expect windows[0].plan().board.field.spots[2].off == 33
 }
 
 test "an open list of batters follows another window's move" {
@@ -366,7 +373,7 @@ test "an open list of batters follows another window's move" {
   windows[0].press("a\x1b[B")
   windows[1].press("s\r")
   wait_half_a_second(edit windows)
-  expect windows[0].app.dialog is :batters(listed, 1) and listed[0].conceded == 9
+  expect windows[0].running.app.dialog is :batters(listed, 1) and listed[0].conceded == 9
 }
 
 // Runs main on this sheet, and types these keys and then q.
@@ -377,10 +384,10 @@ fn run_on_sheet(sheet: Str, keys: Str) {
 }
 
 // Returns the plan that a new run has after these keys.
-fn reopened(take sheet: Sheet, keys: Str) -> plan.Plan {
-  var window = Window.open(sheet)
+fn reopened(take sheet: Sheet, keys: Str) -> Plan {
+  var window = FakeWindow.open(sheet)
   window.press(keys)
-  window.app.plan
+  window.plan()
 }
 
 test "an own field is kept through a run without its batter, and a changed hand isn't" {
@@ -407,7 +414,7 @@ test "two windows that plan for different batters at once keep both fields" {
   windows[1].press("{choose_singh}3ll")
   wait_half_a_second(edit windows)
   for window in windows {
-    expect window.app.plan.book.own_fields.map((_, own) => own.spots[2].off) == [27, 30]
+    expect window.plan().book.own_fields.map((_, own) => own.spots[2].off) == [27, 30]
   }
 
   expect saved_point("Anyone", "Powerplay").off == 24
@@ -420,7 +427,7 @@ test "undo stops at another window's change to this batter's field, and at no ot
   (batter, can_undo) = each((choose_singh, false), (choose_okafor, true), (choose_all, true))
   windows[1].press("{batter}9j")
   wait_half_a_second(edit windows)
-  expect windows[0].app.plan.undo() == can_undo
+  expect windows[0].running.app.plan.undo() == can_undo
 }
 
 test "undo doesn't bring back a dropped field whose stage another window deleted" {
@@ -430,19 +437,18 @@ test "undo doesn't bring back a dropped field whose stage another window deleted
   windows[1].press("tdy")
   wait_half_a_second(edit windows)
   windows[0].press("tnPowerplay\ru")
-  expect not windows[0].app.plan.has_own_field()
+  expect not windows[0].plan().has_own_field()
 }
 
 test "o follows the bowler that a window turns to when another deletes its own" {
   var windows = two_windows(side())
   windows[0].press("bnPatel\ro")
   wait_half_a_second(edit windows)
-  expect windows[0].app.plan.board.batting.rows.size == 3
+  expect windows[0].plan().board.batting.rows.size == 3
 
   windows[1].press("b\x1b[Fdy")
   wait_half_a_second(edit windows)
-  expect windows[0].app.plan.bowler == "Anyone"
-    and windows[0].app.plan.board.batting.rows.is_empty()
+  expect windows[0].plan().bowler == "Anyone" and windows[0].plan().board.batting.rows.is_empty()
 }
 
 test "names that differ only in an accent stay apart in a sheet that isn't UTF-8" {
@@ -474,7 +480,7 @@ test "e keeps to another window's restrictions and fields in the other stages" {
 
   saved = load("fields.json")
   moved = saved.field_for("Anyone", "Powerplay").spots[2]
-  expect windows[1].app.plan.book == saved and moved != Field.standard().spots[2]
+  expect windows[1].plan().book == saved and moved != Field.standard().spots[2]
   expect saved.field_for("Anyone", "Middle overs")
     == Field.standard().stepped(8, :ahead, 3)?.moved(2, moved)
   expect saved.saved_field("Anyone", "Final overs") is none
@@ -484,11 +490,11 @@ test "two windows that press e at once, for different batters, keep both moves i
   var windows = two_windows(side())
   windows[0].press("{choose_singh}se")
   windows[1].press("8Se")
-  made = windows.map(window => window.app.plan.board.field)
+  made = windows.map(window => window.plan().board.field)
   wait_half_a_second(edit windows)
 
   saved = load("fields.json")
-  expect windows.all(window => window.app.plan.book == saved)
+  expect windows.all(window => window.plan().book == saved)
   for stage in saved.stages.keys() {
     expect saved.own_field(slot("singh", "Anyone", stage)) == made[0]
     expect saved.saved_field("Anyone", stage) == made[1]
@@ -690,7 +696,7 @@ test "a window writes again a file that it only took up from another, once that 
   windows[0].press("3h")
   wait_half_a_second(edit windows)
   io.remove("fields.json")
-  save_or_print("fields.json", edit windows[1].app)
+  windows[1].running.save_or_print("fields.json")
   expect saved_point("Anyone", "Powerplay").off == 27
 }
 
@@ -700,9 +706,9 @@ test "two windows that change fields at once, as the file goes, keep the old one
   wait_half_a_second(edit windows)
   io.remove("fields.json")
   windows[each(0, 1)].press("{choose_singh}3l")
-  _ = tasks.map(windows.map(window => window.app), app => {
-    var quitting = copy app
-    save_or_print("fields.json", edit quitting)
+  _ = tasks.map(windows.map(window => window.running), running => {
+    var quitting = copy running
+    quitting.save_or_print("fields.json")
   })
 
   expect saved_point("Anyone", "Powerplay").off == 27
@@ -785,7 +791,7 @@ test "a bowler is one person, whichever apostrophe the name has" {
 
 // This is what s and Enter give a left-hander whose shot is 250,70,0.
 fn suggested_field() -> Field {
-  var current = plan.Plan.new(Book.starter(), shots.parse(singh_csv) catch e { panic("{e}") })
+  var current = Plan.new(Book.starter(), shots.parse(singh_csv) catch e { panic("{e}") })
   current.suggest(none)
   current.accept_suggestion()
   current.board.field
