@@ -1,6 +1,5 @@
 // The boxes that open over the ground.
 import extra/term_ui as ui
-import extra/tui { Style }
 import ./app { App }
 import ./batter_list
 import ./help
@@ -9,8 +8,7 @@ import ./plan { Index }
 import ./restrictions { Limit, Zone }
 import ./shot_list
 import ./standings { Standing }
-
-pub const hint_style = Style { dim: true }
+import ./styles
 
 pub fn show(edit state: App) {
   match state.dialog else return {
@@ -28,20 +26,16 @@ fn restrictions_dialog(edit state: App, row: Size) {
   ui.dialog("restrictions", "Restrictions: {state.plan.stage}", () => {
     rules = state.plan.board.restrictions
     picked = ui.list("zones", Zone.all.size, row, height: :fit, index => {
-      ui.label(restriction_text(rules.limit(Zone.all[index]), Zone.all[index]))
+      ui.label(rules.wording(Zone.all[index]))
     })
 
     state.dialog = :restrictions(picked)
-    ui.label("0-9 or ←→ set the number  Enter done", style: hint_style)
+    ui.label("0-9 or ←→ set the number  Enter done", style: styles.hint)
 
     zone = Zone.all[picked]
     if typed_limit(rules.limit(zone)) is some(limit) { state.plan.set_limit(zone, limit) }
     if ui.is_pressed(:enter) or ui.is_pressed(:escape) { state.dialog = none }
   })
-}
-
-pub fn restriction_text(limit: Limit, zone: Zone) -> Text {
-  "{if zone.is_minimum { "at least" } else { "at most" }} {limit} {zone.place}"
 }
 
 fn typed_limit(current: Limit) -> Limit? {
@@ -59,7 +53,7 @@ fn batters_dialog(edit state: App, listed: Frozen<List<Standing>>, row: Size) {
   ui.dialog("batters", "Batters", width: :fixed(64), () => {
     picked = batter_list.show(listed.value, state.plan.board.batting.sheet, row)
     state.dialog = :batters(listed, picked)
-    ui.label("Enter choose  Esc back", style: hint_style)
+    ui.label("Enter choose  Esc back", style: styles.hint)
 
     if ui.is_pressed(:enter) {
       state.plan.choose_batter(listed[picked].batter)
@@ -75,7 +69,7 @@ fn names_dialog(edit state: App, index: Index, row: Size) {
     names = state.plan.names(index)
     picked = ui.list("names", names.size, row, height: :at_most(12), at => ui.label(names[at]))
     state.dialog = :names(index, picked)
-    ui.label("Enter choose  n new  d delete  Esc back", style: hint_style)
+    ui.label("Enter choose  n new  d delete  Esc back", style: styles.hint)
 
     if ui.is_pressed(:enter) {
       state.plan.choose(index, names[picked])
@@ -93,7 +87,7 @@ fn new_name_dialog(edit state: App, index: Index, take typed: Text) {
     var name = typed
     is_entered = ui.text_input("name", edit name, placeholder: "Name")
     state.dialog = :new_name(index, name)
-    ui.label("Enter add, with a copy of this field  Esc back", style: hint_style)
+    ui.label("Enter add, with a copy of this field  Esc back", style: styles.hint)
 
     if is_entered { state.add_name(index, name) }
     if ui.is_pressed(:escape) { state.list_names(index) }
@@ -103,7 +97,7 @@ fn new_name_dialog(edit state: App, index: Index, take typed: Text) {
 fn removal_dialog(edit state: App, index: Index, name: Name) {
   ui.dialog("removal", "Delete this {index.name}?", () => {
     ui.text("Every field for {name} will be deleted too.")
-    ui.label("y delete  n keep", style: hint_style)
+    ui.label("y delete  n keep", style: styles.hint)
 
     if ui.is_pressed(:char('y')) {
       state.plan.remove(index, name)
@@ -117,7 +111,7 @@ fn removal_dialog(edit state: App, index: Index, name: Name) {
 fn shot_dialog(edit state: App, row: Size) {
   ui.dialog("shots", "Shots", width: :fixed(76), height: :percent(85), () => {
     state.dialog = :shot_list(shot_list.show(state.plan.board, row))
-    ui.label("Esc back", style: hint_style)
+    ui.label("Esc back", style: styles.hint)
     close_on('v', edit state)
   })
 }

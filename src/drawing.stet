@@ -5,23 +5,14 @@ import ./field
 import ./flight { Runs }
 import ./ground { Hand }
 import ./picture { Picture }
+import ./styles
 
 const stopped_color: Color = :numbered(87)
 const missed_color: Color = :numbered(217)
-const selected_color: Color = :numbered(220)
 
 const player_style = Style { color: :numbered(16), background: :numbered(231), bold: true }
 const gap_style = Style { color: :numbered(231), background: :numbered(160), bold: true }
-pub const suggestion_style = Style { color: :numbered(16), background: :numbered(87), bold: true }
 const striker_style = Style { color: :numbered(16), background: :numbered(137) }
-
-// This is reversed so that it still stands out on a terminal with no colours.
-pub const selected_style = Style {
-  color: selected_color,
-  background: :numbered(16),
-  bold: true,
-  reverse: true,
-}
 
 // These are small letters because B is the bowler.
 pub fn gap_mark(rank: Size) -> Char { "abc".char_list()[rank] }
@@ -31,11 +22,14 @@ pub fn draw(edit frame: Frame, state: App) {
   draw_shots(edit picture, state)
   picture.label(ground.striker, '▼', striker_style)
   for player, spot in state.plan.board.field.spots {
-    style = if player == state.selected { selected_style } else { player_style }
+    style = if player == state.selected { styles.selected } else { player_style }
     picture.label(spot, field.mark(player), style)
   }
 
-  if state.plan.board.suggestion is some(move) { picture.label(move.spot(), '+', suggestion_style) }
+  if state.plan.board.suggestion is some(move) {
+    picture.label(move.spot(), '+', styles.suggestion)
+  }
+
   for rank, gap in state.plan.board.gaps { picture.label(gap.spot, gap_mark(rank), gap_style) }
   picture.draw(edit frame)
   name_sides(edit frame, state.plan.board.batting.hand())
@@ -59,11 +53,11 @@ fn draw_shots(edit picture: Picture, state: App) {
     stop = state.plan.board.report.stops[shot] else continue
     spot = flight.waypoints[stop.waypoint].spot
     is_selected = stop.player == state.selected
-    if is_selected { picture.line_from_bat(spot, selected_color) }
+    if is_selected { picture.line_from_bat(spot, styles.selected_color) }
     picture.symbol(
       spot,
       if stop.is_catch { '◊' } else { '•' },
-      if is_selected { selected_color } else { stopped_color },
+      if is_selected { styles.selected_color } else { stopped_color },
     )
   }
 

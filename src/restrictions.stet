@@ -55,6 +55,11 @@ pub fn Restrictions.with_limit(self, zone: Zone, limit: Limit) -> Restrictions {
   }
 }
 
+// Returns one limit in words, such as "at most 2 outside the circle".
+pub fn Restrictions.wording(self, zone: Zone) -> Text {
+  "{if zone.is_minimum { "at least" } else { "at most" }} {@limit(zone)} {zone.place}"
+}
+
 pub fn Restrictions.is_broken(self, zone: Zone, setting: Field) -> Bool {
   fielders = zone.fielders(setting)
   if zone.is_minimum { fielders < @limit(zone) } else { fielders > @limit(zone) }

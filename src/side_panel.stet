@@ -9,17 +9,17 @@ import ./fielding { Report }
 import ./gaps { Gap }
 import ./positions
 import ./restrictions { Restrictions, Zone }
+import ./styles
 
 pub const width = 38
 
-pub const warning_style = Style { color: :red, bold: true }
 const heading_style = Style { bold: true, underline: true }
 
 pub fn show(state: App) {
   whose = if state.plan.has_own_field() { "Their own field" } else { "The usual field" }
   table_row("  {whose}", figures("m", "Stop", "Ct", "Runs"), heading_style)
   for player in 0..field.player_count {
-    style = if player == state.selected { drawing.selected_style } else { Style {} }
+    style = if player == state.selected { styles.selected } else { Style {} }
     player_row(state.plan.board, player, style)
   }
 
@@ -75,7 +75,7 @@ fn restriction_table(rules: Restrictions, setting: Field) {
         bound = "{if zone.is_minimum { "≥" } else { "≤" }} {rules.limit(zone)}"
         ui.label(
           "{if is_broken { "!" } else { " " }} {zone.label} {zone.fielders(setting)} ({bound})",
-          style: if is_broken { warning_style } else { Style {} },
+          style: if is_broken { styles.warning } else { Style {} },
           width: :fixed(if zone == pair[0] { 20 } else { 18 }),
         )
       }

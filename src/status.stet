@@ -3,12 +3,10 @@ import extra/term_ui as ui
 import extra/tui { Style }
 import ./app { App }
 import ./board { Board }
-import ./dialogs
-import ./drawing
 import ./field
 import ./positions
 import ./restrictions { Zone }
-import ./side_panel
+import ./styles
 import ./suggestion { Suggestion }
 
 const suggestion_keys = "Enter make the move  e make it in every stage  Esc leave it"
@@ -17,13 +15,13 @@ pub fn show(state: App) {
   if not state.notice.is_empty() {
     ui.label(state.notice, style: Style { bold: true })
   } else if state.plan.board.suggestion is some(move) {
-    ui.label(suggestion_text(move), style: drawing.suggestion_style)
+    ui.label(suggestion_text(move), style: styles.suggestion)
   } else {
-    ui.label(breach_text(state.plan.board) else "", style: side_panel.warning_style)
+    ui.label(breach_text(state.plan.board) else "", style: styles.warning)
   }
 
   if state.save_failure is some(reason) {
-    ui.label("Not saved: {reason}", style: side_panel.warning_style)
+    ui.label("Not saved: {reason}", style: styles.warning)
   } else {
     hints = if state.plan.board.suggestion is none {
       keys(state.plan.board)
@@ -31,7 +29,7 @@ pub fn show(state: App) {
       suggestion_keys
     }
 
-    ui.label(hints, style: dialogs.hint_style)
+    ui.label(hints, style: styles.hint)
   }
 }
 
@@ -58,6 +56,5 @@ fn suggestion_text(move: Suggestion) -> Text {
 fn breach_text(current: Board) -> Text? {
   rules = current.restrictions
   zone = try Zone.all.first_where(zone => rules.is_broken(zone, current.field))
-  rule = dialogs.restriction_text(rules.limit(zone), zone)
-  "Not allowed: {rule}, and this field has {zone.fielders(current.field)}."
+  "Not allowed: {rules.wording(zone)}, and this field has {zone.fielders(current.field)}."
 }
