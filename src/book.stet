@@ -63,11 +63,8 @@ pub fn Book.own_field(self, slot: Slot) -> Field? { @own_fields.get(try slot.mat
 
 // Returns the field that the batter gets: their own if they have one, and otherwise the usual one.
 pub fn Book.field_against(self, slot: Slot) -> Field {
-  claim if slot.batter is not none and @stored_field(slot) is some(own) {
-    result == own
-  } else {
-    result == @field_for(slot.bowler, slot.stage)
-  }
+  claim result
+    == (@stored_field(slot) else @stored_field(Slot { ..slot, batter: none }) else Field.standard())
 
   @own_field(slot) else @field_for(slot.bowler, slot.stage)
 }
@@ -109,7 +106,8 @@ spec fn Change.names_restrictions(self, stage: Str) -> Bool {
 // The last bowler and the last stage aren't removed.
 pub fn Book.apply(edit self, change: Change) {
   claim if change is :set_field(slot, setting, _) { @stored_field(slot) == setting }
-  claim if change is :drop_own_field(slot) { @own_field(slot) is none }
+  claim if change is :drop_own_field(slot) { slot.batter is none or @stored_field(slot) is none }
+
   claim if change is :set_restrictions(stage, rules) { @stages.get(stage) == rules }
 
   // A bowler or a stage that goes leaves no batter's field behind.

@@ -5,10 +5,9 @@ part of plan
 pub fn Plan.set_field(edit self, setting: Field) {
   claim @changed_only_here(old self) and @spares_other_batters(old self)
   claim @board.field == setting and @board.restrictions == old @board.restrictions
-  claim @book.stored_field(@slot()) == setting
+  claim @stored_field(@stage) == setting
 
-  @history.remember(@slot(), @book)
-  @put_field(@slot(), setting)
+  @replace_field(@stage, setting)
 }
 
 // Returns false if the chosen batter has no field of their own here.
@@ -33,11 +32,22 @@ pub fn Plan.undo(edit self) -> Bool {
   true
 }
 
+// Sets this batter's field from this bowler at any stage, so that it can be undone there.
+fn Plan.replace_field(edit self, stage: Name, setting: Field) {
+  claim @bowler == old @bowler and @stage == old @stage
+  claim identical(@board.batting, old @board.batting)
+  claim @book.keeps_all_but(old @book, Slot { batter: @owner(), bowler: @bowler, stage })
+  claim @stored_field(stage) == setting
+
+  slot = @slot_at(stage)
+  @history.remember(slot, @book)
+  @put_field(slot, setting)
+}
+
 // Changes a field, with nothing to undo. A new stage takes the restrictions on the board.
 fn Plan.put_field(edit self, slot: Slot, setting: Field) {
-  claim @bowler == old @bowler
-    and @stage == old @stage
-    and identical(@board.batting, old @board.batting)
+  claim @bowler == old @bowler and @stage == old @stage
+  claim identical(@board.batting, old @board.batting)
   claim @book.keeps_all_but(old @book, slot) and @book.stored_field(slot) == setting
 
   @make(:set_field(slot, setting, @book.stages.get(slot.stage) else @board.restrictions))
@@ -55,7 +65,11 @@ spec fn Plan.changed_only_here(self, before: Plan) -> Bool {
   @bowler == before.bowler
     and @stage == before.stage
     and identical(@board.batting, before.board.batting)
-    and @book.keeps_all_but(before.book, before.slot())
+    and @book.keeps_all_but(before.book, Slot {
+      batter: before.owner(),
+      bowler: before.bowler,
+      stage: before.stage,
+    })
 }
 
 // Whatever was done for one of a side, everyone else walks out to the field that they'd have had,
@@ -65,4 +79,10 @@ spec fn Plan.spares_other_batters(self, before: Plan) -> Bool {
   not before.board.batting.sheet.names_batters or every slot: Slot {
     slot.batter == chosen or @book.field_against(slot) == before.book.field_against(slot)
   }
+}
+
+// This is what a change at that stage goes to: the chosen batter's own field, or else the usual
+// one. The claims spell a slot out, so that a slip in `slot_at` can't get past them.
+spec fn Plan.stored_field(self, stage: Name) -> Field? {
+  @book.stored_field(Slot { batter: @owner(), bowler: @bowler, stage })
 }

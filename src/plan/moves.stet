@@ -27,7 +27,7 @@ pub fn Plan.accept_suggestion(edit self) {
   }
 
   claim @changed_only_here(old self) and @spares_other_batters(old self)
-  claim if old @board.suggestion is some(move) { @book.stored_field(@slot()) == move.field }
+  claim if old @board.suggestion is some(move) { @stored_field(@stage) == move.field }
 
   // The total goes up by what was promised.
   claim if old @board.suggestion is some(move) {
@@ -75,19 +75,18 @@ pub fn Plan.accept_in_every_stage(edit self) -> Map<Name, Obstacle> {
       if other != @stage and (old @book.stages).has(other) and not _rest.has(other) {
         @has_made(old self, move, other, skipped.has(other))
       } else {
-        @book.stored_field(@slot_at(other)) == (old @book).stored_field(@slot_at(other))
-          and not skipped.has(other)
+        @stored_field(other) == (old self).stored_field(other) and not skipped.has(other)
       }
     }
 
     if stage == @stage { continue }
+    prove @field_at(stage) == (old self).field_at(stage)
     setting = move.made_in(@field_at(stage), rules) catch obstacle {
       skipped[stage] = obstacle
       continue
     }
 
-    @history.remember(@slot_at(stage), @book)
-    @put_field(@slot_at(stage), setting)
+    @replace_field(stage, setting)
   }
 
   @set_field(move.field)
@@ -114,12 +113,11 @@ spec fn Plan.changed_only_stages(self, before: Plan) -> Bool {
 // skipped.
 spec fn Plan.has_made(self, before: Plan, move: Suggestion, stage: Name, is_skipped: Bool) -> Bool {
   rules = before.book.stages.get(stage) else return false
-  slot = before.slot_at(stage)
   if is_skipped {
     suggestion.cannot_be_made(move, before.field_at(stage), rules)
-      and @book.stored_field(slot) == before.book.stored_field(slot)
+      and @stored_field(stage) == before.stored_field(stage)
   } else {
-    @book.stored_field(slot) is some(after)
+    @stored_field(stage) is some(after)
       and suggestion.is_made(move, before.field_at(stage), after, rules)
   }
 }
