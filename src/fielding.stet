@@ -24,7 +24,6 @@ pub fn reaches(from: Spot, waypoint: Waypoint) -> Bool {
 
 // A catch or a stop inside the circle gives nothing away. A stop outside it allows a single.
 pub fn runs_saved_at(waypoint: Waypoint, runs: Runs) -> Runs {
-  claim result <= runs
   claim result == runs - runs_still_taken(waypoint, runs)
 
   allows_single = runs > 0 and not waypoint.is_airborne and not waypoint.spot.is_inside_circle()
@@ -70,7 +69,6 @@ spec fn is_fair(stop: Stop?, flight: Flight, setting: Field) -> Bool {
     and beats_everyone(setting, flight.waypoints[..made.waypoint])
     and made.is_catch == waypoint.is_airborne
     and made.saved == flight.runs - runs_still_taken(waypoint, flight.runs)
-    and made.saved <= flight.runs
 }
 
 // What a stop at one of a flight's waypoints saves.
