@@ -133,11 +133,11 @@ pub fn Book.apply(edit self, change: Change) {
   match change {
     :set_field(slot, setting, rules) => {
       if not @stages.has(slot.stage) { @stages[slot.stage] = rules }
-      if not @bowlers.has(slot.bowler) { @bowlers[slot.bowler] = Map() }
+      edit usual_fields = @bowlers.get_or_insert(slot.bowler, Map())
       if slot.matchup() is some(matchup) {
         @own_fields[matchup] = setting
       } else {
-        @bowlers[slot.bowler].put(slot.stage, setting)
+        usual_fields.put(slot.stage, setting)
       }
     }
     :drop_own_field(slot) => if slot.matchup() is some(matchup) { @own_fields.swap_remove(matchup) }
