@@ -16,7 +16,11 @@ import ./plan { Plan }
 import ./restrictions { Restrictions }
 import ./testing/books { book_after, save_as_spelled, setting, slot }
 import ./testing/fields { placed }
-import ./testing/sheets { choose_all, choose_okafor, choose_reid, choose_singh, one_batter, side }
+import ./testing/keys {
+  choose_all, choose_okafor, choose_only_batter, choose_reid, choose_singh, ctrl_c, down, end,
+  escape, home, up,
+}
+import ./testing/sheets { one_batter, side }
 
 fn disk_with_shots() -> FakeDisk {
   var disk = FakeDisk.new()
@@ -43,7 +47,7 @@ test "q quits, and the terminal is put back" {
 
 test "Ctrl-C isn't a success" {
   run_as_written()
-  Stdin.after(1s, "\x03")
+  Stdin.after(1s, ctrl_c)
   expect main() == 130
 }
 
@@ -102,7 +106,7 @@ test "fields and restrictions come back in the next run" {
   Stdin.after(1s, "r1\rbnPatel\r3hq")
   expect main() == 0
 
-  Stdin.after(1s, "b\x1b[B\r3hq")
+  Stdin.after(1s, "b{down}\r3hq")
   expect main() == 0
   expect saved_point("Patel", "Powerplay") == Spot { off: 30, forward: 0 }
   expect saved_point("Anyone", "Powerplay") == Spot { off: 24, forward: 0 }
@@ -112,7 +116,7 @@ test "fields and restrictions come back in the next run" {
 test "the last move is saved after Ctrl-C or SIGTERM" {
   run_as_written()
   Stdin.after(1s, "3h")
-  if each(true, false) { Stdin.after(1010ms, "\x03") } else { Signals.after(1010ms, :term) }
+  if each(true, false) { Stdin.after(1010ms, ctrl_c) } else { Signals.after(1010ms, :term) }
   _ = main()
   expect saved_point("Anyone", "Powerplay").off == 27
 }
@@ -265,18 +269,18 @@ const commands: List<Text> = [
   "se",
   "r1\r",
   "r3",
-  "r\x1b[B4\r",
+  "r{down}4\r",
   "bnPatel\r",
   "bnpatel\r",
   "bnReid\r",
   "tnSuper\r",
   "tnSUPER\r",
-  "b\x1b[F\r",
-  "t\x1b[F\r",
-  "t\x1b[H\r",
+  "b{end}\r",
+  "t{end}\r",
+  "t{home}\r",
   "bdy",
   "tdy",
-  "b\x1b[F",
+  "b{end}",
   "td",
   choose_all,
   choose_okafor,
@@ -320,11 +324,11 @@ fn two_windows(sheet: Sheet = one_batter([])) -> [FakeWindow; 2] {
 
 test "undo doesn't wipe out a move from another window, and still covers other fields" {
   var windows = two_windows()
-  windows[0].press("3ht\x1b[B\r3h")
+  windows[0].press("3ht{down}\r3h")
   wait_half_a_second(edit windows)
   windows[1].press("3h")
   wait_half_a_second(edit windows)
-  windows[0].press("ut\x1b[A\ru")
+  windows[0].press("ut{up}\ru")
   wait_half_a_second(edit windows)
   expect saved_point("Anyone", "Powerplay").off == 30
   expect saved_point("Anyone", "Middle overs").off == 24
@@ -370,7 +374,7 @@ test "a window keeps its book if the file goes, is damaged or can't be written" 
 
 test "an open list of batters follows another window's move" {
   var windows = two_windows(side())
-  windows[0].press("a\x1b[B")
+  windows[0].press("a{down}")
   windows[1].press("s\r")
   wait_half_a_second(edit windows)
   expect windows[0].running.app.dialog is :batters(listed, 1) and listed[0].conceded == 9
@@ -393,11 +397,11 @@ fn reopened(take sheet: Sheet, keys: Str) -> Plan {
 test "an own field is kept through a run without its batter, and a changed hand isn't" {
   run_as_written()
   run_on_sheet(sheets.side_csv, "{choose_singh}s\rm")
-  left = load("fields.json").own_field(slot("singh", "Anyone", "Powerplay"))
+  made = load("fields.json").own_field(slot("singh", "Anyone", "Powerplay"))
   run_on_sheet("batter,direction,distance,height\nReid,20,45,0\n", "{each("", choose_reid)}9j")
 
   again = reopened(shots.parse(sheets.side_csv.replace("Singh", " SINGH")), choose_singh)
-  expect again.has_own_field() and again.board.field == left and again.board.report.conceded == 6
+  expect again.has_own_field() and again.board.field == made and again.board.report.conceded == 6
   expect again.board.batting.hand() is :left
 }
 
@@ -446,7 +450,7 @@ test "o follows the bowler that a window turns to when another deletes its own" 
   wait_half_a_second(edit windows)
   expect windows[0].plan().board.batting.rows.size == 3
 
-  windows[1].press("b\x1b[Fdy")
+  windows[1].press("b{end}dy")
   wait_half_a_second(edit windows)
   expect windows[0].plan().bowler == "Anyone" and windows[0].plan().board.batting.rows.is_empty()
 }
@@ -464,7 +468,7 @@ test "a move in every stage comes back in the next run" {
   run_as_written()
   run_on_sheet(sheets.side_csv, "{choose_singh}se")
 
-  stage = each("t\r", "t\x1b[B\r", "t\x1b[F\r")
+  stage = each("t\r", "t{down}\r", "t{end}\r")
   singh = reopened(side(), "{stage}{choose_singh}")
   expect singh.has_own_field() and singh.board.report.conceded == 6
   expect reopened(side(), "{stage}{choose_okafor}").board.field == Field.standard()
@@ -473,7 +477,7 @@ test "a move in every stage comes back in the next run" {
 
 test "e keeps to another window's restrictions and fields in the other stages" {
   var windows = two_windows(side())
-  windows[1].press("t\x1b[B\r9jt\x1b[F\rr0\r")
+  windows[1].press("t{down}\r9jt{end}\rr0\r")
   wait_half_a_second(edit windows)
   windows[0].press("se")
   wait_half_a_second(edit windows)
@@ -520,12 +524,11 @@ fn run_while(act: fn() fails io.Error | json.Error) -> u8 {
   ).0
 }
 
-const choose_first_batter = choose_okafor
 const singh_csv = "batter,hand,bowler,direction,distance,height\nSingh,left,Patel,250,70,0\n"
 
 // Returns the file, which has the bowler Patel, a new limit and Singh's own field.
 fn save_fields_for_singh() -> List<u8> {
-  run_on_sheet(singh_csv, "bnPatel\rr3\r{choose_first_batter}s\r")
+  run_on_sheet(singh_csv, "bnPatel\rr3\r{choose_only_batter}s\r")
   io.read("fields.json")
 }
 
@@ -537,7 +540,7 @@ test "a file of fields that's deleted is written again before quitting" {
     Stdin.after(0s, "q")
   })
 
-  again = reopened(shots.parse(singh_csv), "b\x1b[B\r{choose_first_batter}")
+  again = reopened(shots.parse(singh_csv), "b{down}\r{choose_only_batter}")
   expect exit_code == 0 and again.board.restrictions.most_outside_circle == 3
   expect again.bowler == "Patel" and again.has_own_field() and again.board.report.conceded == 0
 }
@@ -681,7 +684,7 @@ test "whatever befalls the file, the fields are in it, or else flagged and then 
         }
       }
 
-      Stdin.after(0s, if is_interrupted { "\x03" } else { "q" })
+      Stdin.after(0s, if is_interrupted { ctrl_c } else { "q" })
       so_far
     },
   )
@@ -724,7 +727,7 @@ test "the warning can be seen behind any dialog" {
     io.save("fields.json", "")
     _ = tasks.sleep(1s)
     expect screen_now().contains("Not saved")
-    Stdin.after(0s, "\x03")
+    Stdin.after(0s, ctrl_c)
   })
 }
 
@@ -749,7 +752,7 @@ fn screen_after(sheet: [u8], keys: Str) -> Text {
   io.save("okafor.csv", sheet)
   Stdout.out.clear()
   Stdin.after(1s, keys)
-  Stdin.after(3s, "\x03")
+  Stdin.after(3s, ctrl_c)
   (exit_code, screen) = tasks.all(
     () => main(),
     () => {
@@ -809,7 +812,7 @@ test "of two own fields for one batter the first counts, and x drops both" {
   sheet = "batter,hand,direction,distance,height\nO’Brien,left,250,70,0\nO'Brien,left,250,70,0\n"
   screen = screen_after(sheet, "a")
   expect screen.contains("O’Brien left 2 0 own") and not screen.contains("O'Brien")
-  expect screen_after(sheet, "{choose_first_batter}xa").contains("O’Brien left 2 8 usual")
+  expect screen_after(sheet, "{choose_only_batter}xa").contains("O’Brien left 2 8 usual")
   expect screen_after(sheet, "a").contains("O’Brien left 2 8 usual")
 
   bowlers = screen_after(sheet, "b")
@@ -832,8 +835,8 @@ test "a change to one of two saved spellings never lands on the other, once the 
   // One window deletes the second bowler or stage, as the other changes something of it.
   (list, other_list) = each(("b", "t"), ("t", "b"))
   var windows = two_windows(side())
-  windows[0].press("{list}\x1b[Fdy")
-  windows[1].press("{list}\x1b[F\r{other_list}\x1b[F\x1b[A\r")
+  windows[0].press("{list}{end}dy")
+  windows[1].press("{list}{end}\r{other_list}{end}{up}\r")
   windows[1].press(each("3h", "{choose_singh}3h", "{choose_singh}x", "r5\r", "{list}dy"))
   wait_half_a_second(edit windows)
 
@@ -876,7 +879,7 @@ test "own fields that were saved from a sheet in either encoding are found from 
 
 test "a limit is kept as it's typed, and neither Esc nor u takes it back" {
   run_as_written()
-  Stdin.after(500ms, "r5\x1b")
+  Stdin.after(500ms, "r5{escape}")
   screen = screen_after(singh_csv, "u")
   expect screen.contains("outside 2 (≤ 5)") and screen.contains("nothing to undo")
   expect screen_after(singh_csv, "").contains("outside 2 (≤ 5)")
@@ -902,7 +905,7 @@ test "with either of two saved spellings of a bowler, o finds the shots off both
     Singh,,O’Neill,270,40,0
     Singh,,Patel,20,45,0
     """
-  (keys, bowler) = each(("ob\x1b[B\r", "O'Neill"), ("ob\x1b[F\r", "O’Neill"))
+  (keys, bowler) = each(("ob{down}\r", "O'Neill"), ("ob{end}\r", "O’Neill"))
   screen = screen_after(sheet, keys)
   expect screen.starts_with("All batters, 2 of 3 shots {bowler} bowling")
   expect screen.contains("Saves 2 of 6")

@@ -8,15 +8,11 @@ import ./ground { Spot }
 import ./restrictions { Restrictions }
 import ./shots { Sheet, Shot }
 import ./testing/books { book_after }
-import ./testing/sheets { choose_all, choose_okafor, choose_reid, choose_singh, one_batter, side }
-
-const left = "\x1b[D"
-const right = "\x1b[C"
-const up = "\x1b[A"
-const down = "\x1b[B"
-const escape = "\x1b"
-const shift_down = "\x1b[1;2B"
-const shift_tab = "\x1b[Z"
+import ./testing/keys {
+  choose_all, choose_okafor, choose_reid, choose_singh, down, escape, final_overs, home, left,
+  middle_overs, powerplay, right, shift_down, shift_tab, up,
+}
+import ./testing/sheets { one_batter, side }
 
 // A cut to point, two drives through extra cover and a six.
 fn new_app() -> App {
@@ -468,7 +464,7 @@ test "own fields belong to one stage, are copied by c, and go when it's deleted"
 
   again = "{middle}ctdy{escape}{choose_okafor}tnMiddle overs\r{choose_singh}"
   expect shows("{again}u", [usual, "Middle overs", "3 point", "nothing to undo"])
-  expect shows("{again}t\x1b[H\r", [own, "Powerplay", "3 backward point"])
+  expect shows("{again}t{home}\r", [own, "Powerplay", "3 backward point"])
 }
 
 test "c copies the usual field for a batter who had no other" {
@@ -538,11 +534,6 @@ test "the help has the keys for a side, and no line of it is cut short" {
   expect ["│ a ", "│ x ", "│ o ", "usual field", "own field"].all(text => screen.contains(text))
   expect not screen.contains("…")
 }
-
-// The keys that choose each stage of a new book.
-const powerplay = "t\x1b[H\r"
-const middle_overs = "t\x1b[H{down}\r"
-const final_overs = "t\x1b[F\r"
 
 // Returns the line at the foot of the screen that says what happened.
 fn notice_on(screen: Str) -> Text { screen.lines()[22].trim() }

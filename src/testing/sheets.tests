@@ -33,9 +33,3 @@ pub const side_csv = """
 pub fn side() -> Sheet {
   shots.parse(side_csv) catch e { panic("{e}") }
 }
-
-// The keys that choose from the list of that side's batters.
-pub const choose_all = "a\x1b[H\r"
-pub const choose_okafor = "a\x1b[H\x1b[B\r"
-pub const choose_singh = "a\x1b[F\x1b[A\r"
-pub const choose_reid = "a\x1b[F\r"
