@@ -1,6 +1,6 @@
-import ./book { Book }
 import ./ground { Spot }
 import ./shots { Shot }
+import ./testing/screens { new_app }
 import ./testing/sheets { one_batter }
 
 // This is about the size of the drawing on an 80 by 24 screen.
@@ -20,14 +20,14 @@ fn place_of(text: Str, wanted: Char) -> (Int, Int) {
 }
 
 test "the wicketkeeper is above the striker, and point is on the left" {
-  text = drawn(App.new("okafor", Book.starter(), one_batter([])))
+  text = drawn(new_app(one_batter([])))
   expect place_of(text, 'W') == (21, 6) and place_of(text, '▼') == (21, 8)
   expect place_of(text, '3') == (13, 8) and place_of(text, '8') == (29, 8)
 }
 
 test "all eleven are drawn, even in a huddle" {
   (off, forward) = each((2, -4), (50, 9), (-1, -50))
-  var state = App.new("okafor", Book.starter(), one_batter([]))
+  var state = new_app(one_batter([]))
   for player in 0..9 {
     spot = Spot { off: off + player % 3, forward: forward + player / 3 }
     setting = state.plan.board.field.moved(player, spot) else panic("the spot is free")
@@ -39,18 +39,14 @@ test "all eleven are drawn, even in a huddle" {
 }
 
 test "a shot is marked where it's fielded, or else where it ends" {
-  text = drawn(
-    App.new(
-      "okafor",
-      Book.starter(),
-      one_batter([
-        Shot { direction: 270.0, distance: 45.0, height: 0.0 },
-        Shot { direction: 38.0, distance: 90.0, height: 0.0 },
-        Shot { direction: 48.0, distance: 200.0, height: 0.0 },
-        Shot { direction: 90.0, distance: 90.0, height: 20.0 },
-      ]),
-    )
-  )
+  sheet = one_batter([
+    Shot { direction: 270.0, distance: 45.0, height: 0.0 },
+    Shot { direction: 38.0, distance: 90.0, height: 0.0 },
+    Shot { direction: 48.0, distance: 200.0, height: 0.0 },
+    Shot { direction: 90.0, distance: 90.0, height: 20.0 },
+  ])
+
+  text = drawn(new_app(sheet))
   expect place_of(text, '•') == (28, 8)
   expect place_of(text, '×') == (7, 17)
   expect place_of(text, 'a') == (4, 16)
@@ -59,14 +55,14 @@ test "a shot is marked where it's fielded, or else where it ends" {
 
 test "a catch has a mark of its own" {
   skied = Shot { direction: 90.0, distance: 45.0, height: 40.0 }
-  text = drawn(App.new("okafor", Book.starter(), one_batter([skied])))
+  text = drawn(new_app(one_batter([skied])))
   expect text.count("◊") == 1 and text.count("•") == 0
 }
 
 test "mirroring swaps the fielders' sides, and leaves the shots where they went" {
   six = Shot { direction: 90.0, distance: 90.0, height: 20.0 }
-  right = drawn(App.new("okafor", Book.starter(), one_batter([six])))
-  left = drawn(App.new("okafor", Book.starter(), one_batter([six], :left)))
+  right = drawn(new_app(one_batter([six])))
+  left = drawn(new_app(one_batter([six], :left)))
   expect place_of(left, '*') == place_of(right, '*')
   expect right.starts_with("OFF") and left.starts_with("LEG")
 

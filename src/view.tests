@@ -1,54 +1,24 @@
 // A Session runs the view with no terminal.
 import random
 import unicode
-import extra/tui { Frame }
+import extra/term_ui as ui
+import ./app { App }
 import ./book { Book }
+import ./field
 import ./fielding
 import ./ground { Spot }
 import ./restrictions { Restrictions }
-import ./shots { Sheet, Shot }
+import ./shots { Shot }
 import ./testing/books { book_after }
 import ./testing/keys {
   choose_all, choose_okafor, choose_reid, choose_singh, down, escape, final_overs, home, left,
-  middle_overs, powerplay, right, shift_down, shift_tab, up,
+  middle_overs, powerplay, right, shift_down, shift_tab, singhs_move, up,
 }
-import ./testing/sheets { one_batter, side }
-
-// A cut to point, two drives through extra cover and a six.
-fn new_app() -> App {
-  App.new(
-    "okafor",
-    Book.starter(),
-    one_batter([
-      Shot { direction: 90.0, distance: 80.0, height: 0.0 },
-      Shot { direction: 38.0, distance: 90.0, height: 0.0 },
-      Shot { direction: 39.0, distance: 90.0, height: 0.0 },
-      Shot { direction: 300.0, distance: 90.0, height: 20.0 },
-    ]),
-  )
+import ./testing/screens {
+  after_typing, dialog_rows, new_app, nine_at_first, nine_moved, notice_on, own, render,
+  screen_after, side_shows, state_after, usual,
 }
-
-fn render(edit session: ui.Session, edit state: App) -> Frame {
-  session.render((edit provider) => with ui.View = edit provider { show(edit state) })
-}
-
-// Returns the state and the text of an 80 by 24 screen after these keys are typed.
-fn after_typing(keys: Str, take state: App = new_app()) -> (App, Text) {
-  var session = ui.Session.new((80, 24))
-  session.send_keys(keys, uses_alt: false)
-  frame = render(edit session, edit state)
-  (state, frame.text())
-}
-
-fn state_after(keys: Str) -> App { after_typing(keys).0 }
-fn screen_after(keys: Str) -> Text { after_typing(keys).1 }
-
-fn sheet_screen(take sheet: Sheet, keys: Str) -> Text {
-  after_typing(keys, App.new("okafor", Book.starter(), sheet)).1
-}
-
-fn screen_for(shots: [Shot], keys: Str) -> Text { sheet_screen(one_batter(shots), keys) }
-fn side_screen(keys: Str) -> Text { sheet_screen(side(), keys) }
+import ./testing/sheets { four_shots, one_batter, side }
 
 test "a player is picked by their mark, or in turn" {
   expect state_after("7").selected == 6
@@ -85,7 +55,7 @@ test "a position's name follows the player" {
 
 test "a side's screens can be drawn at any size" (columns: u8, rows: u8) {
   set_time_limit(120s)
-  var state = App.new("side", Book.starter(), side())
+  var state = new_app(side())
   var session = ui.Session.new((Int(columns), Int(rows)))
   session.send_keys(each("a{down}", "a{down}\ro"))
   _ = render(edit session, edit state)
@@ -93,11 +63,7 @@ test "a side's screens can be drawn at any size" (columns: u8, rows: u8) {
 
 test "every screen can be drawn at any size" (columns: u8, rows: u8, has_shots: Bool) {
   set_time_limit(120s)
-  var state = if has_shots {
-    new_app()
-  } else {
-    App.new("okafor", Book.starter(), one_batter([], :left))
-  }
+  var state = if has_shots { new_app(four_shots()) } else { new_app(one_batter([], :left)) }
 
   var session = ui.Session.new((Int(columns), Int(rows)))
   session.send_keys(each("", "s", "r", "b", "bn", "td", "v{down}", "?"))
@@ -113,9 +79,11 @@ test "the figures follow each move" {
 test "a player's catches are shown among their stops" {
   edge = Shot { direction: 160.0, distance: 16.0, height: 1.0 }
   shots: List<Shot> = [edge, Shot { direction: 164.0, distance: 40.0, height: 0.0 }, edge]
-  expect screen_for(shots, "").contains("1 first slip           15    3  2    4")
-  expect screen_for(shots, "v").contains("1 160°   16  1.0     1     1 caught by 1, first slip")
-  expect screen_for(shots, "v").contains("2 164°   40  0.0     2     2 stopped by 1, first slip")
+  expect screen_after("", one_batter(shots)).contains("1 first slip           15    3  2    4")
+  expect screen_after("v", one_batter(shots))
+    .contains("1 160°   16  1.0     1     1 caught by 1, first slip")
+  expect screen_after("v", one_batter(shots))
+    .contains("2 164°   40  0.0     2     2 stopped by 1, first slip")
 }
 
 test "a gap is listed until it's filled" {
@@ -155,12 +123,12 @@ test "a suggestion is shown first, and made only at Enter" {
 test "a suggestion selects its fielder" { expect state_after("s").selected == 3 }
 
 test "a move that puts a field right says what it costs" {
-  expect screen_for([], "r1\rs").contains("makes the field legal.")
+  expect screen_after("r1\rs", one_batter([])).contains("makes the field legal.")
 
   // Third man and fine leg each catch one that would roll on for four.
   skied = [142.0, 208.0].map(direction => Shot { direction, distance: 50.0, height: 15.0 })
-  expect screen_for(skied, "r1\rs").contains("legal, but costs 4 runs.")
-  expect screen_for(skied, "r1\rs\r").contains("Saves 4 of 8 runs")
+  expect screen_after("r1\rs", one_batter(skied)).contains("legal, but costs 4 runs.")
+  expect screen_after("r1\rs\r", one_batter(skied)).contains("Saves 4 of 8 runs")
 }
 
 test "S suggests a move for the selected fielder" {
@@ -227,7 +195,8 @@ test "v lists what becomes of each shot" {
   expect screen.contains("1  90°   80  0.0     4     4 stopped by 3, point")
   expect screen.contains("2  38°   90  0.0     4     0 gets away to deep extra cover")
   expect screen.contains("6     0 six over deep midwicket")
-  expect screen_for([Shot { direction: 90.0, distance: 0.1, height: 0.0 }], "v").contains("no run")
+  expect screen_after("v", one_batter([Shot { direction: 90.0, distance: 0.1, height: 0.0 }]))
+    .contains("no run")
   expect state_after(each("vv", "v{escape}")).dialog is none
 }
 
@@ -238,7 +207,7 @@ test "? lists the keys, all of which fit on the screen" {
 
 test "whatever is pressed, the rules hold and the figures are fresh" (choices: List<u8>) {
   set_time_limit(120s)
-  var state = if each(true, false) { new_app() } else { App.new("side", Book.starter(), side()) }
+  var state = if each(true, false) { new_app(four_shots()) } else { new_app(side()) }
   var session = ui.Session.new((80, 24))
   _ = render(edit session, edit state)
   for choice in choices.first_items(40) {
@@ -275,7 +244,7 @@ test "a long batter's name doesn't hide the hand" {
 test "a career's totals are shown in full" {
   six = Shot { direction: 300.0, distance: 90.0, height: 20.0 }
   cut = Shot { direction: 90.0, distance: 80.0, height: 0.0 }
-  screen = screen_for(List.filled(1234, six) + List.filled(1000, cut), "")
+  screen = screen_after("", one_batter(List.filled(1234, six) + List.filled(1000, cut)))
   expect screen.contains("Saves 4000 of 11404 runs") and screen.contains(" 7404")
 }
 
@@ -314,7 +283,7 @@ test "every figure is shown in full, however many shots there are" {
     Shot { direction: 360.0 * rng.float(), distance: 100.0 * rng.float(), height: 0.0 }
   })
 
-  var state = App.new("okafor", Book.starter(), one_batter(shots))
+  var state = new_app(one_batter(shots))
   screen = render(edit session, edit state).text()
   words = screen.words().list()
   report = state.plan.board.report
@@ -326,41 +295,33 @@ test "every figure is shown in full, however many shots there are" {
 }
 
 test "a side opens at All batters, with the field mirrored for each left-hander" {
-  screen = side_screen("")
+  screen = screen_after("", side())
   expect screen.starts_with("All batters, 7 shots ") and screen.lines()[1].starts_with("OFF")
   expect screen.contains("Saves 12 of 25 runs, concedes 13")
   expect screen.contains("4 cover                27    2  0    8")
-  expect side_screen("v").contains("2 312°   80  0.0     4     4 stopped by 4, cover")
+  expect screen_after("v", side()).contains("2 312°   80  0.0     4     4 stopped by 4, cover")
 }
 
 test "All batters is drawn as for a right-hander" {
   header = "batter,hand,direction,distance,height"
-  expect sheet_screen(shots.parse("{header}\nSingh,left,322,90,0\nSingh,,270,80,0\n"), "")
-    == sheet_screen(shots.parse("{header}\nReid,right,38,90,0\nReid,,90,80,0\n"), "")
+  expect screen_after("", shots.parse("{header}\nSingh,left,322,90,0\nSingh,,270,80,0\n"))
+    == screen_after("", shots.parse("{header}\nReid,right,38,90,0\nReid,,90,80,0\n"))
 }
 
 test "under All batters, m and x only ask for a batter" {
   key = each("m", "x")
-  expect side_screen("3h{key}").contains("Choose a batter first")
-  expect side_screen("3h{key}3") == side_screen("3h")
+  expect screen_after("3h{key}", side()).contains("Choose a batter first")
+  expect screen_after("3h{key}3", side()) == screen_after("3h", side())
 }
 
 test "a sheet with no batter column still takes its hand" {
-  screen = sheet_screen(shots.parse("hand,direction,distance,height\nleft,312,80,0\n"), "")
+  screen = screen_after("", shots.parse("hand,direction,distance,height\nleft,312,80,0\n"))
   expect screen.starts_with("okafor, left-handed, 1 shot ") and screen.contains("Saves 4 of 4 runs")
   expect screen.contains("4 cover                27    1  0    4")
 }
 
-// Returns the rows of the dialog that's open, with one space between their words.
-fn dialog_rows(screen: Str) -> List<Text> {
-  screen.lines().filter_map(line => {
-    inside = try line.split_text("│").get(1)
-    inside.words().list().join(" ")
-  })
-}
-
 test "a lists All batters, and then each batter in the sheet's order" {
-  expect dialog_rows(side_screen("a")) == [
+  expect dialog_rows(screen_after("a", side())) == [
     "Batter Hand Shots Concedes Field",
     "All batters 7 13 usual",
     "Okafor right 3 3 usual",
@@ -369,36 +330,37 @@ test "a lists All batters, and then each batter in the sheet's order" {
     "Enter choose Esc back",
   ]
 
-  rows = dialog_rows(sheet_screen(shots.parse(sheets.side_csv, :left), "a"))
+  rows = dialog_rows(screen_after("a", shots.parse(sheets.side_csv, :left)))
   expect rows[2..5].map(row => row.words().list()[1]) == ["right", "left", "left"]
 }
 
 test "the list opens at the chosen batter, and Esc leaves them chosen" {
-  expect side_screen("{choose_singh}a\r").starts_with("Singh, ")
-  expect side_screen("{choose_singh}a{down}{escape}").starts_with("Singh, ")
-  expect side_screen("{choose_singh}{choose_all}") == side_screen("")
+  expect screen_after("{choose_singh}a\r", side()).starts_with("Singh, ")
+  expect screen_after("{choose_singh}a{down}{escape}", side()).starts_with("Singh, ")
+  expect screen_after("{choose_singh}{choose_all}", side()) == screen_after("", side())
 }
 
 test "only the chosen batter's shots are judged, and they keep their numbers" {
-  screen = side_screen(choose_singh)
+  screen = screen_after(choose_singh, side())
   expect screen.starts_with("Singh, left-handed, 3 shots ") and screen.lines()[1].starts_with("LEG")
   expect screen.contains("Saves 4 of 14 runs")
 
-  listed = dialog_rows(side_screen("{choose_singh}v"))
+  listed = dialog_rows(screen_after("{choose_singh}v", side()))
   expect listed[1] == "2 312° 80 0.0 4 4 stopped by 4, cover"
   expect listed[2].starts_with("4 50° ") and listed[3].starts_with("6 250° ") and listed[4] == ""
-  expect side_screen("{choose_singh}s").contains("Move 3 to backward point")
-  expect side_screen("{choose_singh}s").contains("saves 4 more runs")
-  expect side_screen("{choose_reid}s").contains("No allowed move")
-  expect not side_screen("s{choose_reid}").contains("+ Move")
+  expect screen_after("{choose_singh}s", side()).contains("Move 3 to backward point")
+  expect screen_after("{choose_singh}s", side()).contains("saves 4 more runs")
+  expect screen_after("{choose_reid}s", side()).contains("No allowed move")
+  expect not screen_after("s{choose_reid}", side()).contains("+ Move")
 }
 
 test "m changes just the chosen batter's hand, wherever they're judged" {
-  expect side_screen("{choose_singh}m{each("", choose_all)}v")
+  expect screen_after("{choose_singh}m{each("", choose_all)}v", side())
     .contains("2 312°   80  0.0     4     4 stopped by 7, midwicket")
-  expect side_screen("{choose_singh}m{choose_okafor}{choose_singh}")
+  expect screen_after("{choose_singh}m{choose_okafor}{choose_singh}", side())
     .starts_with("Singh, right-handed")
-  expect side_screen("{choose_okafor}m{choose_singh}") == side_screen(choose_singh)
+  expect screen_after("{choose_okafor}m{choose_singh}", side())
+    == screen_after(choose_singh, side())
 }
 
 test "a and x only say so if the sheet has no batter column" {
@@ -410,113 +372,102 @@ test "a and x only say so if the sheet has no batter column" {
 
 test "a batter may be called All batters" {
   sheet = shots.parse("batter,direction,distance,height\nAll batters,1,2,3\nReid,1,2,3\n")
-  expect sheet_screen(sheet, "a{down}\r").starts_with("All batters, right-handed, 1 shot ")
+  expect screen_after("a{down}\r", sheet).starts_with("All batters, right-handed, 1 shot ")
 }
 
 test "a side with no shots has only All batters" {
   sheet = shots.parse("batter,direction,distance,height\n")
-  expect sheet_screen(sheet, "a{down}\r").starts_with("All batters, 0 shots ")
-}
-
-const singhs_move = "{choose_singh}s\r"
-const usual = "The usual field"
-const own = "Their own field"
-const nine_at_first = "9 fine leg             49"
-const nine_moved = "9 fine leg             46"
-
-fn shows(keys: Str, texts: [Str]) -> Bool {
-  screen = side_screen(keys)
-  texts.all(text => screen.contains(text))
+  expect screen_after("a{down}\r", sheet).starts_with("All batters, 0 shots ")
 }
 
 test "a change with a batter chosen makes their own field, and nobody else's" {
-  expect shows(choose_singh, [usual, "3 point"])
-  expect shows(singhs_move, [own, "3 backward point", "concedes 6"])
-  expect shows("{singhs_move}{choose_okafor}", [usual, "3 point"])
-  expect shows("{singhs_move}{choose_all}", [usual, "3 point", "concedes 13"])
-  expect dialog_rows(side_screen("{singhs_move}a"))[1..4]
+  expect side_shows(choose_singh, [usual, "3 point"])
+  expect side_shows(singhs_move, [own, "3 backward point", "concedes 6"])
+  expect side_shows("{singhs_move}{choose_okafor}", [usual, "3 point"])
+  expect side_shows("{singhs_move}{choose_all}", [usual, "3 point", "concedes 13"])
+  expect dialog_rows(screen_after("{singhs_move}a", side()))[1..4]
     == ["All batters 7 13 usual", "Okafor right 3 3 usual", "Singh left 3 6 own"]
 }
 
 test "batters follow the usual field unless they have their own, which x drops and u brings back" {
   moved = "{singhs_move}{choose_all}9j"
-  expect shows("{moved}{choose_okafor}", [usual, nine_moved])
-  expect shows("{moved}{choose_reid}", [usual, nine_moved])
+  expect side_shows("{moved}{choose_okafor}", [usual, nine_moved])
+  expect side_shows("{moved}{choose_reid}", [usual, nine_moved])
 
   singh = "{moved}{choose_singh}"
-  expect shows(singh, [own, nine_at_first])
-  expect shows("{singh}x", [usual, nine_moved, "3 point"])
-  expect shows("{singh}xu", [own, nine_at_first, "3 backward point"])
-  expect shows("{singh}xuu", [usual, nine_moved, "3 point"])
-  expect shows("{singh}xuuu", [usual, nine_moved, "nothing to undo"])
+  expect side_shows(singh, [own, nine_at_first])
+  expect side_shows("{singh}x", [usual, nine_moved, "3 point"])
+  expect side_shows("{singh}xu", [own, nine_at_first, "3 backward point"])
+  expect side_shows("{singh}xuu", [usual, nine_moved, "3 point"])
+  expect side_shows("{singh}xuuu", [usual, nine_moved, "nothing to undo"])
 }
 
 test "x says so if there's no own field, and leaves nothing to undo" {
-  expect shows("{choose_singh}x", [usual, "no field of their own"])
-  expect shows("{choose_singh}xu", ["nothing to undo"])
+  expect side_shows("{choose_singh}x", [usual, "no field of their own"])
+  expect side_shows("{choose_singh}xu", ["nothing to undo"])
 }
 
 test "own fields belong to one stage, are copied by c, and go when it's deleted" {
   middle = "{singhs_move}t{down}\r"
-  expect shows(middle, [usual, "concedes 10"])
-  expect shows("{middle}c", [own, "concedes 6"])
-  expect shows("{middle}c{choose_okafor}", [usual, "Middle overs", "3 point"])
+  expect side_shows(middle, [usual, "concedes 10"])
+  expect side_shows("{middle}c", [own, "concedes 6"])
+  expect side_shows("{middle}c{choose_okafor}", [usual, "Middle overs", "3 point"])
 
   again = "{middle}ctdy{escape}{choose_okafor}tnMiddle overs\r{choose_singh}"
-  expect shows("{again}u", [usual, "Middle overs", "3 point", "nothing to undo"])
-  expect shows("{again}t{home}\r", [own, "Powerplay", "3 backward point"])
+  expect side_shows("{again}u", [usual, "Middle overs", "3 point", "nothing to undo"])
+  expect side_shows("{again}t{home}\r", [own, "Powerplay", "3 backward point"])
 }
 
 test "c copies the usual field for a batter who had no other" {
-  expect shows("9j{choose_singh}t{down}\rc", [own, nine_moved])
+  expect side_shows("9j{choose_singh}t{down}\rc", [own, nine_moved])
 }
 
 test "a new bowler or stage takes an own field on the screen as its usual one" {
   added = "{singhs_move}{each("b", "t")}nNew\r"
-  expect shows(added, [usual, "3 backward point"])
-  expect shows("{added}{choose_reid}", [usual, "3 backward point"])
+  expect side_shows(added, [usual, "3 backward point"])
+  expect side_shows("{added}{choose_reid}", [usual, "3 backward point"])
 }
 
 test "restrictions are the same for every batter" {
-  expect shows("{singhs_move}r1\r{each(choose_all, choose_reid)}", ["! outside 2 (≤ 1)"])
+  expect side_shows("{singhs_move}r1\r{each(choose_all, choose_reid)}", ["! outside 2 (≤ 1)"])
 }
 
 test "whose field it is still shows under every dialog" {
   keys = each("a", "b", "bn", "td", "r", "v", "?")
-  expect shows(keys, [usual]) and shows("{singhs_move}{keys}", [own])
+  expect side_shows(keys, [usual]) and side_shows("{singhs_move}{keys}", [own])
 }
 
 const off_patel = "bnJones\rbnPatel\ro"
 
 test "o judges only the shots off the chosen bowler, and stays as set" {
-  expect shows(off_patel, ["All batters, 3 of 7 shots ", "Saves 8 of 11 runs"])
-  expect shows("{off_patel}{choose_okafor}", [", 2 of 3 shots ", "Saves 4 of 7 runs"])
-  expect shows("{off_patel}{choose_reid}", [", 0 of 1 shot ", "Saves 0 of 0 runs"])
+  expect side_shows(off_patel, ["All batters, 3 of 7 shots ", "Saves 8 of 11 runs"])
+  expect side_shows("{off_patel}{choose_okafor}", [", 2 of 3 shots ", "Saves 4 of 7 runs"])
+  expect side_shows("{off_patel}{choose_reid}", [", 0 of 1 shot ", "Saves 0 of 0 runs"])
 
   singh = "{off_patel}{choose_singh}"
-  expect shows("{singh}s", [", 1 of 3 shots ", "Saves 4 of 4 runs", "No allowed move"])
-  expect shows("{singh}t{down}\r", [", 1 of 3 shots ", "Saves 4 of 4 runs", "Middle overs"])
-  expect shows("{singh}b{up}\r", [", 1 of 3 shots ", "Saves 0 of 6 runs", "Jones bowling"])
-  expect shows("{singh}b{up}\ro", ["left-handed, 3 shots ", "Saves 4 of 14 runs"])
+  expect side_shows("{singh}s", [", 1 of 3 shots ", "Saves 4 of 4 runs", "No allowed move"])
+  expect side_shows("{singh}t{down}\r", [", 1 of 3 shots ", "Saves 4 of 4 runs", "Middle overs"])
+  expect side_shows("{singh}b{up}\r", [", 1 of 3 shots ", "Saves 0 of 6 runs", "Jones bowling"])
+  expect side_shows("{singh}b{up}\ro", ["left-handed, 3 shots ", "Saves 4 of 14 runs"])
 }
 
 test "the lists of batters and of shots follow o" {
-  expect dialog_rows(side_screen("{off_patel}a"))[1..5] == [
+  expect dialog_rows(screen_after("{off_patel}a", side()))[1..5] == [
     "All batters 3 3 usual",
     "Okafor right 2 3 usual",
     "Singh left 1 0 usual",
     "Reid right 0 0 usual",
   ]
 
-  listed = dialog_rows(side_screen("{off_patel}v"))
+  listed = dialog_rows(screen_after("{off_patel}v", side()))
   expect listed[1..5].map(row => row.cut(' ').0) == ["1", "2", "5", ""]
 }
 
 test "o follows a bowler who is added or deleted, and one with no shots has none" {
-  expect shows("o", ["All batters, 0 of 7 shots "])
-  expect shows("obnJONES\r", ["All batters, 3 of 7 shots "])
-  expect shows("{off_patel}bdy{escape}", ["All batters, 0 of 7 shots ", "Anyone bowling"])
-  expect not side_screen("so").contains("+ Move")
+  expect side_shows("o", ["All batters, 0 of 7 shots "])
+  expect side_shows("obnJONES\r", ["All batters, 3 of 7 shots "])
+  expect side_shows("{off_patel}bdy{escape}", ["All batters, 0 of 7 shots ", "Anyone bowling"])
+  expect not screen_after("so", side()).contains("+ Move")
 }
 
 test "o only says so if the sheet has no bowler column" {
@@ -526,7 +477,7 @@ test "o only says so if the sheet has no bowler column" {
 
 test "o doesn't need a batter column" {
   sheet = shots.parse("bowler,direction,distance,height\nPatel,1,2,3\n,1,2,3\n")
-  expect sheet_screen(sheet, "bnPatel\ro").starts_with("okafor, right-handed, 1 of 2 shots ")
+  expect screen_after("bnPatel\ro", sheet).starts_with("okafor, right-handed, 1 of 2 shots ")
 }
 
 test "the help has the keys for a side, and no line of it is cut short" {
@@ -535,108 +486,106 @@ test "the help has the keys for a side, and no line of it is cut short" {
   expect not screen.contains("…")
 }
 
-// Returns the line at the foot of the screen that says what happened.
-fn notice_on(screen: Str) -> Text { screen.lines()[22].trim() }
-
-fn side_field(keys: Str) -> field.Field {
-  after_typing(keys, App.new("side", Book.starter(), side())).0.plan.board.field
-}
-
 const singh_everywhere = "{choose_singh}se"
 const sweep = Shot { direction: 250.0, distance: 70.0, height: 0.0 }
 const slog = Shot { direction: 300.0, distance: 56.0, height: 8.0 }
 
 test "e makes a suggested move in every stage, for the chosen batter alone" {
-  expect notice_on(side_screen(singh_everywhere)) == "Moved 3 in 3 of 3 stages."
-  expect shows(singh_everywhere, ["bowling, Powerplay"])
-  expect side_screen("{singh_everywhere}3") == side_screen(singhs_move)
+  expect notice_on(screen_after(singh_everywhere, side())) == "Moved 3 in 3 of 3 stages."
+  expect side_shows(singh_everywhere, ["bowling, Powerplay"])
+  expect screen_after("{singh_everywhere}3", side()) == screen_after(singhs_move, side())
 
   there = "{singh_everywhere}{each(powerplay, middle_overs, final_overs)}"
-  expect shows(there, [own, "3 backward point", "concedes 6"])
-  expect shows("{there}{choose_okafor}", [usual, "3 point"])
-  expect shows("{there}{choose_all}", [usual, "concedes 13"])
+  expect side_shows(there, [own, "3 backward point", "concedes 6"])
+  expect side_shows("{there}{choose_okafor}", [usual, "3 point"])
+  expect side_shows("{there}{choose_all}", [usual, "concedes 13"])
 }
 
 test "e moves the fielder from wherever they stand, in earlier stages too, and nobody else" {
   moved = "{choose_singh}{final_overs}3j9j{middle_overs}se"
-  expect shows(moved, ["Moved 3 in 3 of 3 stages.", "bowling, Middle overs"])
+  expect side_shows(moved, ["Moved 3 in 3 of 3 stages.", "bowling, Middle overs"])
 
   stage = each(powerplay, middle_overs, final_overs)
   nine = if stage == final_overs { nine_moved } else { nine_at_first }
-  expect shows("{moved}{stage}", ["3 backward point       23", nine])
-  expect side_field("{moved}{stage}").spots[2] == side_field(moved).spots[2]
+  expect side_shows("{moved}{stage}", ["3 backward point       23", nine])
+  expect state_after("{moved}{stage}", side()).plan.board.field.spots[2]
+    == state_after(moved, side()).plan.board.field.spots[2]
 }
 
 test "e leaves a stage where the fielder is on the spot already, with nothing more to undo" {
   moved = "{singhs_move}{middle_overs}se"
-  expect notice_on(side_screen(moved)) == "Moved 3 in 2 of 3 stages. Powerplay: already there."
-  expect shows("{moved}{powerplay}u", [usual, "3 point"])
-  expect shows("{moved}{powerplay}uu", [usual, "nothing to undo"])
+  expect notice_on(screen_after(moved, side()))
+    == "Moved 3 in 2 of 3 stages. Powerplay: already there."
+  expect side_shows("{moved}{powerplay}u", [usual, "3 point"])
+  expect side_shows("{moved}{powerplay}uu", [usual, "nothing to undo"])
 }
 
 test "e makes no own field in a stage where the usual one has the fielder on the spot" {
   moved = "s\r{choose_singh}{middle_overs}se"
-  expect shows(moved, ["Moved 3 in 2 of 3 stages."])
-  expect shows("{moved}{powerplay}u", [usual, "3 backward point", "nothing to undo"])
+  expect side_shows(moved, ["Moved 3 in 2 of 3 stages."])
+  expect side_shows("{moved}{powerplay}u", [usual, "3 backward point", "nothing to undo"])
 }
 
 test "u takes back e in one stage at a time" {
   undone = "{singh_everywhere}u"
-  expect shows(undone, [usual, "concedes 10"])
-  expect shows("{undone}{middle_overs}", [own, "concedes 6"])
-  expect shows("{undone}{middle_overs}u", [usual, "concedes 10"])
-  expect shows("{undone}{middle_overs}u{final_overs}", [own, "concedes 6"])
+  expect side_shows(undone, [usual, "concedes 10"])
+  expect side_shows("{undone}{middle_overs}", [own, "concedes 6"])
+  expect side_shows("{undone}{middle_overs}u", [usual, "concedes 10"])
+  expect side_shows("{undone}{middle_overs}u{final_overs}", [own, "concedes 6"])
 }
 
 test "under All batters, e changes this bowler's usual fields, and no own field" {
   moved = "bnPatel\r{choose_singh}{final_overs}9j{choose_all}{powerplay}se"
-  expect shows(moved, ["Moved 3 in 3 of 3 stages."])
+  expect side_shows(moved, ["Moved 3 in 3 of 3 stages."])
 
   stage = each(powerplay, middle_overs, final_overs)
-  expect shows("{moved}{stage}", ["concedes 9"])
-  expect shows("{moved}{stage}b{up}\r", ["Anyone bowling", "concedes 13"])
+  expect side_shows("{moved}{stage}", ["concedes 9"])
+  expect side_shows("{moved}{stage}b{up}\r", ["Anyone bowling", "concedes 13"])
   if stage == final_overs {
-    expect shows("{moved}{stage}{choose_singh}", [own, "3 point", "concedes 10"])
+    expect side_shows("{moved}{stage}{choose_singh}", [own, "3 point", "concedes 10"])
   } else {
-    expect shows("{moved}{stage}{choose_singh}", [usual, "concedes 6"])
+    expect side_shows("{moved}{stage}{choose_singh}", [usual, "concedes 6"])
   }
 }
 
 test "with no suggestion showing, e only says to press s" {
   keys = each("e", "s{escape}e", "s{middle_overs}e")
-  expect shows(keys, ["Press s first."]) and shows("{keys}u", ["nothing to undo"])
+  expect side_shows(keys, ["Press s first."]) and side_shows("{keys}u", ["nothing to undo"])
   expect state_after(keys).plan.unsaved.is_empty()
 }
 
 test "e makes the move that S suggested, in the usual fields of a sheet with no batter column" {
-  expect screen_for([sweep], "8S").contains("Move 8 to backward square leg")
-  expect screen_for([sweep], "8S").contains("saves 4 more runs")
-  expect notice_on(screen_for([sweep], "8Se")) == "Moved 8 in 3 of 3 stages."
+  expect screen_after("8S", one_batter([sweep])).contains("Move 8 to backward square leg")
+  expect screen_after("8S", one_batter([sweep])).contains("saves 4 more runs")
+  expect notice_on(screen_after("8Se", one_batter([sweep]))) == "Moved 8 in 3 of 3 stages."
 
-  screen = screen_for([sweep], "8Se{each(powerplay, middle_overs, final_overs)}")
+  screen = screen_after("8Se{each(powerplay, middle_overs, final_overs)}", one_batter([sweep]))
   expect screen.contains(usual) and screen.contains("Saves 4 of 4 runs")
 }
 
 test "e moves the suggested fielder, even if another has been picked since" {
-  expect side_screen("{choose_singh}s7e") == side_screen(singh_everywhere)
+  expect screen_after("{choose_singh}s7e", side()) == screen_after(singh_everywhere, side())
 }
 
 test "e makes the move even in a stage where it costs runs" {
   played = [sweep, slog, slog]
   ready = "{final_overs}8S\r"
-  expect screen_for(played, ready).contains("Saves 8 of 12 runs")
-  expect screen_for(played, "{ready}{powerplay}8Se{final_overs}").contains("Saves 4 of 12 runs")
+  expect screen_after(ready, one_batter(played)).contains("Saves 8 of 12 runs")
+  expect screen_after("{ready}{powerplay}8Se{final_overs}", one_batter(played))
+    .contains("Saves 4 of 12 runs")
 }
 
 test "e leaves a stage whose restrictions the move would break" {
   moved = "{middle_overs}7Se"
-  expect notice_on(screen_for([slog], moved)) == "Moved 7 in 2 of 3 stages. Powerplay: not allowed."
-  expect screen_for([slog], "{moved}{powerplay}u") == screen_for([slog], "7u")
-  expect screen_for([slog], "{moved}{final_overs}").contains("Saves 4 of 4 runs")
+  expect notice_on(screen_after(moved, one_batter([slog])))
+    == "Moved 7 in 2 of 3 stages. Powerplay: not allowed."
+  expect screen_after("{moved}{powerplay}u", one_batter([slog]))
+    == screen_after("7u", one_batter([slog]))
+  expect screen_after("{moved}{final_overs}", one_batter([slog])).contains("Saves 4 of 4 runs")
 }
 
 test "e leaves a stage where a team-mate is on the spot" {
-  var state = after_typing("8S", App.new("okafor", Book.starter(), one_batter([sweep]))).0
+  var state = state_after("8S", one_batter([sweep]))
   move = copy state.plan.board.suggestion else panic("there's a move")
   taken = field.Field.standard().moved(6, move.spot()) else panic("the spot is free")
   state.plan.choose(:stage, "Final overs")
@@ -649,14 +598,14 @@ test "e leaves a stage where a team-mate is on the spot" {
 
 test "the stages that e left are counted if their names don't fit" {
   both = "{singhs_move}{final_overs}r0\r"
-  expect notice_on(side_screen("{both}{middle_overs}se"))
+  expect notice_on(screen_after("{both}{middle_overs}se", side()))
     == "Moved 3 in 1 of 3 stages. Powerplay: already there. Final overs: not allowed."
-  expect notice_on(side_screen("{both}tnSuper over\r{middle_overs}se"))
+  expect notice_on(screen_after("{both}tnSuper over\r{middle_overs}se", side()))
     == "Moved 3 in 1 of 4 stages. 1 already there, 2 not allowed."
 }
 
 test "e works in a match of one stage" {
-  expect notice_on(side_screen("tdydy{escape}se")) == "Moved 3 in 1 of 1 stage."
+  expect notice_on(screen_after("tdydy{escape}se", side())) == "Moved 3 in 1 of 1 stage."
 }
 
 test "e does nothing behind a dialog" {
@@ -676,16 +625,17 @@ test "a limit stops at 9" {
 test "a suggestion counts runs only, so it may give up catches" {
   edge = Shot { direction: 155.0, distance: 14.0, height: 1.5 }
   played = [edge, edge, edge, Shot { direction: 125.0, distance: 80.0, height: 0.0 }]
-  expect screen_for(played, "").contains("1 first slip           15    3  3    3")
-  expect screen_for(played, "s").contains("Move 1 to gully, 13 m from the bat: saves 4 more runs.")
-  expect screen_for(played, "s\r").contains("1 gully                13    4  0    7")
+  expect screen_after("", one_batter(played)).contains("1 first slip           15    3  3    3")
+  expect screen_after("s", one_batter(played))
+    .contains("Move 1 to gully, 13 m from the bat: saves 4 more runs.")
+  expect screen_after("s\r", one_batter(played)).contains("1 gully                13    4  0    7")
 }
 
 test "a gap is named after its middle shot, and not after where its runs go" {
   fours = "40,80,0\n41,80,0\n42,80,0\n"
   singles = "54,10,0\n55,10,0\n56,10,0\n57,10,0\n"
   sheet = shots.parse("direction,distance,height\n{fours}{singles}")
-  (state, screen) = after_typing("", App.new("okafor", Book.starter(), sheet))
+  (state, screen) = after_typing("", new_app(sheet))
   expect state.plan.board.gaps.size == 1
     and screen.contains("a short cover                   7   16")
 }

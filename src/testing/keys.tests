@@ -16,6 +16,9 @@ pub const choose_okafor = "a{home}{down}\r"
 pub const choose_singh = "a{end}{up}\r"
 pub const choose_reid = "a{end}\r"
 
+// This gives Singh his own field, with 3 at backward point.
+pub const singhs_move = "{choose_singh}s\r"
+
 // This is for a sheet that names just one batter.
 pub const choose_only_batter = "a{end}\r"
 

@@ -18,6 +18,16 @@ pub fn one_batter(played: [Shot], hand: Hand = :right) -> Sheet {
   Sheet { batters, rows, names_batters: false, names_bowlers: false }
 }
 
+// A cut to point, two drives through extra cover and a six.
+pub fn four_shots() -> Sheet {
+  one_batter([
+    Shot { direction: 90.0, distance: 80.0, height: 0.0 },
+    Shot { direction: 38.0, distance: 90.0, height: 0.0 },
+    Shot { direction: 39.0, distance: 90.0, height: 0.0 },
+    Shot { direction: 300.0, distance: 90.0, height: 20.0 },
+  ])
+}
+
 pub const side_csv = """
   batter,hand,bowler,direction,distance,height
   Okafor,right,Patel,48,80,0
