@@ -1,4 +1,5 @@
 // These tests run the real main on a fake terminal. Time is simulated, so waiting takes no time.
+import io
 import json
 import random
 import sockets { FakeSignals }
@@ -7,20 +8,22 @@ import tasks
 import unix { FakeTerminal }
 import extra/tui
 import ./app { App }
-import ./book { Book }
+import ./book { Book, Change }
 import ./book_file
 import ./field { Field }
 import ./ground { Spot }
 import ./names { Name }
 import ./plan { Plan }
 import ./restrictions { Restrictions }
-import ./testing/books { book_after, save_as_spelled, setting, slot }
+import ./shots
+import ./testing/books { book_after, load, save_as_spelled, saved_point, setting, slot }
 import ./testing/fields { placed }
 import ./testing/keys {
   choose_all, choose_okafor, choose_only_batter, choose_reid, choose_singh, ctrl_c, down, end,
   escape, home, up,
 }
 import ./testing/sheets { one_batter, side }
+import ./testing/windows { FakeWindow, reopened, two_windows, wait_half_a_second }
 
 fn disk_with_shots() -> FakeDisk {
   var disk = FakeDisk.new()
@@ -36,6 +39,48 @@ with Env = FakeEnv { vars: Map(), arguments: ["okafor.csv"] },
   Stdout, Console = FakeStdout.new(),
   Terminal = FakeTerminal.new()
 
+// `result` is what `act` returned.
+pub data Run<T> { exit_code: u8, result: T }
+
+// Runs main, and `act` a second later, once its screen is up. Something has to make it quit.
+pub fn run_while<T: Owned>(act: fn() -> T fails io.Error | json.Error) -> Run<T> {
+  Stdout.out.clear()
+  (exit_code, result) = tasks.all(
+    () => main(),
+    () => {
+      _ = tasks.sleep(1s)
+      act()
+    },
+  )
+
+  Run { exit_code, result }
+}
+
+pub fn run_typing(keys: Str) -> u8 { run_while(() => Stdin.after(0s, keys)).exit_code }
+
+// What a terminal would be showing, after all that the program has written so far.
+pub fn screen_now() -> Text {
+  var screen = tui.Pane.new(80, 24, 0)
+  _ = screen.push(Stdout.out)
+  screen.frame(0).text()
+}
+
+// Runs main on this sheet, and returns the words that are on the screen after these keys, with
+// single spaces. It ends with Ctrl-C, which works in a dialog too.
+pub fn words_shown(sheet: [u8], keys: Str) -> Text {
+  io.save("okafor.csv", sheet)
+  ran = run_while(() => {
+    Stdin.after(0s, keys)
+    _ = tasks.sleep(1s)
+    screen = screen_now()
+    Stdin.after(0s, ctrl_c)
+    screen
+  })
+
+  expect ran.exit_code == 130
+  ran.result.words().list().join(" ")
+}
+
 test "q quits, and the terminal is put back" {
   // If the q were lost, the program would rightly keep running.
   run_as_written()
@@ -47,8 +92,7 @@ test "q quits, and the terminal is put back" {
 
 test "Ctrl-C isn't a success" {
   run_as_written()
-  Stdin.after(1s, ctrl_c)
-  expect main() == 130
+  expect run_typing(ctrl_c) == 130
 }
 
 test "the terminal is put back after SIGTERM" {
@@ -90,24 +134,13 @@ test "it says so if the shots are missing" {
 test "--left-handed starts with the field mirrored" {
   run_as_written()
   Env.arguments = ["--left-handed", "okafor.csv"]
-  Stdin.after(1s, "q")
-  expect main() == 0 and Stdout.out.contains("okafor, left-handed")
-}
-
-// The book that a new run would open.
-fn load(path: Path) -> Book { Window.open(path, "okafor", one_batter([])).app.plan.book }
-
-fn saved_point(bowler: Str, stage: Str) -> Spot {
-  load("fields.json").field_for(bowler, stage).spots[2]
+  expect run_typing("q") == 0 and Stdout.out.contains("okafor, left-handed")
 }
 
 test "fields and restrictions come back in the next run" {
   run_as_written()
-  Stdin.after(1s, "r1\rbnPatel\r3hq")
-  expect main() == 0
-
-  Stdin.after(1s, "b{down}\r3hq")
-  expect main() == 0
+  expect run_typing("r1\rbnPatel\r3hq") == 0
+  expect run_typing("b{down}\r3hq") == 0
   expect saved_point("Patel", "Powerplay") == Spot { off: 30, forward: 0 }
   expect saved_point("Anyone", "Powerplay") == Spot { off: 24, forward: 0 }
   expect load("fields.json").stages["Powerplay"].most_outside_circle == 1
@@ -115,48 +148,46 @@ test "fields and restrictions come back in the next run" {
 
 test "the last move is saved after Ctrl-C or SIGTERM" {
   run_as_written()
-  Stdin.after(1s, "3h")
-  if each(true, false) { Stdin.after(1010ms, ctrl_c) } else { Signals.after(1010ms, :term) }
-  _ = main()
+  is_signal = each(false, true)
+  _ = run_while(() => {
+    Stdin.after(0s, "3h")
+    if is_signal { Signals.after(10ms, :term) } else { Stdin.after(10ms, ctrl_c) }
+  })
+
   expect saved_point("Anyone", "Powerplay").off == 27
 }
 
 test "nothing is written if nothing changes" {
   run_as_written()
-  Stdin.after(1s, "3smq")
-  expect main() == 0 and not Fs.files.has("fields.json")
+  expect run_typing("3smq") == 0 and not Fs.files.has("fields.json")
 }
 
 test "fields that can't be saved are flagged, and printed at the end" {
   run_as_written()
   Fs.free_bytes = 0
-  Stdin.after(1s, "3h")
   Stdin.after(2s, "q")
-  expect main() == 1
+  expect run_typing("3h") == 1
   expect Stdout.out.contains("Not saved") and Stdout.out.contains(`"off": 27`)
 }
 
 test "a file that isn't a book of fields is left alone" {
   run_as_written()
   Fs.files["fields.json"] = copy "shopping list".bytes
-  expect main() == 1 and Fs.files["fields.json"] == "shopping list"
+  expect run_typing("q") == 1 and Fs.files["fields.json"] == "shopping list"
   expect Log.lines.any(line => line.contains("can't read the saved fields"))
 }
 
 test "a file of fields that can't be opened isn't taken for a new book" {
   run_as_written()
   io.make_folders("fields.json")
-  Stdin.after(1s, "q")
-  expect main() == 1 and Log.lines.any(line => line.contains("can't read the saved fields"))
+  expect run_typing("q") == 1
+  expect Log.lines.any(line => line.contains("can't read the saved fields"))
 }
 
 test "--fields names the file that's read and saved" {
   run_as_written()
   Env.arguments = ["--fields", "club.json", "okafor.csv"]
-  for _ in 0..2 {
-    Stdin.after(1s, "3hq")
-    expect main() == 0
-  }
+  for _ in 0..2 { expect run_typing("3hq") == 0 }
 
   expect load("club.json").field_for("Anyone", "Powerplay").spots[2].off == 30
   expect not Fs.files.has("fields.json")
@@ -165,18 +196,17 @@ test "--fields names the file that's read and saved" {
 test "a save that failed is made without another key, once there's room" {
   run_as_written()
   Fs.free_bytes = 0
-  Stdin.after(1s, "3h")
-  Stdin.after(4s, "q")
-  _ = tasks.all(
-    () => expect main() == 0,
-    () => {
-      _ = tasks.sleep(2s)
-      expect not Fs.files.has("fields.json")
-      Fs.free_bytes = 1_000_000
-      _ = tasks.sleep(1s)
-      expect saved_point("Anyone", "Powerplay").off == 27
-    },
-  )
+  ran = run_while(() => {
+    Stdin.after(0s, "3h")
+    _ = tasks.sleep(1s)
+    expect not Fs.files.has("fields.json")
+    Fs.free_bytes = 1_000_000
+    _ = tasks.sleep(1s)
+    expect saved_point("Anyone", "Powerplay").off == 27
+    Stdin.after(1s, "q")
+  })
+
+  expect ran.exit_code == 0
 }
 
 test "the warning goes once a save succeeds" {
@@ -189,75 +219,46 @@ test "the warning goes once a save succeeds" {
 
 test "a field that was saved isn't saved again over another copy's later change" {
   run_as_written()
-  Stdin.after(1s, "3h")
-  Stdin.after(3s, "r1\rq")
-  _ = tasks.all(
-    () => expect main() == 0,
-    () => {
-      _ = tasks.sleep(2s)
-      change = setting("Anyone", "Powerplay", Field.standard())
-      book_file.save("fields.json", load("fields.json"), [change])
-    },
-  )
+  ran = run_while(() => {
+    Stdin.after(0s, "3h")
+    _ = tasks.sleep(1s)
+    change = setting("Anyone", "Powerplay", Field.standard())
+    book_file.save("fields.json", load("fields.json"), [change])
+    Stdin.after(1s, "r1\rq")
+  })
 
+  expect ran.exit_code == 0
   expect saved_point("Anyone", "Powerplay").off == 24
   expect load("fields.json").stages["Powerplay"].most_outside_circle == 1
 }
 
-// Runs main, while another copy saves these restrictions for the Powerplay after a second.
-fn run_while_another_copy_enters(rules: Restrictions) {
-  _ = tasks.all(
-    () => expect main() == 0,
-    () => {
-      _ = tasks.sleep(1s)
-      change = book.Change.set_restrictions("Powerplay", rules)
-      book_file.save("fields.json", book_after([change]), [change])
-    },
-  )
+fn enter_in_another_copy(rules: Restrictions) {
+  change = Change.set_restrictions("Powerplay", rules)
+  book_file.save("fields.json", book_after([change]), [change])
 }
 
 test "a suggestion keeps to a restriction that was entered in another copy" {
   run_as_written()
-  Stdin.after(2s, "s\rq")
-  run_while_another_copy_enters(Restrictions { fewest_close: 1 })
+  ran = run_while(() => {
+    enter_in_another_copy(Restrictions { fewest_close: 1 })
+    Stdin.after(1s, "s\rq")
+  })
+
+  expect ran.exit_code == 0
   saved = load("fields.json")
   expect saved.stages["Powerplay"].allow(saved.field_for("Anyone", "Powerplay"))
 }
 
 test "entering one limit keeps those that were entered in another copy" {
   run_as_written()
-  Stdin.after(2s, "r1\rq")
-  run_while_another_copy_enters(Restrictions { fewest_close: 1 })
+  ran = run_while(() => {
+    enter_in_another_copy(Restrictions { fewest_close: 1 })
+    Stdin.after(1s, "r1\rq")
+  })
+
+  expect ran.exit_code == 0
   expect load("fields.json").stages["Powerplay"]
     == Restrictions { most_outside_circle: 1, fewest_close: 1 }
-}
-
-// A running copy of the program, with no terminal.
-type FakeWindow { running: Window, session: ui.Session }
-
-fn FakeWindow.open(take sheet: Sheet = one_batter([])) -> FakeWindow {
-  FakeWindow {
-    running: Window.open("fields.json", "okafor", sheet),
-    session: ui.Session.new((80, 24)),
-  }
-}
-
-fn FakeWindow.plan(self) -> read Plan { @running.app.plan }
-
-fn FakeWindow.press(edit self, keys: Str) {
-  @session.send_keys(keys, uses_alt: false)
-  _ = @session.render((edit provider) => with ui.View = edit provider {
-    @running.show("fields.json")
-  })
-}
-
-fn wait_half_a_second(edit windows: [FakeWindow]) {
-  for _ in 0..2 {
-    for edit window in windows {
-      window.session.advance(250ms)
-      window.press("")
-    }
-  }
 }
 
 // Every kind of change, and some that leave a dialog open while the other window is used.
@@ -308,18 +309,12 @@ test "whatever is done in two windows, both soon have the book that's in the fil
     if is_at_once { windows[1 - used].run_any_command(edit rng) }
     wait_half_a_second(edit windows)
 
-    saved = load("fields.json")
+    saved = book_file.saved_book("fields.json") else Book.starter()
     expect windows.all(window => window.plan().book == saved)
 
     // When they take turns, nothing is saved or lost that the captain didn't see.
     expect is_at_once or saved == seen
   }
-}
-
-fn two_windows(sheet: Sheet = one_batter([])) -> [FakeWindow; 2] {
-  var windows = [FakeWindow.open(sheet), FakeWindow.open(sheet)]
-  wait_half_a_second(edit windows)
-  windows
 }
 
 test "undo doesn't wipe out a move from another window, and still covers other fields" {
@@ -380,25 +375,13 @@ test "an open list of batters follows another window's move" {
   expect windows[0].running.app.dialog is :batters(listed, 1) and listed[0].conceded == 9
 }
 
-// Runs main on this sheet, and types these keys and then q.
-fn run_on_sheet(sheet: Str, keys: Str) {
-  io.save("okafor.csv", sheet)
-  Stdin.after(1s, "{keys}q")
-  expect main() == 0
-}
-
-// Returns the plan that a new run has after these keys.
-fn reopened(take sheet: Sheet, keys: Str) -> Plan {
-  var window = FakeWindow.open(sheet)
-  window.press(keys)
-  window.plan()
-}
-
 test "an own field is kept through a run without its batter, and a changed hand isn't" {
   run_as_written()
-  run_on_sheet(sheets.side_csv, "{choose_singh}s\rm")
+  io.save("okafor.csv", sheets.side_csv)
+  expect run_typing("{choose_singh}s\rmq") == 0
   made = load("fields.json").own_field(slot("singh", "Anyone", "Powerplay"))
-  run_on_sheet("batter,direction,distance,height\nReid,20,45,0\n", "{each("", choose_reid)}9j")
+  io.save("okafor.csv", "batter,direction,distance,height\nReid,20,45,0\n")
+  expect run_typing("{each("", choose_reid)}9jq") == 0
 
   again = reopened(shots.parse(sheets.side_csv.replace("Singh", " SINGH")), choose_singh)
   expect again.has_own_field() and again.board.field == made and again.board.report.conceded == 6
@@ -407,7 +390,8 @@ test "an own field is kept through a run without its batter, and a changed hand 
 
 test "a move on a sheet with no batter column goes to the usual field" {
   run_as_written()
-  run_on_sheet("hand,direction,distance,height\nleft,312,80,0\n", "3l")
+  io.save("okafor.csv", "hand,direction,distance,height\nleft,312,80,0\n")
+  expect run_typing("3lq") == 0
   again = reopened(side(), each("", choose_singh))
   expect again.board.field.spots[2].off == 27 and again.book.own_fields.is_empty()
 }
@@ -418,7 +402,7 @@ test "two windows that plan for different batters at once keep both fields" {
   windows[1].press("{choose_singh}3ll")
   wait_half_a_second(edit windows)
   for window in windows {
-    expect window.plan().book.own_fields.map((_, own) => own.spots[2].off) == [27, 30]
+    expect window.plan().book.own_fields.map((_, saved) => saved.spots[2].off) == [27, 30]
   }
 
   expect saved_point("Anyone", "Powerplay").off == 24
@@ -459,14 +443,14 @@ test "names that differ only in an accent stay apart in a sheet that isn't UTF-8
   header = "batter,direction,distance,height\n"
   io.save("okafor.csv", concat([header, "M", [0xfc], "ller,1,2,3\nM", [0xf6], "ller,1,2,3\n"]))
   run_as_written()
-  Stdin.after(1s, "a")
   Stdin.after(2s, "\rq")
-  expect main() == 0 and Stdout.out.contains("Müller") and Stdout.out.contains("Möller")
+  expect run_typing("a") == 0 and Stdout.out.contains("Müller") and Stdout.out.contains("Möller")
 }
 
 test "a move in every stage comes back in the next run" {
   run_as_written()
-  run_on_sheet(sheets.side_csv, "{choose_singh}se")
+  io.save("okafor.csv", sheets.side_csv)
+  expect run_typing("{choose_singh}seq") == 0
 
   stage = each("t\r", "t{down}\r", "t{end}\r")
   singh = reopened(side(), "{stage}{choose_singh}")
@@ -505,74 +489,59 @@ test "two windows that press e at once, for different batters, keep both moves i
   }
 }
 
-// What a terminal would be showing, after all that the program has written so far.
-fn screen_now() -> Text {
-  var screen = tui.Pane.new(80, 24, 0)
-  _ = screen.push(Stdout.out)
-  screen.frame(0).text()
-}
-
-// Runs main, and `act` once its screen is up. That has to end with a key that quits.
-fn run_while(act: fn() fails io.Error | json.Error) -> u8 {
-  Stdout.out.clear()
-  tasks.all(
-    () => main(),
-    () => {
-      _ = tasks.sleep(1s)
-      act()
-    },
-  ).0
-}
-
 const singh_csv = "batter,hand,bowler,direction,distance,height\nSingh,left,Patel,250,70,0\n"
 
 // Returns the file, which has the bowler Patel, a new limit and Singh's own field.
 fn save_fields_for_singh() -> List<u8> {
-  run_on_sheet(singh_csv, "bnPatel\rr3\r{choose_only_batter}s\r")
+  io.save("okafor.csv", singh_csv)
+  expect run_typing("bnPatel\rr3\r{choose_only_batter}s\rq") == 0
   io.read("fields.json")
 }
 
 test "a file of fields that's deleted is written again before quitting" {
   run_as_written()
   _ = save_fields_for_singh()
-  exit_code = run_while(() => {
+  ran = run_while(() => {
     io.remove("fields.json")
     Stdin.after(0s, "q")
   })
 
   again = reopened(shots.parse(singh_csv), "b{down}\r{choose_only_batter}")
-  expect exit_code == 0 and again.board.restrictions.most_outside_circle == 3
+  expect ran.exit_code == 0 and again.board.restrictions.most_outside_circle == 3
   expect again.bowler == "Patel" and again.has_own_field() and again.board.report.conceded == 0
 }
 
 test "a file of fields that's deleted is back within a second" {
   run_as_written()
   whole = save_fields_for_singh()
-  expect 0 == run_while(() => {
+  ran = run_while(() => {
     io.remove("fields.json")
     _ = tasks.sleep(1s)
     expect Fs.files.get("fields.json") == whole
     Stdin.after(0s, "q")
   })
+
+  expect ran.exit_code == 0
 }
 
 test "a file of fields that's cut short is flagged and left alone, and the fields are printed" {
   run_as_written()
   whole = save_fields_for_singh()
-  expect 1 == run_while(() => {
+  ran = run_while(() => {
     io.save("fields.json", whole[..100])
     _ = tasks.sleep(1s)
     expect screen_now().contains("Not saved")
     Stdin.after(0s, "q")
   })
 
+  expect ran.exit_code == 1
   expect Stdout.out.contains(whole) and Fs.files["fields.json"] == whole[..100]
 }
 
 test "the warning goes once a file that was cut short is put back" {
   run_as_written()
   whole = save_fields_for_singh()
-  expect 0 == run_while(() => {
+  ran = run_while(() => {
     io.save("fields.json", whole[..100])
     _ = tasks.sleep(1s)
     expect screen_now().contains("Not saved")
@@ -581,6 +550,8 @@ test "the warning goes once a file that was cut short is put back" {
     expect not screen_now().contains("Not saved")
     Stdin.after(0s, "q")
   })
+
+  expect ran.exit_code == 0
 }
 
 // What the captain, or anything else on the machine, may do while the program is open.
@@ -672,22 +643,18 @@ test "whatever befalls the file, the fields are in it, or else flagged and then 
     io.save("fields.json", book_file.contents(Machine { had_file }.fields()))
   }
 
-  (exit_code, machine) = tasks.all(
-    () => main(),
-    () => {
-      _ = tasks.sleep(1s)
-      var so_far = Machine { had_file }
-      for event in events {
-        so_far.undergo(event)
-        if event is :pause {
-          expect screen_now().contains("Not saved") == so_far.is_at_risk()
-        }
+  Run { exit_code, result: machine } = run_while(() => {
+    var so_far = Machine { had_file }
+    for event in events {
+      so_far.undergo(event)
+      if event is :pause {
+        expect screen_now().contains("Not saved") == so_far.is_at_risk()
       }
+    }
 
-      Stdin.after(0s, if is_interrupted { ctrl_c } else { "q" })
-      so_far
-    },
-  )
+    Stdin.after(0s, if is_interrupted { ctrl_c } else { "q" })
+    so_far
+  })
 
   is_printed = Stdout.out.contains(book_file.contents(machine.fields()))
   expect is_printed == machine.is_at_risk()
@@ -722,13 +689,15 @@ test "the warning can be seen behind any dialog" {
   run_as_written()
   _ = save_fields_for_singh()
   key = each("a", "b", "r", "v", "?")
-  expect 1 == run_while(() => {
+  ran = run_while(() => {
     Stdin.after(0s, key)
     io.save("fields.json", "")
     _ = tasks.sleep(1s)
     expect screen_now().contains("Not saved")
     Stdin.after(0s, ctrl_c)
   })
+
+  expect ran.exit_code == 1
 }
 
 test "a sheet with ditto marks is refused, with the line where they begin" {
@@ -747,24 +716,6 @@ test "a sheet with ditto marks is refused, with the line where they begin" {
   expect main() == 1 and Log.lines == ["fieldsetter: okafor.csv: line 3: {reason}"]
 }
 
-// Runs main on this sheet, and returns the screen after these keys, with single spaces.
-fn screen_after(sheet: [u8], keys: Str) -> Text {
-  io.save("okafor.csv", sheet)
-  Stdout.out.clear()
-  Stdin.after(1s, keys)
-  Stdin.after(3s, ctrl_c)
-  (exit_code, screen) = tasks.all(
-    () => main(),
-    () => {
-      _ = tasks.sleep(2s)
-      screen_now()
-    },
-  )
-
-  expect exit_code == 130
-  screen.words().list().join(" ")
-}
-
 const look_alikes_csv = """
   batter,hand,bowler,direction,distance,height
   O’Brien,left,O'Neill,250,70,0
@@ -777,19 +728,20 @@ const look_alikes_csv = """
 
 test "a batter is one person, whichever apostrophe or spaces the name has" {
   run_as_written()
-  screen = screen_after(look_alikes_csv, "a")
+  screen = words_shown(look_alikes_csv, "a")
   expect screen.contains("All batters 5 7 usual") and screen.count(" left ") == 2
   expect screen.contains("O’Brien left 2 4 usual") and screen.contains("Da Silva left 3 3 usual")
 
   io.save("okafor.csv", "{look_alikes_csv}O‘Brien,right,,10,10,0\n")
-  expect main() == 1 and Log.lines.any(line => line.contains("line 7: an earlier line gives"))
+  expect run_typing("q") == 1
+  expect Log.lines.any(line => line.contains("line 7: an earlier line gives"))
 }
 
 test "a bowler is one person, whichever apostrophe the name has" {
   run_as_written()
-  screen = screen_after(look_alikes_csv, "bnO'Neill\ro")
+  screen = words_shown(look_alikes_csv, "bnO'Neill\ro")
   expect screen.contains("All batters, 2 of 5 shots") and screen.contains("Saves 2 of 6")
-  expect screen_after(look_alikes_csv, "bnO’Neill\r").contains("already in the list")
+  expect words_shown(look_alikes_csv, "bnO’Neill\r").contains("already in the list")
 }
 
 // This is what s and Enter give a left-hander whose shot is 250,70,0.
@@ -810,18 +762,18 @@ test "of two own fields for one batter the first counts, and x drops both" {
   ])
 
   sheet = "batter,hand,direction,distance,height\nO’Brien,left,250,70,0\nO'Brien,left,250,70,0\n"
-  screen = screen_after(sheet, "a")
+  screen = words_shown(sheet, "a")
   expect screen.contains("O’Brien left 2 0 own") and not screen.contains("O'Brien")
-  expect screen_after(sheet, "{choose_only_batter}xa").contains("O’Brien left 2 8 usual")
-  expect screen_after(sheet, "a").contains("O’Brien left 2 8 usual")
+  expect words_shown(sheet, "{choose_only_batter}xa").contains("O’Brien left 2 8 usual")
+  expect words_shown(sheet, "a").contains("O’Brien left 2 8 usual")
 
-  bowlers = screen_after(sheet, "b")
+  bowlers = words_shown(sheet, "b")
   expect bowlers.contains("O'Neill") and bowlers.contains("O’Neill")
 }
 
 test "a change to one of two saved spellings never lands on the other, once the first has gone" {
   names: List<Name> = ["O'Neill", "O’Neill"]
-  var changes = List<book.Change>()
+  var changes = List<Change>()
   for bowler in names {
     for stage in names {
       changes.push(setting(bowler, stage, Field.standard()))
@@ -859,9 +811,9 @@ fn saved_on_windows() -> List<u8> {
 
 test "a sheet in Windows-1252 keeps its names" {
   run_as_written()
-  screen = screen_after(saved_on_windows(), "a")
+  screen = words_shown(saved_on_windows(), "a")
   expect screen.contains("O’Brien left 1") and screen.contains("Šimek left 1")
-  expect screen_after(saved_on_windows(), "bn{each("O'Neill", "O’Neill")}\ro")
+  expect words_shown(saved_on_windows(), "bn{each("O'Neill", "O’Neill")}\ro")
     .contains("All batters, 1 of 2 shots")
 }
 
@@ -873,23 +825,23 @@ test "own fields that were saved from a sheet in either encoding are found from 
     setting("Anyone", "Powerplay", suggested_field(), batter: czech),
   ])
   sheet = if each(true, false) { saved_on_windows() } else { copy czech_and_irish_csv.bytes }
-  screen = screen_after(sheet, "a")
+  screen = words_shown(sheet, "a")
   expect screen.contains("O’Brien left 1 0 own") and screen.contains("Šimek left 1 0 own")
 }
 
 test "a limit is kept as it's typed, and neither Esc nor u takes it back" {
   run_as_written()
   Stdin.after(500ms, "r5{escape}")
-  screen = screen_after(singh_csv, "u")
+  screen = words_shown(singh_csv, "u")
   expect screen.contains("outside 2 (≤ 5)") and screen.contains("nothing to undo")
-  expect screen_after(singh_csv, "").contains("outside 2 (≤ 5)")
+  expect words_shown(singh_csv, "").contains("outside 2 (≤ 5)")
 }
 
 test "a heading may have plain spaces around it, but isn't read with a no-break one" {
   run_as_written()
   (space, hand) = each(("\u{a0}", "right"), (" ", "left"))
   sheet = "batter,hand{space},direction,distance,height\nSingh,left,250,70,0\n"
-  expect screen_after(sheet, "a").contains("Singh {hand} 1")
+  expect words_shown(sheet, "a").contains("Singh {hand} 1")
 }
 
 test "with either of two saved spellings of a bowler, o finds the shots off both" {
@@ -906,7 +858,7 @@ test "with either of two saved spellings of a bowler, o finds the shots off both
     Singh,,Patel,20,45,0
     """
   (keys, bowler) = each(("ob{down}\r", "O'Neill"), ("ob{end}\r", "O’Neill"))
-  screen = screen_after(sheet, keys)
+  screen = words_shown(sheet, keys)
   expect screen.starts_with("All batters, 2 of 3 shots {bowler} bowling")
   expect screen.contains("Saves 2 of 6")
 }
@@ -920,7 +872,7 @@ test "a tab or a line break inside a name counts as a space" {
     "Da
     Silva",,270,40,0
     """
-  screen = screen_after(sheet, "a")
+  screen = words_shown(sheet, "a")
   expect screen.contains("All batters 3 4 usual") and screen.contains("Da Silva left 3 4 usual")
   expect screen.count("Silva") == 1
 }
@@ -930,12 +882,13 @@ test "-l and -f are the short options, and the title has the sheet's name withou
   io.make_folders("club")
   io.save("club/Okafor 2026.csv", "direction,distance,height\n312,80,0\n")
   Env.arguments = ["-l", "-f", "north.json", "club/Okafor 2026.csv"]
-  expect 0 == run_while(() => {
+  ran = run_while(() => {
     expect screen_now().starts_with("Okafor 2026, left-handed, 1 shot ")
     expect screen_now().contains("Saves 4 of 4 runs")
     Stdin.after(0s, "3LKq")
   })
 
+  expect ran.exit_code == 0
   expect load("north.json").field_for("Anyone", "Powerplay").spots[2]
     == Spot { off: 25, forward: -1 }
   expect not Fs.files.has("fields.json")
@@ -943,7 +896,7 @@ test "-l and -f are the short options, and the title has the sheet's name withou
 
 test "q only closes the list of shots or the help, and the next q quits" {
   run_as_written()
-  expect 0 == run_while(() => {
+  ran = run_while(() => {
     before = screen_now()
     for key in ["v", "?"] {
       Stdin.after(0s, key)
@@ -957,5 +910,6 @@ test "q only closes the list of shots or the help, and the next q quits" {
     Stdin.after(0s, "q")
   })
 
+  expect ran.exit_code == 0
   expect not Fs.files.has("fields.json")
 }

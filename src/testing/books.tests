@@ -3,6 +3,7 @@ import io
 import ../book { Book, Change, Slot }
 import ../book_file
 import ../field { Field }
+import ../ground { Spot }
 import ../names { Name, NameKey }
 import ../restrictions { Restrictions }
 
@@ -25,3 +26,8 @@ pub fn save_as_spelled(changes: [Change]) {
 }
 
 pub fn load(path: Path) -> Book { book_file.saved_book(path) else panic("there's a file") }
+
+// Returns where the usual field in fields.json has fielder 3, who starts at point, 24 m out.
+pub fn saved_point(bowler: Str, stage: Str) -> Spot {
+  load("fields.json").field_for(bowler, stage).spots[2]
+}
