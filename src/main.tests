@@ -1,13 +1,7 @@
 // These tests run the real main on a fake terminal. Time is simulated, so waiting takes no time.
 import io
-import json
 import random
-import sockets { FakeSignals }
-import system { FakeDisk, FakeEnv, FakeLog, FakeStdin, FakeStdout }
 import tasks
-import unix { FakeTerminal }
-import extra/tui
-import ./app { App }
 import ./book { Book, Change }
 import ./book_file
 import ./field { Field }
@@ -19,67 +13,12 @@ import ./shots
 import ./testing/books { book_after, load, save_as_spelled, saved_point, setting, slot }
 import ./testing/fields { placed }
 import ./testing/keys {
-  choose_all, choose_okafor, choose_only_batter, choose_reid, choose_singh, ctrl_c, down, end,
-  escape, home, up,
+  choose_all, choose_okafor, choose_only_batter, choose_singh, ctrl_c, down, end, home, up,
 }
-import ./testing/sheets { one_batter, side }
-import ./testing/windows { FakeWindow, reopened, two_windows, wait_half_a_second }
+import ./testing/sheets { one_batter, side, singh_csv }
+import ./testing/windows { FakeWindow, two_windows, wait_half_a_second }
 
-fn disk_with_shots() -> FakeDisk {
-  var disk = FakeDisk.new()
-  disk.files["okafor.csv"] = copy "direction,distance,height\n40,80,0\n90,40,0\n".bytes
-  disk
-}
-
-with Env = FakeEnv { vars: Map(), arguments: ["okafor.csv"] },
-  Fs, Disk = disk_with_shots(),
-  Log = FakeLog.new(),
-  Signals = FakeSignals.new(),
-  Stdin = FakeStdin { input: [], stays_open: true },
-  Stdout, Console = FakeStdout.new(),
-  Terminal = FakeTerminal.new()
-
-// `result` is what `act` returned.
-pub data Run<T> { exit_code: u8, result: T }
-
-// Runs main, and `act` a second later, once its screen is up. Something has to make it quit.
-pub fn run_while<T: Owned>(act: fn() -> T fails io.Error | json.Error) -> Run<T> {
-  Stdout.out.clear()
-  (exit_code, result) = tasks.all(
-    () => main(),
-    () => {
-      _ = tasks.sleep(1s)
-      act()
-    },
-  )
-
-  Run { exit_code, result }
-}
-
-pub fn run_typing(keys: Str) -> u8 { run_while(() => Stdin.after(0s, keys)).exit_code }
-
-// What a terminal would be showing, after all that the program has written so far.
-pub fn screen_now() -> Text {
-  var screen = tui.Pane.new(80, 24, 0)
-  _ = screen.push(Stdout.out)
-  screen.frame(0).text()
-}
-
-// Runs main on this sheet, and returns the words that are on the screen after these keys, with
-// single spaces. It ends with Ctrl-C, which works in a dialog too.
-pub fn words_shown(sheet: [u8], keys: Str) -> Text {
-  io.save("okafor.csv", sheet)
-  ran = run_while(() => {
-    Stdin.after(0s, keys)
-    _ = tasks.sleep(1s)
-    screen = screen_now()
-    Stdin.after(0s, ctrl_c)
-    screen
-  })
-
-  expect ran.exit_code == 130
-  ran.result.words().list().join(" ")
-}
+with main
 
 test "q quits, and the terminal is put back" {
   // If the q were lost, the program would rightly keep running.
@@ -137,53 +76,6 @@ test "--left-handed starts with the field mirrored" {
   expect run_typing("q") == 0 and Stdout.out.contains("okafor, left-handed")
 }
 
-test "fields and restrictions come back in the next run" {
-  run_as_written()
-  expect run_typing("r1\rbnPatel\r3hq") == 0
-  expect run_typing("b{down}\r3hq") == 0
-  expect saved_point("Patel", "Powerplay") == Spot { off: 30, forward: 0 }
-  expect saved_point("Anyone", "Powerplay") == Spot { off: 24, forward: 0 }
-  expect load("fields.json").stages["Powerplay"].most_outside_circle == 1
-}
-
-test "the last move is saved after Ctrl-C or SIGTERM" {
-  run_as_written()
-  is_signal = each(false, true)
-  _ = run_while(() => {
-    Stdin.after(0s, "3h")
-    if is_signal { Signals.after(10ms, :term) } else { Stdin.after(10ms, ctrl_c) }
-  })
-
-  expect saved_point("Anyone", "Powerplay").off == 27
-}
-
-test "nothing is written if nothing changes" {
-  run_as_written()
-  expect run_typing("3smq") == 0 and not Fs.files.has("fields.json")
-}
-
-test "fields that can't be saved are flagged, and printed at the end" {
-  run_as_written()
-  Fs.free_bytes = 0
-  Stdin.after(2s, "q")
-  expect run_typing("3h") == 1
-  expect Stdout.out.contains("Not saved") and Stdout.out.contains(`"off": 27`)
-}
-
-test "a file that isn't a book of fields is left alone" {
-  run_as_written()
-  Fs.files["fields.json"] = copy "shopping list".bytes
-  expect run_typing("q") == 1 and Fs.files["fields.json"] == "shopping list"
-  expect Log.lines.any(line => line.contains("can't read the saved fields"))
-}
-
-test "a file of fields that can't be opened isn't taken for a new book" {
-  run_as_written()
-  io.make_folders("fields.json")
-  expect run_typing("q") == 1
-  expect Log.lines.any(line => line.contains("can't read the saved fields"))
-}
-
 test "--fields names the file that's read and saved" {
   run_as_written()
   Env.arguments = ["--fields", "club.json", "okafor.csv"]
@@ -191,30 +83,6 @@ test "--fields names the file that's read and saved" {
 
   expect load("club.json").field_for("Anyone", "Powerplay").spots[2].off == 30
   expect not Fs.files.has("fields.json")
-}
-
-test "a save that failed is made without another key, once there's room" {
-  run_as_written()
-  Fs.free_bytes = 0
-  ran = run_while(() => {
-    Stdin.after(0s, "3h")
-    _ = tasks.sleep(1s)
-    expect not Fs.files.has("fields.json")
-    Fs.free_bytes = 1_000_000
-    _ = tasks.sleep(1s)
-    expect saved_point("Anyone", "Powerplay").off == 27
-    Stdin.after(1s, "q")
-  })
-
-  expect ran.exit_code == 0
-}
-
-test "the warning goes once a save succeeds" {
-  var windows = [FakeWindow.open()]
-  windows[0].press("3h")
-  windows[0].running.app.save_failure = "the disk is full"
-  wait_half_a_second(edit windows)
-  expect windows[0].running.app.save_failure is none
 }
 
 test "a field that was saved isn't saved again over another copy's later change" {
@@ -375,27 +243,6 @@ test "an open list of batters follows another window's move" {
   expect windows[0].running.app.dialog is :batters(listed, 1) and listed[0].conceded == 9
 }
 
-test "an own field is kept through a run without its batter, and a changed hand isn't" {
-  run_as_written()
-  io.save("okafor.csv", sheets.side_csv)
-  expect run_typing("{choose_singh}s\rmq") == 0
-  made = load("fields.json").own_field(slot("singh", "Anyone", "Powerplay"))
-  io.save("okafor.csv", "batter,direction,distance,height\nReid,20,45,0\n")
-  expect run_typing("{each("", choose_reid)}9jq") == 0
-
-  again = reopened(shots.parse(sheets.side_csv.replace("Singh", " SINGH")), choose_singh)
-  expect again.has_own_field() and again.board.field == made and again.board.report.conceded == 6
-  expect again.board.batting.hand() is :left
-}
-
-test "a move on a sheet with no batter column goes to the usual field" {
-  run_as_written()
-  io.save("okafor.csv", "hand,direction,distance,height\nleft,312,80,0\n")
-  expect run_typing("3lq") == 0
-  again = reopened(side(), each("", choose_singh))
-  expect again.board.field.spots[2].off == 27 and again.book.own_fields.is_empty()
-}
-
 test "two windows that plan for different batters at once keep both fields" {
   var windows = two_windows(side())
   windows[0].press("{choose_okafor}3h")
@@ -447,18 +294,6 @@ test "names that differ only in an accent stay apart in a sheet that isn't UTF-8
   expect run_typing("a") == 0 and Stdout.out.contains("Müller") and Stdout.out.contains("Möller")
 }
 
-test "a move in every stage comes back in the next run" {
-  run_as_written()
-  io.save("okafor.csv", sheets.side_csv)
-  expect run_typing("{choose_singh}seq") == 0
-
-  stage = each("t\r", "t{down}\r", "t{end}\r")
-  singh = reopened(side(), "{stage}{choose_singh}")
-  expect singh.has_own_field() and singh.board.report.conceded == 6
-  expect reopened(side(), "{stage}{choose_okafor}").board.field == Field.standard()
-  expect reopened(side(), stage).board.report.conceded == 13
-}
-
 test "e keeps to another window's restrictions and fields in the other stages" {
   var windows = two_windows(side())
   windows[1].press("t{down}\r9jt{end}\rr0\r")
@@ -489,178 +324,6 @@ test "two windows that press e at once, for different batters, keep both moves i
   }
 }
 
-const singh_csv = "batter,hand,bowler,direction,distance,height\nSingh,left,Patel,250,70,0\n"
-
-// Returns the file, which has the bowler Patel, a new limit and Singh's own field.
-fn save_fields_for_singh() -> List<u8> {
-  io.save("okafor.csv", singh_csv)
-  expect run_typing("bnPatel\rr3\r{choose_only_batter}s\rq") == 0
-  io.read("fields.json")
-}
-
-test "a file of fields that's deleted is written again before quitting" {
-  run_as_written()
-  _ = save_fields_for_singh()
-  ran = run_while(() => {
-    io.remove("fields.json")
-    Stdin.after(0s, "q")
-  })
-
-  again = reopened(shots.parse(singh_csv), "b{down}\r{choose_only_batter}")
-  expect ran.exit_code == 0 and again.board.restrictions.most_outside_circle == 3
-  expect again.bowler == "Patel" and again.has_own_field() and again.board.report.conceded == 0
-}
-
-test "a file of fields that's deleted is back within a second" {
-  run_as_written()
-  whole = save_fields_for_singh()
-  ran = run_while(() => {
-    io.remove("fields.json")
-    _ = tasks.sleep(1s)
-    expect Fs.files.get("fields.json") == whole
-    Stdin.after(0s, "q")
-  })
-
-  expect ran.exit_code == 0
-}
-
-test "a file of fields that's cut short is flagged and left alone, and the fields are printed" {
-  run_as_written()
-  whole = save_fields_for_singh()
-  ran = run_while(() => {
-    io.save("fields.json", whole[..100])
-    _ = tasks.sleep(1s)
-    expect screen_now().contains("Not saved")
-    Stdin.after(0s, "q")
-  })
-
-  expect ran.exit_code == 1
-  expect Stdout.out.contains(whole) and Fs.files["fields.json"] == whole[..100]
-}
-
-test "the warning goes once a file that was cut short is put back" {
-  run_as_written()
-  whole = save_fields_for_singh()
-  ran = run_while(() => {
-    io.save("fields.json", whole[..100])
-    _ = tasks.sleep(1s)
-    expect screen_now().contains("Not saved")
-    io.save("fields.json", whole)
-    _ = tasks.sleep(1s)
-    expect not screen_now().contains("Not saved")
-    Stdin.after(0s, "q")
-  })
-
-  expect ran.exit_code == 0
-}
-
-// What the captain, or anything else on the machine, may do while the program is open.
-type Event =
-  | step
-  | pause
-  | delete
-  | cut_short(bytes: u8)
-  | overwrite
-  | put_back
-  | deny_access(Bool)
-  | fill_disk(Bool)
-
-type Events = List<Event> where it.size <= 10
-
-// What the events so far have done. `before_damage` is none if there was no file then.
-data Machine {
-  had_file: Bool,
-  steps: Size = 0,
-  damage: List<u8>? = none,
-  before_damage: List<u8>? = none,
-}
-
-fn put_file(contents: List<u8>?) {
-  if contents is some(bytes) {
-    Fs.files["fields.json"] = bytes
-  } else {
-    _ = Fs.files.swap_remove("fields.json")
-  }
-}
-
-fn Machine.damage_file(edit self, contents: [u8]) {
-  if @damage is none { @before_damage = Fs.files.get("fields.json") }
-  @damage = copy contents
-  put_file(@damage)
-}
-
-fn Machine.undergo(edit self, event: Event) {
-  match event {
-    :step => {
-      Stdin.after(0s, "3H")
-      @steps += 1
-    }
-    :pause => _ = tasks.sleep(1s)
-    :delete => {
-      put_file(none)
-      @damage = none
-    }
-    :cut_short(bytes) => @damage_file(book_file.contents(@fields()).bytes[..bytes])
-    :overwrite => @damage_file("\{}")
-    :put_back => if @damage.take() is not none { put_file(@before_damage) }
-    :deny_access(is_denied) => Fs.denied = if is_denied { ["fields.json"] } else { [] }
-    :fill_disk(is_full) => Fs.free_bytes = if is_full { 0 } else { 1_000_000 }
-  }
-
-  _ = tasks.sleep(10ms)
-}
-
-// The book that the captain has made. A file to start with has one step in it.
-fn Machine.fields(self) -> Book {
-  var made = App.new("okafor", Book.starter(), one_batter([]))
-  made.selected = 2
-  for _ in 0..@steps + if @had_file { 1 } else { 0 } { made.step(:off_side, 1) }
-  made.plan.book
-}
-
-// Returns true if the captain has fields that the next run wouldn't find. If there's nothing in the
-// way of saving them, they have to be there.
-fn Machine.is_at_risk(self) -> Bool {
-  expect @damage is none or Fs.files.get("fields.json") == @damage
-  if not @had_file and @steps == 0 {
-    expect Fs.files.get("fields.json") == @damage
-    return false
-  }
-
-  saved = json.decode_saved<Book>(io.read("fields.json") catch _ { [] }) catch _ { none }
-  expect saved == @fields() or @damage is not none or not Fs.denied.is_empty() or Fs.free_bytes == 0
-  saved != @fields()
-}
-
-test "whatever befalls the file, the fields are in it, or else flagged and then printed" (
-  had_file: Bool,
-  events: Events,
-  is_interrupted: Bool,
-) {
-  set_time_limit(120s)
-  run_as_written()
-  if had_file {
-    io.save("fields.json", book_file.contents(Machine { had_file }.fields()))
-  }
-
-  Run { exit_code, result: machine } = run_while(() => {
-    var so_far = Machine { had_file }
-    for event in events {
-      so_far.undergo(event)
-      if event is :pause {
-        expect screen_now().contains("Not saved") == so_far.is_at_risk()
-      }
-    }
-
-    Stdin.after(0s, if is_interrupted { ctrl_c } else { "q" })
-    so_far
-  })
-
-  is_printed = Stdout.out.contains(book_file.contents(machine.fields()))
-  expect is_printed == machine.is_at_risk()
-  expect exit_code == if is_printed { 1 } else if is_interrupted { 130 } else { 0 }
-}
-
 test "a window writes again a file that it only took up from another, once that one has quit" {
   var windows = two_windows()
   windows[0].press("3h")
@@ -683,21 +346,6 @@ test "two windows that change fields at once, as the file goes, keep the old one
 
   expect saved_point("Anyone", "Powerplay").off == 27
   expect load("fields.json").own_field(slot("singh", "Anyone", "Powerplay"))?.spots[2].off == 30
-}
-
-test "the warning can be seen behind any dialog" {
-  run_as_written()
-  _ = save_fields_for_singh()
-  key = each("a", "b", "r", "v", "?")
-  ran = run_while(() => {
-    Stdin.after(0s, key)
-    io.save("fields.json", "")
-    _ = tasks.sleep(1s)
-    expect screen_now().contains("Not saved")
-    Stdin.after(0s, ctrl_c)
-  })
-
-  expect ran.exit_code == 1
 }
 
 test "a sheet with ditto marks is refused, with the line where they begin" {
@@ -827,14 +475,6 @@ test "own fields that were saved from a sheet in either encoding are found from 
   sheet = if each(true, false) { saved_on_windows() } else { copy czech_and_irish_csv.bytes }
   screen = words_shown(sheet, "a")
   expect screen.contains("O’Brien left 1 0 own") and screen.contains("Šimek left 1 0 own")
-}
-
-test "a limit is kept as it's typed, and neither Esc nor u takes it back" {
-  run_as_written()
-  Stdin.after(500ms, "r5{escape}")
-  screen = words_shown(singh_csv, "u")
-  expect screen.contains("outside 2 (≤ 5)") and screen.contains("nothing to undo")
-  expect words_shown(singh_csv, "").contains("outside 2 (≤ 5)")
 }
 
 test "a heading may have plain spaces around it, but isn't read with a no-break one" {

@@ -28,6 +28,8 @@ pub fn four_shots() -> Sheet {
   ])
 }
 
+pub const singh_csv = "batter,hand,bowler,direction,distance,height\nSingh,left,Patel,250,70,0\n"
+
 pub const side_csv = """
   batter,hand,bowler,direction,distance,height
   Okafor,right,Patel,48,80,0
