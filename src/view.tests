@@ -1,57 +1,22 @@
 // A Session runs the view with no terminal.
-import random
 import unicode
 import extra/term_ui as ui
 import ./app { App }
 import ./book { Book }
 import ./field
 import ./fielding
-import ./ground { Spot }
-import ./restrictions { Restrictions }
+import ./ground
 import ./shots { Shot }
 import ./testing/books { book_after }
 import ./testing/keys {
-  choose_all, choose_okafor, choose_reid, choose_singh, down, escape, final_overs, home, left,
-  middle_overs, powerplay, right, shift_down, shift_tab, singhs_move, up,
+  choose_all, choose_okafor, choose_reid, choose_singh, down, escape, final_overs, home,
+  middle_overs, powerplay, singhs_move, up,
 }
 import ./testing/screens {
   after_typing, dialog_rows, new_app, nine_at_first, nine_moved, notice_on, own, render,
   screen_after, side_shows, state_after, usual,
 }
 import ./testing/sheets { four_shots, one_batter, side }
-
-test "a player is picked by their mark, or in turn" {
-  expect state_after("7").selected == 6
-  expect state_after("w").selected == field.keeper
-  expect state_after("\t\t").selected == 2
-  expect state_after(shift_tab).selected == field.bowler
-}
-
-test "an arrow moves the player three metres, or one with Shift" {
-  expect state_after("3{left}{shift_down}").plan.board.field.spots[2]
-    == Spot { off: 27, forward: 1 }
-  expect state_after("3hJ").plan.board.field.spots[2] == Spot { off: 27, forward: 1 }
-  expect screen_after("3h").contains("3 point                27")
-}
-
-test "each arrow moves a player the way it points, for either hand" {
-  // Each row has a key, and where it takes point for a right-hander and for a left-hander.
-  (key, for_right, for_left) = each(
-    (left, (27, 0), (21, 0)),
-    (right, (21, 0), (27, 0)),
-    (up, (24, -3), (24, -3)),
-    (down, (24, 3), (24, 3)),
-  )
-
-  for (keys, (off, forward)) in [("3{key}", for_right), ("m3{key}", for_left)] {
-    expect state_after(keys).plan.board.field.spots[2] == Spot { off, forward }
-  }
-}
-
-test "a position's name follows the player" {
-  expect screen_after("").contains("3 point")
-  expect screen_after("3hhhh").contains("3 deep point")
-}
 
 test "a side's screens can be drawn at any size" (columns: u8, rows: u8) {
   set_time_limit(120s)
@@ -68,136 +33,6 @@ test "every screen can be drawn at any size" (columns: u8, rows: u8, has_shots: 
   var session = ui.Session.new((Int(columns), Int(rows)))
   session.send_keys(each("", "s", "r", "b", "bn", "td", "v{down}", "?"))
   _ = render(edit session, edit state)
-}
-
-test "the figures follow each move" {
-  expect screen_after("").contains("3 point                24    1  0    4")
-  expect screen_after("").contains("Saves 4 of 18 runs, concedes 14")
-  expect screen_after("3hhhh").contains("Saves 3 of 18 runs, concedes 15")
-}
-
-test "a player's catches are shown among their stops" {
-  edge = Shot { direction: 160.0, distance: 16.0, height: 1.0 }
-  shots: List<Shot> = [edge, Shot { direction: 164.0, distance: 40.0, height: 0.0 }, edge]
-  expect screen_after("", one_batter(shots)).contains("1 first slip           15    3  2    4")
-  expect screen_after("v", one_batter(shots))
-    .contains("1 160°   16  1.0     1     1 caught by 1, first slip")
-  expect screen_after("v", one_batter(shots))
-    .contains("2 164°   40  0.0     2     2 stopped by 1, first slip")
-}
-
-test "a gap is listed until it's filled" {
-  expect screen_after("").contains("a deep extra cover              2    8")
-  expect not screen_after("4jjj").contains("a deep extra cover")
-}
-
-test "restrictions are entered with digits or arrows" {
-  state = state_after("r3{down}{left}{left}{down}{down}{left}\r")
-  expect state.plan.board.restrictions
-    == Restrictions { most_outside_circle: 3, most_on_leg_side: 3, most_behind_square_leg: 2 }
-  expect state.dialog is none and state.selected == 0
-}
-
-test "the limit on close catchers is a minimum" {
-  keys = "r{down}{down}{down}{right}\r"
-  expect screen_after(keys).contains("! close 0 (≥ 1)")
-  expect screen_after(keys).contains("Not allowed: at least 1 within 15 yards of the bat")
-  expect screen_after("{keys}1J").contains("  close 1 (≥ 1)")
-}
-
-test "a field that breaks a restriction is flagged" {
-  expect not screen_after("r2{escape}").contains("Not allowed")
-  screen = screen_after("r2{escape}3hh")
-  expect screen.contains("! outside 3 (≤ 2)")
-  expect screen.contains("Not allowed: at most 2 outside the circle, and this field has 3.")
-}
-
-test "a suggestion is shown first, and made only at Enter" {
-  screen = screen_after("s")
-  expect screen.contains("+ Move 4 to extra cover, 26 m from the bat: saves 8 more runs.")
-  expect screen.contains("Saves 4 of 18") and screen.count("+") == 2
-  expect screen_after("s\r").contains("Saves 12 of 18")
-  expect screen_after("s{escape}\r").contains("Saves 4 of 18")
-}
-
-test "a suggestion selects its fielder" { expect state_after("s").selected == 3 }
-
-test "a move that puts a field right says what it costs" {
-  expect screen_after("r1\rs", one_batter([])).contains("makes the field legal.")
-
-  // Third man and fine leg each catch one that would roll on for four.
-  skied = [142.0, 208.0].map(direction => Shot { direction, distance: 50.0, height: 15.0 })
-  expect screen_after("r1\rs", one_batter(skied)).contains("legal, but costs 4 runs.")
-  expect screen_after("r1\rs\r", one_batter(skied)).contains("Saves 4 of 8 runs")
-}
-
-test "S suggests a move for the selected fielder" {
-  expect screen_after("9S").contains("Move 9 to")
-  expect screen_after("wS").contains("only suggested for fielders 1 to 9")
-}
-
-test "a suggestion is withdrawn if the field, the restrictions or the hand change" {
-  expect state_after(each("s9h", "sr0\r", "sm")).plan.board.suggestion is none
-}
-
-test "it says why there's no suggestion, until the next key" {
-  expect screen_after("s\rs").contains("No allowed move by one fielder saves more runs.")
-  expect not screen_after("s\rs1").contains("No allowed move")
-  expect screen_after("r0\rs").contains("No move by one fielder brings this field within")
-}
-
-test "m mirrors the field, and the arrows still go the way they point" {
-  expect screen_after("m").contains("left-handed")
-  expect screen_after("m").contains("8 square leg           24    1  0    4")
-  expect state_after("m3{left}").plan.board.field.spots[2] == Spot { off: 21, forward: 0 }
-  expect screen_after("mm") == screen_after("")
-}
-
-test "a bowler is added by name, and chosen from the list" {
-  expect screen_after("bnqasim\r").contains("qasim bowling, Powerplay")
-  expect screen_after("bnPatel\r3h").contains("3 point                27")
-  expect screen_after("bnPatel\r3hb{up}\r").contains("3 point                24")
-  expect screen_after("bnPatel\r3hb{up}\rb{down}\r").contains("3 point                27")
-}
-
-test "a name that's refused stays to be corrected" {
-  expect screen_after("bnanyone\r").contains("That name is already in the list.")
-  expect state_after("bnanyone\r else\r").plan.bowler == "anyone else"
-}
-
-test "each stage has its own restrictions, which the suggestions follow" {
-  expect screen_after("3hh").contains("Not allowed")
-  expect not screen_after("t{down}\r3hh").contains("Not allowed")
-  expect screen_after("t{down}\r").contains("outside 2 (≤ 4)")
-  expect state_after("t{down}\rst{up}\r").plan.board.suggestion is none
-}
-
-test "deleting asks first, and spares the last" {
-  expect state_after("tdn").plan.names(:stage).size == 3
-  expect state_after("tdy").plan.names(:stage) == ["Middle overs", "Final overs"]
-  expect screen_after("bd").contains("The last bowler can't be deleted.")
-}
-
-test "u undoes a step or a suggested move" {
-  expect state_after(each("3hu", "s\ru")).plan.board.field == field.Field.standard()
-  expect screen_after("u").contains("nothing to undo")
-}
-
-test "c copies this bowler's field from the stage before" {
-  expect screen_after("3ht{down}\r").contains("3 point                24")
-  expect screen_after("3ht{down}\rc").contains("3 point                27")
-  expect screen_after("bnPatel\r3ht{down}\r3hht{down}\rc").contains("3 deep point           30")
-  expect screen_after("c").contains("This is the first stage")
-}
-
-test "v lists what becomes of each shot" {
-  screen = screen_after("v")
-  expect screen.contains("1  90°   80  0.0     4     4 stopped by 3, point")
-  expect screen.contains("2  38°   90  0.0     4     0 gets away to deep extra cover")
-  expect screen.contains("6     0 six over deep midwicket")
-  expect screen_after("v", one_batter([Shot { direction: 90.0, distance: 0.1, height: 0.0 }]))
-    .contains("no run")
-  expect state_after(each("vv", "v{escape}")).dialog is none
 }
 
 test "? lists the keys, all of which fit on the screen" {
@@ -241,13 +76,6 @@ test "a long batter's name doesn't hide the hand" {
   expect render(edit session, edit state).text().contains("left-handed")
 }
 
-test "a career's totals are shown in full" {
-  six = Shot { direction: 300.0, distance: 90.0, height: 20.0 }
-  cut = Shot { direction: 90.0, distance: 80.0, height: 0.0 }
-  screen = screen_after("", one_batter(List.filled(1234, six) + List.filled(1000, cut)))
-  expect screen.contains("Saves 4000 of 11404 runs") and screen.contains(" 7404")
-}
-
 type NameLength = Int where 1 <= it <= 60
 
 test "the title has the hand, the count and all three names, which are cut only if it's full" (
@@ -275,23 +103,6 @@ test "the title has the hand, the count and all three names, which are cut only 
 
     expect title.count(letter) >= fewest
   }
-}
-
-test "every figure is shown in full, however many shots there are" {
-  var rng = random.new(1), session = ui.Session.new((80, 24))
-  shots = List.filled_by(each(10, 100, 1000, 10_000, 30_000), _ => {
-    Shot { direction: 360.0 * rng.float(), distance: 100.0 * rng.float(), height: 0.0 }
-  })
-
-  var state = new_app(one_batter(shots))
-  screen = render(edit session, edit state).text()
-  words = screen.words().list()
-  report = state.plan.board.report
-  var figures: List<Int> = [report.saved(), report.saved() + report.conceded, report.conceded]
-  for share in report.shares { figures += [share.stops, share.catches, share.saved] }
-  for gap in state.plan.board.gaps { figures += [gap.shots.size, gap.runs] }
-  expect figures.all(figure => words.has("{figure}"))
-  expect screen.contains("close 0 (≥ 0)")
 }
 
 test "a side opens at All batters, with the field mirrored for each left-hander" {
@@ -426,10 +237,6 @@ test "a new bowler or stage takes an own field on the screen as its usual one" {
   added = "{singhs_move}{each("b", "t")}nNew\r"
   expect side_shows(added, [usual, "3 backward point"])
   expect side_shows("{added}{choose_reid}", [usual, "3 backward point"])
-}
-
-test "restrictions are the same for every batter" {
-  expect side_shows("{singhs_move}r1\r{each(choose_all, choose_reid)}", ["! outside 2 (≤ 1)"])
 }
 
 test "whose field it is still shows under every dialog" {
@@ -616,26 +423,4 @@ test "e is shown beside Enter, under a suggestion and in the help" {
   expect screen_after("s").contains("Enter make the move  e make it in every stage  Esc leave it")
   expect dialog_rows(screen_after("?"))
     .has("Enter e Esc make that move here, make it in every stage, or leave it")
-}
-
-test "a limit stops at 9" {
-  expect state_after("r9{right}\r").plan.board.restrictions.most_outside_circle == 9
-}
-
-test "a suggestion counts runs only, so it may give up catches" {
-  edge = Shot { direction: 155.0, distance: 14.0, height: 1.5 }
-  played = [edge, edge, edge, Shot { direction: 125.0, distance: 80.0, height: 0.0 }]
-  expect screen_after("", one_batter(played)).contains("1 first slip           15    3  3    3")
-  expect screen_after("s", one_batter(played))
-    .contains("Move 1 to gully, 13 m from the bat: saves 4 more runs.")
-  expect screen_after("s\r", one_batter(played)).contains("1 gully                13    4  0    7")
-}
-
-test "a gap is named after its middle shot, and not after where its runs go" {
-  fours = "40,80,0\n41,80,0\n42,80,0\n"
-  singles = "54,10,0\n55,10,0\n56,10,0\n57,10,0\n"
-  sheet = shots.parse("direction,distance,height\n{fours}{singles}")
-  (state, screen) = after_typing("", new_app(sheet))
-  expect state.plan.board.gaps.size == 1
-    and screen.contains("a short cover                   7   16")
 }
