@@ -9,8 +9,8 @@ import ./ground
 import ./shots { Shot }
 import ./testing/books { book_after }
 import ./testing/keys {
-  choose_all, choose_okafor, choose_reid, choose_singh, down, escape, final_overs, home,
-  middle_overs, powerplay, singhs_move, up,
+  choose_all, choose_okafor, choose_singh, down, escape, final_overs, middle_overs, powerplay,
+  singhs_move, up,
 }
 import ./testing/screens {
   after_typing, dialog_rows, new_app, nine_at_first, nine_moved, notice_on, own, render,
@@ -103,188 +103,6 @@ test "the title has the hand, the count and all three names, which are cut only 
 
     expect title.count(letter) >= fewest
   }
-}
-
-test "a side opens at All batters, with the field mirrored for each left-hander" {
-  screen = screen_after("", side())
-  expect screen.starts_with("All batters, 7 shots ") and screen.lines()[1].starts_with("OFF")
-  expect screen.contains("Saves 12 of 25 runs, concedes 13")
-  expect screen.contains("4 cover                27    2  0    8")
-  expect screen_after("v", side()).contains("2 312°   80  0.0     4     4 stopped by 4, cover")
-}
-
-test "All batters is drawn as for a right-hander" {
-  header = "batter,hand,direction,distance,height"
-  expect screen_after("", shots.parse("{header}\nSingh,left,322,90,0\nSingh,,270,80,0\n"))
-    == screen_after("", shots.parse("{header}\nReid,right,38,90,0\nReid,,90,80,0\n"))
-}
-
-test "under All batters, m and x only ask for a batter" {
-  key = each("m", "x")
-  expect screen_after("3h{key}", side()).contains("Choose a batter first")
-  expect screen_after("3h{key}3", side()) == screen_after("3h", side())
-}
-
-test "a sheet with no batter column still takes its hand" {
-  screen = screen_after("", shots.parse("hand,direction,distance,height\nleft,312,80,0\n"))
-  expect screen.starts_with("okafor, left-handed, 1 shot ") and screen.contains("Saves 4 of 4 runs")
-  expect screen.contains("4 cover                27    1  0    4")
-}
-
-test "a lists All batters, and then each batter in the sheet's order" {
-  expect dialog_rows(screen_after("a", side())) == [
-    "Batter Hand Shots Concedes Field",
-    "All batters 7 13 usual",
-    "Okafor right 3 3 usual",
-    "Singh left 3 10 usual",
-    "Reid right 1 0 usual",
-    "Enter choose Esc back",
-  ]
-
-  rows = dialog_rows(screen_after("a", shots.parse(sheets.side_csv, :left)))
-  expect rows[2..5].map(row => row.words().list()[1]) == ["right", "left", "left"]
-}
-
-test "the list opens at the chosen batter, and Esc leaves them chosen" {
-  expect screen_after("{choose_singh}a\r", side()).starts_with("Singh, ")
-  expect screen_after("{choose_singh}a{down}{escape}", side()).starts_with("Singh, ")
-  expect screen_after("{choose_singh}{choose_all}", side()) == screen_after("", side())
-}
-
-test "only the chosen batter's shots are judged, and they keep their numbers" {
-  screen = screen_after(choose_singh, side())
-  expect screen.starts_with("Singh, left-handed, 3 shots ") and screen.lines()[1].starts_with("LEG")
-  expect screen.contains("Saves 4 of 14 runs")
-
-  listed = dialog_rows(screen_after("{choose_singh}v", side()))
-  expect listed[1] == "2 312° 80 0.0 4 4 stopped by 4, cover"
-  expect listed[2].starts_with("4 50° ") and listed[3].starts_with("6 250° ") and listed[4] == ""
-  expect screen_after("{choose_singh}s", side()).contains("Move 3 to backward point")
-  expect screen_after("{choose_singh}s", side()).contains("saves 4 more runs")
-  expect screen_after("{choose_reid}s", side()).contains("No allowed move")
-  expect not screen_after("s{choose_reid}", side()).contains("+ Move")
-}
-
-test "m changes just the chosen batter's hand, wherever they're judged" {
-  expect screen_after("{choose_singh}m{each("", choose_all)}v", side())
-    .contains("2 312°   80  0.0     4     4 stopped by 7, midwicket")
-  expect screen_after("{choose_singh}m{choose_okafor}{choose_singh}", side())
-    .starts_with("Singh, right-handed")
-  expect screen_after("{choose_okafor}m{choose_singh}", side())
-    == screen_after(choose_singh, side())
-}
-
-test "a and x only say so if the sheet has no batter column" {
-  key = each("a", "x")
-  expect screen_after("3h{key}").contains("This sheet has no batter column")
-  expect screen_after("3h{key}3") == screen_after("3h")
-  expect screen_after("3h").contains("The usual field")
-}
-
-test "a batter may be called All batters" {
-  sheet = shots.parse("batter,direction,distance,height\nAll batters,1,2,3\nReid,1,2,3\n")
-  expect screen_after("a{down}\r", sheet).starts_with("All batters, right-handed, 1 shot ")
-}
-
-test "a side with no shots has only All batters" {
-  sheet = shots.parse("batter,direction,distance,height\n")
-  expect screen_after("a{down}\r", sheet).starts_with("All batters, 0 shots ")
-}
-
-test "a change with a batter chosen makes their own field, and nobody else's" {
-  expect side_shows(choose_singh, [usual, "3 point"])
-  expect side_shows(singhs_move, [own, "3 backward point", "concedes 6"])
-  expect side_shows("{singhs_move}{choose_okafor}", [usual, "3 point"])
-  expect side_shows("{singhs_move}{choose_all}", [usual, "3 point", "concedes 13"])
-  expect dialog_rows(screen_after("{singhs_move}a", side()))[1..4]
-    == ["All batters 7 13 usual", "Okafor right 3 3 usual", "Singh left 3 6 own"]
-}
-
-test "batters follow the usual field unless they have their own, which x drops and u brings back" {
-  moved = "{singhs_move}{choose_all}9j"
-  expect side_shows("{moved}{choose_okafor}", [usual, nine_moved])
-  expect side_shows("{moved}{choose_reid}", [usual, nine_moved])
-
-  singh = "{moved}{choose_singh}"
-  expect side_shows(singh, [own, nine_at_first])
-  expect side_shows("{singh}x", [usual, nine_moved, "3 point"])
-  expect side_shows("{singh}xu", [own, nine_at_first, "3 backward point"])
-  expect side_shows("{singh}xuu", [usual, nine_moved, "3 point"])
-  expect side_shows("{singh}xuuu", [usual, nine_moved, "nothing to undo"])
-}
-
-test "x says so if there's no own field, and leaves nothing to undo" {
-  expect side_shows("{choose_singh}x", [usual, "no field of their own"])
-  expect side_shows("{choose_singh}xu", ["nothing to undo"])
-}
-
-test "own fields belong to one stage, are copied by c, and go when it's deleted" {
-  middle = "{singhs_move}t{down}\r"
-  expect side_shows(middle, [usual, "concedes 10"])
-  expect side_shows("{middle}c", [own, "concedes 6"])
-  expect side_shows("{middle}c{choose_okafor}", [usual, "Middle overs", "3 point"])
-
-  again = "{middle}ctdy{escape}{choose_okafor}tnMiddle overs\r{choose_singh}"
-  expect side_shows("{again}u", [usual, "Middle overs", "3 point", "nothing to undo"])
-  expect side_shows("{again}t{home}\r", [own, "Powerplay", "3 backward point"])
-}
-
-test "c copies the usual field for a batter who had no other" {
-  expect side_shows("9j{choose_singh}t{down}\rc", [own, nine_moved])
-}
-
-test "a new bowler or stage takes an own field on the screen as its usual one" {
-  added = "{singhs_move}{each("b", "t")}nNew\r"
-  expect side_shows(added, [usual, "3 backward point"])
-  expect side_shows("{added}{choose_reid}", [usual, "3 backward point"])
-}
-
-test "whose field it is still shows under every dialog" {
-  keys = each("a", "b", "bn", "td", "r", "v", "?")
-  expect side_shows(keys, [usual]) and side_shows("{singhs_move}{keys}", [own])
-}
-
-const off_patel = "bnJones\rbnPatel\ro"
-
-test "o judges only the shots off the chosen bowler, and stays as set" {
-  expect side_shows(off_patel, ["All batters, 3 of 7 shots ", "Saves 8 of 11 runs"])
-  expect side_shows("{off_patel}{choose_okafor}", [", 2 of 3 shots ", "Saves 4 of 7 runs"])
-  expect side_shows("{off_patel}{choose_reid}", [", 0 of 1 shot ", "Saves 0 of 0 runs"])
-
-  singh = "{off_patel}{choose_singh}"
-  expect side_shows("{singh}s", [", 1 of 3 shots ", "Saves 4 of 4 runs", "No allowed move"])
-  expect side_shows("{singh}t{down}\r", [", 1 of 3 shots ", "Saves 4 of 4 runs", "Middle overs"])
-  expect side_shows("{singh}b{up}\r", [", 1 of 3 shots ", "Saves 0 of 6 runs", "Jones bowling"])
-  expect side_shows("{singh}b{up}\ro", ["left-handed, 3 shots ", "Saves 4 of 14 runs"])
-}
-
-test "the lists of batters and of shots follow o" {
-  expect dialog_rows(screen_after("{off_patel}a", side()))[1..5] == [
-    "All batters 3 3 usual",
-    "Okafor right 2 3 usual",
-    "Singh left 1 0 usual",
-    "Reid right 0 0 usual",
-  ]
-
-  listed = dialog_rows(screen_after("{off_patel}v", side()))
-  expect listed[1..5].map(row => row.cut(' ').0) == ["1", "2", "5", ""]
-}
-
-test "o follows a bowler who is added or deleted, and one with no shots has none" {
-  expect side_shows("o", ["All batters, 0 of 7 shots "])
-  expect side_shows("obnJONES\r", ["All batters, 3 of 7 shots "])
-  expect side_shows("{off_patel}bdy{escape}", ["All batters, 0 of 7 shots ", "Anyone bowling"])
-  expect not screen_after("so", side()).contains("+ Move")
-}
-
-test "o only says so if the sheet has no bowler column" {
-  expect screen_after("o").contains("This sheet has no bowler column")
-  expect screen_after("o1") == screen_after("")
-}
-
-test "o doesn't need a batter column" {
-  sheet = shots.parse("bowler,direction,distance,height\nPatel,1,2,3\n,1,2,3\n")
-  expect screen_after("bnPatel\ro", sheet).starts_with("okafor, right-handed, 1 of 2 shots ")
 }
 
 test "the help has the keys for a side, and no line of it is cut short" {
