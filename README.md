@@ -1,20 +1,71 @@
 # Cricket Field Setter
 
-Move fielders around a cricket ground over the recorded shots of a batter or a whole side, and see
-which runs each arrangement would have saved. It names the positions, shows the costliest gaps, and
-suggests the best move for one fielder within the restrictions for the stage of the match.
+This program helps a cricket captain to set a field. You give it the shots that a scorer has noted
+for a batter, or for a whole side. It draws them on the ground in your terminal, and as you move the
+fielders around, it shows how many of those runs each arrangement would have saved. It also names the
+positions, points out the costliest gaps, and suggests the best move for one fielder within the
+restrictions for the stage of the match.
+
+## Setting your first field
+
+The sheet `samples/okafor.csv` has 60 shots by one batter. Build the program and open that sheet, in a
+terminal of at least 80 columns by 24 rows.
 
     stet build
-    tmp/main samples/okafor.csv        # one batter
-    tmp/main samples/northfield.csv    # a side
+    tmp/main samples/okafor.csv
 
-It wants a terminal of at least 80 by 24. Each bowler has a field for each stage, and every change
-is saved as you go in `fields.json`, or in the file that `--fields FILE` names. Several windows can
-run at once, and share the fields and the restrictions.
+If you haven't saved any fields yet, you'll see this.
 
-If the file goes missing while a window has it open, it's written again within a second, and before
-quitting. So to start afresh, quit before you delete it. If it can no longer be read, it's left as it
-is, and the screen says "Not saved" until it can be. Quitting then prints the fields, and exits with 1.
+    okafor, right-handed, 60 shots                         Anyone bowling, Powerplay
+    OFF           ⢀⣀⣠⠤⠤⠤⠤⠤⠤⠤⣄⣀⡀           LEG   The usual field       m Stop Ct Runs
+              ⣀⡤⠖⠋⠉           ⠉⠙9⢤⣀           1 first slip           15    2  2    2
+           ⢀⡴⠊2                   ⠈⠑⢦⡀        2 third man            49    3  0    5
+         ⢀⠖⠁     •              • •• ⠈⠲⡀      3 point                24    4  0    7
+        ⡴⠃      •   ⠠ ⠂⠐ ⠂⠐ ⠄   •      ⠘⢦     4 cover                27    5  0   10
+      b×⠑⠢⢄⣀      ⠄⠁         ⠈⠠          ⢳⡀   5 mid-off              33    3  0    3
+     ⢀×⠭⣛⣶×⣦⣝⣢⠤⣀⡀⠁     1       ⠈⢀         ⢳⡀  6 mid-on               33    3  0    7
+     ⡼    ×⠙⠛⠯⠿⣷⣯⣶⣤⣀⡀  ◊W        ⠄         ⢧  7 midwicket            27    3  0    8
+    ⢠⠇         ⠂ •⠉⠛⠛⠶⢦⣌⡇        ⠐         ⠸⡄ 8 square leg           24    1  0    2
+    ⢸          ⠄3 ••× ⢀·▼⠛⠲⣦⠤⢄⣀•8⠠          ⡇ 9 fine leg             49    4  0    4
+    ⢸          ⠄ • •⢠⣼⠏··   ⠉⠒⢤⡉•⠲⠤⠤⣀⣀      ⡇ W wicketkeeper         12    1  1    1
+    ⢸          ⠂4 •⣮⠿⠁  B•     ⠈7⠶⣀⡀ ⠈⠉⠓⠲⠦×⣀× B bowler               16    2  0    3
+    ⠘⡆         ⠄⡠⣪⡿⠏             ⠠ ⠉⠳⢤⣀    ⢰⠃ Saves 52 of 145 runs, concedes 93
+     ⢳        ⡤⣻⣾⠟⠁       •••    ⠂    ⠈×⠢⢄⡀⡞    Costliest gaps            Shots Runs
+     ⠈⢧    ⢀⡰⣊•⡿⠋⡀  5       6  ⢀⠈     ××  ⡼c  a deep extra cover              9   30
+      ⠈⢧ ⢀⡔⢪⣲a×⠁  ⠂⡀         ⢀⠐          ⡼⠁   b deep backward point           6   20
+        ×⣇×⣻⡿⠋      ⠐ ⠄⠠ ⠄⠠ ⠂          ⢠*     c deep midwicket                4   13
+         ××⡝                         ⢀⠴*        Restrictions             r to change
+           ⠈⠳⢄⡀                   ⢀⡠⠞⠁          outside 2 (≤ 2)     leg side 4 (≤ 5)
+              ⠉⠓⠦⣄⣀           ⣀⣠⠴⠚⠉             behind leg 1 (≤ 2)  close 0 (≥ 0)
+                  ⠈⠉⠙⠒⠒⠒⠒⠒⠒⠒⠋⠉⠁
+
+    1-9 pick  ←↓↑→ move  s suggest  m mirror  b bowler  t stage  ? more keys  q quit
+
+The ground is on the left. The striker is `▼`, the fielders are `1` to `9`, the wicketkeeper is `W`
+and the bowler is `B`. A shot is marked `•` where it's stopped and `◊` where it's caught. One that gets
+away is marked `×`, or `*` if it's a six.
+
+The figures are on the right. Each player's row has their distance from the bat in metres, the shots
+that they stop, the catches among those, and the runs that they save. Okafor's shots are worth 145
+runs with nobody in the way, and this field would have saved 52 of them. The costliest gap, which is
+`a` on the drawing, lets 9 shots through to deep extra cover for 30 runs. At the bottom,
+`outside 2 (≤ 2)` means that two fielders are outside the circle, and that the Powerplay allows two.
+
+Now make the field better.
+
+1. Press `s` to ask for a move. A `+` marks the spot, and the foot of the screen says
+   `Move 5 to short extra cover, 17 m from the bat: saves 34 more runs.`
+2. Press Enter to make that move. The total becomes `Saves 86 of 145 runs, concedes 59`, and the
+   costliest gap is now at deep backward point.
+3. To close that one by hand, press `3` to pick point, and then the up arrow twice. Fielder 3 is now
+   at backward point, and the total is `Saves 101 of 145 runs, concedes 44`.
+4. Press `q` to quit. Every change was saved in `fields.json` as you made it, so the next run opens
+   with this field.
+
+Each bowler has a field for each stage of the match. This one is for the bowler called Anyone, in the
+Powerplay. Press `b` to add your own bowlers, and `t` to go to another stage.
+
+## The keys
 
 | Key | What it does |
 |-|-|
@@ -30,14 +81,13 @@ is, and the screen says "Not saved" until it can be. Quitting then prints the fi
 | `b`, `t` | Chooses, adds or deletes a bowler, or a stage of the match |
 | `r` | Enters this stage's restrictions: the most fielders outside the circle, on the leg side and behind square on the leg side, and the fewest close catchers |
 | `c` | Copies the field that this batter gets at the stage before |
-| `v` | Lists the shots being judged, and who stops it |
+| `v` | Lists the shots being judged, and who stops each |
 | `?` | Explains the keys, and the marks on the drawing |
 | `q` | Quits |
 
-## The shots
+## Writing a sheet of shots
 
-They're in a CSV file, with a line for each. Any other columns are ignored. Whatever isn't UTF-8 is
-read as Windows-1252.
+A sheet is a CSV file, with a line for each shot. It needs these three columns.
 
     direction,distance,height
     40,80,0
@@ -57,28 +107,23 @@ The sheet may have any of three more columns.
   whose hand is never given is right-handed, or left-handed with `--left-handed`.
 - **bowler** may be blank. For `o`, add the bowler under that name with `b`.
 
-The name of a batter, a bowler or a stage is trimmed, and is shown as it was first spelled. Its case
-is ignored, `'`, `’` and `‘` are the same, and any run of spaces, no-break ones too, counts as one.
-Accents still count, and so does the Turkish dotless ı. So Müller isn't Muller, and Işık isn't IŞIK.
-
-Ditto marks aren't understood, so write the name or the note again. To CSV, all that's between two `"`
-is one cell, which would swallow shots. So the sheet is refused if a cell holds a line break and
-enough commas for a whole line: one fewer than there are columns, or more. A note with fewer commas
-may run over several lines.
+Any other columns are ignored.
 
 ## Planning for a side
 
-A sheet with a `batter` column opens at All batters. That judges every shot against the usual field
-for the bowler and the stage, mirrored for each left-hander, and draws them all as for a
-right-hander. The usual field is changed there, or from a sheet with no `batter` column.
+A sheet with a `batter` column, such as `samples/northfield.csv`, opens at All batters. That judges
+every shot against the usual field for the bowler and the stage, mirrored for each left-hander, and
+draws them all as for a right-hander. The usual field is changed there, or from a sheet with no
+`batter` column.
 
 Choose a batter with `a` to judge only their shots. They get the usual field, and follow its changes,
 until you change the field with them chosen. That saves their own field, for this bowler and stage
-alone. The heading over the players says which of the two you're looking at.
+alone. The heading over the players says which of the two you're looking at. All batters goes on
+using the usual field for everyone.
 
 Batters of one name are the same batter, in any sheet, so a Singh from another club gets this Singh's
-own fields. To keep clubs apart, give each its own file with `--fields`. That file has its own usual
-fields, bowlers and stages too.
+own fields. To keep clubs apart, give each its own file with `--fields FILE`. That file has its own
+usual fields, bowlers and stages too.
 
 ## One move in every stage
 
@@ -101,27 +146,6 @@ The shot is credited to whoever can get to it first.
 A shot that nobody reaches is worth 6 or 4 if it crosses the rope. Otherwise it's worth 1 from 10 m,
 2 from 35 m and 3 from 55 m. A catch, or a stop inside the circle, saves all of that. A stop outside
 the circle saves all but a single.
-
-## Limits
-
-- **Esc doesn't cancel a restriction.** Each number that you type under `r` is saved at once, and `u`
-  doesn't take it back. To change your mind, type the old number again.
-- **A suggestion may give up catches without saying so.** It counts runs only, so it will move a slip
-  who takes three catches to gully, if that saves more runs. Check the `Ct` column afterwards.
-- **A gap is named and marked by its middle shot.** Most of its runs may go somewhere else. Three
-  fours through extra cover and four singles just beside them make one gap, called short cover.
-- **A heading that's nearly right is ignored in silence.** Its case and any plain spaces around it
-  don't matter, but `hand` with a no-break space after it is just another column. Every batter is
-  then judged as if no hand had been given.
-- **Some stray quotes aren't noticed.** They get past the rule about commas if a line that they join
-  is short of cells too, or if one of them is in the headings. The sheet then opens without the shots
-  between them.
-- **A few names in a Windows sheet are misread.** Each byte is read as Windows-1252 only if it isn't
-  UTF-8, so that a sheet may have lines in each. But a few pairs of Windows letters happen to be UTF-8
-  too, such as the `ÍŽ` of KRÍŽ, or `É` and a no-break space. Save such a sheet as UTF-8.
-- **An old field for `Smith…` is Smith's.** Earlier versions dropped a `…` from either end of a name
-  in a Windows sheet. An own field that they saved for such a name can't be told from one for the name
-  without it.
 
 ## What's proved
 
@@ -176,22 +200,73 @@ another window does, and they don't rule out a crash.
 
 ## What's only tested
 
-- The ball's flight, how far and how high a player can reach, and what a shot is worth. These are
-  tried at their edges, and compared with a plain model of the ball.
-- The names of positions. Every spot on the ground is compared with a chart.
-- Which gaps are the costliest. They're compared with trying every wedge.
+The rest is checked by tests, which try many cases but not all.
+
+- The ball's flight, how far and how high a player can reach, and what a shot is worth are tried at
+  their edges, and compared with a plain model of the ball.
+- The name of every spot on the ground is compared with a chart.
+- The costliest gaps are compared with trying every wedge.
 - A mirrored field does as well against a left-hander who plays the same strokes.
-- Adding, choosing and deleting bowlers and stages, and what undo brings back. They're compared with
-  a plain log.
-- Undoing `e` in one stage at a time, and the reason that it gives for leaving a stage. They're
-  compared with making the move by hand in each.
-- Each row of the list of batters. It's compared with choosing that batter.
-- Saved fields come back as they were, after a crash, and when several copies of the program save at
-  once. A file from before there were own fields opens as usual ones.
+- Adding, choosing and deleting bowlers and stages, and what undo brings back, are compared with a
+  plain log.
+- Undoing `e` in one stage at a time, and the reason that it gives for leaving a stage, are compared
+  with making the move by hand in each.
+- Each row of the list of batters is compared with choosing that batter.
+- Saved fields come back as they were, even after a crash, and when several windows save at once. The
+  fields in a file from before there were own fields open as usual ones.
 - The fields end up in a file that can be read, or are flagged and then printed, when the file is
   deleted, damaged or shut off, or the disk is full.
 - A window takes up the fields and the restrictions that another saves. If both change one field, or
   one stage's restrictions, before seeing each other's change, the one saved first is lost.
-- Reading the sheet, including its encoding, stray quotes and each batter's hand.
-- Which names are the same, and that an own field saved under another spelling is still found.
-- The screen and the keys, including which field `c` copies.
+- The sheet is read as this page says, including its encoding, stray quotes and each batter's hand.
+- Spellings of one name are the same person, and an own field saved under another is still found.
+- The screen and the keys work as this page says, including which field `c` copies and the example
+  at the top.
+
+## Rare cases
+
+### Names that are spelled in more than one way
+
+The name of a batter, a bowler or a stage is trimmed, and is shown as it was first spelled. Its case
+is ignored, and `'`, `’` and `‘` are the same. Any run of spaces, no-break spaces, tabs or line breaks
+counts as one space. Accents still count, and so does the Turkish dotless ı. So Müller isn't Muller,
+and Işık isn't IŞIK. Whatever in a sheet isn't UTF-8 is read as Windows-1252.
+
+### Ditto marks and stray quotes
+
+Ditto marks aren't understood, so write the name or the note again. To CSV, all that's between two `"`
+is one cell, which would swallow shots. So the sheet is refused if a cell holds a line break and
+enough commas for a whole line: one fewer than there are columns, or more. A note with fewer commas
+may run over several lines.
+
+### Several windows, and trouble with the file
+
+Several windows can run at once, and they share the fields and the restrictions.
+
+If the file of fields goes missing while a window has it open, it's written again within a second, and
+before quitting. So to start afresh, quit before you delete it.
+
+If the file can no longer be read, it's left as it is. If that happens, or a save fails, the screen
+says "Not saved" and the program keeps trying. If the trouble hasn't cleared when you quit, the program
+prints the fields and exits with 1.
+
+## Limits
+
+- **Esc doesn't cancel a restriction.** Each number that you type under `r` is saved at once, and `u`
+  doesn't take it back. To change your mind, type the old number again.
+- **A suggestion may give up catches without saying so.** It counts runs only, so it will move a slip
+  who takes three catches to gully, if that saves more runs. Check the `Ct` column afterwards.
+- **A gap is named and marked by its middle shot.** Most of its runs may go somewhere else. Three
+  fours through extra cover and four singles just beside them make one gap, called short cover.
+- **A heading that's nearly right is ignored in silence.** Its case and any plain spaces around it
+  don't matter, but `hand` with a no-break space after it is just another column. Every batter is
+  then judged as if no hand had been given.
+- **Some stray quotes aren't noticed.** They get past the rule about commas if a line that they join
+  is short of cells too, or if one of them is in the headings. The sheet then opens without the shots
+  between them.
+- **A few names in a Windows sheet are misread.** Each byte is read as Windows-1252 only if it isn't
+  UTF-8, so that a sheet may have lines in each. But a few pairs of Windows letters happen to be UTF-8
+  too, such as the `ÍŽ` of KRÍŽ, or `É` and a no-break space. Save such a sheet as UTF-8.
+- **An old field for `Smith…` is Smith's.** Earlier versions dropped a `…` from either end of a name
+  in a Windows sheet. An own field that they saved for such a name can't be told from one for the name
+  without it.
