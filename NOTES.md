@@ -22,69 +22,63 @@
     belongs to the name without it, by rule 7.
 
 ## Other rules
+These are the ones that neither SPEC.md nor README.md gives.
+
+### The ground and the shots
 - The ground is round, with the rope 60 m from the middle.
-- Players stand on whole metres. No fielder stands on the pitch. The bowler can't be moved, and the
-  wicketkeeper only up and back, from 2 m to 25 m behind the striker.
+- Players stand on whole metres. The bowler can't be moved, and the wicketkeeper only up and back,
+  from 2 m to 25 m behind the striker.
 - The ball's place is rounded to whole metres too, so one that ends within a metre of the rope may be
   judged on either side of it.
 - Nobody fields a ball in its first half second. One that's past a player and out of their reach by
   then beats them, even if it was hit straight at them.
-- If several players can get to a shot at the same place, the nearest is credited, and then the
-  lowest number.
 - A gap is a wedge of 20 degrees, taking each shot to the nearest degree, and costs the runs of the
   shots in it that nobody reaches. A shot that's out of reach all the way, as most sixes are, is in no
   gap. The three costliest are shown.
+- A slip who is past 18 m from the bat is called fly slip, however deep the wicketkeeper stands.
+
+### Restrictions and moves
 - Restrictions count the nine fielders only. One who is dead straight is on neither side, and one who
   is exactly square isn't behind. The circle is 30 yards, and a close catcher is within 15.
-- The captain may break a restriction by hand. The field is flagged, and is still saved.
-- The best move counts runs only, so a catch is worth just the runs that it saves. Of equally good
-  moves, the shortest is suggested.
-- A field that breaks its restrictions is only offered a move that leaves it within all of them, even
-  if that costs runs. If one move can't do that, nothing is suggested.
-- `e` makes the move in another stage even if it costs runs there. It leaves a stage as it is, with
-  no new own field and nothing to undo, if the fielder is already on the spot, if a team-mate is on
-  it (rule 1), or if the field wouldn't then be within that stage's restrictions (rule 3).
-- After `e`, the foot of the screen names each stage that was left, and why. If that would take more
-  than 80 columns, it counts them for each reason instead.
-- A slip who is past 18 m from the bat is called fly slip, however deep the wicketkeeper stands.
-- Mirroring turns the field over, and leaves the shots where they went. A batter has the same field
-  for either hand. The new hand counts under "All batters" too, and isn't saved.
-- "All batters" judges every shot against the usual field, even for a batter who has their own.
-- A batter follows the usual field until it's changed with them chosen, by a step, a suggested move
-  or `c`. It's then their own for that bowler and stage, even if it's the same as the usual one.
-- Own fields are saved under the batter's name in lower case, with plain apostrophes and single
-  spaces, and are kept for batters who aren't in today's sheet. Fields that were saved before there
-  were own fields are usual ones.
-- An own field that was saved under another spelling is still that batter's, even one that was spoiled
-  by being read as Latin-1. If there are two for one batter, bowler and stage, the first in the file
-  counts, and the next save drops the other.
-- Bowlers or stages that were saved under two spellings both stay, each with its own fields. With
-  either such bowler, `o` finds the shots off both.
+- The captain may break a restriction by hand. The field is flagged, and is still saved. The move
+  that's suggested to put it right may cost runs.
+- A stage that `e` skips gets no new own field, and nothing to undo. If naming those stages would take
+  more than 80 columns, the foot of the screen counts them for each reason instead.
+- Undo goes back to the start of the run, or to when another window last changed the field. It covers
+  `x`, but not deleting a bowler or a stage.
+
+### Batters, bowlers and stages
+- A batter has the same field for either hand. A hand that's changed by `m` counts under "All batters"
+  too.
+- A step, a suggested move or `c` makes a chosen batter's own field, even if it's the same as the usual
+  one. Own fields are kept for batters who aren't in today's sheet.
 - `o` matches the chosen bowler's name with the sheet's, so Anyone has no shots unless the sheet names
   them, and a shot with a blank bowler is off nobody. The sheet's bowlers aren't added to the list.
 - A new file has a bowler called Anyone, and three stages with one-day restrictions. A bowler starts
   each stage with the standard field, except that a new bowler or stage takes the one on the screen
   as its usual field. The program opens at the first bowler and the first stage.
-- A tab or a line break inside a name counts as a space.
-- If two running copies each add the same name, the file keeps the spelling that was saved first.
-  Deleting a bowler or a stage deletes every batter's field for it. The last bowler or stage can't be
+- Deleting a bowler or a stage deletes every batter's field for it. The last bowler or stage can't be
   deleted.
-- Undo goes back to the start of the run, or to when another copy last changed the field. It covers
-  the field for the chosen batter (or "All batters"), bowler and stage, including `x`. It doesn't cover
-  restrictions, or deleting a bowler or a stage.
+
+### Spellings in the file of fields
+- An own field is saved under its batter's name in lower case, with plain apostrophes and single
+  spaces. One that's under another spelling is still theirs, even a spelling that was spoiled by being
+  read as Latin-1. If there are two for one batter, bowler and stage, the first in the file counts, and
+  the next save drops the other.
+- If two windows each add the same bowler or stage, the file keeps the spelling that was saved first.
+  But if it already has two spellings, both stay, each with its own fields. With either such bowler,
+  `o` finds the shots off both.
+
+### Reading and saving
 - One bad line refuses the whole sheet. So does a second column with the name of one that's read. A
   sheet with no `batter` column can't give two different hands either.
 - Blank rows are skipped, above the headings too, but count in line numbers. A sheet with nothing else
   is refused.
 - The five bytes that Windows-1252 leaves undefined are read as in Latin-1, as control characters.
-- A file of fields that can't be read is never overwritten. At the start, that or a refused sheet
-  ends the program with exit code 1.
+- At the start, a refused sheet or a file of fields that can't be read ends the program with exit code
+  1, and the file is left as it is.
 - A window that has never read or written the file, and has changed nothing, has no fields to lose.
   It writes none, and says nothing of a file that turns up and can't be read.
-- If several windows are open when the file goes, the first to notice writes what it holds, and the
-  others take that up. It lacks any change that another saved and it hadn't yet seen.
-- If a save fails, the screen says so and it's tried again. If it still fails at the end, the fields
-  are printed, and the exit code is 1.
-- A running copy shows another's changes within half a second, and then withdraws any suggestion. It
-  doesn't while its own saves are failing, or the file can't be read. If two change the same field,
-  or the same stage's restrictions, before seeing each other's, the later save wins.
+- A window shows another's changes within half a second, and then withdraws any suggestion. It doesn't
+  while it says "Not saved". If the file goes, the first window to notice writes what it holds, and the
+  others take that up. That lacks any change that another saved and it hadn't yet seen.

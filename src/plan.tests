@@ -65,9 +65,9 @@ test "a deleted bowler's moves can't be undone under a new one of that name" {
   expect not plan.undo()
 }
 
-// A plain model of what NOTES.md says of batters, bowlers, stages and undo. It keeps a log of every
-// field that was set or dropped, so a field is the last one there. A batter of none is "All
-// batters".
+// A plain model of what README.md and NOTES.md say of batters, bowlers, stages and undo. It keeps a
+// log of every field that was set or dropped, so a field is the last one there. A batter of none is
+// "All batters".
 data Logged { batter: NameKey?, bowler: Name, stage: Name, field: Field?, can_undo: Bool }
 
 data Model {
