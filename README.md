@@ -57,7 +57,7 @@ Now make the field better.
    `Move 5 to short extra cover, 17 m from the bat: saves 34 more runs.`
 2. Press Enter to make that move. The total becomes `Saves 86 of 145 runs, concedes 59`, and the
    costliest gap is now at deep backward point.
-3. To close that one by hand, press `3` to pick point, and then the up arrow twice. Fielder 3 is now
+3. To cover that one by hand, press `3` to pick point, and then the up arrow twice. Fielder 3 is now
    at backward point, and the total is `Saves 101 of 145 runs, concedes 44`.
 4. Press `q` to quit. Every change was saved in `fields.json` as you made it, so the next run opens
    with this field.
@@ -104,7 +104,7 @@ The sheet may have any of three more columns.
 
 - **batter** is who played the shot, and can't be blank. Without it, the sheet is one batter.
 - **hand** is `right`, `left`, `r`, `l` or blank, and only has to be given once for a batter. One
-  whose hand is never given is right-handed, or left-handed with `--left-handed`.
+  whose hand is never given is right-handed, or left-handed with `--left-handed` or `-l`.
 - **bowler** may be blank. For `o`, add the bowler under that name with `b`.
 
 Any other columns are ignored.
@@ -122,8 +122,8 @@ alone. The heading over the players says which of the two you're looking at. All
 using the usual field for everyone.
 
 Batters of one name are the same batter, in any sheet, so a Singh from another club gets this Singh's
-own fields. To keep clubs apart, give each its own file with `--fields FILE`. That file has its own
-usual fields, bowlers and stages too.
+own fields. To keep clubs apart, give each its own file with `--fields FILE` or `-f FILE`. That file
+has its own usual fields, bowlers and stages too.
 
 ## One move in every stage
 
